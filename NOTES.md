@@ -1,0 +1,18 @@
+# Notes
+
+## Open questions about the spec
+- **Which of two rival replacements applies?** The spec only says that they're reported. Here neither does, and the rule stays as it was added, so that no pack wins by its name.
+- **Is it a conflict when one pack replaces a rule and another switches it off?** Here it isn't reported. The rule is off, and its history shows both.
+- **What if two packs add a rule of the same name, or two packs share a name?** Here assembly fails, since an anchor or a history could then mean either.
+- **Does a rule whose anchor is missing still go in?** Here it does. The anchor is reported, and so is each overlap that this leaves unordered.
+
+## Rules that must always hold
+1. The order in which I load the packs never changes the list, its histories, its reports or its failure.
+2. Every before and after that a pack declared holds, or assembly fails and shows me a loop that the packs really declared.
+3. If two rules can match one input with different outcomes, and no pack ordered them, I'm told, with such an input.
+4. No rule is lost or doubled: each one that a pack added has exactly one row.
+5. A rule that's switched off never decides an input, and a narrowed rule never decides one that the narrowing left out.
+6. No amendment is dropped in silence: it's in its row's history, or it's reported.
+
+## Other rules
+- Names, fields and values are compared byte for byte, so "EU" isn't "eu".
