@@ -1,0 +1,75 @@
+// Conditions, which are written as sets of allowed field values.
+
+// The value of each of an input's fields.
+pub type Input = Map<Text, Text>
+
+// An input matches if each field that's named here has one of its allowed values. Other fields may
+// have any value, or none.
+pub type Condition { allowed: Map<Text, Set<Text>> }
+
+Condition is Equal
+
+// The condition that every input matches.
+pub fn Condition.always() -> Condition {
+  claim every input: Input { result.matches(input) }
+
+  Condition { allowed: Map() }
+}
+
+// Also requires the field to have one of these values.
+pub fn Condition.and_when(take self, field: Str, values: [Text]) -> Condition {
+  claim every input: Input {
+    result.matches(input)
+      == ((old self).matches(input) and input.get(field) is some(value) and values.has(value))
+  }
+
+  @restrict(field, Set.of(values))
+  self
+}
+
+// The condition that an input matches if it matches both of these.
+pub fn Condition.intersection(self, other: Condition) -> Condition {
+  claim every input: Input {
+    result.matches(input) == (@matches(input) and other.matches(input))
+  }
+
+  var both = copy self
+  for field, values in other.allowed {
+    invariant every input: Input {
+      both.matches(input)
+        == (@matches(input) and every done, allowed in other.allowed {
+          _rest.has(done) or has_one_of(input, done, allowed)
+        })
+    }
+
+    both.restrict(field, values)
+  }
+
+  both
+}
+
+fn Condition.restrict(edit self, field: Str, values: Set<Text>) {
+  claim every input: Input {
+    @matches(input) == ((old self).matches(input) and has_one_of(input, field, values))
+  }
+
+  @allowed[field] = if @allowed.get(field) is some(own) { own.intersection(values) } else { values }
+}
+
+pub fn Condition.matches(self, input: Input) -> Bool {
+  @allowed.all((field, values) => has_one_of(input, field, values))
+}
+
+fn has_one_of(input: Input, field: Str, values: Set<Text>) -> Bool {
+  input.get(field) is some(value) and values.has(value)
+}
+
+// The fields that this condition names, and the values that it allows for each.
+pub fn Condition.fields(self) -> read Map<Text, Set<Text>> { @allowed }
+
+Condition is Shown {
+  fn text(self) -> Text {
+    if @allowed.is_empty() { return "always" }
+    @allowed.map((field, values) => "{field} in [{values.keys().join(", ")}]").join(" and ")
+  }
+}
