@@ -4,9 +4,38 @@
 pub module
 
 import ./core/conditions
+import ./core/failures
+import ./core/merging
+import ./core/packs
+import ./core/rows
 
 pub type Input = conditions.Input
 pub type Condition = conditions.Condition
+pub type Rule<Outcome: Owned> = packs.Rule<Outcome>
+pub type Pack<Outcome: Owned> = packs.Pack<Outcome>
+pub type Row<Outcome: Owned> = rows.Row<Outcome>
+pub type Event<Outcome: Owned> = rows.Event<Outcome>
+pub type Change<Outcome: Owned> = rows.Change<Outcome>
+pub type AssemblyError = failures.AssemblyError
 
 // The condition that a field has one of these values. `and_when` adds more fields.
 pub fn when(field: Str, values: [Text]) -> Condition { Condition.always().and_when(field, values) }
+
+pub type Assembly<Outcome: Owned> { pub readonly rows: List<Row<Outcome>> }
+
+// Builds the list.
+pub fn assemble<Outcome: Owned + Copy + Equal>(loaded: [Pack<Outcome>]) -> Assembly<Outcome>
+    fails AssemblyError {
+  declared = merging.merge(loaded)
+  Assembly { rows: declared.additions.map(addition => rows.row_for(addition)) }
+}
+
+// Returns the row that decides this input, or none if no row matches it.
+pub fn Assembly.first_match(self, input: Input) -> read Row<Outcome>? {
+  @rows.first_where(row => row.matches(input))
+}
+
+// Returns the row of the rule that has this name.
+pub fn Assembly.row(self, name: Str) -> read Row<Outcome>? {
+  @rows.first_where(row => row.name == name)
+}

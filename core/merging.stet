@@ -1,0 +1,27 @@
+// Pools the packs' declarations. This is the only step that sees the order in which packs were
+// loaded, and it puts them in order of name, so nothing after it can depend on that order.
+
+import ./failures { AssemblyError }
+import ./packs { Addition, Pack }
+
+pub data Declarations<Outcome: Owned> { additions: List<Addition<Outcome>> }
+
+pub fn merge<Outcome: Owned + Copy>(loaded: [Pack<Outcome>]) -> Declarations<Outcome> {
+  by_name = loaded.sorted_by(pack => pack.name)
+  for i in 1..by_name.size {
+    if by_name[i - 1].name == by_name[i].name { fail AssemblyError.duplicate_pack(by_name[i].name) }
+  }
+
+  additions = by_name.flat_map(pack => pack.additions)
+  check_rule_names(additions)
+  Declarations { additions }
+}
+
+fn check_rule_names<Outcome: Owned>(additions: [Addition<Outcome>]) {
+  var pack_of = Map<Text, Text>()
+  for addition in additions {
+    if pack_of.put(addition.rule.name, addition.pack) is some(first_pack) {
+      fail AssemblyError.duplicate_rule(addition.rule.name, first_pack, addition.pack)
+    }
+  }
+}
