@@ -6,6 +6,7 @@ pub module
 import ./core/conditions
 import ./core/failures
 import ./core/merging
+import ./core/ordering
 import ./core/packs
 import ./core/rows
 
@@ -13,6 +14,7 @@ pub type Input = conditions.Input
 pub type Condition = conditions.Condition
 pub type Rule<Outcome: Owned> = packs.Rule<Outcome>
 pub type Pack<Outcome: Owned> = packs.Pack<Outcome>
+pub type Order = packs.Order
 pub type Row<Outcome: Owned> = rows.Row<Outcome>
 pub type Event<Outcome: Owned> = rows.Event<Outcome>
 pub type Change<Outcome: Owned> = rows.Change<Outcome>
@@ -27,7 +29,9 @@ pub type Assembly<Outcome: Owned> { pub readonly rows: List<Row<Outcome>> }
 pub fn assemble<Outcome: Owned + Copy + Equal>(loaded: [Pack<Outcome>]) -> Assembly<Outcome>
     fails AssemblyError {
   declared = merging.merge(loaded)
-  Assembly { rows: declared.additions.map(addition => rows.row_for(addition)) }
+  names = declared.additions.map(addition => addition.rule.name)
+  additions = ordering.arrange(names, declared.orders).map(at => declared.additions[at])
+  Assembly { rows: rows.build(additions, declared.orders) }
 }
 
 // Returns the row that decides this input, or none if no row matches it.

@@ -13,14 +13,41 @@ pub fn Rule.new(name: Str, take condition: Condition, take outcome: Outcome) -> 
 
 pub data Addition<Outcome: Owned> { pack: Text, rule: Rule<Outcome> }
 
+// A pack's declaration that the rule named `first` comes before the one named `second`.
+pub data Order { pack: Text, first: Text, second: Text }
+
+Order is Shown {
+  fn text(self) -> Text { "{@pack} puts {@first} before {@second}" }
+}
+
 pub type Pack<Outcome: Owned> {
   pub readonly name: Text,
   internal additions: List<Addition<Outcome>> = [],
+  internal orders: List<Order> = [],
 }
 
 pub fn Pack.new(name: Str) -> Pack<Outcome> { Pack { name } }
 
-// Adds a rule.
-pub fn Pack.add(edit self, take rule: Rule<Outcome>) {
-  @additions.push(Addition { pack: @name, rule })
+// Adds a rule, which has to come before and after the rules that are named.
+pub fn Pack.add(edit self, take rule: Rule<Outcome>, before: [Text] = [], after: [Text] = []) {
+  @add_list([rule], before, after)
+}
+
+// Adds several rules, and declares that they keep the order in which they're listed.
+pub fn Pack.add_list(
+  edit self,
+  take rules: List<Rule<Outcome>>,
+  before: [Text] = [],
+  after: [Text] = [],
+) {
+  if rules.is_empty() { return }
+  for earlier in after { @order(earlier, rules[0].name) }
+  for i in 1..rules.size { @order(rules[i - 1].name, rules[i].name) }
+  for later in before { @order(rules[rules.size - 1].name, later) }
+  for rule in take rules { @additions.push(Addition { pack: @name, rule }) }
+}
+
+// Declares that one rule comes before another. Both may belong to other packs.
+pub fn Pack.order(edit self, first: Str, second: Str) {
+  @orders.push(Order { pack: @name, first, second })
 }

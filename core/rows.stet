@@ -1,7 +1,7 @@
 // A row is what a rule has become, together with its history.
 
 import ./conditions { Condition, Input }
-import ./packs { Addition }
+import ./packs { Addition, Order }
 
 pub data Row<Outcome: Owned> {
   name: Text,
@@ -13,11 +13,38 @@ pub data Row<Outcome: Owned> {
 // One thing that a pack did to a rule.
 pub data Event<Outcome: Owned> { pack: Text, change: Change<Outcome> }
 
-pub type Change<Outcome: Owned> = added(Condition, Outcome)
+pub type Change<Outcome: Owned> =
+  | added(Condition, Outcome)
+  | ordered_before(Text)
+  | ordered_after(Text)
 
 pub fn Row.matches(self, input: Input) -> Bool { @condition.matches(input) }
 
-pub fn row_for<Outcome: Owned + Copy>(addition: Addition<Outcome>) -> Row<Outcome> {
+// Makes a row for each addition, in the same order.
+pub fn build<Outcome: Owned + Copy>(
+  additions: [Addition<Outcome>],
+  orders: [Order],
+) -> List<Row<Outcome>> {
+  var order_events = events_by_rule<Outcome>(orders)
+  additions.map(addition => {
+    var row = row_for(addition)
+    if order_events.swap_remove(row.name) is some(events) { row.history.append(events) }
+    row
+  })
+}
+
+// An order is in the history of both of its rules.
+fn events_by_rule<Outcome: Owned>(orders: [Order]) -> Map<Text, List<Event<Outcome>>> {
+  var events = Map<Text, List<Event<Outcome>>>()
+  for Order { pack, first, second } in orders {
+    events.get_or_insert(first, []).push(Event { pack, change: :ordered_before(second) })
+    events.get_or_insert(second, []).push(Event { pack, change: :ordered_after(first) })
+  }
+
+  events
+}
+
+fn row_for<Outcome: Owned + Copy>(addition: Addition<Outcome>) -> Row<Outcome> {
   rule = addition.rule
   Row {
     name: rule.name,
@@ -35,6 +62,8 @@ Event<Outcome: Owned + Shown> is Shown {
   fn text(self) -> Text {
     match @change {
       :added(condition, outcome) => "{@pack} added it: {condition} -> {outcome}"
+      :ordered_before(other) => "{@pack} ordered it before {other}"
+      :ordered_after(other) => "{@pack} ordered it after {other}"
     }
   }
 }

@@ -8,9 +8,21 @@ pub fn zone_rule(name: Str, zones: [Text], outcome: Str) -> Rule<Text> {
 // A rule that matches everything. They all have one outcome, so they never conflict.
 pub fn plain_rule(name: Str) -> Rule<Text> { Rule<Text>(name, Condition.always(), "same") }
 
-pub fn pack_with(name: Str, take rule: Rule<Text>) -> Pack<Text> {
+pub fn pack_with(
+  name: Str,
+  take rule: Rule<Text>,
+  before: [Text] = [],
+  after: [Text] = [],
+) -> Pack<Text> {
   var pack = Pack<Text>(name)
-  pack.add(rule)
+  pack.add(rule, before, after)
+  pack
+}
+
+// The pack "base", with a list of plain rules.
+pub fn base_with(rule_names: [Text]) -> Pack<Text> {
+  var pack = Pack<Text>("base")
+  pack.add_list(rule_names.map(name => plain_rule(name)))
   pack
 }
 

@@ -1,0 +1,49 @@
+import rulepacks { Order, Pack, assemble }
+import ./helpers { base_with, history, names, pack_with, plain_rule }
+
+fn failure_of(packs: [Pack<Text>]) -> Text {
+  _ = assemble(packs) catch failure { return "{failure}" }
+  "no failure"
+}
+
+test "a rule goes between the rules that it names" {
+  plugin = pack_with("plugin", plain_rule("x"), before: ["c"], after: ["b"])
+  assembly = assemble([base_with(["a", "b", "c"]), plugin])
+  expect names(assembly) == "a b x c"
+  expect history(assembly, "x")[1..] == ["plugin ordered it after b", "plugin ordered it before c"]
+  expect history(assembly, "c")[1..] == ["base ordered it after b", "plugin ordered it after x"]
+}
+
+test "a list stays in order, with all of it between its anchors" {
+  var plugin = Pack<Text>("plugin")
+  plugin.add_list([plain_rule("y"), plain_rule("x")], before: ["b"], after: ["a"])
+  plugin.add_list([], before: ["a"], after: ["b"])
+  expect names(assemble([base_with(["a", "b"]), plugin])) == "a y x b"
+}
+
+test "a pack can order the rules of two others" {
+  var site = Pack<Text>("site")
+  site.order("y", "x")
+  packs = [pack_with("ann", plain_rule("x")), pack_with("bob", plain_rule("y")), site]
+  expect names(assemble(packs)) == "y x"
+}
+
+test "a loop fails, and names the pack behind each step" {
+  plugin = pack_with("plugin", plain_rule("x"), before: ["a"], after: ["b"])
+  expect failure_of([base_with(["a", "b"]), plugin])
+    == "the order loops: base puts a before b, plugin puts b before x, plugin puts x before a"
+}
+
+test "a rule that only waits for a loop isn't shown as part of it" {
+  var site = Pack<Text>("site")
+  site.order("c", "b")
+  bystander = pack_with("ann", plain_rule("x"), after: ["d"])
+  expect failure_of([base_with(["a", "b", "c", "d"]), site, bystander])
+    == "the order loops: site puts c before b, base puts b before c"
+}
+
+test "a rule can't come before itself" {
+  expect assemble([pack_with("ann", plain_rule("x"), before: ["x"])]) fails :order_loop([
+    Order { pack: "ann", first: "x", second: "x" },
+  ])
+}
