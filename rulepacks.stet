@@ -4,6 +4,7 @@
 pub module
 
 import ./core/conditions
+import ./core/drafting
 import ./core/failures
 import ./core/merging
 import ./core/ordering
@@ -29,8 +30,9 @@ pub type Assembly<Outcome: Owned> { pub readonly rows: List<Row<Outcome>> }
 pub fn assemble<Outcome: Owned + Copy + Equal>(loaded: [Pack<Outcome>]) -> Assembly<Outcome>
     fails AssemblyError {
   declared = merging.merge(loaded)
-  names = declared.additions.map(addition => addition.rule.name)
-  additions = ordering.arrange(names, declared.orders).map(at => declared.additions[at])
+  drafted = drafting.draft(declared.additions).map(at => declared.additions[at])
+  names = drafted.map(addition => addition.rule.name)
+  additions = ordering.arrange(names, declared.orders).map(at => drafted[at])
   Assembly { rows: rows.build(additions, declared.orders) }
 }
 

@@ -11,7 +11,13 @@ pub fn Rule.new(name: Str, take condition: Condition, take outcome: Outcome) -> 
   Rule { name, condition, outcome }
 }
 
-pub data Addition<Outcome: Owned> { pack: Text, rule: Rule<Outcome> }
+// `before` and `after` only say where the rule would best go. What has to hold is in the Orders.
+pub data Addition<Outcome: Owned> {
+  pack: Text,
+  rule: Rule<Outcome>,
+  before: List<Text>,
+  after: List<Text>,
+}
 
 // A pack's declaration that the rule named `first` comes before the one named `second`.
 pub data Order { pack: Text, first: Text, second: Text }
@@ -44,7 +50,9 @@ pub fn Pack.add_list(
   for earlier in after { @order(earlier, rules[0].name) }
   for i in 1..rules.size { @order(rules[i - 1].name, rules[i].name) }
   for later in before { @order(rules[rules.size - 1].name, later) }
-  for rule in take rules { @additions.push(Addition { pack: @name, rule }) }
+  for rule in take rules {
+    @additions.push(Addition { pack: @name, rule, before, after })
+  }
 }
 
 // Declares that one rule comes before another. Both may belong to other packs.

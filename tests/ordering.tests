@@ -31,7 +31,7 @@ test "a pack can order the rules of two others" {
 test "a loop fails, and names the pack behind each step" {
   plugin = pack_with("plugin", plain_rule("x"), before: ["a"], after: ["b"])
   expect failure_of([base_with(["a", "b"]), plugin])
-    == "the order loops: base puts a before b, plugin puts b before x, plugin puts x before a"
+    == "the order loops: plugin puts x before a, base puts a before b, plugin puts b before x"
 }
 
 test "a rule that only waits for a loop isn't shown as part of it" {
@@ -39,11 +39,41 @@ test "a rule that only waits for a loop isn't shown as part of it" {
   site.order("c", "b")
   bystander = pack_with("ann", plain_rule("x"), after: ["d"])
   expect failure_of([base_with(["a", "b", "c", "d"]), site, bystander])
-    == "the order loops: site puts c before b, base puts b before c"
+    == "the order loops: base puts b before c, site puts c before b"
 }
 
 test "a rule can't come before itself" {
   expect assemble([pack_with("ann", plain_rule("x"), before: ["x"])]) fails :order_loop([
     Order { pack: "ann", first: "x", second: "x" },
   ])
+}
+
+test "a rule goes right beside its anchor, whatever its pack is called" {
+  base = base_with(["a", "b", "c"])
+  pack = each("ann", "zoe")
+  expect names(assemble([base, pack_with(pack, plain_rule("x"), before: ["b"])])) == "a x b c"
+  expect names(assemble([base, pack_with(pack, plain_rule("x"), after: ["b"])])) == "a b x c"
+}
+
+test "rules with one anchor go by their packs' names, each with what's anchored to it" {
+  packs = [
+    base_with(["a", "b"]),
+    pack_with("zoe", plain_rule("z"), after: ["a"]),
+    pack_with("cat", plain_rule("x"), after: ["a"]),
+    pack_with("ann", plain_rule("y"), after: ["x"]),
+  ]
+
+  expect names(assemble(packs)) == "a x y z b"
+}
+
+test "a rule with several anchors goes past all of them" {
+  base = base_with(["a", "b", "c"])
+  expect names(assemble([base, pack_with("p", plain_rule("x"), after: ["a", "b"])])) == "a b x c"
+  expect names(assemble([base, pack_with("p", plain_rule("x"), before: ["c", "b"])])) == "a x b c"
+}
+
+test "two rules may be anchored to each other" {
+  ann = pack_with("ann", plain_rule("y"), after: ["x"])
+  bob = pack_with("bob", plain_rule("x"), before: ["y"])
+  expect names(assemble([ann, bob, base_with(["a"])])) == "a x y"
 }
