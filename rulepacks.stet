@@ -24,6 +24,7 @@ pub type AssemblyError = failures.AssemblyError
 // The condition that a field has one of these values. `and_when` adds more fields.
 pub fn when(field: Str, values: [Text]) -> Condition { Condition.always().and_when(field, values) }
 
+// `rows` has a row for every rule, even one that's switched off, in the order that they're tried.
 pub type Assembly<Outcome: Owned> { pub readonly rows: List<Row<Outcome>> }
 
 // Builds the list.
@@ -33,12 +34,21 @@ pub fn assemble<Outcome: Owned + Copy + Equal>(loaded: [Pack<Outcome>]) -> Assem
   drafted = drafting.draft(declared.additions).map(at => declared.additions[at])
   names = drafted.map(addition => addition.rule.name)
   additions = ordering.arrange(names, declared.orders).map(at => drafted[at])
-  Assembly { rows: rows.build(additions, declared.orders) }
+  Assembly { rows: rows.build(additions, declared.amendments, declared.orders) }
 }
 
 // Returns the row that decides this input, or none if no row matches it.
 pub fn Assembly.first_match(self, input: Input) -> read Row<Outcome>? {
   @rows.first_where(row => row.matches(input))
+}
+
+// Returns the plain first-match list, without the histories and the rules that are switched off.
+pub fn Assembly.rules<Outcome: Owned + Copy>(self) -> List<Rule<Outcome>> {
+  @rows.filter_map(row => if row.is_enabled {
+    Rule(row.name, row.condition, row.outcome)
+  } else {
+    none
+  })
 }
 
 // Returns the row of the rule that has this name.

@@ -2,9 +2,13 @@
 // loaded, and it puts them in order of name, so nothing after it can depend on that order.
 
 import ./failures { AssemblyError }
-import ./packs { Addition, Order, Pack }
+import ./packs { Addition, Amendment, Order, Pack }
 
-pub data Declarations<Outcome: Owned> { additions: List<Addition<Outcome>>, orders: List<Order> }
+pub data Declarations<Outcome: Owned> {
+  additions: List<Addition<Outcome>>,
+  orders: List<Order>,
+  amendments: List<Amendment<Outcome>>,
+}
 
 pub fn merge<Outcome: Owned + Copy>(loaded: [Pack<Outcome>]) -> Declarations<Outcome> {
   by_name = loaded.sorted_by(pack => pack.name)
@@ -14,7 +18,11 @@ pub fn merge<Outcome: Owned + Copy>(loaded: [Pack<Outcome>]) -> Declarations<Out
 
   additions = by_name.flat_map(pack => pack.additions)
   check_rule_names(additions)
-  Declarations { additions, orders: by_name.flat_map(pack => pack.orders) }
+  Declarations {
+    additions,
+    orders: by_name.flat_map(pack => pack.orders),
+    amendments: by_name.flat_map(pack => pack.amendments),
+  }
 }
 
 fn check_rule_names<Outcome: Owned>(additions: [Addition<Outcome>]) {

@@ -26,10 +26,16 @@ Order is Shown {
   fn text(self) -> Text { "{@pack} puts {@first} before {@second}" }
 }
 
+// Something that a pack does to the rule of this name.
+pub data Amendment<Outcome: Owned> { pack: Text, rule: Text, action: Action<Outcome> }
+
+pub type Action<Outcome: Owned> = narrow(Condition) | disable
+
 pub type Pack<Outcome: Owned> {
   pub readonly name: Text,
   internal additions: List<Addition<Outcome>> = [],
   internal orders: List<Order> = [],
+  internal amendments: List<Amendment<Outcome>> = [],
 }
 
 pub fn Pack.new(name: Str) -> Pack<Outcome> { Pack { name } }
@@ -58,4 +64,14 @@ pub fn Pack.add_list(
 // Declares that one rule comes before another. Both may belong to other packs.
 pub fn Pack.order(edit self, first: Str, second: Str) {
   @orders.push(Order { pack: @name, first, second })
+}
+
+// Limits a rule to the inputs that also match this condition.
+pub fn Pack.narrow(edit self, rule: Str, take condition: Condition) {
+  @amendments.push(Amendment { pack: @name, rule, action: :narrow(condition) })
+}
+
+// Switches a rule off. It keeps its place, so it can still be an anchor.
+pub fn Pack.disable(edit self, rule: Str) {
+  @amendments.push(Amendment { pack: @name, rule, action: :disable })
 }
