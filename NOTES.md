@@ -17,3 +17,4 @@
 ## Other rules
 - Names, fields and values are compared byte for byte, so "EU" isn't "eu".
 - Where no order is declared, a rule goes beside its first `before` anchor that exists, or else its first such `after` anchor. Rules with the same anchor, or with none, go by their packs' names and then as they were added. A rule that has to wait for another moves later. Rules that are anchored to each other go last, with those that are anchored to them.
+- An order that names a missing rule has no effect, so nothing is ordered, and no loop is made, by way of a missing rule. One by way of a rule that's switched off still counts.

@@ -9,6 +9,7 @@ import ./core/failures
 import ./core/merging
 import ./core/ordering
 import ./core/packs
+import ./core/problems
 import ./core/rows
 
 pub type Input = conditions.Input
@@ -19,22 +20,29 @@ pub type Order = packs.Order
 pub type Row<Outcome: Owned> = rows.Row<Outcome>
 pub type Event<Outcome: Owned> = rows.Event<Outcome>
 pub type Change<Outcome: Owned> = rows.Change<Outcome>
+pub type Problem = problems.Problem
 pub type AssemblyError = failures.AssemblyError
 
 // The condition that a field has one of these values. `and_when` adds more fields.
 pub fn when(field: Str, values: [Text]) -> Condition { Condition.always().and_when(field, values) }
 
 // `rows` has a row for every rule, even one that's switched off, in the order that they're tried.
-pub type Assembly<Outcome: Owned> { pub readonly rows: List<Row<Outcome>> }
+pub type Assembly<Outcome: Owned> {
+  pub readonly rows: List<Row<Outcome>>,
+  pub readonly problems: List<Problem>,
+}
 
-// Builds the list.
+// Builds the list, and reports in `problems` what the packs left unsettled.
 pub fn assemble<Outcome: Owned + Copy + Equal>(loaded: [Pack<Outcome>]) -> Assembly<Outcome>
     fails AssemblyError {
   declared = merging.merge(loaded)
   drafted = drafting.draft(declared.additions).map(at => declared.additions[at])
   names = drafted.map(addition => addition.rule.name)
   additions = ordering.arrange(names, declared.orders).map(at => drafted[at])
-  Assembly { rows: rows.build(additions, declared.amendments, declared.orders) }
+  Assembly {
+    rows: rows.build(additions, declared.amendments, declared.orders),
+    problems: problems.missing_names(names, declared.orders, declared.amendments),
+  }
 }
 
 // Returns the row that decides this input, or none if no row matches it.

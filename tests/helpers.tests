@@ -38,3 +38,7 @@ pub fn history(assembly: Assembly<Text>, name: Str) -> List<Text> {
   row = assembly.row(name) else panic("the test added this rule")
   row.history.map(event => "{event}")
 }
+
+pub fn reports(assembly: Assembly<Text>) -> List<Text> {
+  assembly.problems.map(problem => "{problem}")
+}
