@@ -41,7 +41,8 @@ pub fn assemble<Outcome: Owned + Copy + Equal>(loaded: [Pack<Outcome>]) -> Assem
   additions = ordering.arrange(names, declared.orders).map(at => drafted[at])
   Assembly {
     rows: rows.build(additions, declared.amendments, declared.orders),
-    problems: problems.missing_names(names, declared.orders, declared.amendments),
+    problems: problems.missing_names(names, declared.orders, declared.amendments)
+      + problems.rivalries(names, declared.amendments),
   }
 }
 

@@ -29,7 +29,11 @@ Order is Shown {
 // Something that a pack does to the rule of this name.
 pub data Amendment<Outcome: Owned> { pack: Text, rule: Text, action: Action<Outcome> }
 
-pub type Action<Outcome: Owned> = narrow(Condition) | disable
+pub type Action<Outcome: Owned> =
+  | replace(Condition, Outcome)
+  | prefer(pack: Text)
+  | narrow(Condition)
+  | disable
 
 pub type Pack<Outcome: Owned> {
   pub readonly name: Text,
@@ -64,6 +68,19 @@ pub fn Pack.add_list(
 // Declares that one rule comes before another. Both may belong to other packs.
 pub fn Pack.order(edit self, first: Str, second: Str) {
   @orders.push(Order { pack: @name, first, second })
+}
+
+// Gives the rule of the same name this condition and outcome. It keeps its place, and every pack's
+// narrowings still apply to it.
+pub fn Pack.replace(edit self, take rule: Rule<Outcome>) {
+  Rule { name, condition, outcome } = take rule
+  @amendments.push(Amendment { pack: @name, rule: name, action: :replace(condition, outcome) })
+}
+
+// Settles rival replacements of a rule in favor of one pack. It does nothing unless that pack is
+// loaded and replaces the rule.
+pub fn Pack.prefer(edit self, rule: Str, pack: Str) {
+  @amendments.push(Amendment { pack: @name, rule, action: :prefer(pack) })
 }
 
 // Limits a rule to the inputs that also match this condition.

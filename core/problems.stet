@@ -1,12 +1,15 @@
 // What the packs left unsettled. None of these stops a list from being assembled.
 
 import ./packs { Amendment, Order }
+import ./replacing
 
 pub type Problem =
   // A pack ordered `rule` before or after `anchor`, which no pack adds.
   | missing_anchor(pack: Text, rule: Text, anchor: Text)
   // A pack amended a rule that no pack adds.
   | missing_target(pack: Text, rule: Text)
+  // These packs replace the rule in different ways, so it stays as it was added.
+  | rival_replacements(rule: Text, packs: List<Text>)
 
 Problem is Shown {
   fn text(self) -> Text {
@@ -14,6 +17,7 @@ Problem is Shown {
       :missing_anchor(pack, rule, anchor) =>
         "{pack} orders {rule} against {anchor}, which no pack adds"
       :missing_target(pack, rule) => "{pack} amends {rule}, which no pack adds"
+      :rival_replacements(rule, packs) => "{rule} has rival replacements from {packs.join(", ")}"
     }
   }
 }
@@ -36,4 +40,16 @@ pub fn missing_names<Outcome: Owned>(
   }
 
   found.into_list()
+}
+
+// Reports each of these rules whose replacements disagree.
+pub fn rivalries<Outcome: Owned + Copy + Equal>(
+  names: [Text],
+  amendments: [Amendment<Outcome>],
+) -> List<Problem> {
+  amendments_of = amendments.group_by(amendment => amendment.rule)
+  names.filter_map(name => {
+    :rivals(packs) = replacing.ruling_on(try amendments_of.get(name)) else return none
+    Problem.rival_replacements(name, packs)
+  })
 }

@@ -2,6 +2,7 @@
 
 import ./conditions { Condition, Input }
 import ./packs { Addition, Amendment, Order }
+import ./replacing { Ruling }
 
 pub data Row<Outcome: Owned> {
   name: Text,
@@ -16,6 +17,10 @@ pub data Event<Outcome: Owned> { pack: Text, change: Change<Outcome> }
 
 pub type Change<Outcome: Owned> =
   | added(Condition, Outcome)
+  | replaced(Condition, Outcome)
+  // The replacement had a rival, and wasn't applied.
+  | replacement_set_aside(Condition, Outcome)
+  | preferred(pack: Text)
   | narrowed(Condition)
   | disabled
   | ordered_before(Text)
@@ -24,7 +29,7 @@ pub type Change<Outcome: Owned> =
 pub fn Row.matches(self, input: Input) -> Bool { @is_enabled and @condition.matches(input) }
 
 // Makes a row for each addition, in the same order.
-pub fn build<Outcome: Owned + Copy>(
+pub fn build<Outcome: Owned + Copy + Equal>(
   additions: [Addition<Outcome>],
   amendments: [Amendment<Outcome>],
   orders: [Order],
@@ -49,33 +54,62 @@ fn events_by_rule<Outcome: Owned>(orders: [Order]) -> Map<Text, List<Event<Outco
   events
 }
 
-fn row_for<Outcome: Owned + Copy>(
+fn row_for<Outcome: Owned + Copy + Equal>(
   addition: Addition<Outcome>,
   amendments: [Amendment<Outcome>],
 ) -> Row<Outcome> {
-  rule = addition.rule
-  var row = Row {
-    name: rule.name,
-    condition: rule.condition,
+  ruling = replacing.ruling_on(amendments)
+  rule = if ruling is :replaced(replacement, _) { replacement } else { addition.rule }
+  Row {
+    name: addition.rule.name,
+    condition: narrowed(rule.condition, amendments),
     outcome: rule.outcome,
-    is_enabled: true,
-    history: [Event { pack: addition.pack, change: :added(rule.condition, rule.outcome) }],
+    is_enabled: not amendments.any(amendment => amendment.action is :disable),
+    history: history_of(addition, amendments, ruling),
+  }
+}
+
+fn narrowed<Outcome: Owned>(original: Condition, amendments: [Amendment<Outcome>]) -> Condition {
+  var condition = copy original
+  for amendment in amendments {
+    if amendment.action is :narrow(limit) { condition = condition.intersection(limit) }
   }
 
-  for Amendment { pack, action, .. } in amendments {
-    match action {
-      :narrow(condition) => {
-        row.condition = row.condition.intersection(condition)
-        row.history.push(Event { pack, change: :narrowed(condition) })
-      }
-      :disable => {
-        row.is_enabled = false
-        row.history.push(Event { pack, change: :disabled })
-      }
+  condition
+}
+
+// Narrowings are listed after the replacements, since they apply to whichever version stands.
+fn history_of<Outcome: Owned + Copy>(
+  addition: Addition<Outcome>,
+  amendments: [Amendment<Outcome>],
+  ruling: Ruling<Outcome>,
+) -> List<Event<Outcome>> {
+  added = Event {
+    pack: addition.pack,
+    change: :added(addition.rule.condition, addition.rule.outcome),
+  }
+
+  in_order = amendments.sorted_by(amendment => amendment.action is :narrow(_) | :disable)
+  [added] + in_order.map(amendment => Event {
+    pack: amendment.pack,
+    change: change_for(amendment, ruling),
+  })
+}
+
+fn change_for<Outcome: Owned + Copy>(
+  amendment: Amendment<Outcome>,
+  ruling: Ruling<Outcome>,
+) -> Change<Outcome> {
+  match amendment.action {
+    :replace(condition, outcome) => if ruling is :replaced(_, packs) and packs.has(amendment.pack) {
+      :replaced(condition, outcome)
+    } else {
+      :replacement_set_aside(condition, outcome)
     }
+    :prefer(pack) => :preferred(pack)
+    :narrow(condition) => :narrowed(condition)
+    :disable => :disabled
   }
-
-  row
 }
 
 Row<Outcome: Owned + Shown> is Shown {
@@ -88,6 +122,10 @@ Event<Outcome: Owned + Shown> is Shown {
   fn text(self) -> Text {
     match @change {
       :added(condition, outcome) => "{@pack} added it: {condition} -> {outcome}"
+      :replaced(condition, outcome) => "{@pack} replaced it: {condition} -> {outcome}"
+      :replacement_set_aside(condition, outcome) =>
+        "{@pack}'s replacement was set aside: {condition} -> {outcome}"
+      :preferred(other) => "{@pack} preferred {other}'s replacement"
       :narrowed(condition) => "{@pack} narrowed it: {condition}"
       :disabled => "{@pack} switched it off"
       :ordered_before(other) => "{@pack} ordered it before {other}"

@@ -1,0 +1,94 @@
+import rulepacks { Condition, Pack, Rule, assemble, when }
+import ./helpers { base_with, history, names, outcome_for, pack_with, reports, zone_rule }
+
+fn base() -> Pack<Text> { pack_with("base", zone_rule("near", ["eu"], "van")) }
+
+fn replacing(name: Str, outcome: Str) -> Pack<Text> {
+  var pack = Pack<Text>(name)
+  pack.replace(zone_rule("near", ["eu", "uk"], outcome))
+  pack
+}
+
+fn preferring(name: Str, other: Str) -> Pack<Text> {
+  var pack = Pack<Text>(name)
+  pack.prefer("near", other)
+  pack
+}
+
+test "a replacement takes the rule's place" {
+  assembly = assemble([base_with(["a", "near", "c"]), replacing("ann", "rail")])
+  expect names(assembly) == "a near c" and assembly.problems.is_empty()
+  expect "{assembly.rows[1]}" == "near: zone in [eu, uk] -> rail"
+}
+
+test "a replacement doesn't undo a narrowing, or switch a rule back on" {
+  var ann = Pack<Text>("ann")
+  ann.narrow("near", when("zone", ["uk"]))
+  assembly = assemble([base(), ann, replacing("bob", "rail")])
+  expect outcome_for(assembly, "uk") == "rail" and outcome_for(assembly, "eu") is none
+  expect history(assembly, "near")[1..]
+    == ["bob replaced it: zone in [eu, uk] -> rail", "ann narrowed it: zone in [uk]"]
+
+  ann.disable("near")
+  expect assemble([base(), ann, replacing("bob", "rail")]).rules().is_empty()
+}
+
+test "rival replacements are reported, and neither applies" {
+  assembly = assemble([replacing("bob", "bike"), base(), replacing("ann", "rail")])
+  expect reports(assembly) == ["near has rival replacements from ann, bob"]
+  expect outcome_for(assembly, "eu") == "van"
+  expect history(assembly, "near")[1..] == [
+    "ann's replacement was set aside: zone in [eu, uk] -> rail",
+    "bob's replacement was set aside: zone in [eu, uk] -> bike",
+  ]
+}
+
+test "replacements that agree aren't rivals" {
+  var bob = Pack<Text>("bob")
+  bob.replace(zone_rule("near", ["uk", "eu"], "rail"))
+  assembly = assemble([base(), replacing("ann", "rail"), bob])
+  expect assembly.problems.is_empty() and outcome_for(assembly, "eu") == "rail"
+}
+
+test "a pack can be its own rival" {
+  var ann = replacing("ann", "rail")
+  ann.replace(zone_rule("near", ["eu"], "rail"))
+  expect assemble([base(), ann]).problems == [:rival_replacements("near", ["ann"])]
+}
+
+test "a preference settles the rivalry" {
+  assembly = assemble([
+    base(),
+    replacing("ann", "rail"),
+    replacing("bob", "bike"),
+    preferring("site", "bob"),
+  ])
+  expect assembly.problems.is_empty() and outcome_for(assembly, "eu") == "bike"
+  expect history(assembly, "near")[1..] == [
+    "ann's replacement was set aside: zone in [eu, uk] -> rail",
+    "bob replaced it: zone in [eu, uk] -> bike",
+    "site preferred bob's replacement",
+  ]
+}
+
+test "preferences that disagree, or that name no rival, settle nothing" {
+  rivals: List<Pack<Text>> = [base(), replacing("ann", "rail"), replacing("bob", "bike")]
+  expect assemble(rivals + [preferring("x", "ann"), preferring("y", "bob")]).problems
+    == [:rival_replacements("near", ["ann", "bob"])]
+  expect assemble(rivals + [preferring("x", "absent")]).problems
+    == [:rival_replacements("near", ["ann", "bob"])]
+}
+
+test "replacing a missing rule doesn't add it" {
+  assembly = assemble([replacing("ann", "rail"), replacing("bob", "bike")])
+  expect assembly.rows.is_empty()
+  expect assembly.problems == [:missing_target("ann", "near"), :missing_target("bob", "near")]
+}
+
+test "a lone replacement applies even if its outcome doesn't equal itself" {
+  var pack = Pack<F64>("base")
+  pack.add(Rule("rate", Condition.always(), 1.0))
+  pack.replace(Rule("rate", Condition.always(), 0.0 / 0.0))
+  assembly = assemble([pack])
+  expect assembly.problems.is_empty() and assembly.rows[0].outcome.is_nan()
+}
