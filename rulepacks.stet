@@ -8,6 +8,7 @@ import ./core/drafting
 import ./core/failures
 import ./core/merging
 import ./core/ordering
+import ./core/overlaps
 import ./core/packs
 import ./core/problems
 import ./core/rows
@@ -39,11 +40,12 @@ pub fn assemble<Outcome: Owned + Copy + Equal>(loaded: [Pack<Outcome>]) -> Assem
   drafted = drafting.draft(declared.additions).map(at => declared.additions[at])
   names = drafted.map(addition => addition.rule.name)
   additions = ordering.arrange(names, declared.orders).map(at => drafted[at])
-  Assembly {
-    rows: rows.build(additions, declared.amendments, declared.orders),
-    problems: problems.missing_names(names, declared.orders, declared.amendments)
-      + problems.rivalries(names, declared.amendments),
-  }
+  built = rows.build(additions, declared.amendments, declared.orders)
+  found = problems.missing_names(names, declared.orders, declared.amendments)
+    + problems.rivalries(names, declared.amendments)
+    + overlaps.unordered_overlaps(built, declared.orders)
+
+  Assembly { rows: built, problems: found }
 }
 
 // Returns the row that decides this input, or none if no row matches it.

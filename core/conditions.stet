@@ -64,6 +64,26 @@ fn has_one_of(input: Input, field: Str, values: Set<Text>) -> Bool {
   input.get(field) is some(value) and values.has(value)
 }
 
+// Returns an input that matches both conditions, or none if there's no such input.
+pub fn Condition.shared_input(self, other: Condition) -> Input? {
+  // Most pairs are apart, and this finds that out without building their intersection.
+  is_apart = @allowed.any(
+    (field, own) => other.allowed.get(field) is some(theirs) and not own.has_any(theirs)
+  )
+  if is_apart { none } else { @intersection(other).example() }
+}
+
+// Returns an input that matches, or none if some field has no allowed value.
+pub fn Condition.example(self) -> Input? {
+  var input = Input()
+  for field, values in @allowed {
+    if values.is_empty() { return none }
+    input[field] = values.key_at(0)
+  }
+
+  input
+}
+
 // The fields that this condition names, and the values that it allows for each.
 pub fn Condition.fields(self) -> read Map<Text, Set<Text>> { @allowed }
 

@@ -28,3 +28,13 @@ test "a condition can be printed, or read field by field" {
   expect "{Condition.always()}" == "always"
   expect condition.fields().get("zone") == Set<Text>.of(["eu", "uk"])
 }
+
+test "two conditions share an input unless some field has no value that suits both" {
+  eu = when("zone", ["uk", "eu"])
+  expect eu.shared_input(when("size", ["small"]).and_when("zone", ["eu", "us"]))
+    == Map<Text, Text>.of_pairs([("zone", "eu"), ("size", "small")])
+
+  expect eu.shared_input(when("zone", ["us"])) is none
+  expect eu.shared_input(when("size", [])) is none and when("size", []).shared_input(eu) is none
+  expect Condition.always().shared_input(Condition.always()) == Input()
+}

@@ -1,5 +1,6 @@
 // What the packs left unsettled. None of these stops a list from being assembled.
 
+import ./conditions { Input }
 import ./packs { Amendment, Order }
 import ./replacing
 
@@ -10,6 +11,9 @@ pub type Problem =
   | missing_target(pack: Text, rule: Text)
   // These packs replace the rule in different ways, so it stays as it was added.
   | rival_replacements(rule: Text, packs: List<Text>)
+  // Both rules match the example, with different outcomes. `first` is ahead in the list, though no
+  // pack declared that.
+  | unordered_overlap(first: Text, second: Text, example: Input)
 
 Problem is Shown {
   fn text(self) -> Text {
@@ -18,6 +22,10 @@ Problem is Shown {
         "{pack} orders {rule} against {anchor}, which no pack adds"
       :missing_target(pack, rule) => "{pack} amends {rule}, which no pack adds"
       :rival_replacements(rule, packs) => "{rule} has rival replacements from {packs.join(", ")}"
+      :unordered_overlap(first, second, example) => {
+        fields = example.map((field, value) => "{field}={value}").join(", ")
+        "{first} and {second} disagree on [{fields}], and no pack orders them"
+      }
     }
   }
 }
@@ -29,17 +37,17 @@ pub fn missing_names<Outcome: Owned>(
   amendments: [Amendment<Outcome>],
 ) -> List<Problem> {
   known = Set.of(names)
-  var found = Set<Problem>()
+  var found = List<Problem>()
   for Order { pack, first, second } in orders {
-    if not known.has(first) { found.add(:missing_anchor(pack, second, first)) }
-    if not known.has(second) { found.add(:missing_anchor(pack, first, second)) }
+    if not known.has(first) { found.push_unique(:missing_anchor(pack, second, first)) }
+    if not known.has(second) { found.push_unique(:missing_anchor(pack, first, second)) }
   }
 
   for Amendment { pack, rule, .. } in amendments {
-    if not known.has(rule) { found.add(:missing_target(pack, rule)) }
+    if not known.has(rule) { found.push_unique(:missing_target(pack, rule)) }
   }
 
-  found.into_list()
+  found
 }
 
 // Reports each of these rules whose replacements disagree.
