@@ -22,6 +22,7 @@ pub type Row<Outcome: Owned> = rows.Row<Outcome>
 pub type Event<Outcome: Owned> = rows.Event<Outcome>
 pub type Change<Outcome: Owned> = rows.Change<Outcome>
 pub type Problem = problems.Problem
+pub type Unsettled = problems.Unsettled
 pub type AssemblyError = failures.AssemblyError
 
 // The condition that a field has one of these values. `and_when` adds more fields.
@@ -46,6 +47,12 @@ pub fn assemble<Outcome: Owned + Copy + Equal>(loaded: [Pack<Outcome>]) -> Assem
     + overlaps.unordered_overlaps(built, declared.orders)
 
   Assembly { rows: built, problems: found }
+}
+
+// Returns the assembly if it has no problems, and otherwise fails with all of them.
+pub fn Assembly.settled(take self) -> Assembly<Outcome> fails Unsettled {
+  if not @problems.is_empty() { fail Unsettled { problems: @problems } }
+  self
 }
 
 // Returns the row that decides this input, or none if no row matches it.

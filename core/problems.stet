@@ -30,6 +30,13 @@ Problem is Shown {
   }
 }
 
+// The failure for a caller who won't use a list while it has problems.
+pub data Unsettled { problems: List<Problem> }
+
+Unsettled is Shown {
+  fn text(self) -> Text { @problems.map(problem => "{problem}").join("; ") }
+}
+
 // Reports each name that a pack uses and no pack adds.
 pub fn missing_names<Outcome: Owned>(
   names: [Text],
