@@ -1,0 +1,133 @@
+// A slow, plain model of a set of packs. It calls nothing in the package: it finds chains by
+// closing the orders under transitivity, and overlaps by trying every input.
+
+// The allowed values of each field. A field may be listed twice.
+pub type Limits = List<(Text, List<Text>)>
+pub data Version { limits: Limits, outcome: Int }
+
+pub type Deed =
+  | add(versions: List<(Text, Version)>, before: List<Text>, after: List<Text>)
+  | order(Text, Text)
+  | replace(Text, Version)
+  | prefer(Text, Text)
+  | narrow(Text, Limits)
+  | disable(Text)
+
+pub data World { deeds: List<(Text, Deed)> }
+
+// Conditions only name the values a, b and c, so these stand for all inputs.
+pub fn all_inputs() -> List<Map<Text, Text>> {
+  var inputs = List<Map<Text, Text>>()
+  for x in ["a", "b", "c", "other", "absent"] {
+    for y in ["a", "b", "c", "other", "absent"] {
+      inputs.push(Map<Text, Text>.of_pairs([("x", x), ("y", y)]).filter((_, v) => v != "absent"))
+    }
+  }
+
+  inputs
+}
+
+pub fn World.added(self) -> Map<Text, Version> {
+  var added = Map<Text, Version>()
+  for (_, deed) in @deeds {
+    if deed is :add(versions, _, _) {
+      for (name, version) in versions { added[name] = version }
+    }
+  }
+
+  added
+}
+
+// Each declared order, as its pack, its first rule and its second.
+pub fn World.orders(self) -> List<(Text, Text, Text)> {
+  var orders = List<(Text, Text, Text)>()
+  for (pack, deed) in @deeds {
+    if deed is :order(first, second) { orders.push((pack, first, second)) }
+    if deed is :add(versions, before, after) {
+      for i in 1..versions.size { orders.push((pack, versions[i - 1].0, versions[i].0)) }
+      for name in after { orders.push((pack, name, versions[0].0)) }
+      for name in before { orders.push((pack, versions[versions.size - 1].0, name)) }
+    }
+  }
+
+  orders
+}
+
+// Each pair of rules that a chain of orders leads between.
+pub fn World.chains(self) -> Set<(Text, Text)> {
+  names = @added().keys()
+  var chains = Set<(Text, Text)>()
+  for (_, a, b) in @orders() {
+    if names.has(a) and names.has(b) { chains.add((a, b)) }
+  }
+
+  for via in names {
+    for a in names {
+      for b in names {
+        if chains.has((a, via)) and chains.has((via, b)) { chains.add((a, b)) }
+      }
+    }
+  }
+
+  chains
+}
+
+// The replacements of a rule that are still in the running, with their packs.
+pub fn World.replacements(self, name: Str) -> List<(Text, Version)> {
+  var all = List<(Text, Version)>()
+  for (pack, deed) in @deeds {
+    if deed is :replace(target, version) and target == name { all.push((pack, version)) }
+  }
+
+  preferred = all.filter(((pack, _)) => @deeds.any(((_, deed)) => deed == :prefer(name, pack)))
+  if preferred.is_empty() { all } else { preferred }
+}
+
+pub fn World.has_rivals(self, name: Str) -> Bool {
+  all = @replacements(name)
+  all.any(((_, a)) => all.any(((_, b)) => a.outcome != b.outcome or allowed(a) != allowed(b)))
+}
+
+// For each field, the values that pass, or none if the field isn't named.
+fn allowed(version: Version) -> List<List<Str>?> {
+  ["x", "y"].map(field => {
+    lists = version.limits.filter(limit => limit.0 == field)
+    if lists.is_empty() { return none }
+    some(["a", "b", "c"].filter(value => lists.all(limit => limit.1.has(value))))
+  })
+}
+
+// The outcome that a rule gives an input, or none if it doesn't match.
+pub fn World.outcome(self, name: Str, input: Map<Text, Text>) -> Int? {
+  replacements = @replacements(name)
+  version = if replacements.is_empty() or @has_rivals(name) {
+    @added()[name]
+  } else {
+    replacements[0].1
+  }
+
+  for (_, deed) in @deeds {
+    if deed == :disable(name) { return none }
+    if deed is :narrow(target, limits) and target == name and not passes(limits, input) {
+      return none
+    }
+  }
+
+  if passes(version.limits, input) { version.outcome } else { none }
+}
+
+fn passes(limits: Limits, input: Map<Text, Text>) -> Bool {
+  limits.all(((field, values)) => values.any(value => input.get(field) == value))
+}
+
+pub fn World.disagree_on(self, a: Str, b: Str, input: Map<Text, Text>) -> Bool {
+  @outcome(a, input) is some(first) and @outcome(b, input) is some(second) and first != second
+}
+
+// Each amendment, as its pack and its rule.
+pub fn World.amendments(self) -> List<(Text, Text)> {
+  @deeds.filter_map(((pack, deed)) => match deed {
+    :replace(name, _) | :prefer(name, _) | :narrow(name, _) | :disable(name) => some((pack, name))
+    :add(_, _, _) | :order(_, _) => none
+  })
+}

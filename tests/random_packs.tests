@@ -1,0 +1,211 @@
+// Compares the package with the model, on small random sets of packs.
+
+import random { Rng }
+import rulepacks { Assembly, Condition, Order, Pack, Problem, Rule, assemble }
+import ./model { Deed, Limits, Version, World, all_inputs }
+
+const pack_names: List<Text> = ["p", "q", "r", "s"]
+const rule_names: List<Text> = ["k", "l", "m", "n", "o", "t", "u", "v"]
+
+test "random packs assemble as the model says" (seed: u32) { _ = check_world(seed) }
+
+test "the random packs reach every kind of result" {
+  set_time_limit(120s)
+  var seen = Map<Text, Int>()
+  for seed in 0..400 {
+    for kind in check_world(u32(seed)) { seen.increment(kind) }
+  }
+
+  for kind in ["loop", "list", "anchor", "target", "rivals", "overlap"] {
+    expect (seen.get(kind) else 0) >= 20
+  }
+}
+
+// Returns the kinds of result that it met.
+fn check_world(seed: u32) -> Set<Text> {
+  var rng = random.new(seed)
+  world = random_world(edit rng)
+  packs = packs_of(world)
+  var shuffled = copy packs
+  rng.shuffle(edit shuffled)
+  expect printed(shuffled) == printed(packs)
+
+  assembly = assemble(shuffled) catch :order_loop(steps) {
+    check_loop(world, steps)
+    return Set<Text>.of(["loop"])
+  }
+
+  check_rows(world, assembly)
+  check_problems(world, assembly)
+  Set.of(assembly.problems.map(problem => kind_of(problem)) + ["list"])
+}
+
+fn kind_of(problem: Problem) -> Text {
+  match problem {
+    :missing_anchor(_, _, _) => "anchor"
+    :missing_target(_, _) => "target"
+    :rival_replacements(_, _) => "rivals"
+    :unordered_overlap(_, _, _) => "overlap"
+  }
+}
+
+// Everything that a caller can see, including the order of fields and values.
+fn printed(packs: [Pack<Int>]) -> Text {
+  assembly = assemble(packs) catch failure { return "{failure}" }
+  "{assembly.rows.map(row => "{row} {row.history}")} {assembly.problems}"
+}
+
+fn check_loop(world: World, steps: [Order]) {
+  expect not steps.is_empty()
+  for i, step in steps {
+    expect world.orders().has((step.pack, step.first, step.second))
+    expect world.added().has(step.first) and step.second == steps[(i + 1) % steps.size].first
+  }
+}
+
+fn check_rows(world: World, assembly: Assembly<Int>) {
+  names = assembly.rows.map(row => row.name)
+  expect names.sorted() == world.added().keys().sorted()
+  for (a, b) in world.chains() { expect (names.find(a) else 99) < (names.find(b) else -1) }
+
+  for input in all_inputs() {
+    outcomes = names.map(name => world.outcome(name, input))
+    expect assembly.rows.map(row => if row.matches(input) { some(row.outcome) } else { none })
+      == outcomes
+
+    expected = outcomes.filter_map(outcome => outcome).first()
+    expect assembly.first_match(input)?.outcome == expected
+    expect assembly.rules().first_where(rule => rule.condition.matches(input))?.outcome == expected
+  }
+
+  for row in assembly.rows {
+    authors = world.amendments().filter(((_, name)) => name == row.name).map(((pack, _)) => pack)
+      + world.orders()
+        .filter(order => order.1 == row.name or order.2 == row.name)
+        .map(order => order.0)
+
+    expect row.history[0].change is :added(_, _)
+    expect row.history[1..].map(event => event.pack).sorted() == authors.sorted()
+  }
+}
+
+fn check_problems(world: World, assembly: Assembly<Int>) {
+  added = world.added()
+  var expected = List<Problem>()
+  for (pack, a, b) in world.orders() {
+    if not added.has(a) { expected.push_unique(:missing_anchor(pack, b, a)) }
+    if not added.has(b) { expected.push_unique(:missing_anchor(pack, a, b)) }
+  }
+
+  for (pack, name) in world.amendments() {
+    if not added.has(name) { expected.push_unique(:missing_target(pack, name)) }
+  }
+
+  for name in added.keys().filter(name => world.has_rivals(name)) {
+    packs = Set.of(world.replacements(name).map(((pack, _)) => pack)).keys().sorted()
+    expected.push(:rival_replacements(name, packs))
+  }
+
+  expect expected.all(problem => assembly.problems.has(problem))
+
+  var reported = List<(Text, Text)>()
+  for problem in assembly.problems {
+    if problem is :unordered_overlap(a, b, example) {
+      expect world.disagree_on(a, b, example)
+      reported.push((a, b))
+    }
+  }
+
+  expect assembly.problems.size == expected.size + reported.size
+  expect reported == overlaps_in(world, assembly.rows.map(row => row.name))
+}
+
+fn overlaps_in(world: World, names: [Text]) -> List<(Text, Text)> {
+  chains = world.chains()
+  inputs = all_inputs()
+  var pairs = List<(Text, Text)>()
+  for i, a in names {
+    for b in names[i + 1..] {
+      if not chains.has((a, b)) and inputs.any(input => world.disagree_on(a, b, input)) {
+        pairs.push((a, b))
+      }
+    }
+  }
+
+  pairs
+}
+
+fn packs_of(world: World) -> List<Pack<Int>> {
+  pack_names.map(name => {
+    var pack = Pack<Int>(name)
+    for (author, deed) in world.deeds {
+      if author == name { declare(edit pack, deed) }
+    }
+
+    pack
+  })
+}
+
+fn declare(edit pack: Pack<Int>, deed: Deed) {
+  match deed {
+    :add(versions, before, after) =>
+      pack.add_list(versions.map(((name, version)) => rule_of(name, version)), before, after)
+    :order(first, second) => pack.order(first, second)
+    :replace(name, version) => pack.replace(rule_of(name, version))
+    :prefer(name, other) => pack.prefer(name, other)
+    :narrow(name, limits) => pack.narrow(name, condition_of(limits))
+    :disable(name) => pack.disable(name)
+  }
+}
+
+fn rule_of(name: Str, version: Version) -> Rule<Int> {
+  Rule(name, condition_of(version.limits), version.outcome)
+}
+
+fn condition_of(limits: Limits) -> Condition {
+  var condition = Condition.always()
+  for (field, values) in limits { condition = condition.and_when(field, values) }
+  condition
+}
+
+// No name is added twice, since that fails at once. tests/adding.tests has those cases.
+fn random_world(edit rng: Rng) -> World {
+  var unused = copy rule_names, deeds = List<(Text, Deed)>()
+  rng.shuffle(edit unused)
+  for _ in 0..rng.below(24) {
+    // Half of the amendments go to one rule, so that they often meet.
+    target = if rng.below(2) == 0 { rule_names[0] } else { pick(edit rng, rule_names) }
+    deed: Deed = match rng.below(10) {
+      0..=3 if not unused.is_empty() => {
+        names = unused.split_off(max(unused.size - 1 - rng.below(3), 0))
+        versions = names.map(name => (name, random_version(edit rng)))
+        :add(versions, random_anchors(edit rng), random_anchors(edit rng))
+      }
+      4 => :order(pick(edit rng, rule_names), pick(edit rng, rule_names))
+      5 => :prefer(target, pick(edit rng, pack_names))
+      6 => :narrow(target, random_limits(edit rng))
+      7 => :disable(target)
+      else => :replace(target, random_version(edit rng))
+    }
+
+    deeds.push((pick(edit rng, pack_names), deed))
+  }
+
+  World { deeds }
+}
+
+fn random_anchors(edit rng: Rng) -> List<Text> { rule_names.filter(_ => rng.below(20) == 0) }
+
+fn random_version(edit rng: Rng) -> Version {
+  Version { limits: random_limits(edit rng), outcome: rng.below(3) }
+}
+
+fn random_limits(edit rng: Rng) -> Limits {
+  List.filled_by(rng.below(3), _ => {
+    var values: List<Text> = ["a", "b", "c"]
+    rng.shuffle(edit values)
+    (pick(edit rng, ["x", "y"]), values.filter(_ => rng.below(3) > 0))
+  })
+}
+
+fn pick(edit rng: Rng, choices: [Text]) -> Text { choices[rng.below(choices.size)] }
