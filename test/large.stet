@@ -1,0 +1,77 @@
+// Assembles large sets of packs in the shapes that cost the most, and checks each answer.
+
+import rulepacks { Assembly, Pack, Rule, assemble, when }
+
+const rule_count = 10_000
+
+fn rule(n: Int) -> Rule<Int> {
+  Rule("r{n}", when("method", ["get", "put"]).and_when("path", ["/{n}"]), n)
+}
+
+fn one_list() -> Pack<Int> {
+  var pack = Pack<Int>("base")
+  pack.add_list(List.filled_by(rule_count, n => rule(n)))
+  pack
+}
+
+// Makes a pack for each number.
+fn packs_by(declare: fn(edit Pack<Int>, Int)) -> List<Pack<Int>> {
+  List.filled_by(rule_count, n => {
+    var pack = Pack<Int>("p{n.zero_pad(6)}")
+    declare(edit pack, n)
+    pack
+  })
+}
+
+fn is_descending(assembly: Assembly<Int>) -> Bool {
+  assembly.rows.map(row => row.outcome) == List.filled_by(rule_count, n => rule_count - 1 - n)
+}
+
+fn check<E>(shape: Str, is_right: fn() -> Bool fails E) {
+  start = Clock.monotonic()
+  if not is_right() { panic("wrong answer for {shape}") }
+  Console.print("{shape}: {(Clock.monotonic() - start).ms()} ms")
+}
+
+fn main() {
+  check("one list", () => assemble([one_list()]).settled().rows.size == rule_count)
+
+  check("no orders", () => {
+    assemble(packs_by((edit pack, n) => pack.add(rule(n)))).settled().rows.size == rule_count
+  })
+
+  check("each anchored to the last", () => {
+    is_descending(assemble(packs_by((edit pack, n) => pack.add(rule(n), before: ["r{n - 1}"]))))
+  })
+
+  check("ordered against the draft", () => {
+    is_descending(assemble(packs_by((edit pack, n) => {
+      pack.add(rule(n))
+      pack.order("r{n}", "r{n - 1}")
+    })))
+  })
+
+  check("every anchor missing", () => {
+    var pack = Pack<Int>("base")
+    pack.add(rule(0), before: List.filled_by(rule_count, n => "gone{n}"))
+    assemble([pack]).problems.size == rule_count
+  })
+
+  check("one rule replaced by all", () => {
+    packs = packs_by((edit pack, _) => pack.replace(rule(0))) + [one_list()]
+    assemble(packs).settled().rows[0].history.size == rule_count + 2
+  })
+
+  check("one loop", () => {
+    var pack = one_list()
+    pack.order("r{rule_count - 1}", "r0")
+    _ = assemble([pack]) catch :order_loop(steps) { return steps.size == rule_count }
+    false
+  })
+
+  check("1,000 rules that all overlap", () => {
+    var pack = Pack<Int>("base")
+    for n in 0..1000 { pack.add(Rule("r{n}", when("method", ["get"]), n)) }
+    assemble([pack]).problems.size == 1000 * 999 / 2
+  })
+}
