@@ -11,11 +11,7 @@ pub data Declarations<Outcome: Owned> {
 }
 
 pub fn merge<Outcome: Owned + Copy>(loaded: [Pack<Outcome>]) -> Declarations<Outcome> {
-  by_name = loaded.sorted_by(pack => pack.name)
-  for i in 1..by_name.size {
-    if by_name[i - 1].name == by_name[i].name { fail AssemblyError.duplicate_pack(by_name[i].name) }
-  }
-
+  by_name = in_name_order(loaded)
   additions = by_name.flat_map(pack => pack.additions)
   check_rule_names(additions)
   Declarations {
@@ -23,6 +19,24 @@ pub fn merge<Outcome: Owned + Copy>(loaded: [Pack<Outcome>]) -> Declarations<Out
     orders: by_name.flat_map(pack => pack.orders),
     amendments: by_name.flat_map(pack => pack.amendments),
   }
+}
+
+pub fn in_name_order<Outcome: Owned + Copy>(loaded: [Pack<Outcome>]) -> List<Pack<Outcome>> {
+  claim succeeds == loaded.all_distinct(pack => pack.name)
+  claim succeeds or fails :duplicate_pack(_)
+  claim if succeeds {
+    is_permutation(result, loaded) and result.strictly_sorted((a, b) => a.name < b.name)
+  }
+
+  by_name = loaded.sorted_by(pack => pack.name)
+  proof permutation_distinct(by_name, loaded, pack => pack.name)
+  for i in 1..by_name.size {
+    invariant by_name.first_items(i).strictly_sorted((a, b) => a.name < b.name)
+
+    if by_name[i - 1].name == by_name[i].name { fail AssemblyError.duplicate_pack(by_name[i].name) }
+  }
+
+  by_name
 }
 
 fn check_rule_names<Outcome: Owned>(additions: [Addition<Outcome>]) {

@@ -2,16 +2,40 @@
 
 import ./failures { AssemblyError }
 import ./packs { Order }
+import ./terms { are_distinct, declares, is_loop, lists_each_once }
 
 // Returns the positions in `names`, in the order that their rules are to be tried. Each place goes
 // to the first rule that isn't waiting for another, so a list that already keeps the orders stays
 // as it is.
 pub fn arrange(names: [Text], orders: [Order]) -> List<Size> {
+  claim if succeeds { lists_each_once(result, names.size) }
+  claim if succeeds and are_distinct(names) {
+    every i in 0..result.size {
+      every j in 0..=i { not declares(orders, names[result[i]], names[result[j]]) }
+    }
+  }
+
+  claim succeeds or (fails :order_loop(steps) and is_loop(steps, names, orders))
+
   earlier = predecessors(names, orders)
   var arranged = List<Size>(), is_placed = List.filled(names.size, false)
   var waiting = List<Size>.filled_by(names.size, rule => rule)
   while waiting.find_where(rule => earlier[rule].all(other => is_placed[other])) is some(at) {
     decreases waiting.size
+    invariant is_placed.size == names.size and are_distinct(waiting) and are_distinct(arranged)
+    invariant every rule in waiting { rule < names.size and not is_placed[rule] }
+    invariant every rule in arranged { rule < names.size and is_placed[rule] }
+    invariant every rule in 0..names.size {
+      if is_placed[rule] { arranged.has(rule) } else { waiting.has(rule) }
+    }
+
+    invariant every rule in arranged {
+      every other in earlier[rule] { is_placed[other] }
+    }
+
+    invariant every i in 0..arranged.size {
+      every j in 0..=i { not earlier[arranged[j]].has(arranged[i]) }
+    }
 
     rule = waiting.remove(at)
     arranged.push(rule)
@@ -28,9 +52,32 @@ pub fn arrange(names: [Text], orders: [Order]) -> List<Size> {
 // For each name, the positions of the rules that are declared to come before it. An order that
 // names a missing rule is left out.
 pub fn predecessors(names: [Text], orders: [Order]) -> List<List<Size>> {
+  claim result.size == names.size
+  claim every second, firsts in result {
+    every first in firsts {
+      first < names.size and declares(orders, names[first], names[second])
+    }
+  }
+
+  claim if are_distinct(names) {
+    every first in 0..names.size {
+      every second in 0..names.size {
+        if declares(orders, names[first], names[second]) { result[second].has(first) }
+      }
+    }
+  }
+
   position_of = positions(names)
   var earlier = List.filled(names.size, List<Size>())
-  for order in orders {
+  for at, order in orders {
+    invariant if are_distinct(names) {
+      every first in 0..names.size {
+        every second in 0..names.size {
+          if declares(orders[..at], names[first], names[second]) { earlier[second].has(first) }
+        }
+      }
+    }
+
     first = position_of.get(order.first) else continue
     second = position_of.get(order.second) else continue
     earlier[second].push(first)
@@ -40,6 +87,9 @@ pub fn predecessors(names: [Text], orders: [Order]) -> List<List<Size>> {
 }
 
 pub fn positions(names: [Text]) -> Map<Text, Size> {
+  claim every name, at in result { at < names.size and names[at] == name }
+  claim every name in names { result.has(name) }
+
   var position_of = Map<Text, Size>()
   for at, name in names { position_of[name] = at }
   position_of
@@ -47,6 +97,8 @@ pub fn positions(names: [Text]) -> Map<Text, Size> {
 
 // Each stuck rule waits for another stuck rule, so walking back from any of them reaches a loop.
 fn find_loop(stuck: [Text], orders: [Order]) -> List<Order> {
+  claim is_loop(result, stuck, orders)
+
   is_stuck = Set.of(stuck)
   var blockers = Map<Text, Order>()
   for order in orders {
@@ -56,6 +108,13 @@ fn find_loop(stuck: [Text], orders: [Order]) -> List<Order> {
   var walked = List<Order>(), name = stuck[0]
   while blockers.swap_remove(name) is some(order) {
     decreases blockers.size
+    invariant every second, step in blockers {
+      step.second == second and orders.has(step) and stuck.has(step.first)
+    }
+
+    invariant every step in walked { orders.has(step) and stuck.has(step.first) }
+    invariant every i in 1..walked.size { walked[i - 1].first == walked[i].second }
+    invariant walked.is_empty() or walked[walked.size - 1].first == name
 
     name = order.first
     walked.push(order)
