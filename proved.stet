@@ -1,15 +1,25 @@
 // Laws about more than one call. This file is only here for its proofs.
 
-import ./core/merging { in_name_order }
-import ./rulepacks { Pack, assemble }
+import ./core/merging { in_name_order, merge }
+import ./rulepacks { Order, Pack, assemble }
 
 pub proof fn load_order_is_ignored(a: [Pack<Int>], b: [Pack<Int>]) {
   require is_permutation(a, b)
 
-  claim if assemble(a) returns first { assemble(b) succeeds and identical(assemble(b), first) }
-  claim if assemble(a) fails :order_loop(steps) {
-    assemble(b) fails :order_loop(same) and same == steps
+  claim if assemble(a) returns first and assemble(b) returns second { identical(first, second) }
+  claim if assemble(a) succeeds and assemble(b) fails { false }
+  claim if assemble(a) fails :order_loop(first) and assemble(b) fails :order_loop(second) {
+    first == second
   }
+
+  merged_alike(a, b)
+}
+
+proof fn merged_alike(a: [Pack<Int>], b: [Pack<Int>]) {
+  require is_permutation(a, b)
+
+  claim (merge(a) succeeds) == (merge(b) succeeds)
+  claim if merge(a) succeeds { identical(merge(a), merge(b)) }
 
   sorted_alike(a, b)
 }

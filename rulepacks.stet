@@ -7,11 +7,13 @@ import ./core/conditions
 import ./core/drafting
 import ./core/failures
 import ./core/merging
-import ./core/ordering
 import ./core/overlaps
 import ./core/packs
 import ./core/problems
 import ./core/rows
+import ./core/terms {
+  added_by, are_distinct, is_loop, keeps_orders, names_in, ordered_by, same_members,
+}
 
 pub type Input = conditions.Input
 pub type Condition = conditions.Condition
@@ -37,10 +39,34 @@ pub type Assembly<Outcome: Owned> {
 // Builds the list, and reports in `problems` what the packs left unsettled.
 pub fn assemble<Outcome: Owned + Copy + Equal>(loaded: [Pack<Outcome>]) -> Assembly<Outcome>
     fails AssemblyError {
-  declared = merging.merge(loaded)
-  drafted = drafting.draft(declared.additions).map(at => declared.additions[at])
-  names = drafted.map(addition => addition.rule.name)
-  additions = ordering.arrange(names, declared.orders).map(at => drafted[at])
+  // Each rule that a pack adds has exactly one row.
+  claim if succeeds {
+    same_members(result.names(), names_in(added_by(loaded))) and are_distinct(result.names())
+  }
+
+  // Every declared order holds, and a loop that's shown is one that the packs declared.
+  claim if succeeds { keeps_orders(result.names(), ordered_by(loaded)) }
+  claim if fails :order_loop(steps) {
+    is_loop(steps, names_in(added_by(loaded)), ordered_by(loaded))
+  }
+
+  assembly_of(merging.merge(loaded))
+}
+
+fn assembly_of<Outcome: Owned + Copy + Equal>(
+  declared: merging.Declarations<Outcome>,
+) -> Assembly<Outcome> {
+  proved require are_distinct(names_in(declared.additions))
+  claim if succeeds {
+    same_members(result.names(), names_in(declared.additions)) and are_distinct(result.names())
+  }
+
+  claim if succeeds { keeps_orders(result.names(), declared.orders) }
+  claim succeeds
+    or (fails :order_loop(steps) and is_loop(steps, names_in(declared.additions), declared.orders))
+
+  additions = drafting.in_final_order(declared.additions, declared.orders)
+  names = additions.map(addition => addition.rule.name)
   built = rows.build(additions, declared.amendments, declared.orders)
   found = problems.missing_names(names, declared.orders, declared.amendments)
     + problems.rivalries(names, declared.amendments)
@@ -73,3 +99,6 @@ pub fn Assembly.rules<Outcome: Owned + Copy>(self) -> List<Rule<Outcome>> {
 pub fn Assembly.row(self, name: Str) -> read Row<Outcome>? {
   @rows.first_where(row => row.name == name)
 }
+
+// The names of the rows, for the claims above.
+pub spec fn Assembly.names(self) -> [Text] { @rows.map(row => row.name) }

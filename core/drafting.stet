@@ -3,16 +3,46 @@
 // behind a catch-all at the end of the list.
 
 import ./ordering
-import ./packs { Addition }
+import ./packs { Addition, Order }
+import ./terms { are_distinct, is_loop, keeps_orders, lists_each_once, names_in, same_members }
 
 // The rules that were added right before and right after one rule.
 type Attached { before: List<Size> = [], after: List<Size> = [] }
 
 type Step = expand(Size) | emit(Size)
 
+// Drafts an order, and then moves rules as the declared orders require.
+pub fn in_final_order<Outcome: Owned + Copy>(
+  additions: [Addition<Outcome>],
+  orders: [Order],
+) -> List<Addition<Outcome>> {
+  proved require are_distinct(names_in(additions))
+  claim if succeeds {
+    same_members(result, additions) and are_distinct(names_in(result))
+  }
+
+  claim if succeeds { keeps_orders(names_in(result), orders) }
+  claim succeeds or (fails :order_loop(steps) and is_loop(steps, names_in(additions), orders))
+
+  drafted = picked(additions, draft(additions))
+  picked(drafted, ordering.arrange(drafted.map(addition => addition.rule.name), orders))
+}
+
+fn picked<Outcome: Owned + Copy>(
+  additions: [Addition<Outcome>],
+  positions: [Size],
+) -> List<Addition<Outcome>> {
+  proved require lists_each_once(positions, additions.size), are_distinct(names_in(additions))
+  claim same_members(result, additions) and are_distinct(names_in(result))
+
+  positions.map(at => additions[at])
+}
+
 // Returns the additions' positions, with each rule beside the first of its anchors that exists.
 // Rules with no anchor, or with the same one, stay in the order given.
-pub fn draft<Outcome: Owned>(additions: [Addition<Outcome>]) -> List<Size> {
+fn draft<Outcome: Owned>(additions: [Addition<Outcome>]) -> List<Size> {
+  claim lists_each_once(result, additions.size)
+
   position_of = ordering.positions(additions.map(addition => addition.rule.name))
   var attached = List.filled(additions.size, Attached {}), roots = List<Size>()
   for rule, addition in additions {
@@ -38,23 +68,40 @@ fn first_found(anchors: [Text], position_of: Map<Text, Size>) -> Size? {
 
 // Lists each root with all that's attached to it. It doesn't recurse, since packs set the depth.
 fn flatten(attached: [Attached], roots: [Size]) -> List<Size> {
+  claim lists_each_once(result, attached.size)
+
   // No root leads to two rules that are anchored to each other, so every rule is tried after them.
-  var steps = List<Step>()
-  for rule in reverse 0..attached.size { steps.push(:expand(rule)) }
-  for rule in reverse roots { steps.push(:expand(rule)) }
+  every_rule = List<Size>.filled_by(attached.size, rule => rule)
+  var steps = expansions(every_rule) + expansions(roots)
 
   var listed = List<Size>(), is_expanded = List.filled(attached.size, false)
   while steps.pop() is some(step) {
+    invariant is_expanded.size == attached.size
+    invariant every rule: Size {
+      listed.count(other => other == rule) + steps.count(other => other == :emit(rule))
+        == if rule < attached.size and is_expanded[rule] { 1 } else { 0 }
+    }
+
+    invariant every rule in 0..attached.size { is_expanded[rule] or steps.has(:expand(rule)) }
+
     match step {
       :emit(rule) => listed.push(rule)
       :expand(rule) => if not is_expanded[rule] {
         is_expanded[rule] = true
-        for other in reverse attached[rule].after { steps.push(:expand(other)) }
+        steps.append(expansions(attached[rule].after))
         steps.push(:emit(rule))
-        for other in reverse attached[rule].before { steps.push(:expand(other)) }
+        steps.append(expansions(attached[rule].before))
       }
     }
   }
 
   listed
+}
+
+// The steps come off a stack, so they go on in reverse.
+fn expansions(rules: [Size]) -> List<Step> {
+  claim every step in result { step is :expand(_) }
+  claim every rule in rules { result.has(:expand(rule)) }
+
+  rules.reversed().map(rule => Step.expand(rule))
 }

@@ -3,6 +3,7 @@
 
 import ./failures { AssemblyError }
 import ./packs { Addition, Amendment, Order, Pack }
+import ./terms { added_by, are_distinct, names_in, ordered_by, same_members }
 
 pub data Declarations<Outcome: Owned> {
   additions: List<Addition<Outcome>>,
@@ -11,7 +12,13 @@ pub data Declarations<Outcome: Owned> {
 }
 
 pub fn merge<Outcome: Owned + Copy>(loaded: [Pack<Outcome>]) -> Declarations<Outcome> {
+  claim if succeeds { same_members(result.additions, added_by(loaded)) }
+  claim if succeeds { same_members(result.orders, ordered_by(loaded)) }
+  claim if succeeds { are_distinct(names_in(result.additions)) }
+  claim never fails :order_loop(_)
+
   by_name = in_name_order(loaded)
+  proof permutation_has_same_items(by_name, loaded)
   additions = by_name.flat_map(pack => pack.additions)
   check_rule_names(additions)
   Declarations {
@@ -40,8 +47,14 @@ pub fn in_name_order<Outcome: Owned + Copy>(loaded: [Pack<Outcome>]) -> List<Pac
 }
 
 fn check_rule_names<Outcome: Owned>(additions: [Addition<Outcome>]) {
+  claim succeeds == are_distinct(names_in(additions))
+  claim succeeds or fails :duplicate_rule(_, _, _)
+
   var pack_of = Map<Text, Text>()
-  for addition in additions {
+  for at, addition in additions {
+    invariant are_distinct(names_in(additions)[..at])
+    invariant every name: Text { pack_of.has(name) == names_in(additions)[..at].has(name) }
+
     if pack_of.put(addition.rule.name, addition.pack) is some(first_pack) {
       fail AssemblyError.duplicate_rule(addition.rule.name, first_pack, addition.pack)
     }

@@ -34,6 +34,9 @@ pub fn build<Outcome: Owned + Copy + Equal>(
   amendments: [Amendment<Outcome>],
   orders: [Order],
 ) -> List<Row<Outcome>> {
+  claim result.size == additions.size
+  claim every i, row in result { row.name == additions[i].rule.name }
+
   amendments_of = amendments.group_by(amendment => amendment.rule)
   var order_events = events_by_rule<Outcome>(orders)
   additions.map(addition => {

@@ -1,6 +1,27 @@
 // The terms that the claims are written in. They're never compiled, so the code can't share them.
 
-import ./packs { Order }
+import ./packs { Addition, Order, Pack }
+
+pub spec fn added_by<Outcome: Owned>(packs: [Pack<Outcome>]) -> [Addition<Outcome>] {
+  packs.flat_map(pack => pack.additions)
+}
+
+pub spec fn ordered_by<Outcome: Owned>(packs: [Pack<Outcome>]) -> [Order] {
+  packs.flat_map(pack => pack.orders)
+}
+
+pub spec fn names_in<Outcome: Owned>(additions: [Addition<Outcome>]) -> [Text] {
+  additions.map(addition => addition.rule.name)
+}
+
+pub spec fn same_members<T: Exact>(a: [T], b: [T]) -> Bool {
+  (every x in a {
+    any y in b { identical(x, y) }
+  })
+    and every y in b {
+      any x in a { identical(x, y) }
+    }
+}
 
 pub spec fn declares(orders: [Order], first: Str, second: Str) -> Bool {
   any order in orders { order.first == first and order.second == second }
