@@ -12,7 +12,8 @@ import ./core/packs
 import ./core/problems
 import ./core/rows
 import ./core/terms {
-  added_by, are_distinct, is_loop, keeps_orders, names_in, ordered_by, same_members,
+  added_by, are_distinct, is_loop, is_no_false_alarm, misses_no_overlap, keeps_orders, names_in,
+  names_of, ordered_by, same_members,
 }
 
 pub type Input = conditions.Input
@@ -41,13 +42,23 @@ pub fn assemble<Outcome: Owned + Copy + Equal>(loaded: [Pack<Outcome>]) -> Assem
     fails AssemblyError {
   // Each rule that a pack adds has exactly one row.
   claim if succeeds {
-    same_members(result.names(), names_in(added_by(loaded))) and are_distinct(result.names())
+    same_members(names_of(result.rows), names_in(added_by(loaded)))
+      and are_distinct(names_of(result.rows))
   }
 
   // Every declared order holds, and a loop that's shown is one that the packs declared.
-  claim if succeeds { keeps_orders(result.names(), ordered_by(loaded)) }
+  claim if succeeds { keeps_orders(names_of(result.rows), ordered_by(loaded)) }
   claim if fails :order_loop(steps) {
     is_loop(steps, names_in(added_by(loaded)), ordered_by(loaded))
+  }
+
+  // An overlap is reported exactly if two unordered rows give some input different outcomes.
+  claim if succeeds {
+    misses_no_overlap(result.problems, result.rows, ordered_by(loaded))
+  }
+
+  claim if succeeds {
+    every problem in result.problems { is_no_false_alarm(problem, result.rows, ordered_by(loaded)) }
   }
 
   assembly_of(merging.merge(loaded))
@@ -58,12 +69,21 @@ fn assembly_of<Outcome: Owned + Copy + Equal>(
 ) -> Assembly<Outcome> {
   proved require are_distinct(names_in(declared.additions))
   claim if succeeds {
-    same_members(result.names(), names_in(declared.additions)) and are_distinct(result.names())
+    same_members(names_of(result.rows), names_in(declared.additions))
+      and are_distinct(names_of(result.rows))
   }
 
-  claim if succeeds { keeps_orders(result.names(), declared.orders) }
+  claim if succeeds { keeps_orders(names_of(result.rows), declared.orders) }
   claim succeeds
     or (fails :order_loop(steps) and is_loop(steps, names_in(declared.additions), declared.orders))
+
+  claim if succeeds {
+    misses_no_overlap(result.problems, result.rows, declared.orders)
+  }
+
+  claim if succeeds {
+    every problem in result.problems { is_no_false_alarm(problem, result.rows, declared.orders) }
+  }
 
   additions = drafting.in_final_order(declared.additions, declared.orders)
   names = additions.map(addition => addition.rule.name)
@@ -99,6 +119,3 @@ pub fn Assembly.rules<Outcome: Owned + Copy>(self) -> List<Rule<Outcome>> {
 pub fn Assembly.row(self, name: Str) -> read Row<Outcome>? {
   @rows.first_where(row => row.name == name)
 }
-
-// The names of the rows, for the claims above.
-pub spec fn Assembly.names(self) -> [Text] { @rows.map(row => row.name) }

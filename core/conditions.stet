@@ -66,6 +66,11 @@ fn has_one_of(input: Input, field: Str, values: Set<Text>) -> Bool {
 
 // Returns an input that matches both conditions, or none if there's no such input.
 pub fn Condition.shared_input(self, other: Condition) -> Input? {
+  claim if result is some(input) { @matches(input) and other.matches(input) }
+  claim if result is none {
+    every input: Input { not (@matches(input) and other.matches(input)) }
+  }
+
   // Most pairs are apart, and this finds that out without building their intersection.
   is_apart = @allowed.any(
     (field, own) => other.allowed.get(field) is some(theirs) and not own.has_any(theirs)
@@ -75,6 +80,11 @@ pub fn Condition.shared_input(self, other: Condition) -> Input? {
 
 // Returns an input that matches, or none if some field has no allowed value.
 pub fn Condition.example(self) -> Input? {
+  claim if result is some(found) { @matches(found) }
+  claim if result is none {
+    every any_input: Input { not @matches(any_input) }
+  }
+
   var input = Input()
   for field, values in @allowed {
     if values.is_empty() { return none }

@@ -5,6 +5,10 @@ import ./ordering
 import ./packs { Order }
 import ./problems { Problem }
 import ./rows { Row }
+import ./terms {
+  are_distinct, declares, disagree_on, is_covered, is_no_false_alarm, leads_to, misses_no_overlap,
+  names_of,
+}
 
 // The rows have to keep the orders already. A pair is reported even if an earlier row takes every
 // input that the two share, since switching that row off would expose them.
@@ -12,11 +16,34 @@ pub fn unordered_overlaps<Outcome: Owned + Equal>(
   rows: [Row<Outcome>],
   orders: [Order],
 ) -> List<Problem> {
+  proved require are_distinct(names_of(rows))
+  claim misses_no_overlap(result, rows, orders)
+  claim every problem in result { is_no_false_alarm(problem, rows, orders) }
+
   earlier = ordering.predecessors(rows.map(row => row.name), orders)
   var found = List<Problem>()
   for first in 0..rows.size {
+    invariant every i in 0..first {
+      every j in i + 1..rows.size { is_covered(found, rows, orders, i, j) }
+    }
+
+    invariant every problem in found { is_no_false_alarm(problem, rows, orders) }
+
     follows_first = followers(earlier, first)
+    prove every row in first..rows.size {
+      follows_first[row] == leads_to(names_of(rows), orders, first, row)
+    } by {
+      marks_are_chains(names_of(rows), orders, earlier, follows_first, first, row)
+    }
+
     for second in first + 1..rows.size {
+      invariant every i in 0..first {
+        every j in i + 1..rows.size { is_covered(found, rows, orders, i, j) }
+      }
+
+      invariant every j in first + 1..second { is_covered(found, rows, orders, first, j) }
+      invariant every problem in found { is_no_false_alarm(problem, rows, orders) }
+
       if not follows_first[second] and disputed_input(rows[first], rows[second]) is some(input) {
         found.push(:unordered_overlap(rows[first].name, rows[second].name, input))
       }
@@ -29,14 +56,61 @@ pub fn unordered_overlaps<Outcome: Owned + Equal>(
 // Marks `start`, and each row that a chain of declared orders puts after it. One pass is enough,
 // since every order points forward.
 fn followers(earlier: [List<Size>], start: Size) -> List<Bool> {
+  claim marks_followers(result, earlier, start, earlier.size)
+
   var follows = List.filled(earlier.size, false)
   follows[start] = true
-  for row in start + 1..earlier.size { follows[row] = earlier[row].any(other => follows[other]) }
+  for row in start + 1..earlier.size {
+    invariant marks_followers(follows, earlier, start, row)
+    invariant every later in row..earlier.size { not follows[later] }
+
+    follows[row] = earlier[row].any(other => follows[other])
+  }
+
   follows
 }
 
 // Returns an input that both rows match, if they'd give it different outcomes.
 fn disputed_input<Outcome: Owned + Equal>(a: Row<Outcome>, b: Row<Outcome>) -> Input? {
+  claim if result is some(input) { disagree_on(a, b, input) }
+  claim if result is none {
+    every input: Input { not disagree_on(a, b, input) }
+  }
+
   if not a.is_enabled or not b.is_enabled or a.outcome == b.outcome { return none }
   a.condition.shared_input(b.condition)
+}
+
+// The marks below `end` are right.
+spec fn marks_followers(marks: [Bool], earlier: [List<Size>], start: Int, end: Int) -> Bool {
+  marks.size == earlier.size
+    and 0 <= start < end <= marks.size
+    and marks[start]
+    and (every row in 0..start { not marks[row] })
+    and every row in start + 1..end {
+      marks[row] == any via in start..row { earlier[row].has(via) and marks[via] }
+    }
+}
+
+proof fn marks_are_chains(
+  names: [Text],
+  orders: [Order],
+  earlier: [List<Size>],
+  marks: [Bool],
+  start: Int,
+  row: Int,
+) {
+  require earlier.size == names.size,
+    start <= row < names.size,
+    marks_followers(marks, earlier, start, names.size)
+  require every i in 0..names.size {
+    every j in 0..names.size { earlier[j].has(i) == declares(orders, names[i], names[j]) }
+  }
+
+  decreases row
+  claim marks[row] == leads_to(names, orders, start, row)
+
+  prove every via in start..row { marks[via] == leads_to(names, orders, start, via) } by {
+    marks_are_chains(names, orders, earlier, marks, start, via)
+  }
 }

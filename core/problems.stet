@@ -43,6 +43,8 @@ pub fn missing_names<Outcome: Owned>(
   orders: [Order],
   amendments: [Amendment<Outcome>],
 ) -> List<Problem> {
+  claim every problem in result { problem is :missing_anchor(_, _, _) | :missing_target(_, _) }
+
   known = Set.of(names)
   var found = List<Problem>()
   for Order { pack, first, second } in orders {
@@ -62,6 +64,8 @@ pub fn rivalries<Outcome: Owned + Copy + Equal>(
   names: [Text],
   amendments: [Amendment<Outcome>],
 ) -> List<Problem> {
+  claim every problem in result { problem is :rival_replacements(_, _) }
+
   amendments_of = amendments.group_by(amendment => amendment.rule)
   names.filter_map(name => {
     :rivals(packs) = replacing.ruling_on(try amendments_of.get(name)) else return none

@@ -1,6 +1,9 @@
 // The terms that the claims are written in. They're never compiled, so the code can't share them.
 
+import ./conditions { Input }
 import ./packs { Addition, Order, Pack }
+import ./problems { Problem }
+import ./rows { Row }
 
 pub spec fn added_by<Outcome: Owned>(packs: [Pack<Outcome>]) -> [Addition<Outcome>] {
   packs.flat_map(pack => pack.additions)
@@ -40,6 +43,92 @@ pub spec fn is_loop(steps: [Order], names: [Text], orders: [Order]) -> Bool {
     and (every step in steps { orders.has(step) and names.has(step.first) })
     and (every i in 1..steps.size { steps[i - 1].second == steps[i].first })
     and steps[steps.size - 1].second == steps[0].first
+}
+
+// A chain of declared orders leads down the list from one position to the other.
+pub spec fn leads_to(names: [Text], orders: [Order], from: Int, to: Int) -> Bool {
+  decreases to
+
+  0 <= from <= to < names.size
+    and (from == to or any via in from..to {
+      declares(orders, names[via], names[to]) and leads_to(names, orders, from, via)
+    })
+}
+
+pub proof fn same_orders_same_chains(names: [Text], a: [Order], b: [Order], from: Int, to: Int) {
+  require same_members(a, b)
+
+  about leads_to(names, a, from, to), same_members(a, b)
+
+  decreases to
+
+  claim leads_to(names, a, from, to) == leads_to(names, b, from, to)
+
+  if 0 <= from <= to {
+    prove every via in from..to {
+      leads_to(names, a, from, via) == leads_to(names, b, from, via)
+    } by {
+      same_orders_same_chains(names, a, b, from, via)
+    }
+  }
+}
+
+pub spec fn names_of<Outcome: Owned>(rows: [Row<Outcome>]) -> [Text] { rows.map(row => row.name) }
+
+pub spec fn disagree_on<Outcome: Owned + Equal>(
+  a: Row<Outcome>,
+  b: Row<Outcome>,
+  input: Input,
+) -> Bool {
+  a.matches(input) and b.matches(input) and a.outcome != b.outcome
+}
+
+pub spec fn reports_overlap(problems: [Problem], first: Str, second: Str) -> Bool {
+  any problem in problems {
+    problem is :unordered_overlap(a, b, _) and a == first and b == second
+  }
+}
+
+// Two rows that disagree on any input are either ordered or reported.
+pub spec fn misses_no_overlap<Outcome: Owned + Equal>(
+  problems: [Problem],
+  rows: [Row<Outcome>],
+  orders: [Order],
+) -> Bool {
+  every i in 0..rows.size {
+    every j in i + 1..rows.size { is_covered(problems, rows, orders, i, j) }
+  }
+}
+
+pub spec fn is_covered<Outcome: Owned + Equal>(
+  problems: [Problem],
+  rows: [Row<Outcome>],
+  orders: [Order],
+  i: Int,
+  j: Int,
+) -> Bool {
+  require 0 <= i < j < rows.size
+
+  leads_to(names_of(rows), orders, i, j)
+    or reports_overlap(problems, rows[i].name, rows[j].name)
+    or every input: Input { not disagree_on(rows[i], rows[j], input) }
+}
+
+// If the problem is an overlap, its two rows are unordered, and disagree on its example.
+pub spec fn is_no_false_alarm<Outcome: Owned + Equal>(
+  problem: Problem,
+  rows: [Row<Outcome>],
+  orders: [Order],
+) -> Bool {
+  :unordered_overlap(first, second, example) = problem else return true
+  any i in 0..rows.size {
+    any j in i + 1..rows.size {
+      rows[i].name == first
+        and rows[j].name == second
+        and disagree_on(rows[i], rows[j], example)
+        and not leads_to(names_of(rows), orders, i, j)
+    }
+  }
 }
 
 pub spec fn are_distinct<T: Exact>(items: [T]) -> Bool {
