@@ -12,8 +12,8 @@ import ./core/packs
 import ./core/problems
 import ./core/rows
 import ./core/terms {
-  added_by, are_distinct, is_loop, is_no_false_alarm, misses_no_overlap, keeps_orders, names_in,
-  names_of, ordered_by, same_members,
+  added_by, amended_by, are_distinct, is_loop, is_no_false_alarm, keeps_orders, misses_no_overlap,
+  names_in, names_of, ordered_by, respect_all, same_members,
 }
 
 pub type Input = conditions.Input
@@ -61,6 +61,9 @@ pub fn assemble<Outcome: Owned + Copy + Equal>(loaded: [Pack<Outcome>]) -> Assem
     every problem in result.problems { is_no_false_alarm(problem, result.rows, ordered_by(loaded)) }
   }
 
+  // No row matches an input that a pack took away from it.
+  claim if succeeds { respect_all(result.rows, amended_by(loaded)) }
+
   assembly_of(merging.merge(loaded))
 }
 
@@ -85,6 +88,8 @@ fn assembly_of<Outcome: Owned + Copy + Equal>(
     every problem in result.problems { is_no_false_alarm(problem, result.rows, declared.orders) }
   }
 
+  claim if succeeds { respect_all(result.rows, declared.amendments) }
+
   additions = drafting.in_final_order(declared.additions, declared.orders)
   names = additions.map(addition => addition.rule.name)
   built = rows.build(additions, declared.amendments, declared.orders)
@@ -97,12 +102,24 @@ fn assembly_of<Outcome: Owned + Copy + Equal>(
 
 // Returns the assembly if it has no problems, and otherwise fails with all of them.
 pub fn Assembly.settled(take self) -> Assembly<Outcome> fails Unsettled {
+  claim succeeds == (old @problems).is_empty()
+  claim if succeeds { identical(result, old self) }
+
   if not @problems.is_empty() { fail Unsettled { problems: @problems } }
   self
 }
 
 // Returns the row that decides this input, or none if no row matches it.
 pub fn Assembly.first_match(self, input: Input) -> read Row<Outcome>? {
+  claim (result is none) == every row in @rows { not row.matches(input) }
+  claim if result is some(found) {
+    any at, row in @rows {
+      identical(row, found)
+        and row.matches(input)
+        and every ahead in @rows[..at] { not ahead.matches(input) }
+    }
+  }
+
   @rows.first_where(row => row.matches(input))
 }
 

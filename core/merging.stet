@@ -3,7 +3,7 @@
 
 import ./failures { AssemblyError }
 import ./packs { Addition, Amendment, Order, Pack }
-import ./terms { added_by, are_distinct, names_in, ordered_by, same_members }
+import ./terms { added_by, amended_by, are_distinct, names_in, ordered_by, same_members }
 
 pub data Declarations<Outcome: Owned> {
   additions: List<Addition<Outcome>>,
@@ -14,6 +14,7 @@ pub data Declarations<Outcome: Owned> {
 pub fn merge<Outcome: Owned + Copy>(loaded: [Pack<Outcome>]) -> Declarations<Outcome> {
   claim if succeeds { same_members(result.additions, added_by(loaded)) }
   claim if succeeds { same_members(result.orders, ordered_by(loaded)) }
+  claim if succeeds { same_members(result.amendments, amended_by(loaded)) }
   claim if succeeds { are_distinct(names_in(result.additions)) }
   claim never fails :order_loop(_)
 

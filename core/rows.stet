@@ -3,6 +3,7 @@
 import ./conditions { Condition, Input }
 import ./packs { Addition, Amendment, Order }
 import ./replacing { Ruling }
+import ./terms { respect_all, respects }
 
 pub data Row<Outcome: Owned> {
   name: Text,
@@ -26,7 +27,11 @@ pub type Change<Outcome: Owned> =
   | ordered_before(Text)
   | ordered_after(Text)
 
-pub fn Row.matches(self, input: Input) -> Bool { @is_enabled and @condition.matches(input) }
+pub fn Row.matches(self, input: Input) -> Bool {
+  claim result == (@is_enabled and @condition.matches(input))
+
+  @is_enabled and @condition.matches(input)
+}
 
 // Makes a row for each addition, in the same order.
 pub fn build<Outcome: Owned + Copy + Equal>(
@@ -36,6 +41,7 @@ pub fn build<Outcome: Owned + Copy + Equal>(
 ) -> List<Row<Outcome>> {
   claim result.size == additions.size
   claim every i, row in result { row.name == additions[i].rule.name }
+  claim respect_all(result, amendments)
 
   amendments_of = amendments.group_by(amendment => amendment.rule)
   var order_events = events_by_rule<Outcome>(orders)
@@ -61,6 +67,9 @@ fn row_for<Outcome: Owned + Copy + Equal>(
   addition: Addition<Outcome>,
   amendments: [Amendment<Outcome>],
 ) -> Row<Outcome> {
+  claim result.name == addition.rule.name
+  claim every amendment in amendments { respects(result, amendment.action) }
+
   ruling = replacing.ruling_on(amendments)
   rule = if ruling is :replaced(replacement, _) { replacement } else { addition.rule }
   Row {
@@ -73,6 +82,13 @@ fn row_for<Outcome: Owned + Copy + Equal>(
 }
 
 fn narrowed<Outcome: Owned>(original: Condition, amendments: [Amendment<Outcome>]) -> Condition {
+  claim every input: Input {
+    result.matches(input)
+      == (original.matches(input) and every amendment in amendments {
+        if amendment.action is :narrow(limit) { limit.matches(input) }
+      })
+  }
+
   var condition = copy original
   for amendment in amendments {
     if amendment.action is :narrow(limit) { condition = condition.intersection(limit) }

@@ -1,7 +1,7 @@
 // The terms that the claims are written in. They're never compiled, so the code can't share them.
 
 import ./conditions { Input }
-import ./packs { Addition, Order, Pack }
+import ./packs { Action, Addition, Amendment, Order, Pack }
 import ./problems { Problem }
 import ./rows { Row }
 
@@ -11,6 +11,10 @@ pub spec fn added_by<Outcome: Owned>(packs: [Pack<Outcome>]) -> [Addition<Outcom
 
 pub spec fn ordered_by<Outcome: Owned>(packs: [Pack<Outcome>]) -> [Order] {
   packs.flat_map(pack => pack.orders)
+}
+
+pub spec fn amended_by<Outcome: Owned>(packs: [Pack<Outcome>]) -> [Amendment<Outcome>] {
+  packs.flat_map(pack => pack.amendments)
 }
 
 pub spec fn names_in<Outcome: Owned>(additions: [Addition<Outcome>]) -> [Text] {
@@ -127,6 +131,28 @@ pub spec fn is_no_false_alarm<Outcome: Owned + Equal>(
         and rows[j].name == second
         and disagree_on(rows[i], rows[j], example)
         and not leads_to(names_of(rows), orders, i, j)
+    }
+  }
+}
+
+// The row matches nothing that the action took away from it.
+pub spec fn respects<Outcome: Owned>(row: Row<Outcome>, action: Action<Outcome>) -> Bool {
+  match action {
+    :disable => every input: Input { not row.matches(input) }
+    :narrow(limit) => every input: Input {
+      if row.matches(input) { limit.matches(input) }
+    }
+    :replace(_, _) | :prefer(_) => true
+  }
+}
+
+pub spec fn respect_all<Outcome: Owned>(
+  rows: [Row<Outcome>],
+  amendments: [Amendment<Outcome>],
+) -> Bool {
+  every row in rows {
+    every amendment in amendments {
+      if amendment.rule == row.name { respects(row, amendment.action) }
     }
   }
 }
