@@ -2,6 +2,7 @@
 // name the rules of packs that it has never seen.
 
 import ./conditions { Condition }
+import ./terms { declares }
 
 pub data Rule<Outcome: Owned> { name: Text, condition: Condition, outcome: Outcome }
 
@@ -46,6 +47,9 @@ pub fn Pack.new(name: Str) -> Pack<Outcome> { Pack { name } }
 
 // Adds a rule, which has to come before and after the rules that are named.
 pub fn Pack.add(edit self, take rule: Rule<Outcome>, before: [Text] = [], after: [Text] = []) {
+  claim every earlier in after { declares(@orders, earlier, old rule.name) }
+  claim every later in before { declares(@orders, old rule.name, later) }
+
   @add_list([rule], before, after)
 }
 
@@ -56,6 +60,15 @@ pub fn Pack.add_list(
   before: [Text] = [],
   after: [Text] = [],
 ) {
+  spec listed = (old rules).map(rule => rule.name)
+  claim every i in 1..listed.size { declares(@orders, listed[i - 1], listed[i]) }
+  claim if listed.size > 0 {
+    (every earlier in after { declares(@orders, earlier, listed[0]) })
+      and every later in before { declares(@orders, listed[listed.size - 1], later) }
+  }
+
+  claim every order in old @orders { @orders.has(order) }
+
   if rules.is_empty() { return }
   for earlier in after { @order(earlier, rules[0].name) }
   for i in 1..rules.size { @order(rules[i - 1].name, rules[i].name) }
@@ -67,6 +80,8 @@ pub fn Pack.add_list(
 
 // Declares that one rule comes before another. Both may belong to other packs.
 pub fn Pack.order(edit self, first: Str, second: Str) {
+  claim @orders == old @orders + [Order { pack: @name, first, second }]
+
   @orders.push(Order { pack: @name, first, second })
 }
 

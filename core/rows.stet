@@ -27,11 +27,7 @@ pub type Change<Outcome: Owned> =
   | ordered_before(Text)
   | ordered_after(Text)
 
-pub fn Row.matches(self, input: Input) -> Bool {
-  claim result == (@is_enabled and @condition.matches(input))
-
-  @is_enabled and @condition.matches(input)
-}
+pub fn Row.matches(self, input: Input) -> Bool { @is_enabled and @condition.matches(input) }
 
 // Makes a row for each addition, in the same order.
 pub fn build<Outcome: Owned + Copy + Equal>(
