@@ -12,8 +12,8 @@ import ./core/packs
 import ./core/problems
 import ./core/rows
 import ./core/terms {
-  added_by, amended_by, are_distinct, is_loop, is_no_false_alarm, keeps_orders, misses_no_overlap,
-  names_in, names_of, ordered_by, respect_all, same_members,
+  added_by, amended_by, are_distinct, has_unique_names, is_loop, is_no_false_alarm, keeps_orders,
+  misses_no_overlap, names_in, names_of, ordered_by, respect_all, same_members,
 }
 
 pub type Input = conditions.Input
@@ -40,6 +40,9 @@ pub type Assembly<Outcome: Owned> {
 // Builds the list, and reports in `problems` what the packs left unsettled.
 pub fn assemble<Outcome: Owned + Copy + Equal>(loaded: [Pack<Outcome>]) -> Assembly<Outcome>
     fails AssemblyError {
+  // It only fails for a loop, or for a name that's used twice.
+  claim (succeeds or fails :order_loop(_)) == has_unique_names(loaded)
+
   // Each rule that a pack adds has exactly one row.
   claim if succeeds {
     same_members(names_of(result.rows), names_in(added_by(loaded)))

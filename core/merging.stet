@@ -3,7 +3,9 @@
 
 import ./failures { AssemblyError }
 import ./packs { Addition, Amendment, Order, Pack }
-import ./terms { added_by, amended_by, are_distinct, names_in, ordered_by, same_members }
+import ./terms {
+  added_by, amended_by, are_distinct, has_unique_names, names_in, ordered_by, same_members,
+}
 
 pub data Declarations<Outcome: Owned> {
   additions: List<Addition<Outcome>>,
@@ -17,10 +19,16 @@ pub fn merge<Outcome: Owned + Copy>(loaded: [Pack<Outcome>]) -> Declarations<Out
   claim if succeeds { same_members(result.amendments, amended_by(loaded)) }
   claim if succeeds { are_distinct(names_in(result.additions)) }
   claim never fails :order_loop(_)
+  claim succeeds == has_unique_names(loaded)
 
   by_name = in_name_order(loaded)
   proof permutation_has_same_items(by_name, loaded)
   additions = by_name.flat_map(pack => pack.additions)
+  proof {
+    sorting_keeps_names(by_name, loaded)
+    permutation_distinct(names_in(additions), names_in(added_by(loaded)), name => name)
+  }
+
   check_rule_names(additions)
   Declarations {
     additions,
@@ -60,4 +68,22 @@ fn check_rule_names<Outcome: Owned>(additions: [Addition<Outcome>]) {
       fail AssemblyError.duplicate_rule(addition.rule.name, first_pack, addition.pack)
     }
   }
+}
+
+proof fn sorting_keeps_names<Outcome: Owned>(a: [Pack<Outcome>], b: [Pack<Outcome>]) {
+  require is_permutation(a, b)
+  claim is_permutation(names_in(added_by(a)), names_in(added_by(b)))
+
+  prove every name in names_in(added_by(a)) + names_in(added_by(b)) {
+    names_in(added_by(a)).count_of(name) == names_in(added_by(b)).count_of(name)
+  } by {
+    counted_by_pack(a, name)
+    counted_by_pack(b, name)
+    permutation_sum(a, b, pack => names_in(pack.additions).count_of(name))
+  }
+}
+
+proof fn counted_by_pack<Outcome: Owned>(packs: [Pack<Outcome>], name: Str) {
+  claim names_in(added_by(packs)).count_of(name)
+    == packs.sum(pack => names_in(pack.additions).count_of(name))
 }

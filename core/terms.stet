@@ -17,6 +17,11 @@ pub spec fn amended_by<Outcome: Owned>(packs: [Pack<Outcome>]) -> [Amendment<Out
   packs.flat_map(pack => pack.amendments)
 }
 
+// No two packs share a name, and no two rules do.
+pub spec fn has_unique_names<Outcome: Owned>(packs: [Pack<Outcome>]) -> Bool {
+  packs.all_distinct(pack => pack.name) and are_distinct(names_in(added_by(packs)))
+}
+
 pub spec fn names_in<Outcome: Owned>(additions: [Addition<Outcome>]) -> [Text] {
   additions.map(addition => addition.rule.name)
 }
