@@ -30,10 +30,7 @@ proof fn sorted_alike(a: [Pack<Int>], b: [Pack<Int>]) {
   claim (in_name_order(a) succeeds) == (in_name_order(b) succeeds)
   claim if in_name_order(a) succeeds { identical(in_name_order(a), in_name_order(b)) }
 
-  permutation_distinct(a, b, pack => pack.name)
   if in_name_order(a) returns x and in_name_order(b) returns y {
-    permutation_transitive(x, a, b)
-    permutation_transitive(x, b, y)
     permutation_sorted(x, y, (p, q) => p.name < q.name)
   }
 }

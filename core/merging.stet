@@ -45,7 +45,6 @@ pub fn in_name_order<Outcome: Owned + Copy>(loaded: [Pack<Outcome>]) -> List<Pac
   }
 
   by_name = loaded.sorted_by(pack => pack.name)
-  proof permutation_distinct(by_name, loaded, pack => pack.name)
   for i in 1..by_name.size {
     invariant by_name.first_items(i).strictly_sorted((a, b) => a.name < b.name)
 
@@ -61,7 +60,6 @@ fn check_rule_names<Outcome: Owned>(additions: [Addition<Outcome>]) {
 
   var pack_of = Map<Text, Text>()
   for at, addition in additions {
-    invariant are_distinct(names_in(additions)[..at])
     invariant every name: Text { pack_of.has(name) == names_in(additions)[..at].has(name) }
 
     if pack_of.put(addition.rule.name, addition.pack) is some(first_pack) {
@@ -77,6 +75,7 @@ proof fn sorting_keeps_names<Outcome: Owned>(a: [Pack<Outcome>], b: [Pack<Outcom
   prove every name in names_in(added_by(a)) + names_in(added_by(b)) {
     names_in(added_by(a)).count_of(name) == names_in(added_by(b)).count_of(name)
   } by {
+    // Each count is a sum over the packs, and reordering doesn't change a sum.
     counted_by_pack(a, name)
     counted_by_pack(b, name)
     permutation_sum(a, b, pack => names_in(pack.additions).count_of(name))

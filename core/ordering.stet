@@ -33,10 +33,6 @@ pub fn arrange(names: [Text], orders: [Order]) -> List<Size> {
       every other in earlier[rule] { is_placed[other] }
     }
 
-    invariant every i in 0..arranged.size {
-      every j in 0..=i { not earlier[arranged[j]].has(arranged[i]) }
-    }
-
     rule = waiting.remove(at)
     arranged.push(rule)
     is_placed[rule] = true

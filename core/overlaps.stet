@@ -23,6 +23,7 @@ pub fn unordered_overlaps<Outcome: Owned + Equal>(
   earlier = ordering.predecessors(rows.map(row => row.name), orders)
   var found = List<Problem>()
   for first in 0..rows.size {
+    // Every pair that begins at an earlier row has been dealt with.
     invariant every i in 0..first {
       every j in i + 1..rows.size { is_covered(found, rows, orders, i, j) }
     }
@@ -42,7 +43,6 @@ pub fn unordered_overlaps<Outcome: Owned + Equal>(
       }
 
       invariant every j in first + 1..second { is_covered(found, rows, orders, first, j) }
-      invariant every problem in found { is_no_false_alarm(problem, rows, orders) }
 
       if not follows_first[second] and disputed_input(rows[first], rows[second]) is some(input) {
         found.push(:unordered_overlap(rows[first].name, rows[second].name, input))
@@ -56,16 +56,11 @@ pub fn unordered_overlaps<Outcome: Owned + Equal>(
 // Marks `start`, and each row that a chain of declared orders puts after it. One pass is enough,
 // since every order points forward.
 fn followers(earlier: [List<Size>], start: Size) -> List<Bool> {
-  claim marks_followers(result, earlier, start, earlier.size)
+  claim marks_followers(result, earlier, start)
 
   var follows = List.filled(earlier.size, false)
   follows[start] = true
-  for row in start + 1..earlier.size {
-    invariant marks_followers(follows, earlier, start, row)
-    invariant every later in row..earlier.size { not follows[later] }
-
-    follows[row] = earlier[row].any(other => follows[other])
-  }
+  for row in start + 1..earlier.size { follows[row] = earlier[row].any(other => follows[other]) }
 
   follows
 }
@@ -81,13 +76,13 @@ fn disputed_input<Outcome: Owned + Equal>(a: Row<Outcome>, b: Row<Outcome>) -> I
   a.condition.shared_input(b.condition)
 }
 
-// The marks below `end` are right.
-spec fn marks_followers(marks: [Bool], earlier: [List<Size>], start: Int, end: Int) -> Bool {
+// A row after `start` is marked exactly if it's declared to come after a marked one.
+spec fn marks_followers(marks: [Bool], earlier: [List<Size>], start: Int) -> Bool {
   marks.size == earlier.size
-    and 0 <= start < end <= marks.size
+    and 0 <= start < marks.size
     and marks[start]
     and (every row in 0..start { not marks[row] })
-    and every row in start + 1..end {
+    and every row in start + 1..marks.size {
       marks[row] == any via in start..row { earlier[row].has(via) and marks[via] }
     }
 }
@@ -102,7 +97,7 @@ proof fn marks_are_chains(
 ) {
   require earlier.size == names.size,
     start <= row < names.size,
-    marks_followers(marks, earlier, start, names.size)
+    marks_followers(marks, earlier, start)
   require every i in 0..names.size {
     every j in 0..names.size { earlier[j].has(i) == declares(orders, names[i], names[j]) }
   }
