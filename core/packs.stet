@@ -39,9 +39,13 @@ pub type Action<Outcome: Owned> =
 pub type Pack<Outcome: Owned> {
   pub readonly name: Text,
   internal additions: List<Addition<Outcome>> = [],
-  internal orders: List<Order> = [],
+  pub readonly orders: List<Order> = [],
   internal amendments: List<Amendment<Outcome>> = [],
 }
+  // No later call takes back an order.
+  claim every method {
+    every order in old @orders { @orders.has(order) }
+  }
 
 pub fn Pack.new(name: Str) -> Pack<Outcome> { Pack { name } }
 
@@ -66,8 +70,6 @@ pub fn Pack.add_list(
     (every earlier in after { declares(@orders, earlier, listed[0]) })
       and every later in before { declares(@orders, listed[listed.size - 1], later) }
   }
-
-  claim every order in old @orders { @orders.has(order) }
 
   if rules.is_empty() { return }
   for earlier in after { @order(earlier, rules[0].name) }
