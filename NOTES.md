@@ -19,4 +19,6 @@
 - Where no order is declared, a rule goes beside its first `before` anchor that exists, or else its first such `after` anchor. Rules with the same anchor, or with none, go by their packs' names and then as they were added. A rule that has to wait for another moves later. Rules that are anchored to each other go last, with those that are anchored to them.
 - An order that names a missing rule has no effect, so nothing is ordered, and no loop is made, by way of a missing rule. One by way of a rule that's switched off still counts.
 - Replacements with the same condition and outcome aren't rivals. Two different ones are, even from one pack, or if the rule is switched off. If packs prefer different rivals, those stay rivals.
+- Once a replacement is preferred, those of the packs that nobody prefers are shown as set aside, even if they agree with it.
+- A history lists the rule as it was added, then its replacements and preferences, then its narrowings and switchings off, and last its orders. Each part goes by the packs' names, and then as declared.
 - An overlap is reported even if an earlier rule takes every input that the two share.

@@ -19,7 +19,7 @@ pub data Event<Outcome: Owned> { pack: Text, change: Change<Outcome> }
 pub type Change<Outcome: Owned> =
   | added(Condition, Outcome)
   | replaced(Condition, Outcome)
-  // The replacement had a rival, and wasn't applied.
+  // The replacement wasn't applied, since it had a rival or another pack's was preferred.
   | replacement_set_aside(Condition, Outcome)
   | preferred(pack: Text)
   | narrowed(Condition)

@@ -13,6 +13,17 @@ pub type Deed =
   | narrow(Text, Limits)
   | disable(Text)
 
+// What a history says that a pack did to a rule.
+pub type Entry =
+  | added(Version)
+  | replaced(Version)
+  | set_aside(Version)
+  | preferred(Text)
+  | narrowed(Limits)
+  | disabled
+  | ordered_before(Text)
+  | ordered_after(Text)
+
 pub data World { deeds: List<(Text, Deed)> }
 
 // Conditions only name the values a, b and c, so these stand for all inputs.
@@ -44,8 +55,8 @@ pub fn World.orders(self) -> List<(Text, Text, Text)> {
   for (pack, deed) in @deeds {
     if deed is :order(first, second) { orders.push((pack, first, second)) }
     if deed is :add(versions, before, after) {
-      for i in 1..versions.size { orders.push((pack, versions[i - 1].0, versions[i].0)) }
       for name in after { orders.push((pack, name, versions[0].0)) }
+      for i in 1..versions.size { orders.push((pack, versions[i - 1].0, versions[i].0)) }
       for name in before { orders.push((pack, versions[versions.size - 1].0, name)) }
     }
   }
@@ -71,6 +82,8 @@ pub fn World.chains(self) -> Set<(Text, Text)> {
 
   chains
 }
+
+pub fn World.has_loop(self) -> Bool { @chains().any(((a, b)) => a == b) }
 
 // The replacements of a rule that are still in the running, with their packs.
 pub fn World.replacements(self, name: Str) -> List<(Text, Version)> {
@@ -130,4 +143,32 @@ pub fn World.amendments(self) -> List<(Text, Text)> {
     :replace(name, _) | :prefer(name, _) | :narrow(name, _) | :disable(name) => some((pack, name))
     :add(_, _, _) | :order(_, _) => none
   })
+}
+
+// All that was done to a rule, and by which pack. Each of the four parts goes by the packs' names.
+pub fn World.history(self, name: Str) -> List<(Text, Entry)> {
+  by_pack = World { deeds: @deeds.sorted_by(((pack, _)) => pack) }
+  var adding = List<(Text, Entry)>(), replacing = List<(Text, Entry)>()
+  var limiting = List<(Text, Entry)>(), ordering = List<(Text, Entry)>()
+  for (pack, deed) in by_pack.deeds {
+    match deed {
+      :add(versions, _, _) if versions.any(((added, _)) => added == name) =>
+        adding.push((pack, :added(@added()[name])))
+      :replace(target, version) if target == name => {
+        applies = @replacements(name).has((pack, version)) and not @has_rivals(name)
+        replacing.push((pack, if applies { :replaced(version) } else { :set_aside(version) }))
+      }
+      :prefer(target, other) if target == name => replacing.push((pack, :preferred(other)))
+      :narrow(target, limits) if target == name => limiting.push((pack, :narrowed(limits)))
+      :disable(target) if target == name => limiting.push((pack, :disabled))
+      else => {}
+    }
+  }
+
+  for (pack, first, second) in by_pack.orders() {
+    if first == name { ordering.push((pack, :ordered_before(second))) }
+    if second == name { ordering.push((pack, :ordered_after(first))) }
+  }
+
+  adding + replacing + limiting + ordering
 }

@@ -1,8 +1,8 @@
 // Compares the package with the model, on small random sets of packs.
 
 import random { Rng }
-import rulepacks { Assembly, Condition, Order, Pack, Problem, Rule, assemble }
-import ./model { Deed, Limits, Version, World, all_inputs }
+import rulepacks { Assembly, Change, Condition, Event, Order, Pack, Problem, Rule, assemble }
+import ./model { Deed, Entry, Limits, Version, World, all_inputs }
 
 const pack_names: List<Text> = ["p", "q", "r", "s"]
 const rule_names: List<Text> = ["k", "l", "m", "n", "o", "t", "u", "v"]
@@ -16,7 +16,7 @@ test "the random packs reach every kind of result" {
     for kind in check_world(u32(seed)) { seen.increment(kind) }
   }
 
-  for kind in ["loop", "list", "anchor", "target", "rivals", "overlap"] {
+  for kind in ["loop", "list", "anchor", "target", "rivals", "overlap", "agreement", "preference"] {
     expect (seen.get(kind) else 0) >= 20
   }
 }
@@ -36,8 +36,21 @@ fn check_world(seed: u32) -> Set<Text> {
   }
 
   check_rows(world, assembly)
+  check_histories(world, assembly)
   check_problems(world, assembly)
-  Set.of(assembly.problems.map(problem => kind_of(problem)) + ["list"])
+  kinds_in(assembly)
+}
+
+fn kinds_in(assembly: Assembly<Int>) -> Set<Text> {
+  var kinds = Set.of(assembly.problems.map(problem => kind_of(problem)) + ["list"])
+  for row in assembly.rows {
+    applied = row.history.filter(event => event.change is :replaced(_, _))
+    has_set_aside = row.history.any(event => event.change is :replacement_set_aside(_, _))
+    if applied.any(event => event.pack != applied[0].pack) { kinds.add("agreement") }
+    if has_set_aside and not applied.is_empty() { kinds.add("preference") }
+  }
+
+  kinds
 }
 
 fn kind_of(problem: Problem) -> Text {
@@ -77,15 +90,25 @@ fn check_rows(world: World, assembly: Assembly<Int>) {
     expect assembly.first_match(input)?.outcome == expected
     expect assembly.rules().first_where(rule => rule.condition.matches(input))?.outcome == expected
   }
+}
 
+fn check_histories(world: World, assembly: Assembly<Int>) {
   for row in assembly.rows {
-    authors = world.amendments().filter(((_, name)) => name == row.name).map(((pack, _)) => pack)
-      + world.orders()
-        .filter(order => order.1 == row.name or order.2 == row.name)
-        .map(order => order.0)
+    expect row.history
+      == world.history(row.name).map(((pack, entry)) => Event { pack, change: change_of(entry) })
+  }
+}
 
-    expect row.history[0].change is :added(_, _)
-    expect row.history[1..].map(event => event.pack).sorted() == authors.sorted()
+fn change_of(entry: Entry) -> Change<Int> {
+  match entry {
+    :added(version) => :added(condition_of(version.limits), version.outcome)
+    :replaced(version) => :replaced(condition_of(version.limits), version.outcome)
+    :set_aside(version) => :replacement_set_aside(condition_of(version.limits), version.outcome)
+    :preferred(pack) => :preferred(pack)
+    :narrowed(limits) => :narrowed(condition_of(limits))
+    :disabled => :disabled
+    :ordered_before(other) => :ordered_before(other)
+    :ordered_after(other) => :ordered_after(other)
   }
 }
 
@@ -172,6 +195,9 @@ fn condition_of(limits: Limits) -> Condition {
 fn random_world(edit rng: Rng) -> World {
   var unused = copy rule_names, deeds = List<(Text, Deed)>()
   rng.shuffle(edit unused)
+
+  // Left to chance, nearly every large world would loop, and have no list to check.
+  may_loop = rng.below(4) == 0
   for _ in 0..rng.below(24) {
     // Half of the amendments go to one rule, so that they often meet.
     target = if rng.below(2) == 0 { rule_names[0] } else { pick(edit rng, rule_names) }
@@ -189,9 +215,26 @@ fn random_world(edit rng: Rng) -> World {
     }
 
     deeds.push((pick(edit rng, pack_names), deed))
+    if not may_loop and (World { deeds }).has_loop() { _ = deeds.pop() }
   }
 
+  for _ in 0..rng.below(4) { deeds.append(random_contest(edit rng)) }
   World { deeds }
+}
+
+// Packs choose between two versions of one rule, since versions that are drawn apart seldom agree.
+fn random_contest(edit rng: Rng) -> List<(Text, Deed)> {
+  target = pick(edit rng, rule_names)
+  versions = [random_version(edit rng), random_version(edit rng)]
+  List.filled_by(2 + rng.below(4), _ => {
+    deed: Deed = if rng.below(3) == 0 {
+      :prefer(target, pick(edit rng, pack_names))
+    } else {
+      :replace(target, versions[rng.below(2)])
+    }
+
+    (pick(edit rng, pack_names), deed)
+  })
 }
 
 fn random_anchors(edit rng: Rng) -> List<Text> { rule_names.filter(_ => rng.below(20) == 0) }

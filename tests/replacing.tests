@@ -48,6 +48,11 @@ test "replacements that agree aren't rivals" {
   bob.replace(zone_rule("near", ["uk", "eu"], "rail"))
   assembly = assemble([base(), replacing("ann", "rail"), bob])
   expect assembly.problems.is_empty() and outcome_for(assembly, "eu") == "rail"
+  expect history(assembly, "near") == [
+    "base added it: zone in [eu] -> van",
+    "ann replaced it: zone in [eu, uk] -> rail",
+    "bob replaced it: zone in [uk, eu] -> rail",
+  ]
 }
 
 test "a pack can be its own rival" {
@@ -68,6 +73,14 @@ test "a preference settles the rivalry" {
     "ann's replacement was set aside: zone in [eu, uk] -> rail",
     "bob replaced it: zone in [eu, uk] -> bike",
     "site preferred bob's replacement",
+  ]
+}
+
+test "a preference sets aside every other pack's replacement, even one that agrees" {
+  packs = [base(), replacing("ann", "rail"), replacing("bob", "rail"), preferring("site", "bob")]
+  expect history(assemble(packs), "near")[1..3] == [
+    "ann's replacement was set aside: zone in [eu, uk] -> rail",
+    "bob replaced it: zone in [eu, uk] -> rail",
   ]
 }
 
