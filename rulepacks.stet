@@ -137,5 +137,10 @@ pub fn Assembly.rules<Outcome: Owned + Copy>(self) -> List<Rule<Outcome>> {
 
 // Returns the row of the rule that has this name.
 pub fn Assembly.row(self, name: Str) -> read Row<Outcome>? {
+  claim (result is none) == every row in @rows { row.name != name }
+  claim if result is some(found) {
+    found.name == name and any row in @rows { identical(row, found) }
+  }
+
   @rows.first_where(row => row.name == name)
 }

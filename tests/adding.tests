@@ -1,5 +1,7 @@
 import rulepacks { Condition, Pack, Rule, assemble }
-import ./helpers { history, names, outcome_for, pack_with, parcel_to, plain_rule, zone_rule }
+import ./helpers {
+  base_with, history, names, outcome_for, pack_with, parcel_to, plain_rule, zone_rule,
+}
 
 test "no packs make an empty list, which decides nothing" {
   assembly = assemble(List<Pack<Text>>())
@@ -16,6 +18,12 @@ test "the first row that matches decides" {
   expect "{assembly.rows[1]}" == "far: zone in [eu, us] -> air"
   expect history(assembly, "near") == ["base added it: zone in [eu] -> van"]
   expect assembly.row("other") is none
+}
+
+test "a row is only found by its exact name" {
+  assembly = assemble([base_with(["nearby", "Near", "linear", "ne", "near"])])
+  expect assembly.row("near")?.name == "near"
+  expect assembly.row(each("nea", "ear", "NEAR", "near ", "")) is none
 }
 
 test "packs are taken in order of name, however they were loaded" {

@@ -4,8 +4,9 @@ import random { Rng }
 import rulepacks { Assembly, Change, Condition, Event, Order, Pack, Problem, Rule, assemble }
 import ./model { Deed, Entry, Limits, Version, World, all_inputs }
 
-const pack_names: List<Text> = ["p", "q", "r", "s"]
-const rule_names: List<Text> = ["k", "l", "m", "n", "o", "t", "u", "v"]
+// The names look alike, so that only an exact comparison tells them apart.
+const pack_names: List<Text> = ["p", "pq", "P", "q"]
+const rule_names: List<Text> = ["k", "kl", "l", "lk", "K", "k ", "", "é"]
 
 test "random packs assemble as the model says" (seed: u32) { _ = check_world(seed) }
 
@@ -80,6 +81,9 @@ fn check_rows(world: World, assembly: Assembly<Int>) {
   names = assembly.rows.map(row => row.name)
   expect names.sorted() == world.added().keys().sorted()
   for (a, b) in world.chains() { expect (names.find(a) else 99) < (names.find(b) else -1) }
+  for name in rule_names {
+    expect assembly.row(name)?.name == if world.added().has(name) { some(name) } else { none }
+  }
 
   for input in all_inputs() {
     outcomes = names.map(name => world.outcome(name, input))
