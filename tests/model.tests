@@ -85,6 +85,53 @@ pub fn World.chains(self) -> Set<(Text, Text)> {
 
 pub fn World.has_loop(self) -> Bool { @chains().any(((a, b)) => a == b) }
 
+// The rules, in the order that NOTES.md gives. The world mustn't have a loop.
+pub fn World.list(self) -> List<Text> {
+  spots = @spots()
+  var seen = Set<Text>(), wished = List<Text>()
+  for name in rules_at(spots, :anywhere) + spots.keys() {
+    wished.append(with_neighbors(name, spots, edit seen))
+  }
+
+  chains = @chains()
+  var list = List<Text>()
+  while wished.find_where(name => not wished.any(other => chains.has((other, name)))) is some(at) {
+    list.push(wished.remove(at))
+  }
+
+  list
+}
+
+type Spot = before(Text) | after(Text) | anywhere
+
+// Where each rule's author would have it, by the packs' names and then as they were added.
+fn World.spots(self) -> Map<Text, Spot> {
+  added = @added()
+  var spots = Map<Text, Spot>()
+  for (_, deed) in @deeds.sorted_by(((pack, _)) => pack) {
+    :add(versions, before, after) = deed else continue
+    choices = before.filter(name => added.has(name)).map(name => Spot.before(name))
+      + after.filter(name => added.has(name)).map(name => Spot.after(name))
+
+    for (name, _) in versions { spots[name] = choices.first() else :anywhere }
+  }
+
+  spots
+}
+
+fn rules_at(spots: Map<Text, Spot>, spot: Spot) -> List<Text> {
+  spots.keys().filter(name => spots[name] == spot)
+}
+
+// A rule, between those that go right before it and right after it.
+fn with_neighbors(name: Text, spots: Map<Text, Spot>, edit seen: Set<Text>) -> List<Text> {
+  if seen.has(name) { return [] }
+  seen.add(name)
+  rules_at(spots, :before(name)).flat_map(other => with_neighbors(other, spots, edit seen))
+    + [name]
+    + rules_at(spots, :after(name)).flat_map(other => with_neighbors(other, spots, edit seen))
+}
+
 // The replacements of a rule that are still in the running, with their packs.
 pub fn World.replacements(self, name: Str) -> List<(Text, Version)> {
   var all = List<(Text, Version)>()

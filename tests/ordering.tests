@@ -72,6 +72,26 @@ test "a rule with several anchors goes past all of them" {
   expect names(assemble([base, pack_with("p", plain_rule("x"), before: ["c", "b"])])) == "a x b c"
 }
 
+// Places x among three rules that no pack orders, so that only its own anchors move it.
+fn placed(before: [Text] = [], after: [Text] = []) -> Text {
+  var base = Pack<Text>("base")
+  for name in ["a", "b", "c"] { base.add(plain_rule(name)) }
+  names(assemble([base, pack_with("plugin", plain_rule("x"), before, after)]))
+}
+
+test "a rule goes beside the first of its anchors that exists" {
+  expect placed(before: ["a", "c"]) == "x a b c"
+  expect placed(before: ["c", "a"]) == "b x a c"
+  expect placed(before: ["gone", "b", "c"]) == "a x b c"
+  expect placed(after: ["gone", "a"]) == "a x b c"
+}
+
+test "a rule only goes beside an after anchor if no before anchor exists" {
+  expect placed(before: ["c"], after: ["a"]) == "a b x c"
+  expect placed(before: ["gone"], after: ["a"]) == "a x b c"
+  expect placed(before: ["gone"], after: ["lost"]) == "a b c x"
+}
+
 test "two rules may be anchored to each other" {
   ann = pack_with("ann", plain_rule("y"), after: ["x"])
   bob = pack_with("bob", plain_rule("x"), before: ["y"])

@@ -81,6 +81,7 @@ fn check_rows(world: World, assembly: Assembly<Int>) {
   names = assembly.rows.map(row => row.name)
   expect names.sorted() == world.added().keys().sorted()
   for (a, b) in world.chains() { expect (names.find(a) else 99) < (names.find(b) else -1) }
+  expect names == world.list()
   for name in rule_names {
     expect assembly.row(name)?.name == if world.added().has(name) { some(name) } else { none }
   }
@@ -175,6 +176,7 @@ fn packs_of(world: World) -> List<Pack<Int>> {
 
 fn declare(edit pack: Pack<Int>, deed: Deed) {
   match deed {
+    :add([(name, version)], before, after) => pack.add(rule_of(name, version), before, after)
     :add(versions, before, after) =>
       pack.add_list(versions.map(((name, version)) => rule_of(name, version)), before, after)
     :order(first, second) => pack.order(first, second)
@@ -222,13 +224,15 @@ fn random_world(edit rng: Rng) -> World {
     if not may_loop and (World { deeds }).has_loop() { _ = deeds.pop() }
   }
 
-  for _ in 0..rng.below(4) { deeds.append(random_contest(edit rng)) }
+  for name in rule_names {
+    if rng.below(3) == 0 { deeds.append(random_contest(edit rng, name)) }
+  }
+
   World { deeds }
 }
 
 // Packs choose between two versions of one rule, since versions that are drawn apart seldom agree.
-fn random_contest(edit rng: Rng) -> List<(Text, Deed)> {
-  target = pick(edit rng, rule_names)
+fn random_contest(edit rng: Rng, target: Str) -> List<(Text, Deed)> {
   versions = [random_version(edit rng), random_version(edit rng)]
   List.filled_by(2 + rng.below(4), _ => {
     deed: Deed = if rng.below(3) == 0 {
@@ -241,7 +245,12 @@ fn random_contest(edit rng: Rng) -> List<(Text, Deed)> {
   })
 }
 
-fn random_anchors(edit rng: Rng) -> List<Text> { rule_names.filter(_ => rng.below(20) == 0) }
+fn random_anchors(edit rng: Rng) -> List<Text> {
+  one_in = if rng.below(4) == 0 { 3 } else { 20 }
+  var anchors = rule_names.filter(_ => rng.below(one_in) == 0)
+  rng.shuffle(edit anchors)
+  anchors
+}
 
 fn random_version(edit rng: Rng) -> Version {
   Version { limits: random_limits(edit rng), outcome: rng.below(3) }
