@@ -12,8 +12,9 @@ import ./core/packs
 import ./core/problems
 import ./core/rows
 import ./core/terms {
-  added_by, amended_by, are_distinct, has_unique_names, is_loop, is_no_false_alarm, keeps_orders,
-  misses_no_overlap, names_in, names_of, ordered_by, respect_all, same_members,
+  added_by, amended_by, are_distinct, has_unique_names, is_added_twice, is_loop, is_no_false_alarm,
+  is_shared_name, keeps_orders, misses_no_overlap, names_in, names_of, ordered_by, respect_all,
+  same_members,
 }
 
 pub type Input = conditions.Input
@@ -42,6 +43,10 @@ pub fn assemble<Outcome: Owned + Copy + Equal>(loaded: [Pack<Outcome>]) -> Assem
     fails AssemblyError {
   // It only fails for a loop, or for a name that's used twice.
   claim (succeeds or fails :order_loop(_)) == has_unique_names(loaded)
+  claim if fails :duplicate_pack(name) { is_shared_name(name, loaded) }
+  claim if fails :duplicate_rule(rule, first, second) {
+    is_added_twice(rule, first, second, added_by(loaded))
+  }
 
   // Each rule that a pack adds has exactly one row.
   claim if succeeds {

@@ -4,7 +4,8 @@
 import ./failures { AssemblyError }
 import ./packs { Addition, Amendment, Order, Pack }
 import ./terms {
-  added_by, amended_by, are_distinct, has_unique_names, names_in, ordered_by, same_members,
+  added_by, amended_by, are_distinct, has_unique_names, is_added_twice, is_first_shared_name,
+  is_shared_name, names_in, ordered_by, same_members,
 }
 
 pub data Declarations<Outcome: Owned> {
@@ -20,6 +21,10 @@ pub fn merge<Outcome: Owned + Copy>(loaded: [Pack<Outcome>]) -> Declarations<Out
   claim if succeeds { are_distinct(names_in(result.additions)) }
   claim never fails :order_loop(_)
   claim succeeds == has_unique_names(loaded)
+  claim if fails :duplicate_pack(name) { is_shared_name(name, loaded) }
+  claim if fails :duplicate_rule(rule, first, second) {
+    is_added_twice(rule, first, second, added_by(loaded))
+  }
 
   by_name = in_name_order(loaded)
   proof permutation_has_same_items(by_name, loaded)
@@ -39,7 +44,7 @@ pub fn merge<Outcome: Owned + Copy>(loaded: [Pack<Outcome>]) -> Declarations<Out
 
 pub fn in_name_order<Outcome: Owned + Copy>(loaded: [Pack<Outcome>]) -> List<Pack<Outcome>> {
   claim succeeds == loaded.all_distinct(pack => pack.name)
-  claim succeeds or fails :duplicate_pack(_)
+  claim succeeds or (fails :duplicate_pack(name) and is_first_shared_name(name, loaded))
   claim if succeeds {
     is_permutation(result, loaded) and result.strictly_sorted((a, b) => a.name < b.name)
   }
@@ -48,7 +53,14 @@ pub fn in_name_order<Outcome: Owned + Copy>(loaded: [Pack<Outcome>]) -> List<Pac
   for i in 1..by_name.size {
     invariant by_name.first_items(i).strictly_sorted((a, b) => a.name < b.name)
 
-    if by_name[i - 1].name == by_name[i].name { fail AssemblyError.duplicate_pack(by_name[i].name) }
+    if by_name[i - 1].name == by_name[i].name {
+      proof {
+        first_repeat_is_first_shared(by_name, i)
+        sorting_keeps_shared_names(by_name, loaded)
+      }
+
+      fail AssemblyError.duplicate_pack(by_name[i].name)
+    }
   }
 
   by_name
@@ -56,16 +68,39 @@ pub fn in_name_order<Outcome: Owned + Copy>(loaded: [Pack<Outcome>]) -> List<Pac
 
 fn check_rule_names<Outcome: Owned>(additions: [Addition<Outcome>]) {
   claim succeeds == are_distinct(names_in(additions))
-  claim succeeds or fails :duplicate_rule(_, _, _)
+  claim succeeds
+    or (fails :duplicate_rule(rule, first, second)
+      and is_added_twice(rule, first, second, additions))
 
   var pack_of = Map<Text, Text>()
   for at, addition in additions {
     invariant every name: Text { pack_of.has(name) == names_in(additions)[..at].has(name) }
+    invariant every name, pack in pack_of {
+      any earlier in additions[..at] { earlier.rule.name == name and earlier.pack == pack }
+    }
 
     if pack_of.put(addition.rule.name, addition.pack) is some(first_pack) {
       fail AssemblyError.duplicate_rule(addition.rule.name, first_pack, addition.pack)
     }
   }
+}
+
+proof fn first_repeat_is_first_shared<Outcome: Owned>(packs: [Pack<Outcome>], at: Int) {
+  require 1 <= at < packs.size, packs[at - 1].name == packs[at].name
+  require packs.sorted((a, b) => a.name < b.name)
+  require packs[..at].strictly_sorted((a, b) => a.name < b.name)
+  claim is_first_shared_name(packs[at].name, packs)
+
+  prove every i in 0..at - 1 { not is_shared_name(packs[i].name, packs) } by {
+    prove every j in 0..packs.size { j == i or packs[j].name != packs[i].name }
+    prove packs[..i].count(pack => pack.name == packs[i].name) == 0
+    prove packs[i + 1..].count(pack => pack.name == packs[i].name) == 0
+  }
+}
+
+proof fn sorting_keeps_shared_names<Outcome: Owned>(a: [Pack<Outcome>], b: [Pack<Outcome>]) {
+  require is_permutation(a, b)
+  claim every name: Text { is_shared_name(name, a) == is_shared_name(name, b) }
 }
 
 proof fn sorting_keeps_names<Outcome: Owned>(a: [Pack<Outcome>], b: [Pack<Outcome>]) {

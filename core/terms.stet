@@ -22,6 +22,29 @@ pub spec fn has_unique_names<Outcome: Owned>(packs: [Pack<Outcome>]) -> Bool {
   packs.all_distinct(pack => pack.name) and are_distinct(names_in(added_by(packs)))
 }
 
+pub spec fn is_shared_name<Outcome: Owned>(name: Str, packs: [Pack<Outcome>]) -> Bool {
+  packs.count(pack => pack.name == name) > 1
+}
+
+// Two packs have this name, and no two have one that sorts before it.
+pub spec fn is_first_shared_name<Outcome: Owned>(name: Str, packs: [Pack<Outcome>]) -> Bool {
+  is_shared_name(name, packs) and every pack in packs {
+    if pack.name < name { not is_shared_name(pack.name, packs) }
+  }
+}
+
+// The rule is added more than once, and each of these packs adds it.
+pub spec fn is_added_twice<Outcome: Owned>(
+  rule: Str,
+  first_pack: Str,
+  second_pack: Str,
+  additions: [Addition<Outcome>],
+) -> Bool {
+  names_in(additions).count_of(rule) > 1
+    and (any addition in additions { addition.rule.name == rule and addition.pack == first_pack })
+    and any addition in additions { addition.rule.name == rule and addition.pack == second_pack }
+}
+
 pub spec fn names_in<Outcome: Owned>(additions: [Addition<Outcome>]) -> [Text] {
   additions.map(addition => addition.rule.name)
 }

@@ -1,3 +1,4 @@
+import random
 import rulepacks { Condition, Pack, Rule, assemble }
 import ./helpers {
   base_with, history, names, outcome_for, pack_with, parcel_to, plain_rule, zone_rule,
@@ -41,6 +42,25 @@ test "two rules can't share a name, in two packs or in one" {
   expect assemble([bob, pack_with("ann", plain_rule("r"))]) fails :duplicate_rule("r", "ann", "bob")
   bob.add(plain_rule("r"))
   expect assemble([bob]) fails :duplicate_rule("r", "bob", "bob")
+}
+
+test "of several names that are used twice, the same one is given however the packs are loaded" (
+  seed: u32,
+) {
+  var rng = random.new(seed)
+  var packs: List<Pack<Text>> = [
+    pack_with("ann", plain_rule("s")),
+    pack_with("bob", plain_rule("s")),
+    pack_with("cat", plain_rule("r")),
+    pack_with("dan", plain_rule("r")),
+  ]
+
+  rng.shuffle(edit packs)
+  expect assemble(packs) fails :duplicate_rule("s", "ann", "bob")
+
+  packs.append([Pack("dan"), Pack("cat")])
+  rng.shuffle(edit packs)
+  expect assemble(packs) fails :duplicate_pack("cat")
 }
 
 type Verdict = allow | charge(Int)
