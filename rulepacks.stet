@@ -13,8 +13,8 @@ import ./core/problems
 import ./core/rows
 import ./core/terms {
   added_by, amended_by, are_distinct, has_unique_names, is_added_twice, is_loop, is_no_false_alarm,
-  is_shared_name, keeps_orders, misses_no_overlap, names_in, names_of, ordered_by, respect_all,
-  same_members,
+  is_shared_name, is_really_missing, reports_missing_names, keeps_orders, misses_no_overlap,
+  names_in, names_of, ordered_by, respect_all, same_members,
 }
 
 pub type Input = conditions.Input
@@ -72,6 +72,22 @@ pub fn assemble<Outcome: Owned + Copy + Equal>(loaded: [Pack<Outcome>]) -> Assem
   // No row matches an input that a pack took away from it.
   claim if succeeds { respect_all(result.rows, amended_by(loaded)) }
 
+  // A name is reported as missing exactly if a pack uses it and no pack adds it.
+  claim if succeeds {
+    reports_missing_names(
+      result.problems,
+      names_in(added_by(loaded)),
+      ordered_by(loaded),
+      amended_by(loaded),
+    )
+  }
+
+  claim if succeeds {
+    every problem in result.problems {
+      is_really_missing(problem, names_in(added_by(loaded)), ordered_by(loaded), amended_by(loaded))
+    }
+  }
+
   assembly_of(merging.merge(loaded))
 }
 
@@ -97,6 +113,21 @@ fn assembly_of<Outcome: Owned + Copy + Equal>(
   }
 
   claim if succeeds { respect_all(result.rows, declared.amendments) }
+
+  claim if succeeds {
+    reports_missing_names(
+      result.problems,
+      names_in(declared.additions),
+      declared.orders,
+      declared.amendments,
+    )
+  }
+
+  claim if succeeds {
+    every problem in result.problems {
+      is_really_missing(problem, names_in(declared.additions), declared.orders, declared.amendments)
+    }
+  }
 
   additions = drafting.in_final_order(declared.additions, declared.orders)
   names = additions.map(addition => addition.rule.name)

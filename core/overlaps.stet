@@ -17,6 +17,7 @@ pub fn unordered_overlaps<Outcome: Owned + Equal>(
   orders: [Order],
 ) -> List<Problem> {
   proved require are_distinct(names_of(rows))
+  claim every problem in result { problem is :unordered_overlap(_, _, _) }
   claim misses_no_overlap(result, rows, orders)
   claim every problem in result { is_no_false_alarm(problem, rows, orders) }
 

@@ -3,6 +3,7 @@
 import ./conditions { Input }
 import ./packs { Amendment, Order }
 import ./replacing
+import ./terms { is_really_missing, reports_missing_names }
 
 pub type Problem =
   // A pack ordered `rule` before or after `anchor`, which no pack adds.
@@ -44,6 +45,8 @@ pub fn missing_names<Outcome: Owned>(
   amendments: [Amendment<Outcome>],
 ) -> List<Problem> {
   claim every problem in result { problem is :missing_anchor(_, _, _) | :missing_target(_, _) }
+  claim reports_missing_names(result, names, orders, amendments)
+  claim every problem in result { is_really_missing(problem, names, orders, amendments) }
 
   known = Set.of(names)
   var found = List<Problem>()

@@ -163,6 +163,42 @@ pub spec fn is_no_false_alarm<Outcome: Owned + Equal>(
   }
 }
 
+// Each name that an order or an amendment uses is one of these rules', or is reported.
+pub spec fn reports_missing_names<Outcome: Owned>(
+  problems: [Problem],
+  names: [Text],
+  orders: [Order],
+  amendments: [Amendment<Outcome>],
+) -> Bool {
+  (every order in orders {
+    (names.has(order.first) or problems.has(:missing_anchor(order.pack, order.second, order.first)))
+      and (names.has(order.second)
+        or problems.has(:missing_anchor(order.pack, order.first, order.second)))
+  })
+    and every amendment in amendments {
+      names.has(amendment.rule) or problems.has(:missing_target(amendment.pack, amendment.rule))
+    }
+}
+
+// If the problem is a missing name, no rule has that name, and its pack used it as it says.
+pub spec fn is_really_missing<Outcome: Owned>(
+  problem: Problem,
+  names: [Text],
+  orders: [Order],
+  amendments: [Amendment<Outcome>],
+) -> Bool {
+  match problem {
+    :missing_anchor(pack, rule, anchor) => not names.has(anchor) and any order in orders {
+      order.pack == pack
+        and ((order.first == rule and order.second == anchor)
+          or (order.first == anchor and order.second == rule))
+    }
+    :missing_target(pack, rule) => not names.has(rule)
+      and any amendment in amendments { amendment.pack == pack and amendment.rule == rule }
+    :rival_replacements(_, _) | :unordered_overlap(_, _, _) => true
+  }
+}
+
 // The row matches nothing that the action took away from it.
 pub spec fn respects<Outcome: Owned>(row: Row<Outcome>, action: Action<Outcome>) -> Bool {
   match action {
