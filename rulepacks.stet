@@ -10,6 +10,7 @@ import ./core/merging
 import ./core/overlaps
 import ./core/packs
 import ./core/problems
+import ./core/row_terms { are_as_amended }
 import ./core/rows
 import ./core/terms {
   added_by, amended_by, are_distinct, has_unique_names, is_added_twice, is_loop, is_no_false_alarm,
@@ -88,6 +89,11 @@ pub fn assemble<Outcome: Owned + Copy + Equal>(loaded: [Pack<Outcome>]) -> Assem
     }
   }
 
+  // A row matches all else that its rule or standing replacement allows, and has that outcome.
+  claim if succeeds {
+    are_as_amended(result.rows, added_by(loaded), amended_by(loaded))
+  }
+
   assembly_of(merging.merge(loaded))
 }
 
@@ -127,6 +133,10 @@ fn assembly_of<Outcome: Owned + Copy + Equal>(
     every problem in result.problems {
       is_really_missing(problem, names_in(declared.additions), declared.orders, declared.amendments)
     }
+  }
+
+  claim if succeeds {
+    are_as_amended(result.rows, declared.additions, declared.amendments)
   }
 
   additions = drafting.in_final_order(declared.additions, declared.orders)

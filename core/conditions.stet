@@ -103,3 +103,22 @@ Condition is Shown {
     @allowed.map((field, values) => "{field} in [{values.keys().join(", ")}]").join(" and ")
   }
 }
+
+pub proof fn equal_to_the_same(a: Condition, b: Condition, same: Condition) {
+  require a == same, b == same
+  claim a == b
+
+  prove every field, values in a.allowed {
+    same.allowed.get(field) is some(between)
+      and values == between
+      and b.allowed.get(field) is some(others)
+      and others == between
+      and values == others
+  }
+}
+
+// So it doesn't matter which of two replacements that agree is the one that's used.
+pub proof fn equal_conditions_match_alike(a: Condition, b: Condition) {
+  require a == b
+  claim every input: Input { a.matches(input) == b.matches(input) }
+}

@@ -18,6 +18,7 @@ pub fn merge<Outcome: Owned + Copy>(loaded: [Pack<Outcome>]) -> Declarations<Out
   claim if succeeds { same_members(result.additions, added_by(loaded)) }
   claim if succeeds { same_members(result.orders, ordered_by(loaded)) }
   claim if succeeds { same_members(result.amendments, amended_by(loaded)) }
+  claim if succeeds { is_permutation(result.amendments, amended_by(loaded)) }
   claim if succeeds { are_distinct(names_in(result.additions)) }
   claim never fails :order_loop(_)
   claim succeeds == has_unique_names(loaded)
@@ -31,6 +32,7 @@ pub fn merge<Outcome: Owned + Copy>(loaded: [Pack<Outcome>]) -> Declarations<Out
   additions = by_name.flat_map(pack => pack.additions)
   proof {
     sorting_keeps_names(by_name, loaded)
+    sorting_keeps_items(by_name, loaded, pack => pack.amendments)
     permutation_distinct(names_in(additions), names_in(added_by(loaded)), name => name)
   }
 
@@ -107,17 +109,24 @@ proof fn sorting_keeps_names<Outcome: Owned>(a: [Pack<Outcome>], b: [Pack<Outcom
   require is_permutation(a, b)
   claim is_permutation(names_in(added_by(a)), names_in(added_by(b)))
 
-  prove every name in names_in(added_by(a)) + names_in(added_by(b)) {
-    names_in(added_by(a)).count_of(name) == names_in(added_by(b)).count_of(name)
+  sorting_keeps_items(a, b, pack => pack.additions)
+  permutation_map(added_by(a), added_by(b), addition => addition.rule.name)
+}
+
+proof fn sorting_keeps_items<T: Exact, Item: Exact>(a: [T], b: [T], items_of: fn(T) -> [Item]) {
+  require is_permutation(a, b)
+  claim is_permutation(a.flat_map(items_of), b.flat_map(items_of))
+
+  prove every item in a.flat_map(items_of) + b.flat_map(items_of) {
+    a.flat_map(items_of).count_of(item) == b.flat_map(items_of).count_of(item)
   } by {
     // Each count is a sum over the packs, and reordering doesn't change a sum.
-    counted_by_pack(a, name)
-    counted_by_pack(b, name)
-    permutation_sum(a, b, pack => names_in(pack.additions).count_of(name))
+    counted_by_pack(a, items_of, item)
+    counted_by_pack(b, items_of, item)
+    permutation_sum(a, b, pack => items_of(pack).count_of(item))
   }
 }
 
-proof fn counted_by_pack<Outcome: Owned>(packs: [Pack<Outcome>], name: Str) {
-  claim names_in(added_by(packs)).count_of(name)
-    == packs.sum(pack => names_in(pack.additions).count_of(name))
+proof fn counted_by_pack<T: Exact, Item: Exact>(packs: [T], items_of: fn(T) -> [Item], item: Item) {
+  claim packs.flat_map(items_of).count_of(item) == packs.sum(pack => items_of(pack).count_of(item))
 }

@@ -3,6 +3,7 @@
 import ./conditions { Condition, Input }
 import ./packs { Addition, Amendment, Order }
 import ./replacing { Ruling }
+import ./row_terms { amendments_to, are_as_amended, is_as_amended }
 import ./terms { respect_all, respects }
 
 pub data Row<Outcome: Owned> {
@@ -38,6 +39,7 @@ pub fn build<Outcome: Owned + Copy + Equal>(
   claim result.size == additions.size
   claim every i, row in result { row.name == additions[i].rule.name }
   claim respect_all(result, amendments)
+  claim are_as_amended(result, additions, amendments)
 
   amendments_of = amendments.group_by(amendment => amendment.rule)
   var order_events = events_by_rule<Outcome>(orders)
@@ -63,7 +65,9 @@ fn row_for<Outcome: Owned + Copy + Equal>(
   addition: Addition<Outcome>,
   amendments: [Amendment<Outcome>],
 ) -> Row<Outcome> {
+  proved require every amendment in amendments { amendment.rule == addition.rule.name }
   claim result.name == addition.rule.name
+  claim is_as_amended(result, addition.rule, amendments)
   claim every amendment in amendments { respects(result, amendment.action) }
 
   ruling = replacing.ruling_on(amendments)
