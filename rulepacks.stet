@@ -10,7 +10,7 @@ import ./core/merging
 import ./core/overlaps
 import ./core/packs
 import ./core/problems
-import ./core/row_terms { are_as_amended }
+import ./core/row_terms { are_as_amended, is_real_rivalry, reports_rivals }
 import ./core/rows
 import ./core/terms {
   added_by, amended_by, are_distinct, has_unique_names, is_added_twice, is_loop, is_no_false_alarm,
@@ -94,6 +94,17 @@ pub fn assemble<Outcome: Owned + Copy + Equal>(loaded: [Pack<Outcome>]) -> Assem
     are_as_amended(result.rows, added_by(loaded), amended_by(loaded))
   }
 
+  // A rule is reported exactly if it has rival replacements.
+  claim if succeeds {
+    reports_rivals(result.problems, names_in(added_by(loaded)), amended_by(loaded))
+  }
+
+  claim if succeeds {
+    every problem in result.problems {
+      is_real_rivalry(problem, names_in(added_by(loaded)), amended_by(loaded))
+    }
+  }
+
   assembly_of(merging.merge(loaded))
 }
 
@@ -137,6 +148,16 @@ fn assembly_of<Outcome: Owned + Copy + Equal>(
 
   claim if succeeds {
     are_as_amended(result.rows, declared.additions, declared.amendments)
+  }
+
+  claim if succeeds {
+    reports_rivals(result.problems, names_in(declared.additions), declared.amendments)
+  }
+
+  claim if succeeds {
+    every problem in result.problems {
+      is_real_rivalry(problem, names_in(declared.additions), declared.amendments)
+    }
   }
 
   additions = drafting.in_final_order(declared.additions, declared.orders)

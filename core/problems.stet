@@ -3,6 +3,7 @@
 import ./conditions { Input }
 import ./packs { Amendment, Order }
 import ./replacing
+import ./row_terms { amendments_to, is_real_rivalry, reports_rivals }
 import ./terms { is_really_missing, reports_missing_names }
 
 pub type Problem =
@@ -68,10 +69,20 @@ pub fn rivalries<Outcome: Owned + Copy + Equal>(
   amendments: [Amendment<Outcome>],
 ) -> List<Problem> {
   claim every problem in result { problem is :rival_replacements(_, _) }
+  claim reports_rivals(result, names, amendments)
+  claim every problem in result { is_real_rivalry(problem, names, amendments) }
 
   amendments_of = amendments.group_by(amendment => amendment.rule)
-  names.filter_map(name => {
-    :rivals(packs) = replacing.ruling_on(try amendments_of.get(name)) else return none
-    Problem.rival_replacements(name, packs)
-  })
+  var found = List<Problem>()
+  for at, name in names {
+    invariant reports_rivals(found, names[..at], amendments)
+    invariant every problem in found { is_real_rivalry(problem, names, amendments) }
+
+    prove amendments_of.has(name) or amendments_to(name, amendments).size == 0
+    own = amendments_of.get(name) else continue
+    prove identical(own[..], amendments_to(name, amendments))
+    if replacing.ruling_on(own) is :rivals(packs) { found.push(:rival_replacements(name, packs)) }
+  }
+
+  found
 }

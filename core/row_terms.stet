@@ -3,6 +3,7 @@
 
 import ./conditions { Condition, Input }
 import ./packs { Addition, Amendment, Rule }
+import ./problems { Problem }
 import ./rows { Row }
 import ./terms { same_members }
 
@@ -104,6 +105,30 @@ pub spec fn are_as_amended<Outcome: Owned + Equal>(
   }
 }
 
+// Each of these rules that has rival replacements is reported.
+pub spec fn reports_rivals<Outcome: Owned + Equal>(
+  problems: [Problem],
+  names: [Text],
+  amendments: [Amendment<Outcome>],
+) -> Bool {
+  every name in names {
+    if has_rivals(amendments_to(name, amendments)) {
+      any problem in problems { problem is :rival_replacements(rule, _) and rule == name }
+    }
+  }
+}
+
+// If the problem is a rivalry, its rule exists and has rivals, from just the packs that it lists.
+pub spec fn is_real_rivalry<Outcome: Owned + Equal>(
+  problem: Problem,
+  names: [Text],
+  amendments: [Amendment<Outcome>],
+) -> Bool {
+  :rival_replacements(rule, packs) = problem else return true
+  own = amendments_to(rule, amendments)
+  names.has(rule) and has_rivals(own) and are_contending_packs(packs, own)
+}
+
 // Which replacements stand doesn't depend on the order of the amendments.
 proof fn same_amendments_same_ruling<Outcome: Owned + Equal>(
   a: [Amendment<Outcome>],
@@ -161,5 +186,41 @@ pub proof fn same_amendments_same_rows<Outcome: Owned + Equal>(
       amendments_to(row.name, a),
       amendments_to(row.name, b),
     )
+  }
+}
+
+pub proof fn same_amendments_same_rivals<Outcome: Owned + Equal>(
+  problems: [Problem],
+  names: [Text],
+  a: [Amendment<Outcome>],
+  b: [Amendment<Outcome>],
+) {
+  require is_permutation(a, b), reports_rivals(problems, names, a)
+
+  about reports_rivals(problems, names, a), is_permutation(a, b)
+  claim reports_rivals(problems, names, b)
+
+  prove every name in names {
+    has_rivals(amendments_to(name, a)) == has_rivals(amendments_to(name, b))
+  } by {
+    permutation_filter(a, b, amendment => amendment.rule == name)
+    same_amendments_same_ruling(amendments_to(name, a), amendments_to(name, b))
+  }
+}
+
+pub proof fn same_amendments_same_rivalry<Outcome: Owned + Equal>(
+  problem: Problem,
+  names: [Text],
+  a: [Amendment<Outcome>],
+  b: [Amendment<Outcome>],
+) {
+  require is_permutation(a, b), is_real_rivalry(problem, names, a)
+
+  about is_real_rivalry(problem, names, a), is_permutation(a, b)
+  claim is_real_rivalry(problem, names, b)
+
+  if problem is :rival_replacements(name, _) {
+    permutation_filter(a, b, amendment => amendment.rule == name)
+    same_amendments_same_ruling(amendments_to(name, a), amendments_to(name, b))
   }
 }
