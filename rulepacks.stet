@@ -6,6 +6,7 @@ pub module
 import ./core/conditions
 import ./core/drafting
 import ./core/failures
+import ./core/history_terms { have_true_histories }
 import ./core/merging
 import ./core/overlaps
 import ./core/packs
@@ -105,6 +106,11 @@ pub fn assemble<Outcome: Owned + Copy + Equal>(loaded: [Pack<Outcome>]) -> Assem
     }
   }
 
+  // A row's history says just what the packs did to its rule.
+  claim if succeeds {
+    have_true_histories(result.rows, added_by(loaded), ordered_by(loaded), amended_by(loaded))
+  }
+
   assembly_of(merging.merge(loaded))
 }
 
@@ -158,6 +164,10 @@ fn assembly_of<Outcome: Owned + Copy + Equal>(
     every problem in result.problems {
       is_real_rivalry(problem, names_in(declared.additions), declared.amendments)
     }
+  }
+
+  claim if succeeds {
+    have_true_histories(result.rows, declared.additions, declared.orders, declared.amendments)
   }
 
   additions = drafting.in_final_order(declared.additions, declared.orders)

@@ -130,7 +130,7 @@ pub spec fn is_real_rivalry<Outcome: Owned + Equal>(
 }
 
 // Which replacements stand doesn't depend on the order of the amendments.
-proof fn same_amendments_same_ruling<Outcome: Owned + Equal>(
+pub proof fn same_amendments_same_ruling<Outcome: Owned + Equal>(
   a: [Amendment<Outcome>],
   b: [Amendment<Outcome>],
 ) {

@@ -1,10 +1,14 @@
 // A row is what a rule has become, together with its history.
 
 import ./conditions { Condition, Input }
+import ./history_terms {
+  have_true_histories, is_history_of, tell_of_amendments, tell_of_orders, tells_of_addition,
+  tells_of_amendment,
+}
 import ./packs { Addition, Amendment, Order }
 import ./replacing { Ruling }
-import ./row_terms { amendments_to, are_as_amended, is_as_amended }
-import ./terms { respect_all, respects }
+import ./row_terms { amendments_to, are_as_amended, is_as_amended, stands }
+import ./terms { are_distinct, names_in, respect_all, respects }
 
 pub data Row<Outcome: Owned> {
   name: Text,
@@ -36,29 +40,62 @@ pub fn build<Outcome: Owned + Copy + Equal>(
   amendments: [Amendment<Outcome>],
   orders: [Order],
 ) -> List<Row<Outcome>> {
+  proved require are_distinct(names_in(additions))
   claim result.size == additions.size
   claim every i, row in result { row.name == additions[i].rule.name }
   claim respect_all(result, amendments)
   claim are_as_amended(result, additions, amendments)
+  claim have_true_histories(result, additions, orders, amendments)
 
   amendments_of = amendments.group_by(amendment => amendment.rule)
   var order_events = events_by_rule<Outcome>(orders)
-  additions.map(addition => {
-    var row = row_for(addition, amendments_of.get(addition.rule.name) else [])
+  var built = List<Row<Outcome>>()
+  for at, addition in additions {
+    invariant built.size == at
+    invariant every i, row in built { row.name == additions[i].rule.name }
+    invariant respect_all(built, amendments)
+    invariant are_as_amended(built, additions, amendments)
+    invariant have_true_histories(built, additions, orders, amendments)
+    invariant every later in additions[at..] {
+      tell_of_orders(events_for(later.rule.name, order_events), later.rule.name, orders)
+    }
+
+    own = amendments_of.get(addition.rule.name) else []
+    prove identical(own[..], amendments_to(addition.rule.name, amendments))
+    var row = row_for(addition, own)
+    spec start = row.history
+    spec rest = events_for(row.name, order_events)
     if order_events.swap_remove(row.name) is some(events) { row.history.append(events) }
-    row
-  })
+    prove identical(row.history[1..1 + own.size], start[1..])
+    prove identical(row.history[1 + own.size..], rest)
+    prove is_history_of(row.history, addition, own, orders)
+    prove is_as_amended(row, addition.rule, own)
+    built.push(row)
+  }
+
+  built
 }
 
 // An order is in the history of both of its rules.
 fn events_by_rule<Outcome: Owned>(orders: [Order]) -> Map<Text, List<Event<Outcome>>> {
+  claim every name: Text { tell_of_orders(events_for(name, result), name, orders) }
+
   var events = Map<Text, List<Event<Outcome>>>()
-  for Order { pack, first, second } in orders {
+  for at, Order { pack, first, second } in orders {
+    invariant every name: Text { tell_of_orders(events_for(name, events), name, orders[..at]) }
+
     events.get_or_insert(first, []).push(Event { pack, change: :ordered_before(second) })
     events.get_or_insert(second, []).push(Event { pack, change: :ordered_after(first) })
   }
 
   events
+}
+
+spec fn events_for<Outcome: Owned>(
+  name: Str,
+  events: Map<Text, List<Event<Outcome>>>,
+) -> [Event<Outcome>] {
+  events.get(name) else []
 }
 
 fn row_for<Outcome: Owned + Copy + Equal>(
@@ -68,6 +105,9 @@ fn row_for<Outcome: Owned + Copy + Equal>(
   proved require every amendment in amendments { amendment.rule == addition.rule.name }
   claim result.name == addition.rule.name
   claim is_as_amended(result, addition.rule, amendments)
+  claim result.history.size > 0
+    and tells_of_addition(result.history[0], addition)
+    and tell_of_amendments(result.history[1..], amendments)
   claim every amendment in amendments { respects(result, amendment.action) }
 
   ruling = replacing.ruling_on(amendments)
@@ -98,11 +138,21 @@ fn narrowed<Outcome: Owned>(original: Condition, amendments: [Amendment<Outcome>
 }
 
 // Narrowings are listed after the replacements, since they apply to whichever version stands.
-fn history_of<Outcome: Owned + Copy>(
+fn history_of<Outcome: Owned + Copy + Equal>(
   addition: Addition<Outcome>,
   amendments: [Amendment<Outcome>],
   ruling: Ruling<Outcome>,
 ) -> List<Event<Outcome>> {
+  proved require every amendment in amendments {
+    if amendment.action is :replace(_, _) {
+      stands(amendment, amendments) == (ruling is :replaced(_, packs) and packs.has(amendment.pack))
+    }
+  }
+
+  claim result.size > 0
+    and tells_of_addition(result[0], addition)
+    and tell_of_amendments(result[1..], amendments)
+
   added = Event {
     pack: addition.pack,
     change: :added(addition.rule.condition, addition.rule.outcome),
