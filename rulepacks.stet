@@ -32,7 +32,13 @@ pub type Unsettled = problems.Unsettled
 pub type AssemblyError = failures.AssemblyError
 
 // The condition that a field has one of these values. `and_when` adds more fields.
-pub fn when(field: Str, values: [Text]) -> Condition { Condition.always().and_when(field, values) }
+pub fn when(field: Str, values: [Text]) -> Condition {
+  claim every input: Input {
+    result.matches(input) == (input.get(field) is some(value) and values.has(value))
+  }
+
+  Condition.always().and_when(field, values)
+}
 
 // `rows` has a row for every rule, even one that's switched off, in the order that they're tried.
 pub type Assembly<Outcome: Owned> {
@@ -205,6 +211,12 @@ pub fn Assembly.first_match(self, input: Input) -> read Row<Outcome>? {
 
 // Returns the plain first-match list, without the histories and the rules that are switched off.
 pub fn Assembly.rules<Outcome: Owned + Copy>(self) -> List<Rule<Outcome>> {
+  spec enabled = @rows.filter(row => row.is_enabled)
+  claim result.size == enabled.size
+  claim every i, row in enabled {
+    identical(result[i], Rule { name: row.name, condition: row.condition, outcome: row.outcome })
+  }
+
   @rows.filter_map(row => if row.is_enabled {
     Rule(row.name, row.condition, row.outcome)
   } else {

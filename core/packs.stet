@@ -2,6 +2,7 @@
 // name the rules of packs that it has never seen.
 
 import ./conditions { Condition }
+import ./pack_terms { has_gained_amendment, has_gained_rules }
 import ./terms { declares }
 
 pub data Rule<Outcome: Owned> { name: Text, condition: Condition, outcome: Outcome }
@@ -9,6 +10,10 @@ pub data Rule<Outcome: Owned> { name: Text, condition: Condition, outcome: Outco
 // Makes a rule that gives this outcome to the inputs that match the condition. Its name has to be
 // unique among all the packs.
 pub fn Rule.new(name: Str, take condition: Condition, take outcome: Outcome) -> Rule<Outcome> {
+  claim result.name == name
+    and identical(result.condition, old condition)
+    and identical(result.outcome, old outcome)
+
   Rule { name, condition, outcome }
 }
 
@@ -47,12 +52,18 @@ pub type Pack<Outcome: Owned> {
     every order in old @orders { @orders.has(order) }
   }
 
-pub fn Pack.new(name: Str) -> Pack<Outcome> { Pack { name } }
+pub fn Pack.new(name: Str) -> Pack<Outcome> {
+  claim result.name == name
+  claim result.additions.is_empty() and result.orders.is_empty() and result.amendments.is_empty()
+
+  Pack { name }
+}
 
 // Adds a rule, which has to come before and after the rules that are named.
 pub fn Pack.add(edit self, take rule: Rule<Outcome>, before: [Text] = [], after: [Text] = []) {
   claim every earlier in after { declares(@orders, earlier, old rule.name) }
   claim every later in before { declares(@orders, old rule.name, later) }
+  claim has_gained_rules(self, old self, [old rule], before, after)
 
   @add_list([rule], before, after)
 }
@@ -71,6 +82,8 @@ pub fn Pack.add_list(
       and every later in before { declares(@orders, listed[listed.size - 1], later) }
   }
 
+  claim has_gained_rules(self, old self, old rules, before, after)
+
   if rules.is_empty() { return }
   for earlier in after { @order(earlier, rules[0].name) }
   for i in 1..rules.size { @order(rules[i - 1].name, rules[i].name) }
@@ -83,6 +96,7 @@ pub fn Pack.add_list(
 // Declares that one rule comes before another. Both may belong to other packs.
 pub fn Pack.order(edit self, first: Str, second: Str) {
   claim @orders == old @orders + [Order { pack: @name, first, second }]
+  claim identical(self, Pack { ..old self, orders: @orders })
 
   @orders.push(Order { pack: @name, first, second })
 }
@@ -90,6 +104,13 @@ pub fn Pack.order(edit self, first: Str, second: Str) {
 // Gives the rule of the same name this condition and outcome. It keeps its place, and every pack's
 // narrowings still apply to it.
 pub fn Pack.replace(edit self, take rule: Rule<Outcome>) {
+  claim has_gained_amendment(
+    self,
+    old self,
+    old rule.name,
+    :replace(old rule.condition, old rule.outcome),
+  )
+
   Rule { name, condition, outcome } = take rule
   @amendments.push(Amendment { pack: @name, rule: name, action: :replace(condition, outcome) })
 }
@@ -97,15 +118,21 @@ pub fn Pack.replace(edit self, take rule: Rule<Outcome>) {
 // Settles rival replacements of a rule in favor of one pack. It does nothing unless that pack is
 // loaded and replaces the rule.
 pub fn Pack.prefer(edit self, rule: Str, pack: Str) {
+  claim has_gained_amendment(self, old self, rule, :prefer(pack))
+
   @amendments.push(Amendment { pack: @name, rule, action: :prefer(pack) })
 }
 
 // Limits a rule to the inputs that also match this condition.
 pub fn Pack.narrow(edit self, rule: Str, take condition: Condition) {
+  claim has_gained_amendment(self, old self, rule, :narrow(old condition))
+
   @amendments.push(Amendment { pack: @name, rule, action: :narrow(condition) })
 }
 
 // Switches a rule off. It keeps its place, so it can still be an anchor.
 pub fn Pack.disable(edit self, rule: Str) {
+  claim has_gained_amendment(self, old self, rule, :disable)
+
   @amendments.push(Amendment { pack: @name, rule, action: :disable })
 }

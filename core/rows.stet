@@ -32,7 +32,12 @@ pub type Change<Outcome: Owned> =
   | ordered_before(Text)
   | ordered_after(Text)
 
-pub fn Row.matches(self, input: Input) -> Bool { @is_enabled and @condition.matches(input) }
+pub fn Row.matches(self, input: Input) -> Bool {
+  // `Assembly.rules` hands out the condition alone, so nothing else may limit a row that's on.
+  claim if @is_enabled { result == @condition.matches(input) }
+
+  @is_enabled and @condition.matches(input)
+}
 
 // Makes a row for each addition, in the same order.
 pub fn build<Outcome: Owned + Copy + Equal>(

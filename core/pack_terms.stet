@@ -1,0 +1,58 @@
+// The terms for claims about what a pack records. Like those in terms.stet, they're never compiled.
+
+import ./packs { Action, Amendment, Order, Pack, Rule }
+
+// The pack is as it was earlier, but for one more amendment.
+pub spec fn has_gained_amendment<Outcome: Owned>(
+  pack: Pack<Outcome>,
+  earlier: Pack<Outcome>,
+  rule: Str,
+  action: Action<Outcome>,
+) -> Bool {
+  pack.name == earlier.name
+    and identical(pack.additions, earlier.additions)
+    and pack.orders == earlier.orders
+    and identical(
+      pack.amendments,
+      earlier.amendments + [Amendment { pack: pack.name, rule, action }],
+    )
+}
+
+// The pack is as it was earlier, but for these rules, and orders that were asked for with them.
+pub spec fn has_gained_rules<Outcome: Owned>(
+  pack: Pack<Outcome>,
+  earlier: Pack<Outcome>,
+  rules: [Rule<Outcome>],
+  before: [Text],
+  after: [Text],
+) -> Bool {
+  pack.name == earlier.name
+    and identical(pack.amendments, earlier.amendments)
+    and pack.additions.size == earlier.additions.size + rules.size
+    and identical(pack.additions[..earlier.additions.size], earlier.additions[..])
+    and (every i, rule in rules {
+      addition = pack.additions[earlier.additions.size + i]
+      addition.pack == pack.name
+        and identical(addition.rule, rule)
+        and addition.before == before
+        and addition.after == after
+    })
+    and every order in pack.orders {
+      earlier.orders.has(order)
+        or (order.pack == pack.name and is_asked_for(order, rules, before, after))
+    }
+}
+
+spec fn is_asked_for<Outcome: Owned>(
+  order: Order,
+  rules: [Rule<Outcome>],
+  before: [Text],
+  after: [Text],
+) -> Bool {
+  if rules.size == 0 { return false }
+  (after.has(order.first) and order.second == rules[0].name)
+    or (order.first == rules[rules.size - 1].name and before.has(order.second))
+    or any i in 1..rules.size {
+      order.first == rules[i - 1].name and order.second == rules[i].name
+    }
+}
