@@ -1,7 +1,12 @@
-// Laws about more than one call. This file is only here for its proofs.
+// Laws about more than one call, and the harms that must never come to a pack's author. This file
+// is only here for its proofs.
 
+import ./core/history_terms { tell_of_amendments, tells_of_amendment }
+import ./core/row_terms { amendments_to, contends, is_as_amended, stands }
 import ./core/merging { in_name_order, merge }
-import ./rulepacks { Order, Pack, assemble }
+import ./core/packs { Addition, Amendment }
+import ./core/terms { added_by, amended_by, names_in }
+import ./rulepacks { Input, Pack, assemble }
 
 pub proof fn load_order_is_ignored(a: [Pack<Int>], b: [Pack<Int>]) {
   require is_permutation(a, b)
@@ -11,6 +16,119 @@ pub proof fn load_order_is_ignored(a: [Pack<Int>], b: [Pack<Int>]) {
   claim if assemble(a) fails first and assemble(b) fails second { first == second }
 
   merged_alike(a, b)
+}
+
+pub proof fn unamended_rule_is_as_added(
+  loaded: [Pack<Int>],
+  addition: Addition<Int>,
+  input: Input,
+) {
+  require any other in added_by(loaded) { identical(other, addition) }
+  require every amendment in amended_by(loaded) { amendment.rule != addition.rule.name }
+
+  claim if assemble(loaded) returns assembly {
+    any row in assembly.rows {
+      row.name == addition.rule.name
+        and row.outcome == addition.rule.outcome
+        and row.matches(input) == addition.rule.condition.matches(input)
+    }
+  }
+}
+
+pub proof fn no_amendment_is_dropped_in_silence(loaded: [Pack<Int>], amendment: Amendment<Int>) {
+  require any other in amended_by(loaded) { identical(other, amendment) }
+
+  claim if assemble(loaded) returns assembly {
+    assembly.problems.has(:missing_target(amendment.pack, amendment.rule))
+      or any row in assembly.rows {
+        row.name == amendment.rule and any event in row.history {
+          tells_of_amendment(event, amendment, amendments_to(row.name, amended_by(loaded)))
+        }
+      }
+  }
+
+  if assemble(loaded) returns assembly {
+    spec own = amendments_to(amendment.rule, amended_by(loaded))
+    prove any other in own { identical(other, amendment) }
+    prove assembly.problems.has(:missing_target(amendment.pack, amendment.rule))
+      or names_in(added_by(loaded)).has(amendment.rule)
+    prove assembly.problems.has(:missing_target(amendment.pack, amendment.rule))
+      or any row in assembly.rows { row.name == amendment.rule }
+    prove every row in assembly.rows {
+      if row.name == amendment.rule {
+        row.history.size > own.size and tell_of_amendments(row.history[1..1 + own.size], own)
+      }
+    }
+
+    prove every row in assembly.rows {
+      if row.name == amendment.rule {
+        any event in row.history { tells_of_amendment(event, amendment, own) }
+      }
+    }
+  }
+}
+
+// A replacement's outcome only gives way if that's reported, or if another pack was preferred.
+pub proof fn no_replacement_loses_in_silence(loaded: [Pack<Int>], amendment: Amendment<Int>) {
+  require any other in amended_by(loaded) { identical(other, amendment) }
+
+  claim if assemble(loaded) returns assembly and amendment.action is :replace(_, outcome) {
+    every row in assembly.rows {
+      if row.name == amendment.rule and row.outcome != outcome {
+        (any problem in assembly.problems {
+          problem is :rival_replacements(rule, packs)
+            and rule == row.name
+            and packs.has(amendment.pack)
+        })
+          or any other in amended_by(loaded) {
+            other.rule == row.name and other.action is :prefer(pack) and pack != amendment.pack
+          }
+      }
+    }
+  }
+
+  if assemble(loaded) returns assembly and amendment.action is :replace(_, outcome) {
+    spec own = amendments_to(amendment.rule, amended_by(loaded))
+    prove any other in own { identical(other, amendment) }
+    if assembly.rows.first_where(row => row.name == amendment.rule and row.outcome != outcome)
+        is some(row) {
+      prove any addition in added_by(loaded) { is_as_amended(row, addition.rule, own) }
+      prove not stands(amendment, own) by { standing_replacements_agree(own) }
+      prove names_in(added_by(loaded)).has(row.name)
+      if contends(amendment, own) {
+        prove any problem in assembly.problems {
+          problem is :rival_replacements(rule, _) and rule == row.name
+        }
+
+        prove every problem in assembly.problems {
+          if problem is :rival_replacements(rule, packs) and rule == row.name {
+            packs.has(amendment.pack)
+          }
+        }
+      } else {
+        prove any other in own { other.action is :prefer(pack) and pack != amendment.pack }
+      }
+    }
+  }
+}
+
+proof fn standing_replacements_agree(own: [Amendment<Int>]) {
+  claim every a in own {
+    every b in own {
+      if stands(a, own) and stands(b, own) { a.action == b.action }
+    }
+  }
+
+  prove every i, a in own {
+    every j, b in own {
+      if i < j and contends(a, own) and contends(b, own) {
+        own.count(other => contends(other, own)) > 1
+      }
+    }
+  } by {
+    prove own[..j].count(other => contends(other, own)) > 0
+    prove own[j..].count(other => contends(other, own)) > 0
+  }
 }
 
 proof fn merged_alike(a: [Pack<Int>], b: [Pack<Int>]) {
