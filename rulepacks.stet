@@ -49,6 +49,10 @@ pub type Assembly<Outcome: Owned> {
 // Builds the list, and reports in `problems` what the packs left unsettled.
 pub fn assemble<Outcome: Owned + Copy + Equal>(loaded: [Pack<Outcome>]) -> Assembly<Outcome>
     fails AssemblyError {
+  // Comparing two outcomes of a recursive type can run out of stack.
+  claim never panics except ["deep values"]
+  claim terminates
+
   // It only fails for a loop, or for a name that's used twice.
   claim (succeeds or fails :order_loop(_)) == has_unique_names(loaded)
   claim if fails :duplicate_pack(name) { is_shared_name(name, loaded) }

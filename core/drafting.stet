@@ -46,6 +46,10 @@ fn draft<Outcome: Owned>(additions: [Addition<Outcome>]) -> List<Size> {
   position_of = ordering.positions(additions.map(addition => addition.rule.name))
   var attached = List.filled(additions.size, Attached {}), roots = List<Size>()
   for rule, addition in additions {
+    invariant attached.size == additions.size
+      and are_below(roots, attached.size)
+      and stay_inside(attached)
+
     if first_found(addition.before, position_of) is some(anchor) {
       attached[anchor].before.push(rule)
     } else if first_found(addition.after, position_of) is some(anchor) {
@@ -59,6 +63,12 @@ fn draft<Outcome: Owned>(additions: [Addition<Outcome>]) -> List<Size> {
 }
 
 fn first_found(anchors: [Text], position_of: Map<Text, Size>) -> Size? {
+  claim if anchors.first_where(anchor => position_of.has(anchor)) is some(first) {
+    result == position_of.get(first)
+  } else {
+    result is none
+  }
+
   for anchor in anchors {
     if position_of.get(anchor) is some(at) { return at }
   }
@@ -68,6 +78,7 @@ fn first_found(anchors: [Text], position_of: Map<Text, Size>) -> Size? {
 
 // Lists each root with all that's attached to it. It doesn't recurse, since packs set the depth.
 fn flatten(attached: [Attached], roots: [Size]) -> List<Size> {
+  proved require are_below(roots, attached.size), stay_inside(attached)
   claim lists_each_once(result, attached.size)
 
   // No root leads to two rules that are anchored to each other, so every rule is tried after them.
@@ -76,7 +87,12 @@ fn flatten(attached: [Attached], roots: [Size]) -> List<Size> {
 
   var listed = List<Size>(), is_expanded = List.filled(attached.size, false)
   while steps.pop() is some(step) {
+    decreases (is_expanded.count(is_done => not is_done), steps.size)
     invariant is_expanded.size == attached.size
+    invariant every waiting in steps {
+      if waiting is :expand(rule) { rule < attached.size }
+    }
+
     invariant every rule: Size {
       listed.count(other => other == rule) + steps.count(other => other == :emit(rule))
         == if rule < attached.size and is_expanded[rule] { 1 } else { 0 }
@@ -100,8 +116,18 @@ fn flatten(attached: [Attached], roots: [Size]) -> List<Size> {
 
 // The steps come off a stack, so they go on in reverse.
 fn expansions(rules: [Size]) -> List<Step> {
-  claim every step in result { step is :expand(_) }
+  claim every step in result { step is :expand(rule) and rules.has(rule) }
   claim every rule in rules { result.has(:expand(rule)) }
 
   rules.reversed().map(rule => Step.expand(rule))
+}
+
+spec fn are_below(rules: [Size], count: Int) -> Bool {
+  every rule in rules { rule < count }
+}
+
+spec fn stay_inside(attached: [Attached]) -> Bool {
+  every around in attached {
+    are_below(around.before, attached.size) and are_below(around.after, attached.size)
+  }
 }

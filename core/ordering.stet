@@ -8,6 +8,7 @@ import ./terms { are_distinct, declares, is_loop, lists_each_once }
 // to the first rule that isn't waiting for another, so a list that already keeps the orders stays
 // as it is.
 pub fn arrange(names: [Text], orders: [Order]) -> List<Size> {
+  claim never panics
   claim if succeeds { lists_each_once(result, names.size) }
   claim if succeeds and are_distinct(names) {
     every i in 0..result.size {
@@ -18,9 +19,13 @@ pub fn arrange(names: [Text], orders: [Order]) -> List<Size> {
   claim succeeds or (fails :order_loop(steps) and is_loop(steps, names, orders))
 
   earlier = predecessors(names, orders)
+  prove every firsts in earlier {
+    every first in firsts { first < names.size }
+  }
+
   var arranged = List<Size>(), is_placed = List.filled(names.size, false)
   var waiting = List<Size>.filled_by(names.size, rule => rule)
-  while waiting.find_where(rule => earlier[rule].all(other => is_placed[other])) is some(at) {
+  while waiting.find_where(rule => are_placed(earlier[rule], is_placed)) is some(at) {
     decreases waiting.size
     invariant is_placed.size == names.size and are_distinct(waiting) and are_distinct(arranged)
     invariant every rule in waiting { rule < names.size and not is_placed[rule] }
@@ -39,10 +44,22 @@ pub fn arrange(names: [Text], orders: [Order]) -> List<Size> {
   }
 
   if not waiting.is_empty() {
+    prove every rule in waiting {
+      any other in waiting { declares(orders, names[other], names[rule]) }
+    }
+
     fail AssemblyError.order_loop(find_loop(waiting.map(rule => names[rule]), orders))
   }
 
   arranged
+}
+
+fn are_placed(rules: [Size], is_placed: [Bool]) -> Bool {
+  proved require every rule in rules { rule < is_placed.size }
+  claim never panics
+  claim result == every rule in rules { is_placed[rule] }
+
+  rules.all(rule => is_placed[rule])
 }
 
 // For each name, the positions of the rules that are declared to come before it. An order that
@@ -93,11 +110,20 @@ pub fn positions(names: [Text]) -> Map<Text, Size> {
 
 // Each stuck rule waits for another stuck rule, so walking back from any of them reaches a loop.
 fn find_loop(stuck: [Text], orders: [Order]) -> List<Order> {
+  proved require stuck.size > 0
+  proved require every waiter in stuck {
+    any order in orders { order.second == waiter and stuck.has(order.first) }
+  }
+
   claim is_loop(result, stuck, orders)
 
   is_stuck = Set.of(stuck)
   var blockers = Map<Text, Order>()
-  for order in orders {
+  for at, order in orders {
+    invariant every done in orders[..at] {
+      if stuck.has(done.first) { blockers.has(done.second) }
+    }
+
     if is_stuck.has(order.first) { blockers[order.second] = order }
   }
 
@@ -111,6 +137,10 @@ fn find_loop(stuck: [Text], orders: [Order]) -> List<Order> {
     invariant every step in walked { orders.has(step) and stuck.has(step.first) }
     invariant every i in 1..walked.size { walked[i - 1].first == walked[i].second }
     invariant walked.is_empty() or walked[walked.size - 1].first == name
+    invariant stuck.has(name)
+    invariant every waiter in stuck {
+      blockers.has(waiter) or any step in walked { step.second == waiter }
+    }
 
     name = order.first
     walked.push(order)

@@ -57,6 +57,11 @@ pub fn unordered_overlaps<Outcome: Owned + Equal>(
 // Marks `start`, and each row that a chain of declared orders puts after it. One pass is enough,
 // since every order points forward.
 fn followers(earlier: [List<Size>], start: Size) -> List<Bool> {
+  proved require start < earlier.size
+  proved require every firsts in earlier {
+    every first in firsts { first < earlier.size }
+  }
+
   claim marks_followers(result, earlier, start)
 
   var follows = List.filled(earlier.size, false)
