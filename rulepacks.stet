@@ -127,7 +127,6 @@ pub fn assemble<Outcome: Owned + Copy + Equal>(loaded: [Pack<Outcome>]) -> Assem
 fn assembly_of<Outcome: Owned + Copy + Equal>(
   declared: merging.Declarations<Outcome>,
 ) -> Assembly<Outcome> {
-  proved require are_distinct(names_in(declared.additions))
   claim if succeeds {
     same_members(names_of(result.rows), names_in(declared.additions))
       and are_distinct(names_of(result.rows))

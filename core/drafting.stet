@@ -16,12 +16,12 @@ pub fn in_final_order<Outcome: Owned + Copy>(
   additions: [Addition<Outcome>],
   orders: [Order],
 ) -> List<Addition<Outcome>> {
-  proved require are_distinct(names_in(additions))
-  claim if succeeds {
+  spec has_unique_names = are_distinct(names_in(additions))
+  claim if succeeds and has_unique_names {
     same_members(result, additions) and are_distinct(names_in(result))
   }
 
-  claim if succeeds { keeps_orders(names_in(result), orders) }
+  claim if succeeds and has_unique_names { keeps_orders(names_in(result), orders) }
   claim succeeds or (fails :order_loop(steps) and is_loop(steps, names_in(additions), orders))
 
   drafted = picked(additions, draft(additions))
@@ -32,8 +32,9 @@ fn picked<Outcome: Owned + Copy>(
   additions: [Addition<Outcome>],
   positions: [Size],
 ) -> List<Addition<Outcome>> {
-  proved require lists_each_once(positions, additions.size), are_distinct(names_in(additions))
-  claim same_members(result, additions) and are_distinct(names_in(result))
+  spec is_reordering = lists_each_once(positions, additions.size)
+  claim if is_reordering { same_members(result, additions) }
+  claim if is_reordering and are_distinct(names_in(additions)) { are_distinct(names_in(result)) }
 
   positions.map(at => additions[at])
 }
@@ -78,7 +79,7 @@ fn first_found(anchors: [Text], position_of: Map<Text, Size>) -> Size? {
 
 // Lists each root with all that's attached to it. It doesn't recurse, since packs set the depth.
 fn flatten(attached: [Attached], roots: [Size]) -> List<Size> {
-  proved require are_below(roots, attached.size), stay_inside(attached)
+  spec is_in_range = are_below(roots, attached.size) and stay_inside(attached)
   claim lists_each_once(result, attached.size)
 
   // No root leads to two rules that are anchored to each other, so every rule is tried after them.
@@ -90,7 +91,7 @@ fn flatten(attached: [Attached], roots: [Size]) -> List<Size> {
     decreases (is_expanded.count(is_done => not is_done), steps.size)
     invariant is_expanded.size == attached.size
     invariant every waiting in steps {
-      if waiting is :expand(rule) { rule < attached.size }
+      if is_in_range and waiting is :expand(rule) { rule < attached.size }
     }
 
     invariant every rule: Size {

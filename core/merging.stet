@@ -8,18 +8,18 @@ import ./terms {
   is_shared_name, names_in, ordered_by, same_members,
 }
 
-pub data Declarations<Outcome: Owned> {
-  additions: List<Addition<Outcome>>,
-  orders: List<Order>,
-  amendments: List<Amendment<Outcome>>,
+pub type Declarations<Outcome: Owned> {
+  pub readonly additions: List<Addition<Outcome>>,
+  pub readonly orders: List<Order>,
+  pub readonly amendments: List<Amendment<Outcome>>,
 }
+  claim are_distinct(names_in(@additions))
 
 pub fn merge<Outcome: Owned + Copy>(loaded: [Pack<Outcome>]) -> Declarations<Outcome> {
   claim if succeeds { same_members(result.additions, added_by(loaded)) }
   claim if succeeds { same_members(result.orders, ordered_by(loaded)) }
   claim if succeeds { same_members(result.amendments, amended_by(loaded)) }
   claim if succeeds { is_permutation(result.amendments, amended_by(loaded)) }
-  claim if succeeds { are_distinct(names_in(result.additions)) }
   claim never fails :order_loop(_)
   claim succeeds == has_unique_names(loaded)
   claim if fails :duplicate_pack(name) { is_shared_name(name, loaded) }
@@ -33,6 +33,8 @@ pub fn merge<Outcome: Owned + Copy>(loaded: [Pack<Outcome>]) -> Declarations<Out
   proof {
     sorting_keeps_names(by_name, loaded)
     sorting_keeps_items(by_name, loaded, pack => pack.amendments)
+    sorting_keeps_items(by_name, loaded, pack => pack.orders)
+    sorting_keeps_items(by_name, loaded, pack => pack.additions)
     permutation_distinct(names_in(additions), names_in(added_by(loaded)), name => name)
   }
 
@@ -116,6 +118,7 @@ proof fn sorting_keeps_names<Outcome: Owned>(a: [Pack<Outcome>], b: [Pack<Outcom
 proof fn sorting_keeps_items<T: Exact, Item: Exact>(a: [T], b: [T], items_of: fn(T) -> [Item]) {
   require is_permutation(a, b)
   claim is_permutation(a.flat_map(items_of), b.flat_map(items_of))
+  claim same_members(a.flat_map(items_of), b.flat_map(items_of))
 
   prove every item in a.flat_map(items_of) + b.flat_map(items_of) {
     a.flat_map(items_of).count_of(item) == b.flat_map(items_of).count_of(item)

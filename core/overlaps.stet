@@ -16,34 +16,41 @@ pub fn unordered_overlaps<Outcome: Owned + Equal>(
   rows: [Row<Outcome>],
   orders: [Order],
 ) -> List<Problem> {
-  proved require are_distinct(names_of(rows))
+  spec has_unique_names = are_distinct(names_of(rows))
   claim every problem in result { problem is :unordered_overlap(_, _, _) }
-  claim misses_no_overlap(result, rows, orders)
-  claim every problem in result { is_no_false_alarm(problem, rows, orders) }
+  claim if has_unique_names { misses_no_overlap(result, rows, orders) }
+  claim if has_unique_names {
+    every problem in result { is_no_false_alarm(problem, rows, orders) }
+  }
 
   earlier = ordering.predecessors(rows.map(row => row.name), orders)
   var found = List<Problem>()
   for first in 0..rows.size {
     // Every pair that begins at an earlier row has been dealt with.
-    invariant every i in 0..first {
+    invariant not has_unique_names or every i in 0..first {
       every j in i + 1..rows.size { is_covered(found, rows, orders, i, j) }
     }
 
-    invariant every problem in found { is_no_false_alarm(problem, rows, orders) }
+    invariant if has_unique_names {
+      every problem in found { is_no_false_alarm(problem, rows, orders) }
+    }
 
     follows_first = followers(earlier, first)
     prove every row in first..rows.size {
-      follows_first[row] == leads_to(names_of(rows), orders, first, row)
+      if has_unique_names {
+        follows_first[row] == leads_to(names_of(rows), orders, first, row)
+      }
     } by {
       marks_are_chains(names_of(rows), orders, earlier, follows_first, first, row)
     }
 
     for second in first + 1..rows.size {
-      invariant every i in 0..first {
+      invariant not has_unique_names or every i in 0..first {
         every j in i + 1..rows.size { is_covered(found, rows, orders, i, j) }
       }
 
-      invariant every j in first + 1..second { is_covered(found, rows, orders, first, j) }
+      invariant not has_unique_names
+        or every j in first + 1..second { is_covered(found, rows, orders, first, j) }
 
       if not follows_first[second] and disputed_input(rows[first], rows[second]) is some(input) {
         found.push(:unordered_overlap(rows[first].name, rows[second].name, input))
@@ -57,11 +64,6 @@ pub fn unordered_overlaps<Outcome: Owned + Equal>(
 // Marks `start`, and each row that a chain of declared orders puts after it. One pass is enough,
 // since every order points forward.
 fn followers(earlier: [List<Size>], start: Size) -> List<Bool> {
-  proved require start < earlier.size
-  proved require every firsts in earlier {
-    every first in firsts { first < earlier.size }
-  }
-
   claim marks_followers(result, earlier, start)
 
   var follows = List.filled(earlier.size, false)

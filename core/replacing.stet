@@ -17,10 +17,12 @@ pub type Ruling<Outcome: Owned> =
 pub fn ruling_on<Outcome: Owned + Copy + Equal>(
   amendments: [Amendment<Outcome>],
 ) -> Ruling<Outcome> {
-  proved require every amendment in amendments { amendment.rule == amendments[0].rule }
   claim (result is :unreplaced)
     == every amendment in amendments { not contends(amendment, amendments) }
-  claim (result is :rivals(_)) == has_rivals(amendments)
+  claim if every amendment in amendments { amendment.rule == amendments[0].rule } {
+    (result is :rivals(_)) == has_rivals(amendments)
+  }
+
   claim if result is :replaced(rule, _) {
     any amendment in amendments {
       contends(amendment, amendments) and asks_for(amendment, rule)

@@ -45,12 +45,12 @@ pub fn build<Outcome: Owned + Copy + Equal>(
   amendments: [Amendment<Outcome>],
   orders: [Order],
 ) -> List<Row<Outcome>> {
-  proved require are_distinct(names_in(additions))
+  spec has_unique_names = are_distinct(names_in(additions))
   claim result.size == additions.size
   claim every i, row in result { row.name == additions[i].rule.name }
   claim respect_all(result, amendments)
   claim are_as_amended(result, additions, amendments)
-  claim have_true_histories(result, additions, orders, amendments)
+  claim if has_unique_names { have_true_histories(result, additions, orders, amendments) }
 
   amendments_of = amendments.group_by(amendment => amendment.rule)
   var order_events = events_by_rule<Outcome>(orders)
@@ -60,9 +60,11 @@ pub fn build<Outcome: Owned + Copy + Equal>(
     invariant every i, row in built { row.name == additions[i].rule.name }
     invariant respect_all(built, amendments)
     invariant are_as_amended(built, additions, amendments)
-    invariant have_true_histories(built, additions, orders, amendments)
-    invariant every later in additions[at..] {
-      tell_of_orders(events_for(later.rule.name, order_events), later.rule.name, orders)
+    invariant if has_unique_names { have_true_histories(built, additions, orders, amendments) }
+    invariant if has_unique_names {
+      every later in additions[at..] {
+        tell_of_orders(events_for(later.rule.name, order_events), later.rule.name, orders)
+      }
     }
 
     own = amendments_of.get(addition.rule.name) else []
@@ -73,7 +75,7 @@ pub fn build<Outcome: Owned + Copy + Equal>(
     if order_events.swap_remove(row.name) is some(events) { row.history.append(events) }
     prove identical(row.history[1..1 + own.size], start[1..])
     prove identical(row.history[1 + own.size..], rest)
-    prove is_history_of(row.history, addition, own, orders)
+    prove if has_unique_names { is_history_of(row.history, addition, own, orders) }
     prove is_as_amended(row, addition.rule, own)
     built.push(row)
   }
@@ -107,12 +109,11 @@ fn row_for<Outcome: Owned + Copy + Equal>(
   addition: Addition<Outcome>,
   amendments: [Amendment<Outcome>],
 ) -> Row<Outcome> {
-  proved require every amendment in amendments { amendment.rule == addition.rule.name }
+  spec are_its_own = every amendment in amendments { amendment.rule == addition.rule.name }
   claim result.name == addition.rule.name
-  claim is_as_amended(result, addition.rule, amendments)
-  claim result.history.size > 0
-    and tells_of_addition(result.history[0], addition)
-    and tell_of_amendments(result.history[1..], amendments)
+  claim if are_its_own { is_as_amended(result, addition.rule, amendments) }
+  claim result.history.size > 0 and tells_of_addition(result.history[0], addition)
+  claim if are_its_own { tell_of_amendments(result.history[1..], amendments) }
   claim every amendment in amendments { respects(result, amendment.action) }
 
   ruling = replacing.ruling_on(amendments)
@@ -148,15 +149,14 @@ fn history_of<Outcome: Owned + Copy + Equal>(
   amendments: [Amendment<Outcome>],
   ruling: Ruling<Outcome>,
 ) -> List<Event<Outcome>> {
-  proved require every amendment in amendments {
+  spec is_their_ruling = every amendment in amendments {
     if amendment.action is :replace(_, _) {
       stands(amendment, amendments) == (ruling is :replaced(_, packs) and packs.has(amendment.pack))
     }
   }
 
-  claim result.size > 0
-    and tells_of_addition(result[0], addition)
-    and tell_of_amendments(result[1..], amendments)
+  claim result.size > 0 and tells_of_addition(result[0], addition)
+  claim if is_their_ruling { tell_of_amendments(result[1..], amendments) }
 
   added = Event {
     pack: addition.pack,

@@ -1,0 +1,31 @@
+#!/bin/sh
+# A program that imports the package has to prove each `proved require` in it, and every claim that
+# those rest on, for its own type of outcome. This checks that it can, even with awkward types.
+set -eu
+
+package=$PWD
+program=$(mktemp -d)
+trap 'rm -rf "$program"' EXIT
+
+stet new "$program/importer" tool empty
+cd "$program/importer"
+stet add "$package" local/rulepacks
+rm -f src/*.tests
+cat > src/main.stet <<'END'
+import local/rulepacks { Condition, Pack, Rule, assemble }
+
+type Tree = leaf | node(List<Tree>)
+
+fn rule_count<Outcome: Owned + Copy + Equal>(outcome: Outcome) -> Int {
+  var pack = Pack<Outcome>("base")
+  pack.add(Rule("rule", Condition.always(), outcome))
+  pack.replace(Rule("rule", Condition.always(), outcome))
+  assemble([pack]).rules().size
+}
+
+fn main() {
+  Console.print("{rule_count(0.5)} {rule_count(Tree.leaf)} {rule_count(Map<Text, Set<Text>>())}")
+}
+END
+
+stet prove --thorough
