@@ -49,7 +49,6 @@ pub proof fn no_amendment_is_dropped_in_silence(loaded: [Pack<Int>], amendment: 
 
   if assemble(loaded) returns assembly {
     spec own = amendments_to(amendment.rule, amended_by(loaded))
-    prove any other in own { identical(other, amendment) }
     prove assembly.problems.has(:missing_target(amendment.pack, amendment.rule))
       or names_in(added_by(loaded)).has(amendment.rule)
     prove assembly.problems.has(:missing_target(amendment.pack, amendment.rule))
@@ -57,12 +56,6 @@ pub proof fn no_amendment_is_dropped_in_silence(loaded: [Pack<Int>], amendment: 
     prove every row in assembly.rows {
       if row.name == amendment.rule {
         row.history.size > own.size and tell_of_amendments(row.history[1..1 + own.size], own)
-      }
-    }
-
-    prove every row in assembly.rows {
-      if row.name == amendment.rule {
-        any event in row.history { tells_of_amendment(event, amendment, own) }
       }
     }
   }
@@ -89,23 +82,12 @@ pub proof fn no_replacement_loses_in_silence(loaded: [Pack<Int>], amendment: Ame
 
   if assemble(loaded) returns assembly and amendment.action is :replace(_, outcome) {
     spec own = amendments_to(amendment.rule, amended_by(loaded))
-    prove any other in own { identical(other, amendment) }
     if assembly.rows.first_where(row => row.name == amendment.rule and row.outcome != outcome)
         is some(row) {
       prove any addition in added_by(loaded) { is_as_amended(row, addition.rule, own) }
       prove not stands(amendment, own) by { standing_replacements_agree(own) }
       prove names_in(added_by(loaded)).has(row.name)
-      if contends(amendment, own) {
-        prove any problem in assembly.problems {
-          problem is :rival_replacements(rule, _) and rule == row.name
-        }
-
-        prove every problem in assembly.problems {
-          if problem is :rival_replacements(rule, packs) and rule == row.name {
-            packs.has(amendment.pack)
-          }
-        }
-      } else {
+      if not contends(amendment, own) {
         prove any other in own { other.action is :prefer(pack) and pack != amendment.pack }
       }
     }
@@ -117,17 +99,6 @@ proof fn standing_replacements_agree(own: [Amendment<Int>]) {
     every b in own {
       if stands(a, own) and stands(b, own) { a.action == b.action }
     }
-  }
-
-  prove every i, a in own {
-    every j, b in own {
-      if i < j and contends(a, own) and contends(b, own) {
-        own.count(other => contends(other, own)) > 1
-      }
-    }
-  } by {
-    prove own[..j].count(other => contends(other, own)) > 0
-    prove own[j..].count(other => contends(other, own)) > 0
   }
 }
 

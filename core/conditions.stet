@@ -107,14 +107,6 @@ Condition is Shown {
 pub proof fn equal_to_the_same(a: Condition, b: Condition, same: Condition) {
   require a == same, b == same
   claim a == b
-
-  prove every field, values in a.allowed {
-    same.allowed.get(field) is some(between)
-      and values == between
-      and b.allowed.get(field) is some(others)
-      and others == between
-      and values == others
-  }
 }
 
 // So it doesn't matter which of two replacements that agree is the one that's used.

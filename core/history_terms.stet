@@ -128,7 +128,6 @@ pub proof fn same_amendments_same_histories<Outcome: Owned + Equal>(
     }
   } by {
     spec own = amendments_to(row.name, a)
-    permutation_filter(a, b, amendment => amendment.rule == row.name)
     same_amendments_same_events(row.history[1..1 + own.size], own, amendments_to(row.name, b))
   }
 }

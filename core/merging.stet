@@ -28,14 +28,12 @@ pub fn merge<Outcome: Owned + Copy>(loaded: [Pack<Outcome>]) -> Declarations<Out
   }
 
   by_name = in_name_order(loaded)
-  proof permutation_has_same_items(by_name, loaded)
   additions = by_name.flat_map(pack => pack.additions)
   proof {
     sorting_keeps_names(by_name, loaded)
     sorting_keeps_items(by_name, loaded, pack => pack.amendments)
     sorting_keeps_items(by_name, loaded, pack => pack.orders)
     sorting_keeps_items(by_name, loaded, pack => pack.additions)
-    permutation_distinct(names_in(additions), names_in(added_by(loaded)), name => name)
   }
 
   check_rule_names(additions)
@@ -55,6 +53,7 @@ pub fn in_name_order<Outcome: Owned + Copy>(loaded: [Pack<Outcome>]) -> List<Pac
 
   by_name = loaded.sorted_by(pack => pack.name)
   for i in 1..by_name.size {
+    // No name has come twice so far.
     invariant by_name.first_items(i).strictly_sorted((a, b) => a.name < b.name)
 
     if by_name[i - 1].name == by_name[i].name {
@@ -95,11 +94,7 @@ proof fn first_repeat_is_first_shared<Outcome: Owned>(packs: [Pack<Outcome>], at
   require packs[..at].strictly_sorted((a, b) => a.name < b.name)
   claim is_first_shared_name(packs[at].name, packs)
 
-  prove every i in 0..at - 1 { not is_shared_name(packs[i].name, packs) } by {
-    prove every j in 0..packs.size { j == i or packs[j].name != packs[i].name }
-    prove packs[..i].count(pack => pack.name == packs[i].name) == 0
-    prove packs[i + 1..].count(pack => pack.name == packs[i].name) == 0
-  }
+  prove every i in 0..at - 1 { not is_shared_name(packs[i].name, packs) }
 }
 
 proof fn sorting_keeps_shared_names<Outcome: Owned>(a: [Pack<Outcome>], b: [Pack<Outcome>]) {
@@ -112,7 +107,6 @@ proof fn sorting_keeps_names<Outcome: Owned>(a: [Pack<Outcome>], b: [Pack<Outcom
   claim is_permutation(names_in(added_by(a)), names_in(added_by(b)))
 
   sorting_keeps_items(a, b, pack => pack.additions)
-  permutation_map(added_by(a), added_by(b), addition => addition.rule.name)
 }
 
 proof fn sorting_keeps_items<T: Exact, Item: Exact>(a: [T], b: [T], items_of: fn(T) -> [Item]) {
@@ -123,9 +117,11 @@ proof fn sorting_keeps_items<T: Exact, Item: Exact>(a: [T], b: [T], items_of: fn
   prove every item in a.flat_map(items_of) + b.flat_map(items_of) {
     a.flat_map(items_of).count_of(item) == b.flat_map(items_of).count_of(item)
   } by {
-    // Each count is a sum over the packs, and reordering doesn't change a sum.
+    // Each count is a sum over the packs.
     counted_by_pack(a, items_of, item)
     counted_by_pack(b, items_of, item)
+
+    // Reordering doesn't change a sum.
     permutation_sum(a, b, pack => items_of(pack).count_of(item))
   }
 }

@@ -76,9 +76,7 @@ pub fn rivalries<Outcome: Owned + Copy + Equal>(
   var found = List<Problem>()
   for at, name in names {
     invariant reports_rivals(found, names[..at], amendments)
-    invariant every problem in found { is_real_rivalry(problem, names, amendments) }
 
-    prove amendments_of.has(name) or amendments_to(name, amendments).size == 0
     own = amendments_of.get(name) else continue
     prove identical(own[..], amendments_to(name, amendments))
     if replacing.ruling_on(own) is :rivals(packs) { found.push(:rival_replacements(name, packs)) }

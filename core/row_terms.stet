@@ -139,14 +139,11 @@ pub proof fn same_amendments_same_ruling<Outcome: Owned + Equal>(
   claim every amendment in a + b { contends(amendment, a) == contends(amendment, b) }
   claim has_rivals(a) == has_rivals(b)
 
-  permutation_has_same_items(a, b)
   prove every amendment in a + b {
     is_preferred(amendment.pack, a) == is_preferred(amendment.pack, b)
   }
 
-  prove every amendment in a + b { contends(amendment, a) == contends(amendment, b) }
   prove a.count(amendment => contends(amendment, a)) == a.count(amendment => contends(amendment, b))
-  prove a.count(amendment => contends(amendment, b)) == b.count(amendment => contends(amendment, b))
 }
 
 proof fn same_amendments_same_row<Outcome: Owned + Equal>(
@@ -179,7 +176,6 @@ pub proof fn same_amendments_same_rows<Outcome: Owned + Equal>(
       }
     }
   } by {
-    permutation_filter(a, b, amendment => amendment.rule == row.name)
     same_amendments_same_row(
       row,
       addition.rule,
@@ -203,7 +199,6 @@ pub proof fn same_amendments_same_rivals<Outcome: Owned + Equal>(
   prove every name in names {
     has_rivals(amendments_to(name, a)) == has_rivals(amendments_to(name, b))
   } by {
-    permutation_filter(a, b, amendment => amendment.rule == name)
     same_amendments_same_ruling(amendments_to(name, a), amendments_to(name, b))
   }
 }
@@ -220,7 +215,6 @@ pub proof fn same_amendments_same_rivalry<Outcome: Owned + Equal>(
   claim is_real_rivalry(problem, names, b)
 
   if problem is :rival_replacements(name, _) {
-    permutation_filter(a, b, amendment => amendment.rule == name)
     same_amendments_same_ruling(amendments_to(name, a), amendments_to(name, b))
   }
 }
