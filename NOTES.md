@@ -13,6 +13,9 @@
 4. No rule is lost or doubled: each one that a pack added has exactly one row.
 5. A rule that's switched off never decides an input, and a narrowed rule never decides one that the narrowing left out.
 6. No amendment is dropped in silence: it's in its row's history, or it's reported.
+7. A row has the outcome of its rule, or of the replacement that applies, and still matches all of that version that no pack took away.
+8. A row's history says what each pack did to its rule, and nothing that didn't happen.
+9. I'm told of every missing anchor and every rivalry, and of none that isn't real.
 
 ## Other rules
 - Names, fields and values are compared byte for byte, so "EU" isn't "eu".

@@ -70,14 +70,32 @@ Two rules count as ordered if a chain of declared orders leads from one to the o
 It compares every pair of rules, so its time grows with the square of their number. 10,000 rules take about 0.1 s as one ordered list, and about 1 s if none is ordered.
 
 ## What's proved
-- Loading the packs in another order gives the same rows, histories and problems, or fails too. If both fail with a loop, it's the same loop.
+The list:
+- Loading the packs in another order gives the same rows, histories and problems, or the same failure.
 - Every before and after that a pack declared between two rules that exist holds in the list.
-- Assembly only fails for a name that's used twice or for a loop, and a loop that it shows is made of orders that the packs declared.
-- Two unordered rows that can match one input with different outcomes are always reported. Each overlap that's reported is such a pair, and both rows match its example.
+- Assembly only fails for a name that's used twice or for a loop. A name that it gives really is used twice, and a loop that it shows is made of orders that the packs declared.
+- `assemble` always ends, and never panics. That doesn't cover running out of memory, or out of stack while comparing deeply nested outcomes.
+
+The rows:
 - Each rule that a pack holds has exactly one row.
-- A row never matches an input that a narrowing left out, or any input once it's switched off.
-- `first_match` returns the first row that matches, and none only if no row does.
+- A replacement applies unless it has a rival, or only other packs' replacements are preferred. If none applies, the rule stays as it was added.
+- A row has the outcome of that version, and matches exactly the inputs that the version and all its narrowings allow, or none once it's switched off.
+- A row's history starts with the rule as it was added. It then has an event for each amendment and each order that names the rule, which says who did what, and whether a replacement applied. No event is made up.
 
-The proofs are checked with Int outcomes, and all but the first with the demo's own type too. They cover the calls that return: that no call panics or runs forever is only tested.
+The reports:
+- No amendment is dropped in silence: it's in its row's history, or its rule is reported as missing.
+- An anchor or a target is reported as missing exactly if that pack names it and no pack adds it.
+- A rule is reported for rival replacements exactly if it has them, with the packs that are still in the running.
+- Two unordered rows that can match one input with different outcomes are always reported. Each overlap that's reported is such a pair, and both rows match its example.
 
-These are only tested, by examples and against a plain model on random packs: that a pack holds just the rules and amendments that it was given, and no extra orders; which replacement applies, and that a row otherwise keeps its rule's condition and outcome; the reports of missing names and rivals; the histories; and `rules()`. Where a rule goes when no order is declared, and which name a duplicate's failure gives, are tested by examples.
+The other calls:
+- A condition matches exactly the inputs that its `when` and `and_when` allow.
+- A pack holds just the rules, amendments and orders that it was given.
+- `first_match` returns the first row that matches, and none only if no row does. `row` returns the row with exactly that name, and none only if there isn't one. `rules()` is the rows that are on, in order.
+
+The proofs are checked with Int outcomes, and those on `assemble` itself with the demo's own type too. Load order is only proved for Int. Nothing is proved for your own type unless a claim of yours relies on it, and the proof about rivals may then not go through if that type holds a Map or a Set.
+
+## What's only tested
+- By examples and against a plain model on random packs: where a rule goes when no order is declared; the order of a history's amendments, and the order and number of its orders; and that no problem is reported twice.
+- By examples: which rule a failure names if several are added twice; that `settled()` fails with every problem; how things print; and that the calls other than `assemble` don't panic.
+- By the scripts in test/: the answers for 10,000 rules, and that a program whose outcomes are floats, Maps or a recursive type still passes `stet prove`.

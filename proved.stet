@@ -2,9 +2,9 @@
 // is only here for its proofs.
 
 import ./core/history_terms { tell_of_amendments, tells_of_amendment }
-import ./core/row_terms { amendments_to, contends, is_as_amended, stands }
 import ./core/merging { in_name_order, merge }
 import ./core/packs { Addition, Amendment }
+import ./core/row_terms { amendments_to, contends, is_as_amended, stands }
 import ./core/terms { added_by, amended_by, names_in }
 import ./rulepacks { Input, Pack, assemble }
 

@@ -84,6 +84,11 @@ pub fn assemble<Outcome: Owned + Copy + Equal>(loaded: [Pack<Outcome>]) -> Assem
   // No row matches an input that a pack took away from it.
   claim if succeeds { respect_all(result.rows, amended_by(loaded)) }
 
+  // A row matches all else that its rule or standing replacement allows, and has that outcome.
+  claim if succeeds {
+    are_as_amended(result.rows, added_by(loaded), amended_by(loaded))
+  }
+
   // A name is reported as missing exactly if a pack uses it and no pack adds it.
   claim if succeeds {
     reports_missing_names(
@@ -98,11 +103,6 @@ pub fn assemble<Outcome: Owned + Copy + Equal>(loaded: [Pack<Outcome>]) -> Assem
     every problem in result.problems {
       is_really_missing(problem, names_in(added_by(loaded)), ordered_by(loaded), amended_by(loaded))
     }
-  }
-
-  // A row matches all else that its rule or standing replacement allows, and has that outcome.
-  claim if succeeds {
-    are_as_amended(result.rows, added_by(loaded), amended_by(loaded))
   }
 
   // A rule is reported exactly if it has rival replacements.
