@@ -1,8 +1,12 @@
 // Assembles large sets of packs in the shapes that cost the most, and checks each answer.
 
 import rulepacks { Assembly, Pack, Rule, assemble, when }
+import tasks
 
 const rule_count = 10_000
+
+// The costliest shape takes about 2 s, and the largest about 200 MB.
+const limits = tasks.Limits { cpu: :total(20s), memory: 1 << 30 }
 
 fn rule(n: Int) -> Rule<Int> {
   Rule("r{n}", when("method", ["get", "put"]).and_when("path", ["/{n}"]), n)
@@ -27,9 +31,13 @@ fn is_descending(assembly: Assembly<Int>) -> Bool {
   assembly.rows.map(row => row.outcome) == List.filled_by(rule_count, n => rule_count - 1 - n)
 }
 
-fn check<E>(shape: Str, is_right: fn() -> Bool fails E) {
+fn check<E: Copy>(shape: Str, is_right: concurrent fn() -> Bool fails E) {
   start = Clock.monotonic()
-  if not is_right() { panic("wrong answer for {shape}") }
+  was_right = tasks.isolated(limits, () => is_right()) catch tasks.StopReport(report) {
+    panic("no answer for {shape}: {report}")
+  }
+
+  if not was_right { panic("wrong answer for {shape}") }
   Console.print("{shape}: {(Clock.monotonic() - start).ms()} ms")
 }
 
@@ -55,6 +63,12 @@ fn main() {
     var pack = Pack<Int>("base")
     pack.add(rule(0), before: List.filled_by(rule_count, n => "gone{n}"))
     assemble([pack]).problems.size == rule_count
+  })
+
+  check("every rule anchored to a pack that isn't loaded", () => {
+    gone = List.filled_by(20, n => "gone{n}")
+    assemble(packs_by((edit pack, n) => pack.add(rule(n), before: gone))).problems.size
+      == 20 * rule_count
   })
 
   check("one rule replaced by all", () => {
