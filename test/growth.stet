@@ -1,0 +1,90 @@
+// Assembles packs in which one part is very large, for each part in turn. What's declared and
+// what's reported both grow with the sum of the parts, so work that multiplies them runs into the
+// limits.
+
+import rulepacks { Condition, Pack, Rule, assemble, when }
+import tasks
+
+// What the packs can have many of.
+table Part        | many: Size {
+  listed_rules    | 3_000
+  anchors         | 3_000
+  missing_anchors | 100_000
+  missing_targets | 100_000
+  rival_packs     | 100_000
+  replacements    | 100_000
+  preferences     | 100_000
+  narrowings      | 100_000
+  values          | 300_000
+  fields          | 100
+}
+
+// The costliest case takes under a second.
+const limits = tasks.Limits { cpu: :total(10s), memory: 1 << 30 }
+
+fn count(part: Part, large: [Part]) -> Size {
+  if large.has(part) { part.many } else { 2 }
+}
+
+fn names(part: Part, large: [Part]) -> List<Text> {
+  List.filled_by(count(part, large), n => "{part.name} {n}")
+}
+
+fn rule(name: Str, outcome: Int = 0) -> Rule<Int> { Rule(name, when("path", [name]), outcome) }
+
+fn wide_condition(large: [Part]) -> Condition {
+  var condition = when("address", names(:values, large))
+  for field in names(:fields, large) { condition = condition.and_when(field, ["on"]) }
+  condition
+}
+
+// The rule "wide" overlaps every other rule, and no pack orders it.
+fn packs_with(large: [Part]) -> List<Pack<Int>> {
+  anchors = names(:anchors, large)
+  var base = Pack<Int>("base")
+  base.add(Rule("wide", wide_condition(large), -1))
+  base.add_list(anchors.map(name => rule(name)))
+
+  var plugin = Pack<Int>("plugin")
+  listed = names(:listed_rules, large).map(name => rule(name))
+  plugin.add_list(listed, before: names(:missing_anchors, large) + anchors)
+  for name in names(:missing_targets, large) { plugin.disable(name) }
+  for _ in 0..count(:replacements, large) { plugin.replace(rule(anchors[0], 1)) }
+  for name in names(:preferences, large) { plugin.prefer(anchors[0], name) }
+  for _ in 0..count(:narrowings, large) { plugin.narrow("wide", when("method", ["get"])) }
+
+  var packs: List<Pack<Int>> = [base, plugin]
+  for n, name in names(:rival_packs, large) {
+    var rival = Pack<Int>(name)
+    rival.replace(rule(anchors[0], n))
+    packs.push(rival)
+  }
+
+  packs
+}
+
+fn is_assembled(large: [Part]) -> Bool {
+  assembly = assemble(packs_with(large))
+  overlapped = count(:listed_rules, large) + count(:anchors, large)
+  missing = count(:missing_anchors, large) + count(:missing_targets, large)
+
+  // The other row is "wide", and the other problem is the rivalry.
+  assembly.rows.size == overlapped + 1 and assembly.problems.size == overlapped + missing + 1
+}
+
+fn passes(large: [Part]) -> Bool {
+  start = Clock.monotonic()
+  is_right = tasks.isolated(limits, () => is_assembled(large)) catch failure {
+    Console.print("{large}: FAILED: {failure}")
+    return false
+  }
+
+  time = (Clock.monotonic() - start).ms()
+  Console.print(if is_right { "{large}: {time} ms" } else { "{large}: FAILED: wrong answer" })
+  is_right
+}
+
+fn main() -> u8 {
+  failures = Part.all.count(part => not passes([part]))
+  if failures == 0 { 0 } else { 1 }
+}
