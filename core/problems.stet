@@ -4,7 +4,7 @@ import ./conditions { Input }
 import ./packs { Amendment, Order }
 import ./replacing
 import ./row_terms { amendments_to, is_real_rivalry, reports_rivals }
-import ./terms { is_really_missing, reports_missing_names }
+import ./terms { are_distinct, is_really_missing, reports_missing_names }
 
 pub type Problem =
   // A pack ordered `rule` before or after `anchor`, which no pack adds.
@@ -48,19 +48,42 @@ pub fn missing_names<Outcome: Owned>(
   claim every problem in result { problem is :missing_anchor(_, _, _) | :missing_target(_, _) }
   claim reports_missing_names(result, names, orders, amendments)
   claim every problem in result { is_really_missing(problem, names, orders, amendments) }
+  claim are_distinct(result)
 
   known = Set.of(names)
-  var found = List<Problem>()
+  var missing = Set<Missing>()
   for Order { pack, first, second } in orders {
-    if not known.has(first) { found.push_unique(:missing_anchor(pack, second, first)) }
-    if not known.has(second) { found.push_unique(:missing_anchor(pack, first, second)) }
+    if not known.has(first) { missing.put(:anchor(pack, second, first)) }
+    if not known.has(second) { missing.put(:anchor(pack, first, second)) }
   }
 
   for Amendment { pack, rule, .. } in amendments {
-    if not known.has(rule) { found.push_unique(:missing_target(pack, rule)) }
+    if not known.has(rule) { missing.put(:target(pack, rule)) }
   }
 
+  prove every order in orders {
+    (names.has(order.first) or missing.has(:anchor(order.pack, order.second, order.first)))
+      and (names.has(order.second) or missing.has(:anchor(order.pack, order.first, order.second)))
+  }
+
+  prove every amendment in amendments {
+    names.has(amendment.rule) or missing.has(:target(amendment.pack, amendment.rule))
+  }
+
+  prove every name in missing { is_really_missing(name.problem(), names, orders, amendments) }
+  found = missing.map(name => name.problem())
+  prove every name in missing { found.has(name.problem()) }
   found
+}
+
+// A Problem can hold a Map, so it can't go in a Set. This can.
+type Missing = anchor(pack: Text, rule: Text, anchor: Text) | target(pack: Text, rule: Text)
+
+fn Missing.problem(self) -> Problem {
+  match self {
+    :anchor(pack, rule, anchor) => :missing_anchor(pack, rule, anchor)
+    :target(pack, rule) => :missing_target(pack, rule)
+  }
 }
 
 // Reports each of these rules whose replacements disagree.
