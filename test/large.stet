@@ -83,6 +83,12 @@ fn main() {
     false
   })
 
+  check("a long blocklist that overlaps every rule", () => {
+    var pack = Pack<Int>("firewall")
+    pack.add(Rule("blocked", when("address", List.filled_by(500_000, n => "a{n}")), -1))
+    assemble([one_list(), pack]).problems.size == rule_count
+  })
+
   check("1,000 rules that all overlap", () => {
     var pack = Pack<Int>("base")
     for n in 0..1000 { pack.add(Rule("r{n}", when("method", ["get"]), n)) }
