@@ -1,6 +1,6 @@
-// Assembles packs in which one part is very large, for each part in turn. What's declared and
-// what's reported both grow with the sum of the parts, so work that multiplies them runs into the
-// limits.
+// Assembles packs in which one part is very large, for each part in turn, beside a large condition.
+// What's declared and what's reported both grow with the sum of the parts, so work that multiplies
+// them runs into the limits.
 
 import rulepacks { Condition, Pack, Rule, assemble, when }
 import tasks
@@ -85,6 +85,7 @@ fn passes(large: [Part]) -> Bool {
 }
 
 fn main() -> u8 {
-  failures = Part.all.count(part => not passes([part]))
+  failures = Part.all.count(part => not passes([part, :values]))
+    + Part.all.count(part => not passes([part, :fields]))
   if failures == 0 { 0 } else { 1 }
 }
