@@ -28,24 +28,23 @@ pub fn Condition.and_when(take self, field: Str, values: [Text]) -> Condition {
 }
 
 // The condition that an input matches if it matches both of these.
-pub fn Condition.intersection(self, other: Condition) -> Condition {
+pub fn Condition.intersection(take self, other: Condition) -> Condition {
   claim every input: Input {
-    result.matches(input) == (@matches(input) and other.matches(input))
+    result.matches(input) == ((old self).matches(input) and other.matches(input))
   }
 
-  var both = copy self
   for field, values in other.allowed {
     invariant every input: Input {
-      both.matches(input)
-        == (@matches(input) and every done, allowed in other.allowed {
+      @matches(input)
+        == ((old self).matches(input) and every done, allowed in other.allowed {
           _rest.has(done) or has_one_of(input, done, allowed)
         })
     }
 
-    both.restrict(field, values)
+    @restrict(field, values)
   }
 
-  both
+  self
 }
 
 fn Condition.restrict(edit self, field: Str, values: Set<Text>) {
@@ -66,16 +65,35 @@ fn has_one_of(input: Input, field: Str, values: Set<Text>) -> Bool {
 
 // Returns an input that matches both conditions, or none if there's no such input.
 pub fn Condition.shared_input(self, other: Condition) -> Input? {
-  claim if result is some(input) { @matches(input) and other.matches(input) }
+  claim if result is some(found) { @matches(found) and other.matches(found) }
   claim if result is none {
-    every input: Input { not (@matches(input) and other.matches(input)) }
+    every any_input: Input { not (@matches(any_input) and other.matches(any_input)) }
   }
 
-  // Most pairs are apart, and this finds that out without building their intersection.
+  // Most pairs are apart, and this finds that out without building anything.
   is_apart = @allowed.any(
     (field, own) => other.allowed.get(field) is some(theirs) and not own.has_any(theirs)
   )
-  if is_apart { none } else { @intersection(other).example() }
+  if is_apart { return none }
+
+  // The intersection of the conditions would copy every value of a field that only one names.
+  var input = try @example()
+  for field, theirs in other.allowed {
+    invariant @matches(input)
+    invariant every done, values in other.allowed {
+      _rest.has(done) or has_one_of(input, done, values)
+    }
+
+    value = if @allowed.get(field) is some(own) {
+      first_of(own.intersection(theirs))
+    } else {
+      first_of(theirs)
+    }
+
+    input[field] = try value
+  }
+
+  input
 }
 
 // Returns an input that matches, or none if some field has no allowed value.
@@ -86,12 +104,12 @@ pub fn Condition.example(self) -> Input? {
   }
 
   var input = Input()
-  for field, values in @allowed {
-    if values.is_empty() { return none }
-    input[field] = values.key_at(0)
-  }
-
+  for field, values in @allowed { input[field] = try first_of(values) }
   input
+}
+
+fn first_of(values: Set<Text>) -> Text? {
+  if values.is_empty() { none } else { values.key_at(0) }
 }
 
 // The fields that this condition names, and the values that it allows for each.
