@@ -59,6 +59,13 @@ fn main() {
     })))
   })
 
+  check("one list before every rule of another", () => {
+    var pack = Pack<Int>("plugin")
+    rules = List.filled_by(rule_count, n => rule(rule_count + n))
+    pack.add_list(rules, before: List.filled_by(rule_count, n => "r{n}"))
+    assemble([one_list(), pack]).settled().rows[rule_count].name == "r0"
+  })
+
   check("every anchor missing", () => {
     var pack = Pack<Int>("base")
     pack.add(rule(0), before: List.filled_by(rule_count, n => "gone{n}"))
