@@ -1,6 +1,6 @@
-// Assembles packs in which one part is very large, for each part in turn, beside a large condition.
-// What's declared and what's reported both grow with the sum of the parts, so work that multiplies
-// them runs into the limits.
+// Assembles packs in which two parts are very large, for each pair of parts. What's declared and
+// what's reported both grow with the sum of the parts, so work that multiplies two of them, or one
+// by itself, runs into the limits.
 
 import rulepacks { Condition, Pack, Rule, assemble, when }
 import tasks
@@ -85,7 +85,10 @@ fn passes(large: [Part]) -> Bool {
 }
 
 fn main() -> u8 {
-  failures = Part.all.count(part => not passes([part, :values]))
-    + Part.all.count(part => not passes([part, :fields]))
+  var failures = 0
+  for at, part in Part.all {
+    failures += Part.all[at + 1..].count(other => not passes([part, other]))
+  }
+
   if failures == 0 { 0 } else { 1 }
 }
