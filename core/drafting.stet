@@ -9,6 +9,9 @@ import ./terms { are_distinct, is_loop, keeps_orders, lists_each_once, names_in,
 // The rules that were added right before and right after one rule.
 type Attached { before: List<Size> = [], after: List<Size> = [] }
 
+// Where a rule goes in the draft, by its anchor's position.
+type Spot = before(Size) | after(Size) | anywhere
+
 type Step = expand(Size) | emit(Size)
 
 // Drafts an order, and then moves rules as the declared orders require.
@@ -46,21 +49,28 @@ fn draft<Outcome: Owned>(additions: [Addition<Outcome>]) -> List<Size> {
 
   position_of = ordering.positions(additions.map(addition => addition.rule.name))
   var attached = List.filled(additions.size, Attached {}), roots = List<Size>()
+  var spot = Spot.anywhere
   for rule, addition in additions {
     invariant attached.size == additions.size
       and are_below(roots, attached.size)
       and stay_inside(attached)
+    invariant if spot is :before(anchor) | :after(anchor) { anchor < additions.size }
 
-    if first_found(addition.before, position_of) is some(anchor) {
-      attached[anchor].before.push(rule)
-    } else if first_found(addition.after, position_of) is some(anchor) {
-      attached[anchor].after.push(rule)
-    } else {
-      roots.push(rule)
+    if addition.anchors is :named(before, after) { spot = spot_for(before, after, position_of) }
+    match spot {
+      :before(anchor) => attached[anchor].before.push(rule)
+      :after(anchor) => attached[anchor].after.push(rule)
+      :anywhere => roots.push(rule)
     }
   }
 
   flatten(attached, roots)
+}
+
+fn spot_for(before: [Text], after: [Text], position_of: Map<Text, Size>) -> Spot {
+  if first_found(before, position_of) is some(anchor) { return :before(anchor) }
+  if first_found(after, position_of) is some(anchor) { return :after(anchor) }
+  :anywhere
 }
 
 fn first_found(anchors: [Text], position_of: Map<Text, Size>) -> Size? {

@@ -32,10 +32,10 @@ pub spec fn has_gained_rules<Outcome: Owned>(
     and identical(pack.additions[..earlier.additions.size], earlier.additions[..])
     and (every i, rule in rules {
       addition = pack.additions[earlier.additions.size + i]
-      addition.pack == pack.name
-        and identical(addition.rule, rule)
-        and addition.before == before
-        and addition.after == after
+      addition.pack == pack.name and identical(addition.rule, rule) and match addition.anchors {
+        :named(later, sooner) => i == 0 and later == before and sooner == after
+        :same_as_previous => i > 0
+      }
     })
     and every order in pack.orders {
       earlier.orders.has(order)

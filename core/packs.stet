@@ -17,13 +17,13 @@ pub fn Rule.new(name: Str, take condition: Condition, take outcome: Outcome) -> 
   Rule { name, condition, outcome }
 }
 
-// `before` and `after` only say where the rule would best go. What has to hold is in the Orders.
-pub data Addition<Outcome: Owned> {
-  pack: Text,
-  rule: Rule<Outcome>,
-  before: List<Text>,
-  after: List<Text>,
-}
+pub data Addition<Outcome: Owned> { pack: Text, rule: Rule<Outcome>, anchors: Anchors }
+
+// These only say where a rule would best go. What has to hold is in the Orders.
+pub type Anchors =
+  | named(before: List<Text>, after: List<Text>)
+  // A list's anchors are kept once, with its first rule.
+  | same_as_previous
 
 // A pack's declaration that the rule named `first` comes before the one named `second`.
 pub data Order { pack: Text, first: Text, second: Text }
@@ -88,8 +88,9 @@ pub fn Pack.add_list(
   for earlier in after { @order(earlier, rules[0].name) }
   for i in 1..rules.size { @order(rules[i - 1].name, rules[i].name) }
   for later in before { @order(rules[rules.size - 1].name, later) }
-  for rule in take rules {
-    @additions.push(Addition { pack: @name, rule, before, after })
+  for i, rule in take rules {
+    anchors: Anchors = if i == 0 { :named(before, after) } else { :same_as_previous }
+    @additions.push(Addition { pack: @name, rule, anchors })
   }
 }
 
