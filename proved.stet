@@ -6,7 +6,14 @@ import ./core/merging { in_name_order, merge }
 import ./core/packs { Addition, Amendment }
 import ./core/row_terms { amendments_to, contends, is_as_amended, stands }
 import ./core/terms { added_by, amended_by, names_in }
-import ./rulepacks { Input, Pack, assemble }
+import ./rulepacks { Assembly, Input, Pack, assemble }
+
+// An outcome of each kind whose `==` is hard to reason about.
+pub type Awkward = rates(List<Map<Text, F64>>) | grants(Map<Text, Set<Text>>) | tree(Tree)
+pub type Tree = leaf | node(List<Tree>)
+
+// Generic code is only proved for the types that it's called with.
+pub fn assemble_awkward(loaded: [Pack<Awkward>]) -> Assembly<Awkward> { assemble(loaded) }
 
 pub proof fn load_order_is_ignored(a: [Pack<Int>], b: [Pack<Int>]) {
   require is_permutation(a, b)
