@@ -122,11 +122,6 @@ Condition is Shown {
   }
 }
 
-pub proof fn equal_to_the_same(a: Condition, b: Condition, same: Condition) {
-  require a == same, b == same
-  claim a == b
-}
-
 // So it doesn't matter which of two replacements that agree is the one that's used.
 pub proof fn equal_conditions_match_alike(a: Condition, b: Condition) {
   require a == b

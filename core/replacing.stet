@@ -1,6 +1,5 @@
 // Decides which of a rule's replacements applies.
 
-import ./conditions
 import ./packs { Amendment, Rule }
 import ./row_terms { are_contending_packs, contends, has_rivals, is_preferred }
 
@@ -42,14 +41,16 @@ pub fn ruling_on<Outcome: Owned + Copy + Equal>(
   }
 
   prove are_contending_packs(packs, amendments)
-  if standing[1..].all(other => other.rule == first.rule) {
-    prove standing.size == 1 or every a in standing { a.rule == first.rule }
+
+  // A lone replacement applies even if it doesn't equal itself, as with NaN.
+  if standing.size == 1 or standing.all(other => other.rule == first.rule) {
     prove every a in standing {
       every b in standing {
         if standing.size > 1 { a.rule == b.rule }
       }
     } by {
-      conditions.equal_to_the_same(a.rule.condition, b.rule.condition, first.rule.condition)
+      equal_to_the_same(a.rule.condition, b.rule.condition, first.rule.condition)
+      equal_to_the_same(a.rule.outcome, b.rule.outcome, first.rule.outcome)
     }
 
     :replaced(first.rule, packs)
@@ -122,4 +123,10 @@ spec fn asks_for<Outcome: Owned>(amendment: Amendment<Outcome>, rule: Rule<Outco
     and amendment.rule == rule.name
     and identical(condition, rule.condition)
     and identical(outcome, rule.outcome)
+}
+
+// For a type that holds a Map, the prover only finds this when it's asked by itself.
+proof fn equal_to_the_same<T: Equal>(a: T, b: T, same: T) {
+  require a == same, b == same
+  claim a == b
 }
