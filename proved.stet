@@ -68,7 +68,8 @@ pub proof fn no_amendment_is_dropped_in_silence(loaded: [Pack<Int>], amendment: 
   }
 }
 
-// A replacement's outcome only gives way if that's reported, or if another pack was preferred.
+// A replacement's outcome only gives way if that's reported, or if another pack's replacement was
+// preferred and its own wasn't.
 pub proof fn no_replacement_loses_in_silence(loaded: [Pack<Int>], amendment: Amendment<Int>) {
   require any other in amended_by(loaded) { identical(other, amendment) }
 
@@ -79,10 +80,7 @@ pub proof fn no_replacement_loses_in_silence(loaded: [Pack<Int>], amendment: Ame
           problem is :rival_replacements(rule, packs)
             and rule == row.name
             and packs.has(amendment.pack)
-        })
-          or any other in amended_by(loaded) {
-            other.rule == row.name and other.action is :prefer(pack) and pack != amendment.pack
-          }
+        }) or is_passed_over(amendment, amendments_to(row.name, amended_by(loaded)))
       }
     }
   }
@@ -94,10 +92,14 @@ pub proof fn no_replacement_loses_in_silence(loaded: [Pack<Int>], amendment: Ame
       prove any addition in added_by(loaded) { is_as_amended(row, addition.rule, own) }
       prove not stands(amendment, own) by { standing_replacements_agree(own) }
       prove names_in(added_by(loaded)).has(row.name)
-      if not contends(amendment, own) {
-        prove any other in own { other.action is :prefer(pack) and pack != amendment.pack }
-      }
+      if not contends(amendment, own) { prove is_passed_over(amendment, own) }
     }
+  }
+}
+
+spec fn is_passed_over(replacement: Amendment<Int>, own: [Amendment<Int>]) -> Bool {
+  (every other in own { other.action != :prefer(replacement.pack) }) and any winner in own {
+    winner.action is :replace(_, _) and any other in own { other.action == :prefer(winner.pack) }
   }
 }
 

@@ -193,6 +193,7 @@ fn assembly_of<Outcome: Owned + Copy + Equal>(
 pub fn Assembly.settled(take self) -> Assembly<Outcome> fails Unsettled {
   claim succeeds == (old @problems).is_empty()
   claim if succeeds { identical(result, old self) }
+  claim if fails unsettled { identical(unsettled.problems, old @problems) }
 
   if not @problems.is_empty() { fail Unsettled { problems: @problems } }
   self

@@ -113,7 +113,14 @@ fn first_of(values: Set<Text>) -> Text? {
 }
 
 // The fields that this condition names, and the values that it allows for each.
-pub fn Condition.fields(self) -> read Map<Text, Set<Text>> { @allowed }
+pub fn Condition.fields(self) -> read Map<Text, Set<Text>> {
+  claim every input: Input {
+    @matches(input)
+      == every field, values in result { input.get(field) is some(value) and values.has(value) }
+  }
+
+  @allowed
+}
 
 Condition is Shown {
   fn text(self) -> Text {

@@ -33,7 +33,7 @@ pub spec fn is_first_shared_name<Outcome: Owned>(name: Str, packs: [Pack<Outcome
   }
 }
 
-// The rule is added more than once, and each of these packs adds it.
+// Each of these packs adds the rule. If they're the same pack, it adds the rule twice.
 pub spec fn is_added_twice<Outcome: Owned>(
   rule: Str,
   first_pack: Str,
@@ -43,6 +43,9 @@ pub spec fn is_added_twice<Outcome: Owned>(
   names_in(additions).count_of(rule) > 1
     and (any addition in additions { addition.rule.name == rule and addition.pack == first_pack })
     and any addition in additions { addition.rule.name == rule and addition.pack == second_pack }
+    and (first_pack != second_pack
+      or additions.count(addition => addition.rule.name == rule and addition.pack == first_pack)
+        > 1)
 }
 
 pub spec fn names_in<Outcome: Owned>(additions: [Addition<Outcome>]) -> [Text] {
