@@ -15,7 +15,10 @@ pub type Tree = leaf | node(List<Tree>)
 // Generic code is only proved for the types that it's called with.
 pub fn assemble_awkward(loaded: [Pack<Awkward>]) -> Assembly<Awkward> { assemble(loaded) }
 
-pub proof fn load_order_is_ignored(a: [Pack<Int>], b: [Pack<Int>]) {
+pub proof fn load_order_is_ignored<Outcome: Owned + Copy + Equal>(
+  a: [Pack<Outcome>],
+  b: [Pack<Outcome>],
+) {
   require is_permutation(a, b)
 
   claim if assemble(a) returns first and assemble(b) returns second { identical(first, second) }
@@ -23,6 +26,23 @@ pub proof fn load_order_is_ignored(a: [Pack<Int>], b: [Pack<Int>]) {
   claim if assemble(a) fails first and assemble(b) fails second { first == second }
 
   merged_alike(a, b)
+}
+
+// These two have all three of its claims proved for their types.
+pub proof fn load_order_is_ignored_for_ints(a: [Pack<Int>], b: [Pack<Int>]) {
+  require is_permutation(a, b)
+
+  claim if assemble(a) returns first and assemble(b) returns second { identical(first, second) }
+
+  load_order_is_ignored(a, b)
+}
+
+pub proof fn load_order_is_ignored_for_awkward(a: [Pack<Awkward>], b: [Pack<Awkward>]) {
+  require is_permutation(a, b)
+
+  claim if assemble(a) returns first and assemble(b) returns second { identical(first, second) }
+
+  load_order_is_ignored(a, b)
 }
 
 pub proof fn unamended_rule_is_as_added(
@@ -111,7 +131,7 @@ proof fn standing_replacements_agree(own: [Amendment<Int>]) {
   }
 }
 
-proof fn merged_alike(a: [Pack<Int>], b: [Pack<Int>]) {
+proof fn merged_alike<Outcome: Owned + Copy>(a: [Pack<Outcome>], b: [Pack<Outcome>]) {
   require is_permutation(a, b)
 
   claim (merge(a) succeeds) == (merge(b) succeeds)
@@ -121,7 +141,7 @@ proof fn merged_alike(a: [Pack<Int>], b: [Pack<Int>]) {
   sorted_alike(a, b)
 }
 
-proof fn sorted_alike(a: [Pack<Int>], b: [Pack<Int>]) {
+proof fn sorted_alike<Outcome: Owned + Copy>(a: [Pack<Outcome>], b: [Pack<Outcome>]) {
   require is_permutation(a, b)
 
   claim (in_name_order(a) succeeds) == (in_name_order(b) succeeds)
