@@ -33,6 +33,7 @@ pub type AssemblyError = failures.AssemblyError
 
 // The condition that a field has one of these values. `and_when` adds more fields.
 pub fn when(field: Str, values: [Text]) -> Condition {
+  claim never panics
   claim every input: Input {
     result.matches(input) == (input.get(field) is some(value) and values.has(value))
   }
@@ -191,6 +192,7 @@ fn assembly_of<Outcome: Owned + Copy + Equal>(
 
 // Returns the assembly if it has no problems, and otherwise fails with all of them.
 pub fn Assembly.settled(take self) -> Assembly<Outcome> fails Unsettled {
+  claim never panics
   claim succeeds == (old @problems).is_empty()
   claim if succeeds { identical(result, old self) }
   claim if fails unsettled { identical(unsettled.problems, old @problems) }
@@ -201,6 +203,7 @@ pub fn Assembly.settled(take self) -> Assembly<Outcome> fails Unsettled {
 
 // Returns the row that decides this input, or none if no row matches it.
 pub fn Assembly.first_match(self, input: Input) -> read Row<Outcome>? {
+  claim never panics
   claim (result is none) == every row in @rows { not row.matches(input) }
   claim if result is some(found) {
     any at, row in @rows {
@@ -215,6 +218,8 @@ pub fn Assembly.first_match(self, input: Input) -> read Row<Outcome>? {
 
 // Returns the plain first-match list, without the histories and the rules that are switched off.
 pub fn Assembly.rules<Outcome: Owned + Copy>(self) -> List<Rule<Outcome>> {
+  claim never panics
+
   spec enabled = @rows.filter(row => row.is_enabled)
   claim result.size == enabled.size
   claim every i, row in enabled {
@@ -230,6 +235,7 @@ pub fn Assembly.rules<Outcome: Owned + Copy>(self) -> List<Rule<Outcome>> {
 
 // Returns the row of the rule that has this name.
 pub fn Assembly.row(self, name: Str) -> read Row<Outcome>? {
+  claim never panics
   claim (result is none) == every row in @rows { row.name != name }
   claim if result is some(found) {
     found.name == name and any row in @rows { identical(row, found) }

@@ -11,6 +11,7 @@ Condition is Equal
 
 // The condition that every input matches.
 pub fn Condition.always() -> Condition {
+  claim never panics
   claim every input: Input { result.matches(input) }
 
   Condition { allowed: Map() }
@@ -18,6 +19,7 @@ pub fn Condition.always() -> Condition {
 
 // Also requires the field to have one of these values.
 pub fn Condition.and_when(take self, field: Str, values: [Text]) -> Condition {
+  claim never panics
   claim every input: Input {
     result.matches(input)
       == ((old self).matches(input) and input.get(field) is some(value) and values.has(value))
@@ -29,6 +31,7 @@ pub fn Condition.and_when(take self, field: Str, values: [Text]) -> Condition {
 
 // The condition that an input matches if it matches both of these.
 pub fn Condition.intersection(take self, other: Condition) -> Condition {
+  claim never panics
   claim every input: Input {
     result.matches(input) == ((old self).matches(input) and other.matches(input))
   }
@@ -56,6 +59,8 @@ fn Condition.restrict(edit self, field: Str, values: Set<Text>) {
 }
 
 pub fn Condition.matches(self, input: Input) -> Bool {
+  claim never panics
+
   @allowed.all((field, values) => has_one_of(input, field, values))
 }
 
@@ -65,6 +70,7 @@ fn has_one_of(input: Input, field: Str, values: Set<Text>) -> Bool {
 
 // Returns an input that matches both conditions, or none if there's no such input.
 pub fn Condition.shared_input(self, other: Condition) -> Input? {
+  claim never panics
   claim if result is some(found) { @matches(found) and other.matches(found) }
   claim if result is none {
     every any_input: Input { not (@matches(any_input) and other.matches(any_input)) }
@@ -98,6 +104,7 @@ pub fn Condition.shared_input(self, other: Condition) -> Input? {
 
 // Returns an input that matches, or none if some field has no allowed value.
 pub fn Condition.example(self) -> Input? {
+  claim never panics
   claim if result is some(found) { @matches(found) }
   claim if result is none {
     every any_input: Input { not @matches(any_input) }
@@ -114,6 +121,7 @@ fn first_of(values: Set<Text>) -> Text? {
 
 // The fields that this condition names, and the values that it allows for each.
 pub fn Condition.fields(self) -> read Map<Text, Set<Text>> {
+  claim never panics
   claim every input: Input {
     @matches(input)
       == every field, values in result { input.get(field) is some(value) and values.has(value) }

@@ -10,6 +10,7 @@ pub data Rule<Outcome: Owned> { name: Text, condition: Condition, outcome: Outco
 // Makes a rule that gives this outcome to the inputs that match the condition. Its name has to be
 // unique among all the packs.
 pub fn Rule.new(name: Str, take condition: Condition, take outcome: Outcome) -> Rule<Outcome> {
+  claim never panics
   claim result.name == name
     and identical(result.condition, old condition)
     and identical(result.outcome, old outcome)
@@ -53,6 +54,7 @@ pub type Pack<Outcome: Owned> {
   }
 
 pub fn Pack.new(name: Str) -> Pack<Outcome> {
+  claim never panics
   claim result.name == name
   claim result.additions.is_empty() and result.orders.is_empty() and result.amendments.is_empty()
 
@@ -61,6 +63,7 @@ pub fn Pack.new(name: Str) -> Pack<Outcome> {
 
 // Adds a rule, which has to come before and after the rules that are named.
 pub fn Pack.add(edit self, take rule: Rule<Outcome>, before: [Text] = [], after: [Text] = []) {
+  claim never panics
   claim every earlier in after { declares(@orders, earlier, old rule.name) }
   claim every later in before { declares(@orders, old rule.name, later) }
   claim has_gained_rules(self, old self, [old rule], before, after)
@@ -75,6 +78,8 @@ pub fn Pack.add_list(
   before: [Text] = [],
   after: [Text] = [],
 ) {
+  claim never panics
+
   spec listed = (old rules).map(rule => rule.name)
   claim every i in 1..listed.size { declares(@orders, listed[i - 1], listed[i]) }
   claim if listed.size > 0 {
@@ -96,6 +101,7 @@ pub fn Pack.add_list(
 
 // Declares that one rule comes before another. Both may belong to other packs.
 pub fn Pack.order(edit self, first: Str, second: Str) {
+  claim never panics
   claim @orders == old @orders + [Order { pack: @name, first, second }]
   claim identical(self, Pack { ..old self, orders: @orders })
 
@@ -105,6 +111,7 @@ pub fn Pack.order(edit self, first: Str, second: Str) {
 // Gives the rule of the same name this condition and outcome. It keeps its place, and every pack's
 // narrowings still apply to it.
 pub fn Pack.replace(edit self, take rule: Rule<Outcome>) {
+  claim never panics
   claim has_gained_amendment(
     self,
     old self,
@@ -119,6 +126,7 @@ pub fn Pack.replace(edit self, take rule: Rule<Outcome>) {
 // Settles rival replacements of a rule in favor of one pack. It does nothing unless that pack is
 // loaded and replaces the rule.
 pub fn Pack.prefer(edit self, rule: Str, pack: Str) {
+  claim never panics
   claim has_gained_amendment(self, old self, rule, :prefer(pack))
 
   @amendments.push(Amendment { pack: @name, rule, action: :prefer(pack) })
@@ -126,6 +134,7 @@ pub fn Pack.prefer(edit self, rule: Str, pack: Str) {
 
 // Limits a rule to the inputs that also match this condition.
 pub fn Pack.narrow(edit self, rule: Str, take condition: Condition) {
+  claim never panics
   claim has_gained_amendment(self, old self, rule, :narrow(old condition))
 
   @amendments.push(Amendment { pack: @name, rule, action: :narrow(condition) })
@@ -133,6 +142,7 @@ pub fn Pack.narrow(edit self, rule: Str, take condition: Condition) {
 
 // Switches a rule off. It keeps its place, so it can still be an anchor.
 pub fn Pack.disable(edit self, rule: Str) {
+  claim never panics
   claim has_gained_amendment(self, old self, rule, :disable)
 
   @amendments.push(Amendment { pack: @name, rule, action: :disable })

@@ -33,6 +33,8 @@ pub type Change<Outcome: Owned> =
   | ordered_after(Text)
 
 pub fn Row.matches(self, input: Input) -> Bool {
+  claim never panics
+
   // `Assembly.rules` hands out the condition alone, so nothing else may limit a row that's on.
   claim if @is_enabled { result == @condition.matches(input) }
 
