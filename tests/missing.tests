@@ -21,6 +21,12 @@ test "a missing rule can't be part of a loop" {
   expect assembly.problems == [:missing_anchor("ann", "x", "gone")]
 }
 
+test "an empty list declares nothing, so its anchors aren't missed" {
+  var ann = Pack<Text>("ann")
+  ann.add_list([], before: ["gone"], after: ["lost"])
+  expect assemble([ann]).problems.is_empty()
+}
+
 test "amendments to a missing rule are reported once for each pack" {
   var ann = Pack<Text>("ann"), bob = Pack<Text>("bob")
   ann.narrow("gone", Condition.always())
