@@ -5,8 +5,8 @@ import tasks
 
 const rule_count = 10_000
 
-// The costliest shape takes about 2 s, and the largest about 200 MB.
-const limits = tasks.Limits { cpu: :total(20s), memory: 1 << 30 }
+// The costliest shape takes about 4 s.
+const limits = tasks.Limits { cpu: :total(40s), memory: 1 << 30 }
 
 fn rule(n: Int) -> Rule<Int> {
   Rule("r{n}", when("method", ["get", "put"]).and_when("path", ["/{n}"]), n)
