@@ -45,7 +45,7 @@ A rule has a name, a condition and an outcome. Its name has to be unique among a
 | `replace(rule)` | The rule of that name gets this condition and outcome, and keeps its place. |
 | `disable(name)` | The rule matches nothing. It keeps its row, and can still be an anchor. |
 | `order(first, second)` | One rule comes before another, whoever added them. |
-| `prefer(name, pack)` | Of the rule's rival replacements, this pack's applies. |
+| `prefer(name, pack)` | Of the rule's rival replacements, this pack's applies. It does nothing unless that pack replaces the rule. |
 
 ## Reading the assembly
 | | |
@@ -60,20 +60,22 @@ A rule has a name, a condition and an outcome. Its name has to be unique among a
 |-|-|-|
 | `:missing_anchor(pack, rule, anchor)` | It ignores that one before or after. | Load the pack that adds the anchor. |
 | `:missing_target(pack, rule)` | It ignores that amendment. | Load the pack that adds the rule. |
-| `:rival_replacements(rule, packs)` | It applies none of them. | `prefer` one. |
+| `:rival_replacements(rule, packs)` | It applies none of them. | `prefer` one. That isn't enough if another is preferred too, or if that pack replaces the rule in two ways. |
 | `:unordered_overlap(first, second, example)` | `first` is ahead. Both match the example input, with different outcomes. | `order` them, or narrow one. |
 
 Two rules count as ordered if a chain of declared orders leads from one to the other. Sharing an anchor doesn't order them.
 
 `assemble` fails with `:order_loop(steps)` if the declared orders contradict each other, and each step names its pack. It also fails with `:duplicate_pack` or `:duplicate_rule` if a name is used twice. Rows, events, problems and failures all print as readable text.
 
-It compares every pair of rules, so its time grows with the square of their number. 10,000 rules take about 0.1 s as one ordered list, and about 1 s if none is ordered.
+It compares every pair of rules, so its time grows with the square of their number. 10,000 rules take about 0.1 s as one ordered list, and 1 to 3 s if none is ordered. Two things cost more:
+- Each overlapping pair is a problem of its own. 2,000 unordered rules that all overlap make two million, which take 650 MB.
+- At worst, time grows with the number of rules times the number of orders. 100 rules that are each added after all of 10,000 others make a million orders, and take about 7 s. To go after a list, it's enough to name its last rule.
 
 ## What's proved
 The list:
 - Loading the packs in another order gives the same rows, histories and problems, or the same failure.
 - Every before and after that a pack declared between two rules that exist holds in the list.
-- Assembly only fails for a name that's used twice or for a loop. A name that it gives really is used twice, and a loop that it shows is made of orders that the packs declared.
+- Assembly only fails for a name that's used twice or for a loop. A name that it gives really is used twice, by the packs that it says, and a loop that it shows is made of orders that the packs declared.
 - `assemble` always ends, and never panics. That doesn't cover running out of memory, or out of stack while comparing deeply nested outcomes.
 
 The rows:
@@ -84,18 +86,20 @@ The rows:
 
 The reports:
 - No amendment is dropped in silence: it's in its row's history, or its rule is reported as missing.
-- An anchor or a target is reported as missing exactly if that pack names it and no pack adds it.
+- An anchor or a target is reported as missing exactly if one of that pack's orders or amendments names it, and no pack adds it.
 - A rule is reported for rival replacements exactly if it has them, with the packs that are still in the running.
 - Two unordered rows that can match one input with different outcomes are always reported. Each overlap that's reported is such a pair, and both rows match its example.
 
 The other calls:
-- A condition matches exactly the inputs that its `when` and `and_when` allow.
+- A condition matches exactly the inputs that its `when` and `and_when` allow, and `fields()` describes just those inputs.
 - A pack holds just the rules, amendments and orders that it was given.
 - `first_match` returns the first row that matches, and none only if no row does. `row` returns the row with exactly that name, and none only if there isn't one. `rules()` is the rows that are on, in order.
+- `settled()` returns the assembly unchanged if it has no problems, and otherwise fails with all of them.
+- None of these calls panics.
 
-The proofs are checked with Int outcomes, and those on `assemble` itself with the demo's own type too. Load order is only proved for Int. Nothing is proved for your own type unless a claim of yours relies on it, and the proof about rivals may then not go through if that type holds a Map or a Set.
+The proofs are checked with Int outcomes. Those on `assemble` and on load order are also checked with a type that holds floats, Maps, Sets and a tree. Nothing is proved for your own type unless a claim of yours relies on it. If that type holds itself inside a Map, as a JSON value does, the proof about rivals may not go through, and then nor does any claim of yours that relies on `assemble`.
 
 ## What's only tested
 - By examples and against a plain model on random packs: where a rule goes when no order is declared; the order of a history's amendments, and the order and number of its orders; and that no problem is reported twice.
-- By examples: which rule a failure names if several are added twice; that `settled()` fails with every problem; how things print; and that the calls other than `assemble` don't panic.
-- By the scripts in test/: the answers for 10,000 rules, and that a program whose outcomes are floats, Maps or a recursive type still passes `stet prove`.
+- By examples: which rule a failure names if several are added twice, and how things print.
+- By the scripts in test/: the answers for 10,000 rules; that time and memory stay within a limit when any two parts of the packs are very large, such as their values, anchors or amendments; and that a program whose outcomes are floats, Maps or a recursive type still passes `stet prove`, with a claim of its own for the Maps.
