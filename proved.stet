@@ -112,7 +112,6 @@ pub proof fn no_replacement_loses_in_silence(loaded: [Pack<Int>], amendment: Ame
       prove any addition in added_by(loaded) { is_as_amended(row, addition.rule, own) }
       prove not stands(amendment, own) by { standing_replacements_agree(own) }
       prove names_in(added_by(loaded)).has(row.name)
-      if not contends(amendment, own) { prove is_passed_over(amendment, own) }
     }
   }
 }

@@ -77,7 +77,6 @@ fn check_rule_names<Outcome: Owned>(additions: [Addition<Outcome>]) {
 
   var pack_of = Map<Text, Text>()
   for at, addition in additions {
-    invariant every name: Text { pack_of.has(name) == names_in(additions)[..at].has(name) }
     invariant every name, pack in pack_of {
       any earlier in additions[..at] { earlier.rule.name == name and earlier.pack == pack }
     }
