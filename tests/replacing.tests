@@ -92,15 +92,6 @@ test "preferences that disagree, or that name no rival, settle nothing" {
     == [:rival_replacements("near", ["ann", "bob"])]
 }
 
-test "a pack that prefers itself wins unreported, and another preference can't overrule it" {
-  var bob = replacing("bob", "bike")
-  bob.prefer("near", "bob")
-  packs: List<Pack<Text>> = [base(), replacing("ann", "rail"), bob]
-  expect outcome_for(assemble(packs).settled(), "eu") == "bike"
-  expect assemble(packs + [preferring("site", "ann")]).problems
-    == [:rival_replacements("near", ["ann", "bob"])]
-}
-
 test "a preference for a pack that doesn't replace the rule doesn't stop a replacement" {
   packs = [base(), replacing("ann", "rail"), preferring("site", each("base", "absent"))]
   expect outcome_for(assemble(packs).settled(), "eu") == "rail"

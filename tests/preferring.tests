@@ -1,0 +1,78 @@
+import rulepacks { Assembly, Condition, Input, Pack, Rule, assemble, when }
+import ./helpers { history, reports }
+
+fn base() -> Pack<Text> {
+  var pack = Pack<Text>("base")
+  pack.add_list([
+    Rule("geo", when("country", ["kp"]), "deny"),
+    Rule("default", Condition.always(), "allow"),
+  ])
+
+  pack
+}
+
+fn preferring(name: Str, preferred: [Text]) -> Pack<Text> {
+  var pack = Pack<Text>(name)
+  for other in preferred { pack.prefer("geo", other) }
+  pack
+}
+
+fn lax(prefers: [Text] = []) -> Pack<Text> {
+  var pack = preferring("lax", prefers)
+  pack.replace(Rule("geo", when("country", ["kp"]), "allow"))
+  pack
+}
+
+fn strict(prefers: [Text] = []) -> Pack<Text> {
+  var pack = preferring("strict", prefers)
+  pack.replace(Rule("geo", when("country", ["kp", "ir"]), "deny"))
+  pack
+}
+
+fn site(prefers: [Text]) -> Pack<Text> { preferring("site", prefers) }
+
+fn geo(assembly: Assembly<Text>) -> Text { "{assembly.rows[0]}" }
+
+fn verdict(assembly: Assembly<Text>, country: Str) -> Text? {
+  assembly.first_match(Input.of_pairs([("country", country)]))?.outcome
+}
+
+test "a pack that prefers itself still has its rival" {
+  assembly = assemble([base(), lax(prefers: ["lax"]), strict()])
+  expect reports(assembly) == ["geo has rival replacements from lax, strict"]
+  expect geo(assembly) == "geo: country in [kp] -> deny"
+  expect verdict(assembly, "kp") == "deny" and verdict(assembly, "ir") == "allow"
+  expect history(assembly, "geo") == [
+    "base added it: country in [kp] -> deny",
+    "lax preferred lax's replacement",
+    "lax's replacement was set aside: country in [kp] -> allow",
+    "strict's replacement was set aside: country in [kp, ir] -> deny",
+    "base ordered it before default",
+  ]
+}
+
+test "a pack that prefers itself doesn't keep a rivalry open" {
+  assembly = assemble([base(), lax(prefers: ["lax"]), strict(), site(prefers: ["strict"])])
+  expect assembly.problems.is_empty()
+  expect geo(assembly) == "geo: country in [kp, ir] -> deny"
+  expect history(assembly, "geo").has("lax's replacement was set aside: country in [kp] -> allow")
+}
+
+test "a lone replacement applies though its pack prefers itself" {
+  expect geo(assemble([base(), lax(prefers: ["lax"])]).settled()) == "geo: country in [kp] -> allow"
+}
+
+test "a pack that prefers itself can still be preferred by another" {
+  assembly = assemble([base(), lax(prefers: ["lax"]), strict(), site(prefers: ["lax"])])
+  expect geo(assembly.settled()) == "geo: country in [kp] -> allow"
+}
+
+test "a rival can give way by preferring the other" {
+  assembly = assemble([base(), lax(prefers: ["strict"]), strict()])
+  expect geo(assembly.settled()) == "geo: country in [kp, ir] -> deny"
+}
+
+test "rivals that prefer each other stay rivals" {
+  assembly = assemble([base(), lax(prefers: ["strict"]), strict(prefers: ["lax"])])
+  expect assembly.problems == [:rival_replacements("geo", ["lax", "strict"])]
+}
