@@ -88,8 +88,8 @@ pub proof fn no_amendment_is_dropped_in_silence(loaded: [Pack<Int>], amendment: 
   }
 }
 
-// A replacement's outcome only gives way if that's reported, or if another pack's replacement was
-// preferred and its own wasn't.
+// A replacement's outcome only gives way if that's reported, or if another pack's replacement has a
+// backer and its own has none.
 pub proof fn no_replacement_loses_in_silence(loaded: [Pack<Int>], amendment: Amendment<Int>) {
   require any other in amended_by(loaded) { identical(other, amendment) }
 
@@ -116,10 +116,28 @@ pub proof fn no_replacement_loses_in_silence(loaded: [Pack<Int>], amendment: Ame
   }
 }
 
-spec fn is_passed_over(replacement: Amendment<Int>, own: [Amendment<Int>]) -> Bool {
-  (every other in own { other.action != :prefer(replacement.pack) }) and any winner in own {
-    winner.action is :replace(_, _) and any other in own { other.action == :prefer(winner.pack) }
+// No pack stays in a rivalry once only others have backers.
+pub proof fn no_loser_keeps_a_rivalry_open(loaded: [Pack<Int>], amendment: Amendment<Int>) {
+  require is_passed_over(amendment, amendments_to(amendment.rule, amended_by(loaded)))
+
+  claim if assemble(loaded) returns assembly {
+    every problem in assembly.problems {
+      if problem is :rival_replacements(rule, packs) and rule == amendment.rule {
+        not packs.has(amendment.pack)
+      }
+    }
   }
+}
+
+spec fn is_passed_over(replacement: Amendment<Int>, own: [Amendment<Int>]) -> Bool {
+  not has_backer(replacement.pack, own) and any winner in own {
+    winner.action is :replace(_, _) and has_backer(winner.pack, own)
+  }
+}
+
+// A pack can't be its own backer.
+spec fn has_backer(pack: Text, own: [Amendment<Int>]) -> Bool {
+  any backer in own { backer.pack != pack and backer.action == :prefer(pack) }
 }
 
 proof fn standing_replacements_agree(own: [Amendment<Int>]) {

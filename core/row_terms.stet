@@ -14,8 +14,11 @@ pub spec fn amendments_to<Outcome: Owned>(
   amendments.filter(amendment => amendment.rule == name)
 }
 
+// Some other pack prefers this one.
 pub spec fn is_preferred<Outcome: Owned>(pack: Str, own: [Amendment<Outcome>]) -> Bool {
-  any amendment in own { amendment.action is :prefer(chosen) and chosen == pack }
+  any amendment in own {
+    amendment.pack != pack and amendment.action is :prefer(chosen) and chosen == pack
+  }
 }
 
 // A replacement is in the running if it's preferred, or if none is.

@@ -139,7 +139,10 @@ pub fn World.replacements(self, name: Str) -> List<(Text, Version)> {
     if deed is :replace(target, version) and target == name { all.push((pack, version)) }
   }
 
-  preferred = all.filter(((pack, _)) => @deeds.any(((_, deed)) => deed == :prefer(name, pack)))
+  preferred = all.filter(((pack, _)) => {
+    @deeds.any(((author, deed)) => author != pack and deed == :prefer(name, pack))
+  })
+
   if preferred.is_empty() { all } else { preferred }
 }
 

@@ -22,6 +22,31 @@ test "the random packs reach every kind of result" {
   }
 }
 
+test "a pack's preference for itself changes no row and no rivalry" (seed: u32) {
+  var rng = random.new(seed)
+  modest = random_world(edit rng).deeds
+    .filter(((pack, deed)) => { not (deed is :prefer(_, other) and other == pack) })
+
+  var vain = copy modest
+  for pack in pack_names {
+    for name in rule_names {
+      if rng.below(2) == 0 {
+        vain.insert(rng.below(vain.size + 1), (pack, :prefer(name, pack)))
+      }
+    }
+  }
+
+  expect rulings(World { deeds: vain }) == rulings(World { deeds: modest })
+}
+
+// The rows, the replacements that apply and the rivals that are reported.
+fn rulings(world: World) -> Text {
+  assembly = assemble(packs_of(world)) catch failure { return "{failure}" }
+  applied = assembly.rows.map(row => row.history.filter(event => event.change is :replaced(_, _)))
+  rivals = assembly.problems.filter(problem => problem is :rival_replacements(_, _))
+  "{assembly.rows} {applied} {rivals}"
+}
+
 // Returns the kinds of result that it met.
 fn check_world(seed: u32) -> Set<Text> {
   var rng = random.new(seed)
