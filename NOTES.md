@@ -2,7 +2,6 @@
 
 ## Open questions about the spec
 - **Which of two rival replacements applies?** The spec only says that they're reported. Here neither does, and the rule stays as it was added, so that no pack wins by its name. Any pack can settle it with `prefer`, which the spec doesn't ask for.
-- **May a plug-in prefer its own replacement?** Here it may, as an application's own pack needs to. Its rival then only shows in the history, and isn't reported. Preferring the rival too doesn't overrule it: the two stay rivals, and neither applies. The alternative is to accept preferences only from the application.
 - **Should a preference that does nothing be reported?** Here it isn't. If it names a pack that isn't loaded, or only added the rule, the history shows it and a lone replacement still applies. So preferring the base pack doesn't keep the base rule.
 - **Is it a conflict when one pack replaces a rule and another switches it off?** Here it isn't reported. The rule is off, and its history shows both.
 - **What if two packs add a rule of the same name, or two packs share a name?** Here assembly fails, since an anchor or a history could then mean either.
@@ -18,13 +17,14 @@
 7. A row has the outcome of its rule, or of the replacement that applies, and still matches all of that version that no pack took away.
 8. A row's history says what each pack did to its rule, and nothing that didn't happen.
 9. I'm told of every missing anchor and every rivalry, and of none that isn't real.
+10. No pack wins a rivalry, hides one or keeps one open by preferring itself.
 
 ## Other rules
 - Names, fields and values are compared byte for byte, so "EU" isn't "eu".
 - Where no order is declared, a rule goes beside its first `before` anchor that exists, or else its first such `after` anchor. Rules with the same anchor, or with none, go by their packs' names and then as they were added. A rule that has to wait for another moves later. Rules that are anchored to each other go last, with those that are anchored to them.
 - An order that names a missing rule has no effect, so nothing is ordered, and no loop is made, by way of a missing rule. One by way of a rule that's switched off still counts.
 - An empty list declares nothing, so its anchors are neither ordered nor reported as missing.
-- Replacements with the same condition and outcome aren't rivals. Two different ones are, even from one pack, or if the rule is switched off. If packs prefer different rivals, those stay rivals.
+- Replacements with the same condition and outcome aren't rivals. Two different ones are, even from one pack, or if the rule is switched off. A preference for another pack counts even if it comes from one of the rivals. If different rivals are preferred, those stay rivals.
 - Once a replacement is preferred, those of the packs that nobody prefers are shown as set aside, even if they agree with it.
 - A history lists the rule as it was added, then its replacements and preferences, then its narrowings and switchings off, and last its orders. Each part goes by the packs' names, and then as declared.
 - Printed text doesn't quote names or values, so one value "a, b" looks like two, and an empty value like none.

@@ -45,7 +45,20 @@ A rule has a name, a condition and an outcome. Its name has to be unique among a
 | `replace(rule)` | The rule of that name gets this condition and outcome, and keeps its place. |
 | `disable(name)` | The rule matches nothing. It keeps its row, and can still be an anchor. |
 | `order(first, second)` | One rule comes before another, whoever added them. |
-| `prefer(name, pack)` | Of the rule's rival replacements, this pack's applies. It does nothing unless that pack replaces the rule. |
+| `prefer(name, pack)` | Of the rule's rival replacements, this pack's applies. A pack's preference for itself counts for nothing, though the history shows it. It does nothing unless that pack replaces the rule. |
+
+To have your application's own replacement win, prefer it from a second pack:
+
+```stet
+var site = Pack<Text>("site")
+site.replace(Rule("abroad", Condition.always(), "ship"))
+
+var choices = Pack<Text>("site choices")
+choices.prefer("abroad", "site")
+
+assembly = assemble([base, green, site, choices]).settled()  // abroad: always -> ship
+```
+A plug-in that gives you two packs can do the same, so take just one from each that you don't trust.
 
 ## Reading the assembly
 | | |
@@ -60,7 +73,7 @@ A rule has a name, a condition and an outcome. Its name has to be unique among a
 |-|-|-|
 | `:missing_anchor(pack, rule, anchor)` | It ignores that one before or after. | Load the pack that adds the anchor. |
 | `:missing_target(pack, rule)` | It ignores that amendment. | Load the pack that adds the rule. |
-| `:rival_replacements(rule, packs)` | It applies none of them. | `prefer` one. That isn't enough if another is preferred too, or if that pack replaces the rule in two ways. |
+| `:rival_replacements(rule, packs)` | It applies none of them. | `prefer` one, from any pack but its own. That isn't enough if another is preferred too, or if that pack replaces the rule in two ways. |
 | `:unordered_overlap(first, second, example)` | `first` is ahead. Both match the example input, with different outcomes. | `order` them, or narrow one. |
 
 Two rules count as ordered if a chain of declared orders leads from one to the other. Sharing an anchor doesn't order them.
@@ -81,6 +94,7 @@ The list:
 The rows:
 - Each rule that a pack holds has exactly one row.
 - A replacement applies unless it has a rival, or only other packs' replacements are preferred. If none applies, the rule stays as it was added.
+- A replacement only counts as preferred if some other pack prefers it. So no pack wins a rivalry, hides one or keeps one open by preferring itself.
 - A row has the outcome of that version, and matches exactly the inputs that the version and all its narrowings allow, or none once it's switched off.
 - A row's history starts with the rule as it was added. It then has an event for each amendment and each order that names the rule, which says who did what, and whether a replacement applied. No event is made up.
 

@@ -123,8 +123,8 @@ pub fn Pack.replace(edit self, take rule: Rule<Outcome>) {
   @amendments.push(Amendment { pack: @name, rule: name, action: :replace(condition, outcome) })
 }
 
-// Settles rival replacements of a rule in favor of one pack. It does nothing unless that pack is
-// loaded and replaces the rule.
+// Settles rival replacements of a rule in favor of another pack. A pack's preference for itself
+// counts for nothing. It does nothing unless that pack is loaded and replaces the rule.
 pub fn Pack.prefer(edit self, rule: Str, pack: Str) {
   claim never panics
   claim has_gained_amendment(self, old self, rule, :prefer(pack))

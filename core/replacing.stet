@@ -59,7 +59,7 @@ pub fn ruling_on<Outcome: Owned + Copy + Equal>(
   }
 }
 
-// The replacements that some pack prefers, or all of them if none is preferred.
+// The replacements that some other pack prefers, or all of them if none is preferred.
 fn contenders<Outcome: Owned + Copy>(
   amendments: [Amendment<Outcome>],
 ) -> List<Replacement<Outcome>> {
@@ -102,8 +102,8 @@ fn contenders<Outcome: Owned + Copy>(
     match action {
       :replace(condition, outcome) =>
         offered.push(Replacement { pack, rule: Rule(rule, condition, outcome) })
-      :prefer(other) => preferred_packs.add(other)
-      :narrow(_) | :disable => {}
+      :prefer(other) if other != pack => preferred_packs.add(other)
+      :prefer(_) | :narrow(_) | :disable => {}
     }
   }
 
