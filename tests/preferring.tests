@@ -1,4 +1,4 @@
-import rulepacks { Assembly, Condition, Input, Pack, Rule, assemble, when }
+import rulepacks { Assembly, Condition, Input, Pack, Rule, Unsettled, assemble, when }
 import ./helpers { history, reports }
 
 fn base() -> Pack<Text> {
@@ -75,4 +75,48 @@ test "a rival can give way by preferring the other" {
 test "rivals that prefer each other stay rivals" {
   assembly = assemble([base(), lax(prefers: ["strict"]), strict(prefers: ["lax"])])
   expect assembly.problems == [:rival_replacements("geo", ["lax", "strict"])]
+}
+
+test "a preference for the pack that only added the rule is reported" {
+  assembly = assemble([base(), lax(), site(prefers: ["base"])])
+  expect geo(assembly) == "geo: country in [kp] -> allow"
+  expect history(assembly, "geo").has("site preferred base's replacement")
+  expect reports(assembly) == ["site prefers base for geo, but base doesn't replace it"]
+  expect assembly.settled() fails Unsettled { problems: assembly.problems }
+}
+
+test "a preference for a pack that isn't loaded is reported once" {
+  assembly = assemble([base(), lax(), site(prefers: ["strict", "strict"])])
+  expect geo(assembly) == "geo: country in [kp] -> allow"
+  expect reports(assembly) == ["site prefers strict for geo, but strict doesn't replace it"]
+}
+
+test "a pack that prefers itself and has no replacement is reported, even if the rule is off" {
+  var own = site(prefers: ["site"])
+  own.disable("geo")
+  assembly = assemble([base(), own])
+  expect geo(assembly) == "geo: off"
+  expect reports(assembly) == ["site prefers site for geo, but site doesn't replace it"]
+}
+
+test "each pack's misspelled preference is reported, even if another settles the rivals" {
+  assembly = assemble([site(prefers: ["Lax", "strict"]), base(), lax(prefers: ["Lax"]), strict()])
+  expect geo(assembly) == "geo: country in [kp, ir] -> deny"
+  expect reports(assembly) == [
+    "lax prefers Lax for geo, but Lax doesn't replace it",
+    "site prefers Lax for geo, but Lax doesn't replace it",
+  ]
+}
+
+test "a preference for a pack that replaces some other rule is reported" {
+  var own = Pack<Text>("site")
+  own.prefer("default", "lax")
+  expect reports(assemble([base(), lax(), own]))
+    == ["site prefers lax for default, but lax doesn't replace it"]
+}
+
+test "a preference for a rule that no pack adds is only a missing target" {
+  var own = Pack<Text>("site")
+  own.prefer("gone", "strict")
+  expect assemble([base(), own]).problems == [:missing_target("site", "gone")]
 }

@@ -88,13 +88,17 @@ test "preferences that disagree, or that name no rival, settle nothing" {
   rivals: List<Pack<Text>> = [base(), replacing("ann", "rail"), replacing("bob", "bike")]
   expect assemble(rivals + [preferring("x", "ann"), preferring("y", "bob")]).problems
     == [:rival_replacements("near", ["ann", "bob"])]
-  expect assemble(rivals + [preferring("x", "absent")]).problems
-    == [:rival_replacements("near", ["ann", "bob"])]
+  expect reports(assemble(rivals + [preferring("x", "absent")])) == [
+    "x prefers absent for near, but absent doesn't replace it",
+    "near has rival replacements from ann, bob",
+  ]
 }
 
 test "a preference for a pack that doesn't replace the rule doesn't stop a replacement" {
-  packs = [base(), replacing("ann", "rail"), preferring("site", each("base", "absent"))]
-  expect outcome_for(assemble(packs).settled(), "eu") == "rail"
+  other = each("base", "absent")
+  assembly = assemble([base(), replacing("ann", "rail"), preferring("site", other)])
+  expect outcome_for(assembly, "eu") == "rail"
+  expect reports(assembly) == ["site prefers {other} for near, but {other} doesn't replace it"]
 }
 
 test "replacing a missing rule doesn't add it" {
