@@ -116,6 +116,24 @@ pub proof fn no_replacement_loses_in_silence(loaded: [Pack<Int>], amendment: Ame
   }
 }
 
+// If nothing is reported, each pack that another prefers has its outcome in the rule's row.
+pub proof fn no_preference_fails_in_silence(loaded: [Pack<Int>], preference: Amendment<Int>) {
+  require any other in amended_by(loaded) { identical(other, preference) }
+
+  claim if assemble(loaded) returns assembly
+      and assembly.problems.is_empty()
+      and preference.action is :prefer(chosen)
+      and chosen != preference.pack {
+    any row in assembly.rows {
+      row.name == preference.rule and any amendment in amendments_to(row.name, amended_by(loaded)) {
+        amendment.pack == chosen
+          and amendment.action is :replace(_, outcome)
+          and row.outcome == outcome
+      }
+    }
+  }
+}
+
 // No pack stays in a rivalry once only others have backers.
 pub proof fn no_loser_keeps_a_rivalry_open(loaded: [Pack<Int>], amendment: Amendment<Int>) {
   require is_passed_over(amendment, amendments_to(amendment.rule, amended_by(loaded)))

@@ -16,7 +16,8 @@ import ./core/rows
 import ./core/terms {
   added_by, amended_by, are_distinct, has_unique_names, is_added_twice, is_loop, is_no_false_alarm,
   is_shared_name, is_really_missing, reports_missing_names, keeps_orders, misses_no_overlap,
-  names_in, names_of, ordered_by, respect_all, same_members,
+  names_in, names_of, ordered_by, repeats_no_missing_replacement, reports_missing_replacements,
+  respect_all, same_members,
 }
 
 pub type Input = conditions.Input
@@ -90,7 +91,7 @@ pub fn assemble<Outcome: Owned + Copy + Equal>(loaded: [Pack<Outcome>]) -> Assem
     are_as_amended(result.rows, added_by(loaded), amended_by(loaded))
   }
 
-  // A name is reported as missing exactly if a pack uses it and no pack adds it.
+  // A name is reported as missing if a pack uses it and no pack adds it.
   claim if succeeds {
     reports_missing_names(
       result.problems,
@@ -100,6 +101,13 @@ pub fn assemble<Outcome: Owned + Copy + Equal>(loaded: [Pack<Outcome>]) -> Assem
     )
   }
 
+  // A preference for a rule that exists is reported, once, if it names no replacement of that rule.
+  claim if succeeds {
+    reports_missing_replacements(result.problems, names_in(added_by(loaded)), amended_by(loaded))
+      and repeats_no_missing_replacement(result.problems)
+  }
+
+  // Nothing else is reported as missing.
   claim if succeeds {
     every problem in result.problems {
       is_really_missing(problem, names_in(added_by(loaded)), ordered_by(loaded), amended_by(loaded))
@@ -154,6 +162,11 @@ fn assembly_of<Outcome: Owned + Copy + Equal>(
       declared.orders,
       declared.amendments,
     )
+  }
+
+  claim if succeeds {
+    reports_missing_replacements(result.problems, names_in(declared.additions), declared.amendments)
+      and repeats_no_missing_replacement(result.problems)
   }
 
   claim if succeeds {

@@ -11,6 +11,8 @@ pub type Problem =
   | missing_anchor(pack: Text, rule: Text, anchor: Text)
   // A pack amended a rule that no pack adds.
   | missing_target(pack: Text, rule: Text)
+  // A pack preferred one that isn't loaded, or doesn't replace the rule.
+  | missing_replacement(pack: Text, rule: Text, preferred: Text)
   // These packs replace the rule in different ways, so it stays as it was added.
   | rival_replacements(rule: Text, packs: List<Text>)
   // Both rules match the example, with different outcomes. `first` is ahead in the list, though no
@@ -23,6 +25,8 @@ Problem is Shown {
       :missing_anchor(pack, rule, anchor) =>
         "{pack} orders {rule} against {anchor}, which no pack adds"
       :missing_target(pack, rule) => "{pack} amends {rule}, which no pack adds"
+      :missing_replacement(pack, rule, preferred) =>
+        "{pack} prefers {preferred} for {rule}, but {preferred} doesn't replace it"
       :rival_replacements(rule, packs) => "{rule} has rival replacements from {packs.join(", ")}"
       :unordered_overlap(first, second, example) => {
         fields = example.map((field, value) => "{field}={value}").join(", ")

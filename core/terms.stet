@@ -183,7 +183,35 @@ pub spec fn reports_missing_names<Outcome: Owned>(
     }
 }
 
-// If the problem is a missing name, no rule has that name, and its pack used it as it says.
+spec fn replaces<Outcome: Owned>(pack: Str, rule: Str, amendments: [Amendment<Outcome>]) -> Bool {
+  any amendment in amendments {
+    amendment.pack == pack and amendment.rule == rule and amendment.action is :replace(_, _)
+  }
+}
+
+// Each preference for one of these rules names a pack that replaces it, or is reported.
+pub spec fn reports_missing_replacements<Outcome: Owned>(
+  problems: [Problem],
+  names: [Text],
+  amendments: [Amendment<Outcome>],
+) -> Bool {
+  every amendment in amendments {
+    if amendment.action is :prefer(preferred) and names.has(amendment.rule) {
+      replaces(preferred, amendment.rule, amendments)
+        or problems.has(:missing_replacement(amendment.pack, amendment.rule, preferred))
+    }
+  }
+}
+
+pub spec fn repeats_no_missing_replacement(problems: [Problem]) -> Bool {
+  every i, problem in problems {
+    if problem is :missing_replacement(_, _, _) {
+      every j in 0..i { not identical(problems[j], problem) }
+    }
+  }
+}
+
+// If the problem says that something is missing, it is, and its pack named it as it says.
 pub spec fn is_really_missing<Outcome: Owned>(
   problem: Problem,
   names: [Text],
@@ -198,6 +226,14 @@ pub spec fn is_really_missing<Outcome: Owned>(
     }
     :missing_target(pack, rule) => not names.has(rule)
       and any amendment in amendments { amendment.pack == pack and amendment.rule == rule }
+    :missing_replacement(pack, rule, preferred) => names.has(rule)
+      and not replaces(preferred, rule, amendments)
+      and any amendment in amendments {
+        amendment.pack == pack
+          and amendment.rule == rule
+          and amendment.action is :prefer(chosen)
+          and chosen == preferred
+      }
     :rival_replacements(_, _) | :unordered_overlap(_, _, _) => true
   }
 }

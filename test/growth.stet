@@ -66,7 +66,8 @@ fn packs_with(large: [Part]) -> List<Pack<Int>> {
 fn is_assembled(large: [Part]) -> Bool {
   assembly = assemble(packs_with(large))
   overlapped = count(:listed_rules, large) + count(:anchors, large)
-  missing = count(:missing_anchors, large) + count(:missing_targets, large)
+  missing =
+    count(:missing_anchors, large) + count(:missing_targets, large) + count(:preferences, large)
 
   // The other row is "wide", and the other problem is the rivalry.
   assembly.rows.size == overlapped + 1 and assembly.problems.size == overlapped + missing + 1

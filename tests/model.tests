@@ -146,6 +146,10 @@ pub fn World.replacements(self, name: Str) -> List<(Text, Version)> {
   if preferred.is_empty() { all } else { preferred }
 }
 
+pub fn World.is_replaced_by(self, name: Str, pack: Str) -> Bool {
+  @deeds.any(((author, deed)) => author == pack and deed is :replace(target, _) and target == name)
+}
+
 pub fn World.has_rivals(self, name: Str) -> Bool {
   all = @replacements(name)
   all.any(((_, a)) => all.any(((_, b)) => a.outcome != b.outcome or allowed(a) != allowed(b)))

@@ -88,6 +88,7 @@ test "a preference for the pack that only added the rule is reported" {
 test "a preference for a pack that isn't loaded is reported once" {
   assembly = assemble([base(), lax(), site(prefers: ["strict", "strict"])])
   expect geo(assembly) == "geo: country in [kp] -> allow"
+  expect assembly.problems == [:missing_replacement("site", "geo", "strict")]
   expect reports(assembly) == ["site prefers strict for geo, but strict doesn't replace it"]
 }
 
@@ -96,6 +97,7 @@ test "a pack that prefers itself and has no replacement is reported, even if the
   own.disable("geo")
   assembly = assemble([base(), own])
   expect geo(assembly) == "geo: off"
+  expect assembly.problems == [:missing_replacement("site", "geo", "site")]
   expect reports(assembly) == ["site prefers site for geo, but site doesn't replace it"]
 }
 

@@ -17,9 +17,12 @@ test "the random packs reach every kind of result" {
     for kind in check_world(u32(seed)) { seen.increment(kind) }
   }
 
-  for kind in ["loop", "list", "anchor", "target", "rivals", "overlap", "agreement", "preference"] {
-    expect (seen.get(kind) else 0) >= 20
-  }
+  kinds = [
+    "loop", "list", "anchor", "target", "replacement", "rivals", "overlap", "agreement",
+    "preference",
+  ]
+
+  for kind in kinds { expect (seen.get(kind) else 0) >= 20 }
 }
 
 test "a pack's preference for itself changes no row and no rivalry" (seed: u32) {
@@ -83,6 +86,7 @@ fn kind_of(problem: Problem) -> Text {
   match problem {
     :missing_anchor(_, _, _) => "anchor"
     :missing_target(_, _) => "target"
+    :missing_replacement(_, _, _) => "replacement"
     :rival_replacements(_, _) => "rivals"
     :unordered_overlap(_, _, _) => "overlap"
   }
@@ -152,6 +156,12 @@ fn check_problems(world: World, assembly: Assembly<Int>) {
 
   for (pack, name) in world.amendments() {
     if not added.has(name) { expected.push_unique(:missing_target(pack, name)) }
+  }
+
+  for (pack, deed) in world.deeds {
+    if deed is :prefer(name, other) and added.has(name) and not world.is_replaced_by(name, other) {
+      expected.push_unique(:missing_replacement(pack, name, other))
+    }
   }
 
   for name in added.keys().filter(name => world.has_rivals(name)) {
@@ -239,7 +249,7 @@ fn random_world(edit rng: Rng) -> World {
         :add(versions, random_anchors(edit rng), random_anchors(edit rng))
       }
       4 => :order(pick(edit rng, rule_names), pick(edit rng, rule_names))
-      5 => :prefer(target, pick(edit rng, pack_names))
+      5 => :prefer(target, pick(edit rng, pack_names + ["not loaded"]))
       6 => :narrow(target, random_limits(edit rng))
       7 => :disable(target)
       else => :replace(target, random_version(edit rng))
