@@ -2,7 +2,6 @@
 
 ## Open questions about the spec
 - **Which of two rival replacements applies?** The spec only says that they're reported. Here neither does, and the rule stays as it was added, so that no pack wins by its name. Any pack can settle it with `prefer`, which the spec doesn't ask for.
-- **Should a preference that does nothing be reported?** Here it isn't. If it names a pack that isn't loaded, or only added the rule, the history shows it and a lone replacement still applies. So preferring the base pack doesn't keep the base rule.
 - **Is it a conflict when one pack replaces a rule and another switches it off?** Here it isn't reported. The rule is off, and its history shows both.
 - **What if two packs add a rule of the same name, or two packs share a name?** Here assembly fails, since an anchor or a history could then mean either.
 - **Does a rule whose anchor is missing still go in?** Here it does. The anchor is reported, and so is each overlap that this leaves unordered.
@@ -18,6 +17,7 @@
 8. A row's history says what each pack did to its rule, and nothing that didn't happen.
 9. I'm told of every missing anchor and every rivalry, and of none that isn't real.
 10. No pack wins a rivalry, hides one or keeps one open by preferring itself.
+11. I'm told of every preference that names no real replacement, and never wrongly.
 
 ## Other rules
 - Names, fields and values are compared byte for byte, so "EU" isn't "eu".
@@ -26,6 +26,7 @@
 - An empty list declares nothing, so its anchors are neither ordered nor reported as missing.
 - Replacements with the same condition and outcome aren't rivals. Two different ones are, even from one pack, or if the rule is switched off. A preference for another pack counts even if it comes from one of the rivals. If different rivals are preferred, those stay rivals.
 - Once a replacement is preferred, those of the packs that nobody prefers are shown as set aside, even if they agree with it.
+- A preference that names no replacement is reported even if its pack names itself, the rule is switched off, or another preference settles the rivals. If no pack adds the rule, only the missing target is reported.
 - A history lists the rule as it was added, then its replacements and preferences, then its narrowings and switchings off, and last its orders. Each part goes by the packs' names, and then as declared.
 - Printed text doesn't quote names or values, so one value "a, b" looks like two, and an empty value like none.
 - An overlap is reported even if an earlier rule takes every input that the two share.

@@ -45,7 +45,7 @@ A rule has a name, a condition and an outcome. Its name has to be unique among a
 | `replace(rule)` | The rule of that name gets this condition and outcome, and keeps its place. |
 | `disable(name)` | The rule matches nothing. It keeps its row, and can still be an anchor. |
 | `order(first, second)` | One rule comes before another, whoever added them. |
-| `prefer(name, pack)` | Of the rule's rival replacements, this pack's applies. A pack's preference for itself counts for nothing, though the history shows it. It does nothing unless that pack replaces the rule. |
+| `prefer(name, pack)` | Of the rule's rival replacements, this pack's applies. A pack's preference for itself counts for nothing, though the history shows it. One for a pack that doesn't replace the rule is reported. |
 
 To have your application's own replacement win, prefer it from a second pack:
 
@@ -73,6 +73,7 @@ A plug-in that gives you two packs can do the same, so take just one from each t
 |-|-|-|
 | `:missing_anchor(pack, rule, anchor)` | It ignores that one before or after. | Load the pack that adds the anchor. |
 | `:missing_target(pack, rule)` | It ignores that amendment. | Load the pack that adds the rule. |
+| `:missing_replacement(pack, rule, preferred)` | It ignores that preference, since `preferred` isn't loaded or doesn't replace the rule. So preferring the pack that added a rule doesn't keep it as it was. | Correct or remove the preference, or load the pack that it names. |
 | `:rival_replacements(rule, packs)` | It applies none of them. | `prefer` one, from any pack but its own. That isn't enough if another is preferred too, or if that pack replaces the rule in two ways. |
 | `:unordered_overlap(first, second, example)` | `first` is ahead. Both match the example input, with different outcomes. | `order` them, or narrow one. |
 
@@ -101,6 +102,8 @@ The rows:
 The reports:
 - No amendment is dropped in silence: it's in its row's history, or its rule is reported as missing.
 - An anchor or a target is reported as missing exactly if one of that pack's orders or amendments names it, and no pack adds it.
+- A replacement is reported as missing exactly if that pack prefers it, the rule exists, and the pack that's named isn't loaded or doesn't replace the rule. It's reported only once.
+- If nothing is reported, and one pack prefers another for a rule, the row has the outcome of that other pack's replacement.
 - A rule is reported for rival replacements exactly if it has them, with the packs that are still in the running.
 - Two unordered rows that can match one input with different outcomes are always reported. Each overlap that's reported is such a pair, and both rows match its example.
 
@@ -114,6 +117,6 @@ The other calls:
 The proofs are checked with Int outcomes. Those on `assemble` and on load order are also checked with a type that holds floats, Maps, Sets and a tree. Nothing is proved for your own type unless a claim of yours relies on it. If that type holds itself inside a Map, as a JSON value does, the proof about rivals may not go through, and then nor does any claim of yours that relies on `assemble`.
 
 ## What's only tested
-- By examples and against a plain model on random packs: where a rule goes when no order is declared; the order of a history's amendments, and the order and number of its orders; and that no problem is reported twice.
+- By examples and against a plain model on random packs: where a rule goes when no order is declared; the order of a history's amendments, and the order and number of its orders; and that no missing anchor or target, rivalry or overlap is reported twice.
 - By examples: which rule a failure names if several are added twice, and how things print.
 - By the scripts in test/: the answers for 10,000 rules; that time and memory stay within a limit when any two parts of the packs are very large, such as their values, anchors or amendments; and that a program whose outcomes are floats, Maps or a recursive type still passes `stet prove`, with a claim of its own for the Maps.

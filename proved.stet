@@ -132,6 +132,30 @@ pub proof fn no_preference_fails_in_silence(loaded: [Pack<Int>], preference: Ame
       }
     }
   }
+
+  if assemble(loaded) returns assembly
+      and assembly.problems.is_empty()
+      and preference.action is :prefer(chosen)
+      and chosen != preference.pack {
+    spec own = amendments_to(preference.rule, amended_by(loaded))
+    prove names_in(added_by(loaded)).has(preference.rule)
+    prove any row in assembly.rows { row.name == preference.rule }
+    prove has_backer(chosen, own)
+    prove any amendment in own {
+      amendment.pack == chosen and amendment.action is :replace(_, _)
+    }
+
+    prove any amendment in own { amendment.pack == chosen and stands(amendment, own) }
+    standing_replacements_agree(own)
+    if assembly.rows.first_where(row => row.name == preference.rule) is some(row) {
+      prove any addition in added_by(loaded) { is_as_amended(row, addition.rule, own) }
+      prove any amendment in own {
+        amendment.pack == chosen
+          and amendment.action is :replace(_, outcome)
+          and row.outcome == outcome
+      }
+    }
+  }
 }
 
 // No pack stays in a rivalry once only others have backers.

@@ -197,6 +197,7 @@ fn assembly_of<Outcome: Owned + Copy + Equal>(
   names = additions.map(addition => addition.rule.name)
   built = rows.build(additions, declared.amendments, declared.orders)
   found = problems.missing_names(names, declared.orders, declared.amendments)
+    + problems.missing_replacements(names, declared.amendments)
     + problems.rivalries(names, declared.amendments)
     + overlaps.unordered_overlaps(built, declared.orders)
 

@@ -124,7 +124,7 @@ pub fn Pack.replace(edit self, take rule: Rule<Outcome>) {
 }
 
 // Settles rival replacements of a rule in favor of another pack. A pack's preference for itself
-// counts for nothing. It does nothing unless that pack is loaded and replaces the rule.
+// counts for nothing. One for a pack that isn't loaded, or doesn't replace the rule, is reported.
 pub fn Pack.prefer(edit self, rule: Str, pack: Str) {
   claim never panics
   claim has_gained_amendment(self, old self, rule, :prefer(pack))

@@ -4,7 +4,9 @@ import ./conditions { Input }
 import ./packs { Amendment, Order }
 import ./replacing
 import ./row_terms { amendments_to, is_real_rivalry, reports_rivals }
-import ./terms { are_distinct, is_really_missing, reports_missing_names }
+import ./terms {
+  are_distinct, is_really_missing, replaces, reports_missing_names, reports_missing_replacements,
+}
 
 pub type Problem =
   // A pack ordered `rule` before or after `anchor`, which no pack adds.
@@ -80,13 +82,65 @@ pub fn missing_names<Outcome: Owned>(
   found
 }
 
+// Reports each preference for one of these rules that names a pack that doesn't replace it.
+pub fn missing_replacements<Outcome: Owned>(
+  names: [Text],
+  amendments: [Amendment<Outcome>],
+) -> List<Problem> {
+  claim every problem in result { problem is :missing_replacement(_, _, _) }
+  claim reports_missing_replacements(result, names, amendments)
+  claim every problem in result { is_really_missing(problem, names, [], amendments) }
+  claim are_distinct(result)
+
+  known = Set.of(names)
+  offered = offered_in(amendments)
+  var missing = Set<Missing>()
+  for at, Amendment { pack, rule, action } in amendments {
+    invariant every name in missing {
+      name is :replacement(_, _, _) and is_really_missing(name.problem(), names, [], amendments)
+    }
+
+    invariant every done in amendments[..at] {
+      if done.action is :prefer(other) and known.has(done.rule) {
+        offered.has((other, done.rule)) or missing.has(:replacement(done.pack, done.rule, other))
+      }
+    }
+
+    if action is :prefer(preferred) and known.has(rule) and not offered.has((preferred, rule)) {
+      missing.put(:replacement(pack, rule, preferred))
+    }
+  }
+
+  found = missing.map(name => name.problem())
+  prove every name in missing { found.has(name.problem()) }
+  found
+}
+
+// The pack and the rule of each replacement.
+fn offered_in<Outcome: Owned>(amendments: [Amendment<Outcome>]) -> Set<(Text, Text)> {
+  claim every pack: Text {
+    every rule: Text { result.has((pack, rule)) == replaces(pack, rule, amendments) }
+  }
+
+  var offered = Set<(Text, Text)>()
+  for Amendment { pack, rule, action } in amendments {
+    if action is :replace(_, _) { offered.put((pack, rule)) }
+  }
+
+  offered
+}
+
 // A Problem can hold a Map, so it can't go in a Set. This can.
-type Missing = anchor(pack: Text, rule: Text, anchor: Text) | target(pack: Text, rule: Text)
+type Missing =
+  | anchor(pack: Text, rule: Text, anchor: Text)
+  | target(pack: Text, rule: Text)
+  | replacement(pack: Text, rule: Text, preferred: Text)
 
 fn Missing.problem(self) -> Problem {
   match self {
     :anchor(pack, rule, anchor) => :missing_anchor(pack, rule, anchor)
     :target(pack, rule) => :missing_target(pack, rule)
+    :replacement(pack, rule, preferred) => :missing_replacement(pack, rule, preferred)
   }
 }
 

@@ -183,7 +183,11 @@ pub spec fn reports_missing_names<Outcome: Owned>(
     }
 }
 
-spec fn replaces<Outcome: Owned>(pack: Str, rule: Str, amendments: [Amendment<Outcome>]) -> Bool {
+pub spec fn replaces<Outcome: Owned>(
+  pack: Str,
+  rule: Str,
+  amendments: [Amendment<Outcome>],
+) -> Bool {
   any amendment in amendments {
     amendment.pack == pack and amendment.rule == rule and amendment.action is :replace(_, _)
   }
