@@ -1,10 +1,7 @@
 # Notes
 
 ## Open questions about the spec
-- **Which of two rival replacements applies?** The spec only says that they're reported. Here neither does, and the rule stays as it was added, so that no pack wins by its name. Any pack can settle it with `prefer`, which the spec doesn't ask for.
-- **Is it a conflict when one pack replaces a rule and another switches it off?** Here it isn't reported. The rule is off, and its history shows both.
-- **What if two packs add a rule of the same name, or two packs share a name?** Here assembly fails, since an anchor or a history could then mean either.
-- **Does a rule whose anchor is missing still go in?** Here it does. The anchor is reported, and so is each overlap that this leaves unordered.
+None.
 
 ## Rules that must always hold
 1. The order in which I load the packs never changes the list, its histories, its reports or its failure.
@@ -21,9 +18,13 @@
 
 ## Other rules
 - Names, fields and values are compared byte for byte, so "EU" isn't "eu".
+- A name that's used twice, for two rules or for two packs, fails the assembly.
+- A rule whose anchor is missing still goes in. The anchor is reported, and so is each overlap that this leaves unordered.
 - Where no order is declared, a rule goes beside its first `before` anchor that exists, or else its first such `after` anchor. Rules with the same anchor, or with none, go by their packs' names and then as they were added. A rule that has to wait for another moves later. Rules that are anchored to each other go last, with those that are anchored to them.
 - An order that names a missing rule has no effect, so nothing is ordered, and no loop is made, by way of a missing rule. One by way of a rule that's switched off still counts.
 - An empty list declares nothing, so its anchors are neither ordered nor reported as missing.
+- No rival replacement applies until the rivalry is settled. Meanwhile the rule stays as it was added, so that no pack wins by its name.
+- Replacing a rule that another pack switches off is no problem. The rule is off, and its history shows both.
 - Replacements with the same condition and outcome aren't rivals. Two different ones are, even from one pack, or if the rule is switched off. A preference for another pack counts even if it comes from one of the rivals. If different rivals are preferred, those stay rivals.
 - Once a replacement is preferred, those of the packs that nobody prefers are shown as set aside, even if they agree with it.
 - A preference that names no replacement is reported even if its pack names itself, the rule is switched off, or another preference settles the rivals. If no pack adds the rule, only the missing target is reported.
