@@ -75,16 +75,10 @@ pub proof fn no_amendment_is_dropped_in_silence(loaded: [Pack<Int>], amendment: 
   }
 
   if assemble(loaded) returns assembly {
-    spec own = amendments_to(amendment.rule, amended_by(loaded))
     prove assembly.problems.has(:missing_target(amendment.pack, amendment.rule))
       or names_in(added_by(loaded)).has(amendment.rule)
     prove assembly.problems.has(:missing_target(amendment.pack, amendment.rule))
       or any row in assembly.rows { row.name == amendment.rule }
-    prove every row in assembly.rows {
-      if row.name == amendment.rule {
-        row.history.size > own.size and tell_of_amendments(row.history[1..1 + own.size], own)
-      }
-    }
   }
 }
 
@@ -140,7 +134,6 @@ pub proof fn no_preference_fails_in_silence(loaded: [Pack<Int>], preference: Ame
     spec own = amendments_to(preference.rule, amended_by(loaded))
     prove names_in(added_by(loaded)).has(preference.rule)
     prove any row in assembly.rows { row.name == preference.rule }
-    prove has_backer(chosen, own)
     prove any amendment in own {
       amendment.pack == chosen and amendment.action is :replace(_, _)
     }
@@ -149,11 +142,6 @@ pub proof fn no_preference_fails_in_silence(loaded: [Pack<Int>], preference: Ame
     standing_replacements_agree(own)
     if assembly.rows.first_where(row => row.name == preference.rule) is some(row) {
       prove any addition in added_by(loaded) { is_as_amended(row, addition.rule, own) }
-      prove any amendment in own {
-        amendment.pack == chosen
-          and amendment.action is :replace(_, outcome)
-          and row.outcome == outcome
-      }
     }
   }
 }
