@@ -26,7 +26,7 @@ None.
 - No rival replacement applies until the rivalry is settled. Meanwhile the rule stays as it was added, so that no pack wins by its name.
 - Replacing a rule that another pack switches off is no problem. The rule is off, and its history shows both.
 - Replacements with the same condition and outcome aren't rivals. Two different ones are, even from one pack, or if the rule is switched off. A preference for another pack counts even if it comes from one of the rivals. If different rivals are preferred, those stay rivals.
-- Once a replacement is preferred, those of the packs that nobody prefers are shown as set aside, even if they agree with it.
+- Once a replacement is preferred, those of the packs that no other pack prefers are shown as set aside, even if they agree with it.
 - A preference that names no replacement is reported even if its pack names itself, the rule is switched off, or another preference settles the rivals. If no pack adds the rule, only the missing target is reported.
 - A history lists the rule as it was added, then its replacements and preferences, then its narrowings and switchings off, and last its orders. Each part goes by the packs' names, and then as declared.
 - Printed text doesn't quote names or values, so one value "a, b" looks like two, and an empty value like none.
