@@ -1,7 +1,7 @@
 // Laws about more than one call, and the harms that must never come to a pack's author. This file
 // is only here for its proofs.
 
-import ./core/history_terms { tell_of_amendments, tells_of_amendment }
+import ./core/history_terms { tells_of_amendment }
 import ./core/merging { in_name_order, merge }
 import ./core/packs { Addition, Amendment }
 import ./core/row_terms { amendments_to, contends, is_as_amended, stands }
