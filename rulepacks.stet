@@ -11,6 +11,7 @@ import ./core/merging
 import ./core/overlaps
 import ./core/packs
 import ./core/problems
+import ./core/ranks { Ranking }
 import ./core/row_terms { are_as_amended, is_real_rivalry, reports_rivals }
 import ./core/rows
 import ./core/terms {
@@ -48,9 +49,12 @@ pub type Assembly<Outcome: Owned> {
   pub readonly problems: List<Problem>,
 }
 
-// Builds the list, and reports in `problems` what the packs left unsettled.
-pub fn assemble<Outcome: Owned + Copy + Equal>(loaded: [Pack<Outcome>]) -> Assembly<Outcome>
-    fails AssemblyError {
+// Builds the list, and reports in `problems` what the packs left unsettled. `ranking` names
+// packs, highest first, and settles rivalries and overlaps that would otherwise be reported.
+pub fn assemble<Outcome: Owned + Copy + Equal>(
+  loaded: [Pack<Outcome>],
+  ranking: [Text] = [],
+) -> Assembly<Outcome> fails AssemblyError {
   // Comparing two outcomes of a recursive type can run out of stack.
   claim never panics except ["deep values"]
   claim terminates
@@ -130,11 +134,14 @@ pub fn assemble<Outcome: Owned + Copy + Equal>(loaded: [Pack<Outcome>]) -> Assem
     have_true_histories(result.rows, added_by(loaded), ordered_by(loaded), amended_by(loaded))
   }
 
-  assembly_of(merging.merge(loaded))
+  // A name that's ranked twice fails ahead of anything in the packs.
+  checked = Ranking(ranking)
+  assembly_of(merging.merge(loaded), checked)
 }
 
 fn assembly_of<Outcome: Owned + Copy + Equal>(
   declared: merging.Declarations<Outcome>,
+  ranking: Ranking,
 ) -> Assembly<Outcome> {
   claim if succeeds {
     same_members(names_of(result.rows), names_in(declared.additions))
@@ -196,7 +203,8 @@ fn assembly_of<Outcome: Owned + Copy + Equal>(
   additions = drafting.in_final_order(declared.additions, declared.orders)
   names = additions.map(addition => addition.rule.name)
   built = rows.build(additions, declared.amendments, declared.orders)
-  found = problems.missing_names(names, declared.orders, declared.amendments)
+  found = problems.missing_packs(ranking.packs, declared.packs)
+    + problems.missing_names(names, declared.orders, declared.amendments)
     + problems.missing_replacements(names, declared.amendments)
     + problems.rivalries(names, declared.amendments)
     + overlaps.unordered_overlaps(built, declared.orders)

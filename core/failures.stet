@@ -2,6 +2,7 @@ import ./packs { Order }
 
 // Why no list could be assembled.
 pub type AssemblyError =
+  | duplicate_rank(Text)
   | duplicate_pack(Text)
   | duplicate_rule(rule: Text, first_pack: Text, second_pack: Text)
   // Each order's second rule is the next one's first, and the last leads back to the start.
@@ -10,6 +11,7 @@ pub type AssemblyError =
 AssemblyError is Shown {
   fn text(self) -> Text {
     match self {
+      :duplicate_rank(name) => "the ranking names {name} twice"
       :duplicate_pack(name) => "two packs are named {name}"
       :duplicate_rule(rule, first, second) => "{rule} is added by {first}, and again by {second}"
       :order_loop(orders) => "the order loops: {orders.map(order => "{order}").join(", ")}"

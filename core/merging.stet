@@ -9,6 +9,7 @@ import ./terms {
 }
 
 pub type Declarations<Outcome: Owned> {
+  pub readonly packs: List<Text>,
   pub readonly additions: List<Addition<Outcome>>,
   pub readonly orders: List<Order>,
   pub readonly amendments: List<Amendment<Outcome>>,
@@ -38,6 +39,7 @@ pub fn merge<Outcome: Owned + Copy>(loaded: [Pack<Outcome>]) -> Declarations<Out
 
   check_rule_names(additions)
   Declarations {
+    packs: by_name.map(pack => pack.name),
     additions,
     orders: by_name.flat_map(pack => pack.orders),
     amendments: by_name.flat_map(pack => pack.amendments),

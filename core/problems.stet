@@ -9,6 +9,8 @@ import ./terms {
 }
 
 pub type Problem =
+  // The ranking names a pack that isn't loaded.
+  | missing_pack(Text)
   // A pack ordered `rule` before or after `anchor`, which no pack adds.
   | missing_anchor(pack: Text, rule: Text, anchor: Text)
   // A pack amended a rule that no pack adds.
@@ -24,6 +26,7 @@ pub type Problem =
 Problem is Shown {
   fn text(self) -> Text {
     match self {
+      :missing_pack(name) => "the ranking names {name}, which isn't loaded"
       :missing_anchor(pack, rule, anchor) =>
         "{pack} orders {rule} against {anchor}, which no pack adds"
       :missing_target(pack, rule) => "{pack} amends {rule}, which no pack adds"
@@ -43,6 +46,12 @@ pub data Unsettled { problems: List<Problem> }
 
 Unsettled is Shown {
   fn text(self) -> Text { @problems.map(problem => "{problem}").join("; ") }
+}
+
+// Reports each ranked name that isn't a loaded pack's.
+pub fn missing_packs(ranking: [Text], loaded: [Text]) -> List<Problem> {
+  known = Set.of(loaded)
+  ranking.filter(name => not known.has(name)).map(name => Problem.missing_pack(name))
 }
 
 // Reports each name that a pack uses and no pack adds.

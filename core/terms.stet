@@ -238,7 +238,7 @@ pub spec fn is_really_missing<Outcome: Owned>(
           and amendment.action is :prefer(chosen)
           and chosen == preferred
       }
-    :rival_replacements(_, _) | :unordered_overlap(_, _, _) => true
+    :missing_pack(_) | :rival_replacements(_, _) | :unordered_overlap(_, _, _) => true
   }
 }
 

@@ -84,6 +84,7 @@ fn kinds_in(assembly: Assembly<Int>) -> Set<Text> {
 
 fn kind_of(problem: Problem) -> Text {
   match problem {
+    :missing_pack(_) => "pack"
     :missing_anchor(_, _, _) => "anchor"
     :missing_target(_, _) => "target"
     :missing_replacement(_, _, _) => "replacement"

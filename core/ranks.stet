@@ -1,0 +1,15 @@
+// The application's ranking of its packs.
+
+import ./failures { AssemblyError }
+
+pub type Ranking { pub readonly packs: List<Text>, rank_of: Map<Text, Size> }
+
+// Takes the packs' names, highest first.
+pub fn Ranking.new(packs: [Text]) -> Ranking {
+  var rank_of = Map<Text, Size>()
+  for rank, pack in packs {
+    if rank_of.put(pack, rank) is not none { fail AssemblyError.duplicate_rank(pack) }
+  }
+
+  Ranking { packs, rank_of }
+}
