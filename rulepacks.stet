@@ -202,11 +202,11 @@ fn assembly_of<Outcome: Owned + Copy + Equal>(
 
   additions = drafting.in_final_order(declared.additions, declared.orders)
   names = additions.map(addition => addition.rule.name)
-  built = rows.build(additions, declared.amendments, declared.orders)
+  built = rows.build(additions, declared.amendments, declared.orders, ranking)
   found = problems.missing_packs(ranking.packs, declared.packs)
     + problems.missing_names(names, declared.orders, declared.amendments)
     + problems.missing_replacements(names, declared.amendments)
-    + problems.rivalries(names, declared.amendments)
+    + problems.rivalries(names, declared.amendments, ranking)
     + overlaps.unordered_overlaps(built, declared.orders)
 
   Assembly { rows: built, problems: found }

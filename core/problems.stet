@@ -1,8 +1,9 @@
 // What the packs left unsettled. None of these stops a list from being assembled.
 
 import ./conditions { Input }
+import ./deciding
 import ./packs { Amendment, Order }
-import ./replacing
+import ./ranks { Ranking }
 import ./row_terms { amendments_to, is_real_rivalry, reports_rivals }
 import ./terms {
   are_distinct, is_really_missing, replaces, reports_missing_names, reports_missing_replacements,
@@ -153,10 +154,11 @@ fn Missing.problem(self) -> Problem {
   }
 }
 
-// Reports each of these rules whose replacements disagree.
+// Reports each of these rules whose replacements disagree, unless the ranking settles them.
 pub fn rivalries<Outcome: Owned + Copy + Equal>(
   names: [Text],
   amendments: [Amendment<Outcome>],
+  ranking: Ranking,
 ) -> List<Problem> {
   claim every problem in result { problem is :rival_replacements(_, _) }
   claim reports_rivals(result, names, amendments)
@@ -169,7 +171,9 @@ pub fn rivalries<Outcome: Owned + Copy + Equal>(
 
     own = amendments_of.get(name) else continue
     prove identical(own[..], amendments_to(name, amendments))
-    if replacing.ruling_on(own) is :rivals(packs) { found.push(:rival_replacements(name, packs)) }
+    if deciding.verdict_on(own, ranking).ruling is :rivals(packs) {
+      found.push(:rival_replacements(name, packs))
+    }
   }
 
   found

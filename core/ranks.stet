@@ -13,3 +13,8 @@ pub fn Ranking.new(packs: [Text]) -> Ranking {
 
   Ranking { packs, rank_of }
 }
+
+pub fn Ranking.has(self, pack: Str) -> Bool { @rank_of.has(pack) }
+
+// The highest rank is 0. The packs that are left out share the lowest.
+pub fn Ranking.rank(self, pack: Str) -> Size { @rank_of.get(pack) else @packs.size }

@@ -1,11 +1,13 @@
 // A row is what a rule has become, together with its history.
 
 import ./conditions { Condition, Input }
+import ./deciding { Verdict }
 import ./history_terms {
   have_true_histories, is_history_of, tell_of_amendments, tell_of_orders, tells_of_addition,
   tells_of_amendment,
 }
 import ./packs { Addition, Amendment, Order }
+import ./ranks { Ranking }
 import ./replacing { Ruling }
 import ./row_terms { amendments_to, are_as_amended, is_as_amended, stands }
 import ./terms { are_distinct, names_in, respect_all, respects }
@@ -18,19 +20,24 @@ pub data Row<Outcome: Owned> {
   history: List<Event<Outcome>>,
 }
 
-// One thing that a pack did to a rule.
+// One thing that a pack or the ranking did to a rule. In the ranking's events `pack` is empty, but
+// a pack can have that name too, so ask `is_from_ranking`.
 pub data Event<Outcome: Owned> { pack: Text, change: Change<Outcome> }
 
 pub type Change<Outcome: Owned> =
   | added(Condition, Outcome)
   | replaced(Condition, Outcome)
-  // The replacement wasn't applied, since it had a rival or another pack's was preferred.
+  // The replacement wasn't applied, since it had a rival or another pack's was chosen.
   | replacement_set_aside(Condition, Outcome)
   | preferred(pack: Text)
   | narrowed(Condition)
   | disabled
   | ordered_before(Text)
   | ordered_after(Text)
+  // Only the ranking makes the changes from here on. It let this pack settle the rule's rivalry.
+  | decided_by(pack: Text)
+
+pub fn Event.is_from_ranking(self) -> Bool { @change is :decided_by(_) }
 
 pub fn Row.matches(self, input: Input) -> Bool {
   claim never panics
@@ -46,6 +53,7 @@ pub fn build<Outcome: Owned + Copy + Equal>(
   additions: [Addition<Outcome>],
   amendments: [Amendment<Outcome>],
   orders: [Order],
+  ranking: Ranking,
 ) -> List<Row<Outcome>> {
   spec has_unique_names = are_distinct(names_in(additions))
   claim result.size == additions.size
@@ -71,14 +79,7 @@ pub fn build<Outcome: Owned + Copy + Equal>(
 
     own = amendments_of.get(addition.rule.name) else []
     prove identical(own[..], amendments_to(addition.rule.name, amendments))
-    var row = row_for(addition, own)
-    spec start = row.history
-    spec rest = events_for(row.name, order_events)
-    if order_events.swap_remove(row.name) is some(events) { row.history.append(events) }
-    prove identical(row.history[1..1 + own.size], start[1..])
-    prove identical(row.history[1 + own.size..], rest)
-    prove if has_unique_names { is_history_of(row.history, addition, own, orders) }
-    prove is_as_amended(row, addition.rule, own)
+    row = row_for(addition, own, order_events.swap_remove(addition.rule.name) else [], ranking)
     built.push(row)
   }
 
@@ -110,6 +111,8 @@ spec fn events_for<Outcome: Owned>(
 fn row_for<Outcome: Owned + Copy + Equal>(
   addition: Addition<Outcome>,
   amendments: [Amendment<Outcome>],
+  take order_events: List<Event<Outcome>>,
+  ranking: Ranking,
 ) -> Row<Outcome> {
   spec are_its_own = every amendment in amendments { amendment.rule == addition.rule.name }
   claim result.name == addition.rule.name
@@ -118,14 +121,18 @@ fn row_for<Outcome: Owned + Copy + Equal>(
   claim if are_its_own { tell_of_amendments(result.history[1..], amendments) }
   claim every amendment in amendments { respects(result, amendment.action) }
 
-  ruling = replacing.ruling_on(amendments)
+  Verdict { ruling, decider } = deciding.verdict_on(amendments, ranking)
+  var history = history_of(addition, amendments, ruling)
+  history.append(order_events)
+  if decider is some(pack) { history.push(Event { pack: "", change: :decided_by(pack) }) }
+
   rule = if ruling is :replaced(replacement, _) { replacement } else { addition.rule }
   Row {
     name: addition.rule.name,
     condition: narrowed(rule.condition, amendments),
     outcome: rule.outcome,
     is_enabled: not amendments.any(amendment => amendment.action is :disable),
-    history: history_of(addition, amendments, ruling),
+    history,
   }
 }
 
@@ -206,6 +213,7 @@ Event<Outcome: Owned + Shown> is Shown {
       :disabled => "{@pack} switched it off"
       :ordered_before(other) => "{@pack} ordered it before {other}"
       :ordered_after(other) => "{@pack} ordered it after {other}"
+      :decided_by(pack) => "the ranking let {pack} decide"
     }
   }
 }
