@@ -8,12 +8,12 @@ import ./core/drafting
 import ./core/failures
 import ./core/history_terms { have_true_histories }
 import ./core/merging
-import ./core/overlaps
 import ./core/packs
 import ./core/problems
 import ./core/ranks { Ranking }
 import ./core/row_terms { are_as_amended, is_real_rivalry, reports_rivals }
 import ./core/rows
+import ./core/settling { Listing }
 import ./core/terms {
   added_by, amended_by, are_distinct, has_unique_names, is_added_twice, is_loop, is_no_false_alarm,
   is_shared_name, is_really_missing, reports_missing_names, keeps_orders, misses_no_overlap,
@@ -201,15 +201,16 @@ fn assembly_of<Outcome: Owned + Copy + Equal>(
   }
 
   additions = drafting.in_final_order(declared.additions, declared.orders)
-  names = additions.map(addition => addition.rule.name)
   built = rows.build(additions, declared.amendments, declared.orders, ranking)
+  Listing { rows: listed, overlaps } = settling.by_rank(built, declared, ranking)
+  names = listed.map(row => row.name)
   found = problems.missing_packs(ranking.packs, declared.packs)
     + problems.missing_names(names, declared.orders, declared.amendments)
     + problems.missing_replacements(names, declared.amendments)
     + problems.rivalries(names, declared.amendments, ranking)
-    + overlaps.unordered_overlaps(built, declared.orders)
+    + overlaps
 
-  Assembly { rows: built, problems: found }
+  Assembly { rows: listed, problems: found }
 }
 
 // Returns the assembly if it has no problems, and otherwise fails with all of them.

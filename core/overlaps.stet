@@ -61,6 +61,36 @@ pub fn unordered_overlaps<Outcome: Owned + Equal>(
   found
 }
 
+// Reports again each overlap that isn't settled, once the rows have moved. That's much quicker than
+// comparing every pair a second time.
+pub fn remaining<Outcome: Owned + Equal>(
+  rows: [Row<Outcome>],
+  found: [Problem],
+  settled: [Order],
+) -> List<Problem> {
+  position_of = ordering.positions(rows.map(row => row.name))
+  var pairs = found.filter_map(problem => positions_in(problem, position_of))
+  pairs.sort()
+
+  settled_pairs =
+    Set.of(settled.map(order => (position_of[order.first], position_of[order.second])))
+  var open = List<Problem>()
+  for (first, second) in pairs {
+    if not settled_pairs.has((first, second))
+        and disputed_input(rows[first], rows[second]) is some(input) {
+      open.push(:unordered_overlap(rows[first].name, rows[second].name, input))
+    }
+  }
+
+  open
+}
+
+// If the problem is an overlap, returns where its two rules are, with the earlier one first.
+pub fn positions_in(problem: Problem, position_of: Map<Text, Size>) -> (Size, Size)? {
+  :unordered_overlap(a, b, _) = problem else return none
+  (min(position_of[a], position_of[b]), max(position_of[a], position_of[b]))
+}
+
 // Marks `start`, and each row that a chain of declared orders puts after it. One pass is enough,
 // since every order points forward.
 fn followers(earlier: [List<Size>], start: Size) -> List<Bool> {

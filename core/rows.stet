@@ -36,8 +36,12 @@ pub type Change<Outcome: Owned> =
   | ordered_after(Text)
   // Only the ranking makes the changes from here on. It let this pack settle the rule's rivalry.
   | decided_by(pack: Text)
+  | ranked_before(Text)
+  | ranked_after(Text)
 
-pub fn Event.is_from_ranking(self) -> Bool { @change is :decided_by(_) }
+pub fn Event.is_from_ranking(self) -> Bool {
+  @change is :decided_by(_) | :ranked_before(_) | :ranked_after(_)
+}
 
 pub fn Row.matches(self, input: Input) -> Bool {
   claim never panics
@@ -214,6 +218,8 @@ Event<Outcome: Owned + Shown> is Shown {
       :ordered_before(other) => "{@pack} ordered it before {other}"
       :ordered_after(other) => "{@pack} ordered it after {other}"
       :decided_by(pack) => "the ranking let {pack} decide"
+      :ranked_before(other) => "the ranking put it before {other}"
+      :ranked_after(other) => "the ranking put it after {other}"
     }
   }
 }

@@ -1,5 +1,5 @@
-import rulepacks { Assembly, Condition, Pack, Rule, Unsettled, assemble, when }
-import ./helpers { history, names, pack_with, plain_rule, reports }
+import rulepacks { Assembly, Condition, Input, Pack, Rule, Unsettled, assemble, when }
+import ./helpers { history, names, pack_with, plain_rule, reports, zone_rule }
 
 fn base() -> Pack<Text> {
   var pack = Pack<Text>("base")
@@ -9,6 +9,18 @@ fn base() -> Pack<Text> {
   ])
 
   pack
+}
+
+fn health(before: Str = "default") -> Pack<Text> {
+  pack_with("health", Rule("health", when("path", ["health"]), "ok"), before: [before])
+}
+
+fn promo() -> Pack<Text> {
+  pack_with("promo", Rule("promo", when("path", ["health", "sale"]), "cache"), before: ["default"])
+}
+
+fn office() -> Pack<Text> {
+  pack_with("office", Rule("office", when("ip", ["office"]), "fast"))
 }
 
 fn preferring(name: Str, preferred: [Text]) -> Pack<Text> {
@@ -173,4 +185,121 @@ test "no pack can pass for the ranking by its name" {
   assembly = assemble([base(), lax(), replacing(name, ["tor"], "deny")], ranking: [name])
   expect assembly.rows[0].history.map(event => event.is_from_ranking())
     == [false, false, false, false, true]
+}
+
+test "the ranking puts the higher of two overlapping rules first" {
+  assembly = assemble([base(), health(), promo()], ranking: ["base", "promo", "health"]).settled()
+  expect names(assembly) == "blocked promo health default"
+  expect history(assembly, "health")[1..] == [
+    "health ordered it before default",
+    "the ranking put it after blocked",
+    "the ranking put it after promo",
+  ]
+
+  expect history(assembly, "blocked")[2..]
+    == ["the ranking put it before health", "the ranking put it before promo"]
+}
+
+test "the packs that the ranking leaves out are level" {
+  assembly = assemble([base(), health(), promo()], ranking: ["base"])
+  expect names(assembly) == "blocked health promo default"
+  expect reports(assembly)
+    == ["health and promo disagree on [path=health], and no pack orders them"]
+}
+
+test "a pair that would make a loop is passed over, and reported" {
+  var packs: List<Pack<Text>> = [base(), health(before: "blocked"), promo()]
+  ranking: List<Text> = ["base", "promo", "health"]
+  assembly = assemble(packs, ranking)
+  expect names(assembly) == "health blocked promo default"
+  expect rankings(assembly)
+    == ["blocked: the ranking put it before promo", "promo: the ranking put it after blocked"]
+  expect reports(assembly)
+    == ["health and promo disagree on [path=health], and no pack orders them"]
+
+  var site = Pack<Text>("site")
+  site.order("health", "promo")
+  packs.push(site)
+  expect names(assemble(packs, ranking).settled()) == "health blocked promo default"
+}
+
+test "a rule with no condition is never put first" {
+  assembly = assemble([base(), office()], ranking: ["base"])
+  expect names(assembly) == "blocked default office"
+  expect reports(assembly)
+    == ["default and office disagree on [ip=office], and no pack orders them"]
+  expect names(assemble([base(), office()], ranking: ["office"]).settled())
+    == "blocked office default"
+}
+
+test "it's the row as amended that has a condition or none" {
+  var narrowing = Pack<Text>("site"), widening = Pack<Text>("site")
+  narrowing.narrow("default", when("path", ["home"]))
+  expect rankings(assemble([base(), office(), narrowing], ranking: ["base"]).settled())
+    == ["default: the ranking put it before office", "office: the ranking put it after default"]
+
+  widening.replace(Rule("office", Condition.always(), "fast"))
+  assembly = assemble([base(), office(), widening], ranking: ["office"])
+  expect rankings(assembly) == [] and assembly.problems.size == 2
+}
+
+test "a rule has the rank of the pack that added it, whoever replaced it" {
+  assembly = assemble([base(), health(), strict()], ranking: ["strict", "health", "base"]).settled()
+  expect names(assembly) == "health blocked default"
+  expect blocked(assembly) == "blocked: ip in [bad, tor] -> deny"
+  expect assembly.first_match(Input.of_pairs([("ip", "tor"), ("path", "health")]))?.outcome == "ok"
+}
+
+test "the ranking leaves alone a pair that the packs' own orders join" {
+  var site = Pack<Text>("site")
+  site.order("promo", "blocked")
+  site.order("blocked", "health")
+  assembly = assemble([base(), health(), promo(), site], ranking: ["health", "base", "promo"])
+  expect names(assembly.settled()) == "promo blocked health default"
+  expect rankings(assembly) == []
+}
+
+test "the rest of a ranking applies though one of its packs isn't loaded" {
+  assembly = assemble([base(), health()], ranking: ["ghost", "health"])
+  expect names(assembly) == "health blocked default"
+  expect assembly.problems == [:missing_pack("ghost")]
+}
+
+test "overlaps are found once the rivalries are settled, and come after them in a history" {
+  wide = replacing("wide", ["bad", "office"], "deny")
+  assembly = assemble([base(), lax(), wide, office()], ranking: ["office", "wide"]).settled()
+  expect names(assembly) == "office blocked default"
+  expect history(assembly, "blocked").last_items(2)
+    == ["the ranking let wide decide", "the ranking put it after office"]
+}
+
+test "an overlap is still reported if only the ranking's other orders join its rules" {
+  var ann = pack_with("ann", zone_rule("a", ["eu"], "van"))
+  ann.add(zone_rule("c", ["eu"], "air"), after: ["b"])
+  assembly = assemble([ann, pack_with("bob", zone_rule("b", ["eu"], "rail"))], ranking: ["ann"])
+  expect names(assembly) == "a b c"
+  expect reports(assembly) == ["a and c disagree on [zone=eu], and no pack orders them"]
+}
+
+test "an overlap that's still open is reported in the order that its rules end up in" {
+  packs = [
+    pack_with("ann", Rule("a", when("zone", ["eu", "uk"]), "van")),
+    pack_with("bob", Rule("b", when("size", ["flat"]).and_when("zone", ["eu"]), "air")),
+    pack_with("cat", Rule("c", when("zone", ["uk"]), "rail")),
+  ]
+
+  assembly = assemble(packs, ranking: ["cat"])
+  expect names(assembly) == "b c a"
+  expect reports(assembly) == ["b and a disagree on [size=flat, zone=eu], and no pack orders them"]
+}
+
+test "of two pairs that would make a loop together, the first by name is kept" {
+  var high = Pack<Text>("high"), low = Pack<Text>("low")
+  high.add(zone_rule("y", ["us"], "van"))
+  high.add(zone_rule("x", ["eu"], "van"))
+  low.add(zone_rule("a", ["us"], "air"), before: ["x"])
+  low.add(zone_rule("b", ["eu"], "air"), before: ["y"])
+  assembly = assemble([high, low], ranking: ["high"])
+  expect names(assembly) == "a x b y"
+  expect reports(assembly) == ["a and y disagree on [zone=us], and no pack orders them"]
 }
