@@ -13,7 +13,7 @@ pub type Deed =
   | narrow(Text, Limits)
   | disable(Text)
 
-// What a history says that a pack did to a rule.
+// What a history says that a pack or the ranking did to a rule.
 pub type Entry =
   | added(Version)
   | replaced(Version)
@@ -23,8 +23,11 @@ pub type Entry =
   | disabled
   | ordered_before(Text)
   | ordered_after(Text)
+  | decided_by(Text)
+  | ranked_before(Text)
+  | ranked_after(Text)
 
-pub data World { deeds: List<(Text, Deed)> }
+pub data World { deeds: List<(Text, Deed)>, ranking: List<Text> = [] }
 
 // Conditions only name the values a, b and c, so these stand for all inputs.
 pub fn all_inputs() -> List<Map<Text, Text>> {
@@ -85,6 +88,50 @@ pub fn World.chains(self) -> Set<(Text, Text)> {
 
 pub fn World.has_loop(self) -> Bool { @chains().any(((a, b)) => a == b) }
 
+fn World.with_orders(self, pairs: [(Text, Text)]) -> World {
+  World { ..self, deeds: @deeds + pairs.map(((a, b)) => ("", Deed.order(a, b))) }
+}
+
+// The higher the rank, the smaller the number.
+fn World.rank(self, rule: Str) -> Int {
+  (adder, _) = @deeds.first_where(((_, deed)) => {
+    deed is :add(versions, _, _) and versions.any(((name, _)) => name == rule)
+  }) else panic("some pack adds this rule")
+
+  @ranking.find(adder) else 99
+}
+
+// The pairs that the ranking would order but for loops, in the order that it takes them.
+pub fn World.wanted_pairs(self) -> List<(Text, Text)> {
+  names = @added().keys().sorted()
+  chains = @chains()
+  var pairs = List<(Text, Text)>()
+  for rank in 0..@ranking.size {
+    for higher in names.filter(name => @rank(name) == rank and @has_condition(name)) {
+      for lower in names.filter(name => @rank(name) > rank) {
+        if chains.has((higher, lower)) or chains.has((lower, higher)) { continue }
+        if all_inputs().any(input => @disagree_on(higher, lower, input)) {
+          pairs.push((higher, lower))
+        }
+      }
+    }
+  }
+
+  pairs
+}
+
+pub fn World.settled_pairs(self) -> List<(Text, Text)> {
+  var pairs = List<(Text, Text)>()
+  for (higher, lower) in @wanted_pairs() {
+    if not @with_orders(pairs).chains().has((lower, higher)) { pairs.push((higher, lower)) }
+  }
+
+  pairs
+}
+
+// Only a rule with no condition matches an input that has no fields.
+fn World.has_condition(self, name: Str) -> Bool { @outcome(name, Map()) is none }
+
 // The rules, in the order that NOTES.md gives. The world mustn't have a loop.
 pub fn World.list(self) -> List<Text> {
   spots = @spots()
@@ -93,7 +140,7 @@ pub fn World.list(self) -> List<Text> {
     wished.append(with_neighbors(name, spots, edit seen))
   }
 
-  chains = @chains()
+  chains = @with_orders(@settled_pairs()).chains()
   var list = List<Text>()
   while wished.find_where(name => not wished.any(other => chains.has((other, name)))) is some(at) {
     list.push(wished.remove(at))
@@ -134,11 +181,45 @@ fn with_neighbors(name: Text, spots: Map<Text, Spot>, edit seen: Set<Text>) -> L
 
 // The replacements of a rule that are still in the running, with their packs.
 pub fn World.replacements(self, name: Str) -> List<(Text, Version)> {
+  if @decider(name) is some(pack) { @choices(name, pack) } else { @unranked_replacements(name) }
+}
+
+// The pack that the ranking lets decide, if that settles a rivalry.
+fn World.decider(self, name: Str) -> Text? {
+  if not differ(@unranked_replacements(name)) { return none }
+  pack = try @ranking.first_where(ranked => not @choices(name, ranked).is_empty())
+  if differ(@choices(name, pack)) { none } else { pack }
+}
+
+// The replacements that would stand if this pack decided.
+fn World.choices(self, name: Str, pack: Str) -> List<(Text, Version)> {
+  preferences = @deeds.filter(((author, deed)) => {
+    deed is :prefer(target, other)
+      and target == name
+      and other != author
+      and @is_replaced_by(name, other)
+  })
+
+  @all_replacements(name).filter(((author, _)) => {
+    if preferences.is_empty() {
+      author == pack
+    } else {
+      preferences.has((pack, :prefer(name, author)))
+    }
+  })
+}
+
+fn World.all_replacements(self, name: Str) -> List<(Text, Version)> {
   var all = List<(Text, Version)>()
   for (pack, deed) in @deeds {
     if deed is :replace(target, version) and target == name { all.push((pack, version)) }
   }
 
+  all
+}
+
+fn World.unranked_replacements(self, name: Str) -> List<(Text, Version)> {
+  all = @all_replacements(name)
   preferred = all.filter(((pack, _)) => {
     @deeds.any(((author, deed)) => author != pack and deed == :prefer(name, pack))
   })
@@ -150,8 +231,9 @@ pub fn World.is_replaced_by(self, name: Str, pack: Str) -> Bool {
   @deeds.any(((author, deed)) => author == pack and deed is :replace(target, _) and target == name)
 }
 
-pub fn World.has_rivals(self, name: Str) -> Bool {
-  all = @replacements(name)
+pub fn World.has_rivals(self, name: Str) -> Bool { differ(@replacements(name)) }
+
+fn differ(all: [(Text, Version)]) -> Bool {
   all.any(((_, a)) => all.any(((_, b)) => a.outcome != b.outcome or allowed(a) != allowed(b)))
 }
 
@@ -199,8 +281,9 @@ pub fn World.amendments(self) -> List<(Text, Text)> {
   })
 }
 
-// All that was done to a rule, and by which pack. Each of the four parts goes by the packs' names.
-pub fn World.history(self, name: Str) -> List<(Text, Entry)> {
+// All that was done to a rule, and by which pack. Each of the packs' four parts goes by their
+// names. `settled` is the world's settled pairs, which are slow to find.
+pub fn World.history(self, name: Str, settled: [(Text, Text)]) -> List<(Text, Entry)> {
   by_pack = World { deeds: @deeds.sorted_by(((pack, _)) => pack) }
   var adding = List<(Text, Entry)>(), replacing = List<(Text, Entry)>()
   var limiting = List<(Text, Entry)>(), ordering = List<(Text, Entry)>()
@@ -224,5 +307,12 @@ pub fn World.history(self, name: Str) -> List<(Text, Entry)> {
     if second == name { ordering.push((pack, :ordered_after(first))) }
   }
 
-  adding + replacing + limiting + ordering
+  var ranking = List<(Text, Entry)>()
+  if @decider(name) is some(pack) { ranking.push(("", :decided_by(pack))) }
+  for (higher, lower) in settled {
+    if higher == name { ranking.push(("", :ranked_before(lower))) }
+    if lower == name { ranking.push(("", :ranked_after(higher))) }
+  }
+
+  adding + replacing + limiting + ordering + ranking
 }

@@ -8,13 +8,15 @@ import ./model { Deed, Entry, Limits, Version, World, all_inputs }
 const pack_names: List<Text> = ["p", "pq", "P", "q"]
 const rule_names: List<Text> = ["k", "kl", "l", "lk", "K", "k ", "", "é"]
 
-test "random packs assemble as the model says" (seed: u32) { _ = check_world(seed) }
+test "random packs assemble as the model says" (seed: u32) { _ = check_unranked(seed) }
+
+test "random packs with a ranking assemble as the model says" (seed: u32) { _ = check_ranked(seed) }
 
 test "the random packs reach every kind of result" {
   set_time_limit(120s)
   var seen = Map<Text, Int>()
   for seed in 0..400 {
-    for kind in check_world(u32(seed)) { seen.increment(kind) }
+    for kind in check_unranked(u32(seed)) { seen.increment(kind) }
   }
 
   kinds = [
@@ -23,6 +25,18 @@ test "the random packs reach every kind of result" {
   ]
 
   for kind in kinds { expect (seen.get(kind) else 0) >= 20 }
+}
+
+test "the random rankings reach every kind of result" {
+  set_time_limit(120s)
+  var seen = Map<Text, Int>()
+  for seed in 0..400 {
+    for kind in check_ranked(u32(seed)) { seen.increment(kind) }
+  }
+
+  for kind in ["loop", "pack", "rivals", "overlap", "decision", "settled", "passed over"] {
+    expect (seen.get(kind) else 0) >= 20
+  }
 }
 
 test "a pack's preference for itself changes no row and no rivalry" (seed: u32) {
@@ -39,27 +53,40 @@ test "a pack's preference for itself changes no row and no rivalry" (seed: u32) 
     }
   }
 
-  expect rulings(World { deeds: vain }) == rulings(World { deeds: modest })
+  for ranking in [List<Text>(), random_ranking(edit rng)] {
+    expect rulings(World { deeds: vain, ranking }) == rulings(World { deeds: modest, ranking })
+  }
 }
 
 // The rows, the replacements that apply and the rivals that are reported.
 fn rulings(world: World) -> Text {
-  assembly = assemble(packs_of(world)) catch failure { return "{failure}" }
+  assembly = assemble(packs_of(world), world.ranking) catch failure { return "{failure}" }
   applied = assembly.rows.map(row => row.history.filter(event => event.change is :replaced(_, _)))
   rivals = assembly.problems.filter(problem => problem is :rival_replacements(_, _))
   "{assembly.rows} {applied} {rivals}"
 }
 
-// Returns the kinds of result that it met.
-fn check_world(seed: u32) -> Set<Text> {
+fn check_unranked(seed: u32) -> Set<Text> {
   var rng = random.new(seed)
   world = random_world(edit rng)
+  check_world(world, edit rng)
+}
+
+fn check_ranked(seed: u32) -> Set<Text> {
+  var rng = random.new(seed)
+  var world = if rng.below(2) == 0 { random_world(edit rng) } else { crowded_world(edit rng) }
+  world.ranking = random_ranking(edit rng)
+  check_world(world, edit rng)
+}
+
+// Returns the kinds of result that it met.
+fn check_world(world: World, edit rng: Rng) -> Set<Text> {
   packs = packs_of(world)
   var shuffled = copy packs
   rng.shuffle(edit shuffled)
-  expect printed(shuffled) == printed(packs)
+  expect printed(shuffled, world.ranking) == printed(packs, world.ranking)
 
-  assembly = assemble(shuffled) catch :order_loop(steps) {
+  assembly = assemble(shuffled, world.ranking) catch :order_loop(steps) {
     check_loop(world, steps)
     return Set<Text>.of(["loop"])
   }
@@ -67,18 +94,22 @@ fn check_world(seed: u32) -> Set<Text> {
   check_rows(world, assembly)
   check_histories(world, assembly)
   check_problems(world, assembly)
-  kinds_in(assembly)
+  kinds_in(world, assembly)
 }
 
-fn kinds_in(assembly: Assembly<Int>) -> Set<Text> {
+fn kinds_in(world: World, assembly: Assembly<Int>) -> Set<Text> {
   var kinds = Set.of(assembly.problems.map(problem => kind_of(problem)) + ["list"])
   for row in assembly.rows {
     applied = row.history.filter(event => event.change is :replaced(_, _))
     has_set_aside = row.history.any(event => event.change is :replacement_set_aside(_, _))
     if applied.any(event => event.pack != applied[0].pack) { kinds.add("agreement") }
     if has_set_aside and not applied.is_empty() { kinds.add("preference") }
+    if row.history.any(event => event.change is :decided_by(_)) { kinds.add("decision") }
   }
 
+  settled = world.settled_pairs()
+  if not settled.is_empty() { kinds.add("settled") }
+  if settled != world.wanted_pairs() { kinds.add("passed over") }
   kinds
 }
 
@@ -94,8 +125,8 @@ fn kind_of(problem: Problem) -> Text {
 }
 
 // Everything that a caller can see, including the order of fields and values.
-fn printed(packs: [Pack<Int>]) -> Text {
-  assembly = assemble(packs) catch failure { return "{failure}" }
+fn printed(packs: [Pack<Int>], ranking: [Text]) -> Text {
+  assembly = assemble(packs, ranking) catch failure { return "{failure}" }
   "{assembly.rows.map(row => "{row} {row.history}")} {assembly.problems}"
 }
 
@@ -128,9 +159,10 @@ fn check_rows(world: World, assembly: Assembly<Int>) {
 }
 
 fn check_histories(world: World, assembly: Assembly<Int>) {
+  settled = world.settled_pairs()
   for row in assembly.rows {
-    expect row.history
-      == world.history(row.name).map(((pack, entry)) => Event { pack, change: change_of(entry) })
+    expect row.history == world.history(row.name, settled)
+      .map(((pack, entry)) => Event { pack, change: change_of(entry) })
   }
 }
 
@@ -144,12 +176,19 @@ fn change_of(entry: Entry) -> Change<Int> {
     :disabled => :disabled
     :ordered_before(other) => :ordered_before(other)
     :ordered_after(other) => :ordered_after(other)
+    :decided_by(pack) => :decided_by(pack)
+    :ranked_before(other) => :ranked_before(other)
+    :ranked_after(other) => :ranked_after(other)
   }
 }
 
 fn check_problems(world: World, assembly: Assembly<Int>) {
   added = world.added()
   var expected = List<Problem>()
+  for name in world.ranking {
+    if not pack_names.has(name) { expected.push(:missing_pack(name)) }
+  }
+
   for (pack, a, b) in world.orders() {
     if not added.has(a) { expected.push_unique(:missing_anchor(pack, b, a)) }
     if not added.has(b) { expected.push_unique(:missing_anchor(pack, a, b)) }
@@ -185,12 +224,12 @@ fn check_problems(world: World, assembly: Assembly<Int>) {
 }
 
 fn overlaps_in(world: World, names: [Text]) -> List<(Text, Text)> {
-  chains = world.chains()
+  ordered = world.chains().union(Set.of(world.settled_pairs()))
   inputs = all_inputs()
   var pairs = List<(Text, Text)>()
   for i, a in names {
     for b in names[i + 1..] {
-      if not chains.has((a, b)) and inputs.any(input => world.disagree_on(a, b, input)) {
+      if not ordered.has((a, b)) and inputs.any(input => world.disagree_on(a, b, input)) {
         pairs.push((a, b))
       }
     }
@@ -265,6 +304,32 @@ fn random_world(edit rng: Rng) -> World {
   }
 
   World { deeds }
+}
+
+// Rules that mostly overlap, with enough orders among them that a ranking often meets a loop.
+fn crowded_world(edit rng: Rng) -> World {
+  var deeds = List<(Text, Deed)>()
+  for name in rule_names {
+    var version = random_version(edit rng)
+    if rng.below(4) > 0 { version.limits = [(pick(edit rng, ["x", "y"]), ["a", "b"])] }
+    deeds.push((pick(edit rng, pack_names), :add([(name, version)], [], [])))
+  }
+
+  for _ in 0..rng.below(8) {
+    order = Deed.order(pick(edit rng, rule_names), pick(edit rng, rule_names))
+    deeds.push((pick(edit rng, pack_names), order))
+    if (World { deeds }).has_loop() { _ = deeds.pop() }
+  }
+
+  World { deeds }
+}
+
+// No name is ranked twice, since that fails at once. tests/ranking.tests has those cases.
+fn random_ranking(edit rng: Rng) -> List<Text> {
+  var names = pack_names + ["not loaded"]
+  rng.shuffle(edit names)
+  names.truncate(1 + rng.below(names.size))
+  names
 }
 
 // Packs choose between two versions of one rule, since versions that are drawn apart seldom agree.
