@@ -1,6 +1,6 @@
-// Assembles packs in which two parts are very large, for each pair of parts. What's declared and
-// what's reported both grow with the sum of the parts, so work that multiplies two of them, or one
-// by itself, runs into the limits.
+// Assembles packs in which two parts are very large, for each pair of parts, with a ranking and
+// without. What's declared and what's reported both grow with the sum of the parts, so work that
+// multiplies two of them, or one by itself, runs into the limits.
 
 import rulepacks { Condition, Pack, Rule, assemble, when }
 import tasks
@@ -63,32 +63,41 @@ fn packs_with(large: [Part]) -> List<Pack<Int>> {
   packs
 }
 
-fn is_assembled(large: [Part]) -> Bool {
-  assembly = assemble(packs_with(large))
+fn is_assembled(large: [Part], is_ranked: Bool) -> Bool {
+  packs = packs_with(large)
+  ranking = if is_ranked { packs.map(pack => pack.name).reversed() } else { [] }
+  assembly = assemble(packs, ranking)
   overlapped = count(:listed_rules, large) + count(:anchors, large)
   missing =
     count(:missing_anchors, large) + count(:missing_targets, large) + count(:preferences, large)
 
+  // The ranking settles the rivalry, and puts the plug-in's rules before "wide".
+  settled = if is_ranked { 1 + count(:listed_rules, large) } else { 0 }
+
   // The other row is "wide", and the other problem is the rivalry.
-  assembly.rows.size == overlapped + 1 and assembly.problems.size == overlapped + missing + 1
+  assembly.rows.size == overlapped + 1
+    and assembly.problems.size == overlapped + missing + 1 - settled
 }
 
-fn passes(large: [Part]) -> Bool {
+fn passes(large: [Part], is_ranked: Bool) -> Bool {
+  label = if is_ranked { "{large}, ranked" } else { "{large}" }
   start = Clock.monotonic()
-  is_right = tasks.isolated(limits, () => is_assembled(large)) catch failure {
-    Console.print("{large}: FAILED: {failure}")
+  is_right = tasks.isolated(limits, () => is_assembled(large, is_ranked)) catch failure {
+    Console.print("{label}: FAILED: {failure}")
     return false
   }
 
   time = (Clock.monotonic() - start).ms()
-  Console.print(if is_right { "{large}: {time} ms" } else { "{large}: FAILED: wrong answer" })
+  Console.print(if is_right { "{label}: {time} ms" } else { "{label}: FAILED: wrong answer" })
   is_right
 }
 
 fn main() -> u8 {
   var failures = 0
   for at, part in Part.all {
-    failures += Part.all[at + 1..].count(other => not passes([part, other]))
+    for is_ranked in [false, true] {
+      failures += Part.all[at + 1..].count(other => not passes([part, other], is_ranked))
+    }
   }
 
   if failures == 0 { 0 } else { 1 }

@@ -31,6 +31,23 @@ fn is_descending(assembly: Assembly<Int>) -> Bool {
   assembly.rows.map(row => row.outcome) == List.filled_by(rule_count, n => rule_count - 1 - n)
 }
 
+// 200 plug-ins of 25 rules, of which 10 each overlap one rule of `one_list`.
+fn plugins() -> List<Pack<Int>> {
+  List.filled_by(200, p => {
+    var pack = Pack<Int>("p{p.zero_pad(6)}")
+    for i in 0..25 {
+      n = p * 25 + i
+      overlapped = if i < 10 { 2 * n } else { rule_count + n }
+      pack.add(Rule("x{n}", rule(overlapped).condition, -1), before: ["r{rule_count - 1}"])
+    }
+
+    pack
+  })
+}
+
+// The last pack is ranked highest.
+fn in_reverse(packs: [Pack<Int>]) -> List<Text> { packs.map(pack => pack.name).reversed() }
+
 fn check<E: Copy>(shape: Str, is_right: concurrent fn() -> Bool fails E) {
   start = Clock.monotonic()
   was_right = tasks.isolated(limits, () => is_right()) catch tasks.StopReport(report) {
@@ -100,5 +117,27 @@ fn main() {
     var pack = Pack<Int>("base")
     for n in 0..1000 { pack.add(Rule("r{n}", when("method", ["get"]), n)) }
     assemble([pack]).problems.size == 1000 * 999 / 2
+  })
+
+  check("200 ranked plug-ins with 2,000 overlaps", () => {
+    packs = [one_list()] + plugins()
+    rows = assemble(packs, ranking: in_reverse(packs)).settled().rows
+    rows.sum(row => row.history.count(event => event.is_from_ranking())) == 2 * 2000
+  })
+
+  check("1,000 ranked rules that all overlap", () => {
+    packs = packs_by((edit pack, n) => pack.add(Rule("r{n}", when("method", ["get"]), n)))[..1000]
+    assemble(packs, ranking: in_reverse(packs)).settled().rows.map(row => row.outcome)
+      == List.filled_by(1000, n => 999 - n)
+  })
+
+  check("each rule's rivalry settled by a long ranking", () => {
+    packs = [one_list()] + packs_by((edit pack, n) => {
+      for other in [n, (n + 1) % rule_count] {
+        pack.replace(Rule("r{other}", rule(other).condition, -n))
+      }
+    })
+
+    assemble(packs, ranking: in_reverse(packs)).settled().rows[7].outcome == -7
   })
 }
