@@ -69,7 +69,7 @@ pub proof fn no_amendment_is_dropped_in_silence(loaded: [Pack<Int>], amendment: 
     assembly.problems.has(:missing_target(amendment.pack, amendment.rule))
       or any row in assembly.rows {
         row.name == amendment.rule and any event in row.history {
-          tells_of_amendment(event, amendment, amendments_to(row.name, amended_by(loaded)))
+          tells_of_amendment(event, amendment, amendments_to(row.name, amended_by(loaded)), [])
         }
       }
   }
@@ -103,8 +103,8 @@ pub proof fn no_replacement_loses_in_silence(loaded: [Pack<Int>], amendment: Ame
     spec own = amendments_to(amendment.rule, amended_by(loaded))
     if assembly.rows.first_where(row => row.name == amendment.rule and row.outcome != outcome)
         is some(row) {
-      prove any addition in added_by(loaded) { is_as_amended(row, addition.rule, own) }
-      prove not stands(amendment, own) by { standing_replacements_agree(own) }
+      prove any addition in added_by(loaded) { is_as_amended(row, addition.rule, own, []) }
+      prove not stands(amendment, own, []) by { standing_replacements_agree(own) }
       prove names_in(added_by(loaded)).has(row.name)
     }
   }
@@ -138,10 +138,10 @@ pub proof fn no_preference_fails_in_silence(loaded: [Pack<Int>], preference: Ame
       amendment.pack == chosen and amendment.action is :replace(_, _)
     }
 
-    prove any amendment in own { amendment.pack == chosen and stands(amendment, own) }
+    prove any amendment in own { amendment.pack == chosen and stands(amendment, own, []) }
     standing_replacements_agree(own)
     if assembly.rows.first_where(row => row.name == preference.rule) is some(row) {
-      prove any addition in added_by(loaded) { is_as_amended(row, addition.rule, own) }
+      prove any addition in added_by(loaded) { is_as_amended(row, addition.rule, own, []) }
     }
   }
 }
@@ -173,7 +173,7 @@ spec fn has_backer(pack: Text, own: [Amendment<Int>]) -> Bool {
 proof fn standing_replacements_agree(own: [Amendment<Int>]) {
   claim every a in own {
     every b in own {
-      if stands(a, own) and stands(b, own) { a.action == b.action }
+      if stands(a, own, []) and stands(b, own, []) { a.action == b.action }
     }
   }
 }

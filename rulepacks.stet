@@ -10,6 +10,7 @@ import ./core/history_terms { have_true_histories }
 import ./core/merging
 import ./core/packs
 import ./core/problems
+import ./core/rank_terms { is_first_repeat, reports_missing_packs }
 import ./core/ranks { Ranking }
 import ./core/row_terms { are_as_amended, is_real_rivalry, reports_rivals }
 import ./core/rows
@@ -17,8 +18,8 @@ import ./core/settling { Listing }
 import ./core/terms {
   added_by, amended_by, are_distinct, has_unique_names, is_added_twice, is_loop, is_no_false_alarm,
   is_shared_name, is_really_missing, reports_missing_names, keeps_orders, misses_no_overlap,
-  names_in, names_of, ordered_by, repeats_no_missing_replacement, reports_missing_replacements,
-  respect_all, same_members,
+  names_in, names_of, ordered_by, pack_names, repeats_no_missing_replacement,
+  reports_missing_replacements, respect_all, same_members,
 }
 
 pub type Input = conditions.Input
@@ -60,7 +61,9 @@ pub fn assemble<Outcome: Owned + Copy + Equal>(
   claim terminates
 
   // It only fails for a loop, or for a name that's used twice.
-  claim (succeeds or fails :order_loop(_)) == has_unique_names(loaded)
+  claim (succeeds or fails :order_loop(_)) == (are_distinct(ranking) and has_unique_names(loaded))
+  claim (fails :duplicate_rank(_)) == not are_distinct(ranking)
+  claim if fails :duplicate_rank(name) { is_first_repeat(name, ranking) }
   claim if fails :duplicate_pack(name) { is_shared_name(name, loaded) }
   claim if fails :duplicate_rule(rule, first, second) {
     is_added_twice(rule, first, second, added_by(loaded))
@@ -92,7 +95,12 @@ pub fn assemble<Outcome: Owned + Copy + Equal>(
 
   // A row matches all else that its rule or standing replacement allows, and has that outcome.
   claim if succeeds {
-    are_as_amended(result.rows, added_by(loaded), amended_by(loaded))
+    are_as_amended(result.rows, added_by(loaded), amended_by(loaded), ranking)
+  }
+
+  // A pack is reported as missing exactly if it's ranked and isn't loaded.
+  claim if succeeds {
+    reports_missing_packs(result.problems, ranking, pack_names(loaded))
   }
 
   // A name is reported as missing if a pack uses it and no pack adds it.
@@ -111,27 +119,33 @@ pub fn assemble<Outcome: Owned + Copy + Equal>(
       and repeats_no_missing_replacement(result.problems)
   }
 
-  // Nothing else is reported as missing.
+  // No other rule or replacement is reported as missing.
   claim if succeeds {
     every problem in result.problems {
       is_really_missing(problem, names_in(added_by(loaded)), ordered_by(loaded), amended_by(loaded))
     }
   }
 
-  // A rule is reported exactly if it has rival replacements.
+  // A rule is reported exactly if it has rival replacements that the ranking doesn't settle.
   claim if succeeds {
-    reports_rivals(result.problems, names_in(added_by(loaded)), amended_by(loaded))
+    reports_rivals(result.problems, names_in(added_by(loaded)), amended_by(loaded), ranking)
   }
 
   claim if succeeds {
     every problem in result.problems {
-      is_real_rivalry(problem, names_in(added_by(loaded)), amended_by(loaded))
+      is_real_rivalry(problem, names_in(added_by(loaded)), amended_by(loaded), ranking)
     }
   }
 
-  // A row's history says just what the packs did to its rule.
+  // A row's history says just what the packs did to its rule, and who decided its rivalry.
   claim if succeeds {
-    have_true_histories(result.rows, added_by(loaded), ordered_by(loaded), amended_by(loaded))
+    have_true_histories(
+      result.rows,
+      added_by(loaded),
+      ordered_by(loaded),
+      amended_by(loaded),
+      ranking,
+    )
   }
 
   // A name that's ranked twice fails ahead of anything in the packs.
@@ -161,6 +175,9 @@ fn assembly_of<Outcome: Owned + Copy + Equal>(
   }
 
   claim if succeeds { respect_all(result.rows, declared.amendments) }
+  claim if succeeds {
+    reports_missing_packs(result.problems, ranking.packs, declared.packs)
+  }
 
   claim if succeeds {
     reports_missing_names(
@@ -183,21 +200,28 @@ fn assembly_of<Outcome: Owned + Copy + Equal>(
   }
 
   claim if succeeds {
-    are_as_amended(result.rows, declared.additions, declared.amendments)
+    are_as_amended(result.rows, declared.additions, declared.amendments, ranking.packs)
   }
 
   claim if succeeds {
-    reports_rivals(result.problems, names_in(declared.additions), declared.amendments)
+    reports_rivals(
+      result.problems,
+      names_in(declared.additions),
+      declared.amendments,
+      ranking.packs,
+    )
   }
 
   claim if succeeds {
     every problem in result.problems {
-      is_real_rivalry(problem, names_in(declared.additions), declared.amendments)
+      is_real_rivalry(problem, names_in(declared.additions), declared.amendments, ranking.packs)
     }
   }
 
   claim if succeeds {
-    have_true_histories(result.rows, declared.additions, declared.orders, declared.amendments)
+    have_true_histories(
+      result.rows, declared.additions, declared.orders, declared.amendments, ranking.packs,
+    )
   }
 
   additions = drafting.in_final_order(declared.additions, declared.orders)

@@ -2,7 +2,8 @@
 // order. Like those in terms.stet, they're never compiled.
 
 import ./packs { Addition, Amendment, Order }
-import ./row_terms { amendments_to, same_amendments_same_ruling, stands }
+import ./rank_terms { decider_in }
+import ./row_terms { amendments_to, same_amendments_same_verdict, stands }
 import ./rows { Event, Row }
 
 pub spec fn tells_of_addition<Outcome: Owned>(
@@ -17,9 +18,10 @@ pub spec fn tells_of_amendment<Outcome: Owned + Equal>(
   event: Event<Outcome>,
   amendment: Amendment<Outcome>,
   own: [Amendment<Outcome>],
+  ranking: [Text],
 ) -> Bool {
   event.pack == amendment.pack and match amendment.action {
-    :replace(condition, outcome) => if stands(amendment, own) {
+    :replace(condition, outcome) => if stands(amendment, own, ranking) {
       identical(event.change, :replaced(condition, outcome))
     } else {
       identical(event.change, :replacement_set_aside(condition, outcome))
@@ -34,17 +36,18 @@ pub spec fn tells_of_amendment<Outcome: Owned + Equal>(
 pub spec fn tell_of_amendments<Outcome: Owned + Equal>(
   events: [Event<Outcome>],
   own: [Amendment<Outcome>],
+  ranking: [Text],
 ) -> Bool {
   events.size == own.size
     and (every amendment in own {
-      any event in events { tells_of_amendment(event, amendment, own) }
+      any event in events { tells_of_amendment(event, amendment, own, ranking) }
     })
     and every event in events {
-      any amendment in own { tells_of_amendment(event, amendment, own) }
+      any amendment in own { tells_of_amendment(event, amendment, own, ranking) }
     }
 }
 
-// Each order that names the rule has an event, and each event has such an order.
+// Each order that names the rule has an event, and each event of a pack has such an order.
 pub spec fn tell_of_orders<Outcome: Owned>(
   events: [Event<Outcome>],
   name: Str,
@@ -55,7 +58,7 @@ pub spec fn tell_of_orders<Outcome: Owned>(
       and (order.second != name or any event in events { says_after(event, order) })
   })
     and every event in events {
-      any order in orders {
+      is_rankings(event) or any order in orders {
         (order.first == name and says_before(event, order))
           or (order.second == name and says_after(event, order))
       }
@@ -70,17 +73,32 @@ pub spec fn says_after<Outcome: Owned>(event: Event<Outcome>, order: Order) -> B
   event.pack == order.pack and event.change is :ordered_after(other) and other == order.first
 }
 
-// A history tells of the rule's addition, then its amendments, then its orders, and nothing else.
+pub spec fn is_rankings<Outcome: Owned>(event: Event<Outcome>) -> Bool {
+  event.change is :decided_by(_) | :ranked_before(_) | :ranked_after(_)
+}
+
+// The events say that the ranking let this pack decide, and no other.
+pub spec fn tell_of_decider<Outcome: Owned>(events: [Event<Outcome>], decider: Text?) -> Bool {
+  (decider is none or any event in events { event.change is :decided_by(_) })
+    and every event in events {
+      if event.change is :decided_by(pack) { decider == pack }
+    }
+}
+
+// A history tells of the rule's addition, then its amendments, and then its orders and what the
+// ranking did. The ranking's pairs have their own terms, in pair_terms.stet.
 pub spec fn is_history_of<Outcome: Owned + Equal>(
   history: [Event<Outcome>],
   addition: Addition<Outcome>,
   own: [Amendment<Outcome>],
   orders: [Order],
+  ranking: [Text],
 ) -> Bool {
   history.size > own.size
     and tells_of_addition(history[0], addition)
-    and tell_of_amendments(history[1..1 + own.size], own)
+    and tell_of_amendments(history[1..1 + own.size], own, ranking)
     and tell_of_orders(history[1 + own.size..], addition.rule.name, orders)
+    and tell_of_decider(history[1 + own.size..], decider_in(own, ranking))
 }
 
 pub spec fn have_true_histories<Outcome: Owned + Equal>(
@@ -88,11 +106,18 @@ pub spec fn have_true_histories<Outcome: Owned + Equal>(
   additions: [Addition<Outcome>],
   orders: [Order],
   amendments: [Amendment<Outcome>],
+  ranking: [Text],
 ) -> Bool {
   every row in rows {
     any addition in additions {
       addition.rule.name == row.name
-        and is_history_of(row.history, addition, amendments_to(row.name, amendments), orders)
+        and is_history_of(
+          row.history,
+          addition,
+          amendments_to(row.name, amendments),
+          orders,
+          ranking,
+        )
     }
   }
 }
@@ -101,11 +126,12 @@ proof fn same_amendments_same_events<Outcome: Owned + Equal>(
   events: [Event<Outcome>],
   a: [Amendment<Outcome>],
   b: [Amendment<Outcome>],
+  ranking: [Text],
 ) {
-  require is_permutation(a, b), tell_of_amendments(events, a)
-  claim tell_of_amendments(events, b)
+  require is_permutation(a, b), tell_of_amendments(events, a, ranking)
+  claim tell_of_amendments(events, b, ranking)
 
-  same_amendments_same_ruling(a, b)
+  same_amendments_same_verdict(a, b, ranking)
 }
 
 pub proof fn same_amendments_same_histories<Outcome: Owned + Equal>(
@@ -114,20 +140,27 @@ pub proof fn same_amendments_same_histories<Outcome: Owned + Equal>(
   orders: [Order],
   a: [Amendment<Outcome>],
   b: [Amendment<Outcome>],
+  ranking: [Text],
 ) {
-  require is_permutation(a, b), have_true_histories(rows, additions, orders, a)
+  require is_permutation(a, b), have_true_histories(rows, additions, orders, a, ranking)
 
-  about have_true_histories(rows, additions, orders, a), is_permutation(a, b)
-  claim have_true_histories(rows, additions, orders, b)
+  about have_true_histories(rows, additions, orders, a, ranking), is_permutation(a, b)
+  claim have_true_histories(rows, additions, orders, b, ranking)
 
   prove every row in rows {
     every addition in additions {
-      if is_history_of(row.history, addition, amendments_to(row.name, a), orders) {
-        is_history_of(row.history, addition, amendments_to(row.name, b), orders)
+      if is_history_of(row.history, addition, amendments_to(row.name, a), orders, ranking) {
+        is_history_of(row.history, addition, amendments_to(row.name, b), orders, ranking)
       }
     }
   } by {
     spec own = amendments_to(row.name, a)
-    same_amendments_same_events(row.history[1..1 + own.size], own, amendments_to(row.name, b))
+    same_amendments_same_events(
+      row.history[1..1 + own.size],
+      own,
+      amendments_to(row.name, b),
+      ranking,
+    )
+    same_amendments_same_verdict(own, amendments_to(row.name, b), ranking)
   }
 }

@@ -5,7 +5,7 @@ import ./failures { AssemblyError }
 import ./packs { Addition, Amendment, Order, Pack }
 import ./terms {
   added_by, amended_by, are_distinct, has_unique_names, is_added_twice, is_first_shared_name,
-  is_shared_name, names_in, ordered_by, same_members,
+  is_shared_name, names_in, ordered_by, pack_names, same_members,
 }
 
 pub type Declarations<Outcome: Owned> {
@@ -21,7 +21,8 @@ pub fn merge<Outcome: Owned + Copy>(loaded: [Pack<Outcome>]) -> Declarations<Out
   claim if succeeds { same_members(result.orders, ordered_by(loaded)) }
   claim if succeeds { same_members(result.amendments, amended_by(loaded)) }
   claim if succeeds { is_permutation(result.amendments, amended_by(loaded)) }
-  claim never fails :order_loop(_)
+  claim if succeeds { same_members(result.packs, pack_names(loaded)) }
+  claim never fails :order_loop(_) | :duplicate_rank(_)
   claim succeeds == has_unique_names(loaded)
   claim if fails :duplicate_pack(name) { is_shared_name(name, loaded) }
   claim if fails :duplicate_rule(rule, first, second) {

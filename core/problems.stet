@@ -3,6 +3,7 @@
 import ./conditions { Input }
 import ./deciding
 import ./packs { Amendment, Order }
+import ./rank_terms { reports_missing_packs }
 import ./ranks { Ranking }
 import ./row_terms { amendments_to, is_real_rivalry, reports_rivals }
 import ./terms {
@@ -51,6 +52,9 @@ Unsettled is Shown {
 
 // Reports each ranked name that isn't a loaded pack's.
 pub fn missing_packs(ranking: [Text], loaded: [Text]) -> List<Problem> {
+  claim every problem in result { problem is :missing_pack(_) }
+  claim reports_missing_packs(result, ranking, loaded)
+
   known = Set.of(loaded)
   ranking.filter(name => not known.has(name)).map(name => Problem.missing_pack(name))
 }
@@ -161,13 +165,13 @@ pub fn rivalries<Outcome: Owned + Copy + Equal>(
   ranking: Ranking,
 ) -> List<Problem> {
   claim every problem in result { problem is :rival_replacements(_, _) }
-  claim reports_rivals(result, names, amendments)
-  claim every problem in result { is_real_rivalry(problem, names, amendments) }
+  claim reports_rivals(result, names, amendments, ranking.packs)
+  claim every problem in result { is_real_rivalry(problem, names, amendments, ranking.packs) }
 
   amendments_of = amendments.group_by(amendment => amendment.rule)
   var found = List<Problem>()
   for at, name in names {
-    invariant reports_rivals(found, names[..at], amendments)
+    invariant reports_rivals(found, names[..at], amendments, ranking.packs)
 
     own = amendments_of.get(name) else continue
     prove identical(own[..], amendments_to(name, amendments))

@@ -118,7 +118,7 @@ spec fn offers<Outcome: Owned>(
   amendment.pack == replacement.pack and asks_for(amendment, replacement.rule)
 }
 
-spec fn asks_for<Outcome: Owned>(amendment: Amendment<Outcome>, rule: Rule<Outcome>) -> Bool {
+pub spec fn asks_for<Outcome: Owned>(amendment: Amendment<Outcome>, rule: Rule<Outcome>) -> Bool {
   amendment.action is :replace(condition, outcome)
     and amendment.rule == rule.name
     and identical(condition, rule.condition)

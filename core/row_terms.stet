@@ -4,6 +4,7 @@
 import ./conditions { Condition, Input }
 import ./packs { Addition, Amendment, Rule }
 import ./problems { Problem }
+import ./rank_terms { decider_in, same_amendments_same_decider, would_choose }
 import ./rows { Row }
 import ./terms { same_members }
 
@@ -52,11 +53,24 @@ pub spec fn are_contending_packs<Outcome: Owned>(packs: [Text], own: [Amendment<
     }
 }
 
+// The rule has rivals that the ranking doesn't settle.
+pub spec fn has_open_rivals<Outcome: Owned + Equal>(
+  own: [Amendment<Outcome>],
+  ranking: [Text],
+) -> Bool {
+  has_rivals(own) and decider_in(own, ranking) is none
+}
+
 // The amendment is a replacement that applies.
 pub spec fn stands<Outcome: Owned + Equal>(
   amendment: Amendment<Outcome>,
   own: [Amendment<Outcome>],
+  ranking: [Text],
 ) -> Bool {
+  if decider_in(own, ranking) is some(pack) {
+    return amendment.action is :replace(_, _) and would_choose(pack, amendment.pack, own)
+  }
+
   contends(amendment, own) and not has_rivals(own)
 }
 
@@ -83,13 +97,14 @@ pub spec fn is_as_amended<Outcome: Owned + Equal>(
   row: Row<Outcome>,
   added: Rule<Outcome>,
   own: [Amendment<Outcome>],
+  ranking: [Text],
 ) -> Bool {
-  if every amendment in own { not stands(amendment, own) } {
+  if every amendment in own { not stands(amendment, own, ranking) } {
     return has_version(row, added.condition, added.outcome, own)
   }
 
   any amendment in own {
-    stands(amendment, own)
+    stands(amendment, own, ranking)
       and amendment.action is :replace(condition, outcome)
       and has_version(row, condition, outcome, own)
   }
@@ -99,37 +114,41 @@ pub spec fn are_as_amended<Outcome: Owned + Equal>(
   rows: [Row<Outcome>],
   additions: [Addition<Outcome>],
   amendments: [Amendment<Outcome>],
+  ranking: [Text],
 ) -> Bool {
   every row in rows {
     any addition in additions {
       addition.rule.name == row.name
-        and is_as_amended(row, addition.rule, amendments_to(row.name, amendments))
+        and is_as_amended(row, addition.rule, amendments_to(row.name, amendments), ranking)
     }
   }
 }
 
-// Each of these rules that has rival replacements is reported.
+// Each of these rules whose rivals aren't settled is reported.
 pub spec fn reports_rivals<Outcome: Owned + Equal>(
   problems: [Problem],
   names: [Text],
   amendments: [Amendment<Outcome>],
+  ranking: [Text],
 ) -> Bool {
   every name in names {
-    if has_rivals(amendments_to(name, amendments)) {
+    if has_open_rivals(amendments_to(name, amendments), ranking) {
       any problem in problems { problem is :rival_replacements(rule, _) and rule == name }
     }
   }
 }
 
-// If the problem is a rivalry, its rule exists and has rivals, from just the packs that it lists.
+// If the problem is a rivalry, its rule exists and has open rivals, from just the packs that it
+// lists.
 pub spec fn is_real_rivalry<Outcome: Owned + Equal>(
   problem: Problem,
   names: [Text],
   amendments: [Amendment<Outcome>],
+  ranking: [Text],
 ) -> Bool {
   :rival_replacements(rule, packs) = problem else return true
   own = amendments_to(rule, amendments)
-  names.has(rule) and has_rivals(own) and are_contending_packs(packs, own)
+  names.has(rule) and has_open_rivals(own, ranking) and are_contending_packs(packs, own)
 }
 
 // Which replacements stand doesn't depend on the order of the amendments.
@@ -149,16 +168,36 @@ pub proof fn same_amendments_same_ruling<Outcome: Owned + Equal>(
   prove a.count(amendment => contends(amendment, a)) == a.count(amendment => contends(amendment, b))
 }
 
+pub proof fn same_amendments_same_verdict<Outcome: Owned + Equal>(
+  a: [Amendment<Outcome>],
+  b: [Amendment<Outcome>],
+  ranking: [Text],
+) {
+  require is_permutation(a, b)
+  claim same_members(a, b)
+  claim every amendment in a + b { contends(amendment, a) == contends(amendment, b) }
+  claim every amendment in a + b {
+    stands(amendment, a, ranking) == stands(amendment, b, ranking)
+  }
+
+  claim has_open_rivals(a, ranking) == has_open_rivals(b, ranking)
+  claim decider_in(a, ranking) == decider_in(b, ranking)
+
+  same_amendments_same_ruling(a, b)
+  same_amendments_same_decider(a, b, ranking)
+}
+
 proof fn same_amendments_same_row<Outcome: Owned + Equal>(
   row: Row<Outcome>,
   added: Rule<Outcome>,
   a: [Amendment<Outcome>],
   b: [Amendment<Outcome>],
+  ranking: [Text],
 ) {
   require is_permutation(a, b)
-  claim if is_as_amended(row, added, a) { is_as_amended(row, added, b) }
+  claim if is_as_amended(row, added, a, ranking) { is_as_amended(row, added, b, ranking) }
 
-  same_amendments_same_ruling(a, b)
+  same_amendments_same_verdict(a, b, ranking)
 }
 
 pub proof fn same_amendments_same_rows<Outcome: Owned + Equal>(
@@ -166,16 +205,17 @@ pub proof fn same_amendments_same_rows<Outcome: Owned + Equal>(
   additions: [Addition<Outcome>],
   a: [Amendment<Outcome>],
   b: [Amendment<Outcome>],
+  ranking: [Text],
 ) {
-  require is_permutation(a, b), are_as_amended(rows, additions, a)
+  require is_permutation(a, b), are_as_amended(rows, additions, a, ranking)
 
-  about are_as_amended(rows, additions, a), is_permutation(a, b)
-  claim are_as_amended(rows, additions, b)
+  about are_as_amended(rows, additions, a, ranking), is_permutation(a, b)
+  claim are_as_amended(rows, additions, b, ranking)
 
   prove every row in rows {
     every addition in additions {
-      if is_as_amended(row, addition.rule, amendments_to(row.name, a)) {
-        is_as_amended(row, addition.rule, amendments_to(row.name, b))
+      if is_as_amended(row, addition.rule, amendments_to(row.name, a), ranking) {
+        is_as_amended(row, addition.rule, amendments_to(row.name, b), ranking)
       }
     }
   } by {
@@ -184,6 +224,7 @@ pub proof fn same_amendments_same_rows<Outcome: Owned + Equal>(
       addition.rule,
       amendments_to(row.name, a),
       amendments_to(row.name, b),
+      ranking,
     )
   }
 }
@@ -193,16 +234,18 @@ pub proof fn same_amendments_same_rivals<Outcome: Owned + Equal>(
   names: [Text],
   a: [Amendment<Outcome>],
   b: [Amendment<Outcome>],
+  ranking: [Text],
 ) {
-  require is_permutation(a, b), reports_rivals(problems, names, a)
+  require is_permutation(a, b), reports_rivals(problems, names, a, ranking)
 
-  about reports_rivals(problems, names, a), is_permutation(a, b)
-  claim reports_rivals(problems, names, b)
+  about reports_rivals(problems, names, a, ranking), is_permutation(a, b)
+  claim reports_rivals(problems, names, b, ranking)
 
   prove every name in names {
-    has_rivals(amendments_to(name, a)) == has_rivals(amendments_to(name, b))
+    has_open_rivals(amendments_to(name, a), ranking)
+      == has_open_rivals(amendments_to(name, b), ranking)
   } by {
-    same_amendments_same_ruling(amendments_to(name, a), amendments_to(name, b))
+    same_amendments_same_verdict(amendments_to(name, a), amendments_to(name, b), ranking)
   }
 }
 
@@ -211,13 +254,14 @@ pub proof fn same_amendments_same_rivalry<Outcome: Owned + Equal>(
   names: [Text],
   a: [Amendment<Outcome>],
   b: [Amendment<Outcome>],
+  ranking: [Text],
 ) {
-  require is_permutation(a, b), is_real_rivalry(problem, names, a)
+  require is_permutation(a, b), is_real_rivalry(problem, names, a, ranking)
 
-  about is_real_rivalry(problem, names, a), is_permutation(a, b)
-  claim is_real_rivalry(problem, names, b)
+  about is_real_rivalry(problem, names, a, ranking), is_permutation(a, b)
+  claim is_real_rivalry(problem, names, b, ranking)
 
   if problem is :rival_replacements(name, _) {
-    same_amendments_same_ruling(amendments_to(name, a), amendments_to(name, b))
+    same_amendments_same_verdict(amendments_to(name, a), amendments_to(name, b), ranking)
   }
 }

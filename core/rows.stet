@@ -3,10 +3,12 @@
 import ./conditions { Condition, Input }
 import ./deciding { Verdict }
 import ./history_terms {
-  have_true_histories, is_history_of, tell_of_amendments, tell_of_orders, tells_of_addition,
-  tells_of_amendment,
+  have_true_histories, is_history_of, is_rankings, tell_of_amendments, tell_of_decider,
+  tell_of_orders, tells_of_addition, tells_of_amendment,
 }
 import ./packs { Addition, Amendment, Order }
+import ./pair_terms { tell_of_pairs }
+import ./rank_terms { decider_in }
 import ./ranks { Ranking }
 import ./replacing { Ruling }
 import ./row_terms { amendments_to, are_as_amended, is_as_amended, stands }
@@ -40,6 +42,9 @@ pub type Change<Outcome: Owned> =
   | ranked_after(Text)
 
 pub fn Event.is_from_ranking(self) -> Bool {
+  claim never panics
+  claim result == is_rankings(self)
+
   @change is :decided_by(_) | :ranked_before(_) | :ranked_after(_)
 }
 
@@ -63,8 +68,14 @@ pub fn build<Outcome: Owned + Copy + Equal>(
   claim result.size == additions.size
   claim every i, row in result { row.name == additions[i].rule.name }
   claim respect_all(result, amendments)
-  claim are_as_amended(result, additions, amendments)
-  claim if has_unique_names { have_true_histories(result, additions, orders, amendments) }
+  claim are_as_amended(result, additions, amendments, ranking.packs)
+  claim if has_unique_names {
+    have_true_histories(result, additions, orders, amendments, ranking.packs)
+  }
+
+  claim every row in result {
+    row.history.size > 0 and tell_of_pairs(row.history, row.name, [])
+  }
 
   amendments_of = amendments.group_by(amendment => amendment.rule)
   var order_events = events_by_rule<Outcome>(orders)
@@ -73,8 +84,16 @@ pub fn build<Outcome: Owned + Copy + Equal>(
     invariant built.size == at
     invariant every i, row in built { row.name == additions[i].rule.name }
     invariant respect_all(built, amendments)
-    invariant are_as_amended(built, additions, amendments)
-    invariant if has_unique_names { have_true_histories(built, additions, orders, amendments) }
+    invariant every row in built {
+      row.history.size > 0 and tell_of_pairs(row.history, row.name, [])
+    }
+
+    invariant every name: Text { are_packs_orders(events_for(name, order_events)) }
+    invariant are_as_amended(built, additions, amendments, ranking.packs)
+    invariant if has_unique_names {
+      have_true_histories(built, additions, orders, amendments, ranking.packs)
+    }
+
     invariant if has_unique_names {
       every later in additions[at..] {
         tell_of_orders(events_for(later.rule.name, order_events), later.rule.name, orders)
@@ -83,7 +102,15 @@ pub fn build<Outcome: Owned + Copy + Equal>(
 
     own = amendments_of.get(addition.rule.name) else []
     prove identical(own[..], amendments_to(addition.rule.name, amendments))
-    row = row_for(addition, own, order_events.swap_remove(addition.rule.name) else [], ranking)
+    spec rest = events_for(addition.rule.name, order_events)
+    events = order_events.swap_remove(addition.rule.name) else []
+    prove identical(events[..], rest)
+    row = row_for(addition, own, events, ranking)
+    prove if has_unique_names {
+      is_history_of(row.history, addition, own, orders, ranking.packs)
+    }
+
+    prove is_as_amended(row, addition.rule, own, ranking.packs)
     built.push(row)
   }
 
@@ -93,10 +120,12 @@ pub fn build<Outcome: Owned + Copy + Equal>(
 // An order is in the history of both of its rules.
 fn events_by_rule<Outcome: Owned>(orders: [Order]) -> Map<Text, List<Event<Outcome>>> {
   claim every name: Text { tell_of_orders(events_for(name, result), name, orders) }
+  claim every name: Text { are_packs_orders(events_for(name, result)) }
 
   var events = Map<Text, List<Event<Outcome>>>()
   for at, Order { pack, first, second } in orders {
     invariant every name: Text { tell_of_orders(events_for(name, events), name, orders[..at]) }
+    invariant every name: Text { are_packs_orders(events_for(name, events)) }
 
     events.get_or_insert(first, []).push(Event { pack, change: :ordered_before(second) })
     events.get_or_insert(second, []).push(Event { pack, change: :ordered_after(first) })
@@ -105,7 +134,11 @@ fn events_by_rule<Outcome: Owned>(orders: [Order]) -> Map<Text, List<Event<Outco
   events
 }
 
-spec fn events_for<Outcome: Owned>(
+spec fn are_packs_orders<Outcome: Owned>(events: [Event<Outcome>]) -> Bool {
+  every event in events { event.change is :ordered_before(_) | :ordered_after(_) }
+}
+
+pub spec fn events_for<Outcome: Owned>(
   name: Str,
   events: Map<Text, List<Event<Outcome>>>,
 ) -> [Event<Outcome>] {
@@ -120,9 +153,26 @@ fn row_for<Outcome: Owned + Copy + Equal>(
 ) -> Row<Outcome> {
   spec are_its_own = every amendment in amendments { amendment.rule == addition.rule.name }
   claim result.name == addition.rule.name
-  claim if are_its_own { is_as_amended(result, addition.rule, amendments) }
-  claim result.history.size > 0 and tells_of_addition(result.history[0], addition)
-  claim if are_its_own { tell_of_amendments(result.history[1..], amendments) }
+  claim if are_its_own {
+    is_as_amended(result, addition.rule, amendments, ranking.packs)
+  }
+
+  claim result.history.size > amendments.size and tells_of_addition(result.history[0], addition)
+  claim if are_its_own {
+    tell_of_amendments(result.history[1..1 + amendments.size], amendments, ranking.packs)
+  }
+
+  claim if are_its_own and are_packs_orders(old order_events) {
+    tell_of_decider(result.history[1 + amendments.size..], decider_in(amendments, ranking.packs))
+      and tell_of_pairs(result.history, result.name, [])
+  }
+
+  claim every orders: List<Order> {
+    if tell_of_orders(old order_events, result.name, orders) {
+      tell_of_orders(result.history[1 + amendments.size..], result.name, orders)
+    }
+  }
+
   claim every amendment in amendments { respects(result, amendment.action) }
 
   Verdict { ruling, decider } = deciding.verdict_on(amendments, ranking)
@@ -162,14 +212,13 @@ fn history_of<Outcome: Owned + Copy + Equal>(
   amendments: [Amendment<Outcome>],
   ruling: Ruling<Outcome>,
 ) -> List<Event<Outcome>> {
-  spec is_their_ruling = every amendment in amendments {
-    if amendment.action is :replace(_, _) {
-      stands(amendment, amendments) == (ruling is :replaced(_, packs) and packs.has(amendment.pack))
+  claim result.size == 1 + amendments.size and tells_of_addition(result[0], addition)
+  claim every event in result { not is_rankings(event) }
+  claim every ranking: List<Text> {
+    if is_their_ruling(ruling, amendments, ranking) {
+      tell_of_amendments(result[1..], amendments, ranking)
     }
   }
-
-  claim result.size > 0 and tells_of_addition(result[0], addition)
-  claim if is_their_ruling { tell_of_amendments(result[1..], amendments) }
 
   added = Event {
     pack: addition.pack,
@@ -181,6 +230,19 @@ fn history_of<Outcome: Owned + Copy + Equal>(
     pack: amendment.pack,
     change: change_for(amendment, ruling),
   })
+}
+
+spec fn is_their_ruling<Outcome: Owned + Equal>(
+  ruling: Ruling<Outcome>,
+  amendments: [Amendment<Outcome>],
+  ranking: [Text],
+) -> Bool {
+  every amendment in amendments {
+    if amendment.action is :replace(_, _) {
+      stands(amendment, amendments, ranking)
+        == (ruling is :replaced(_, packs) and packs.has(amendment.pack))
+    }
+  }
 }
 
 fn change_for<Outcome: Owned + Copy>(

@@ -5,6 +5,10 @@ import ./packs { Action, Addition, Amendment, Order, Pack }
 import ./problems { Problem }
 import ./rows { Row }
 
+pub spec fn pack_names<Outcome: Owned>(packs: [Pack<Outcome>]) -> [Text] {
+  packs.map(pack => pack.name)
+}
+
 pub spec fn added_by<Outcome: Owned>(packs: [Pack<Outcome>]) -> [Addition<Outcome>] {
   packs.flat_map(pack => pack.additions)
 }
