@@ -4,22 +4,23 @@
 pub module
 
 import ./core/conditions
-import ./core/drafting
 import ./core/failures
 import ./core/history_terms { have_true_histories }
 import ./core/merging
 import ./core/packs
+import ./core/pair_terms { hides_no_overlap, ranks_fairly, settles_all_it_can }
 import ./core/problems
 import ./core/rank_terms { is_first_repeat, reports_missing_packs }
 import ./core/ranks { Ranking }
 import ./core/row_terms { are_as_amended, is_real_rivalry, reports_rivals }
 import ./core/rows
 import ./core/settling { Listing }
+import ./core/settling_proofs { is_settled, same_overlaps_are_settled }
 import ./core/terms {
   added_by, amended_by, are_distinct, has_unique_names, is_added_twice, is_loop, is_no_false_alarm,
-  is_shared_name, is_really_missing, reports_missing_names, keeps_orders, misses_no_overlap,
-  names_in, names_of, ordered_by, pack_names, repeats_no_missing_replacement,
-  reports_missing_replacements, respect_all, same_members,
+  is_shared_name, is_really_missing, reports_missing_names, keeps_orders, names_in, names_of,
+  ordered_by, pack_names, repeats_no_missing_replacement, reports_missing_replacements, respect_all,
+  same_members,
 }
 
 pub type Input = conditions.Input
@@ -81,13 +82,23 @@ pub fn assemble<Outcome: Owned + Copy + Equal>(
     is_loop(steps, names_in(added_by(loaded)), ordered_by(loaded))
   }
 
-  // An overlap is reported exactly if two unordered rows give some input different outcomes.
+  // An overlap is reported exactly if two unordered rows give some input different outcomes, unless
+  // the higher ranked is ahead and both histories say so.
   claim if succeeds {
-    misses_no_overlap(result.problems, result.rows, ordered_by(loaded))
+    hides_no_overlap(result.problems, result.rows, ordered_by(loaded), ranking)
   }
 
   claim if succeeds {
     every problem in result.problems { is_no_false_alarm(problem, result.rows, ordered_by(loaded)) }
+  }
+
+  // The ranking settles just the overlaps that it may, and all of those that make no loop.
+  claim if succeeds {
+    ranks_fairly(result.problems, result.rows, ordered_by(loaded), ranking)
+  }
+
+  claim if succeeds {
+    settles_all_it_can(result.problems, result.rows, ordered_by(loaded), ranking)
   }
 
   // No row matches an input that a pack took away from it.
@@ -150,7 +161,17 @@ pub fn assemble<Outcome: Owned + Copy + Equal>(
 
   // A name that's ranked twice fails ahead of anything in the packs.
   checked = Ranking(ranking)
-  assembly_of(merging.merge(loaded), checked)
+  declared = merging.merge(loaded)
+  assembly = assembly_of(declared, checked)
+  proof same_overlaps_are_settled(
+    assembly.problems,
+    assembly.problems,
+    assembly.rows,
+    declared.orders,
+    ordered_by(loaded),
+    ranking,
+  )
+  assembly
 }
 
 fn assembly_of<Outcome: Owned + Copy + Equal>(
@@ -167,11 +188,7 @@ fn assembly_of<Outcome: Owned + Copy + Equal>(
     or (fails :order_loop(steps) and is_loop(steps, names_in(declared.additions), declared.orders))
 
   claim if succeeds {
-    misses_no_overlap(result.problems, result.rows, declared.orders)
-  }
-
-  claim if succeeds {
-    every problem in result.problems { is_no_false_alarm(problem, result.rows, declared.orders) }
+    is_settled(result.problems, result.rows, declared.orders, ranking.packs)
   }
 
   claim if succeeds { respect_all(result.rows, declared.amendments) }
@@ -224,15 +241,20 @@ fn assembly_of<Outcome: Owned + Copy + Equal>(
     )
   }
 
-  additions = drafting.in_final_order(declared.additions, declared.orders)
-  built = rows.build(additions, declared.amendments, declared.orders, ranking)
-  Listing { rows: listed, overlaps } = settling.by_rank(built, declared, ranking)
+  Listing { rows: listed, overlaps } = settling.listing_of(declared, ranking)
+  spec open = overlaps
   names = listed.map(row => row.name)
+  prove same_members(names, names_in(declared.additions))
   found = problems.missing_packs(ranking.packs, declared.packs)
     + problems.missing_names(names, declared.orders, declared.amendments)
     + problems.missing_replacements(names, declared.amendments)
     + problems.rivalries(names, declared.amendments, ranking)
     + overlaps
+
+  prove reports_missing_names(found, names, declared.orders, declared.amendments)
+  proof {
+    same_overlaps_are_settled(open, found, listed, declared.orders, declared.orders, ranking.packs)
+  }
 
   Assembly { rows: listed, problems: found }
 }

@@ -2,7 +2,7 @@
 
 import ./ordering
 import ./packs { Order }
-import ./terms { are_distinct, declares, is_loop, keeps_orders }
+import ./terms { are_distinct, declares, is_loop, keeps_orders, same_members }
 
 // Takes the wanted orders in turn, and returns those that it keeps. It passes over one if the
 // declared orders, with those kept so far, already lead from its second rule to its first.
@@ -80,16 +80,15 @@ pub fn passing_over(names: [Text], declared: [Order], wanted: [Order]) -> List<O
 
 // Marks `end`, and each rule from which a chain of orders leads to it.
 fn leaders(earlier: [List<Size>], end: Size) -> List<Bool> {
-  claim if stay_inside(earlier) { marks_leaders(result, earlier, end) }
+  proved require stay_inside(earlier) and end < earlier.size
+  claim never panics
+  claim marks_leaders(result, earlier, end)
 
   var leads = List.filled(earlier.size, false), waiting: List<Size> = [end]
   while waiting.pop() is some(rule) {
     decreases (leads.count(is_marked => not is_marked), waiting.size)
     invariant leads.size == earlier.size
-    invariant if stay_inside(earlier) and end < earlier.size {
-      every other in waiting { other < earlier.size }
-    }
-
+    invariant every other in waiting { other < earlier.size }
     invariant (end < leads.size and leads[end]) or waiting.has(end)
     invariant every marked in 0..earlier.size {
       every other in earlier[marked] {
@@ -284,4 +283,13 @@ proof fn rising_ends_higher(heights: [Int], at: Int) {
   claim heights[0] <= heights[at]
 
   if at > 0 { rising_ends_higher(heights, at - 1) }
+}
+
+pub proof fn same_rules_same_loops(a: [Text], b: [Text], orders: [Order]) {
+  require same_members(a, b), has_no_loop(a, orders)
+  claim has_no_loop(b, orders)
+
+  prove every steps: List<Order> {
+    if is_loop(steps, b, orders) { is_loop(steps, a, orders) }
+  }
 }

@@ -3,11 +3,12 @@
 import ./conditions { Input }
 import ./ordering
 import ./packs { Order }
+import ./pair_terms { are_between, are_left_over, disagree, mentions }
 import ./problems { Problem }
 import ./rows { Row }
 import ./terms {
   are_distinct, declares, disagree_on, is_covered, is_no_false_alarm, leads_to, misses_no_overlap,
-  names_of,
+  names_of, reports_overlap,
 }
 
 // The rows have to keep the orders already. A pair is reported even if an earlier row takes every
@@ -68,14 +69,62 @@ pub fn remaining<Outcome: Owned + Equal>(
   found: [Problem],
   settled: [Order],
 ) -> List<Problem> {
+  spec has_unique_names = are_distinct(names_of(rows))
+  claim every problem in result { problem is :unordered_overlap(_, _, _) }
+  claim if has_unique_names and are_between(found, names_of(rows)) {
+    are_left_over(result, found, rows, settled)
+      and every problem in result { is_example_of(problem, found, rows) }
+  }
+
   position_of = ordering.positions(rows.map(row => row.name))
   var pairs = found.filter_map(problem => positions_in(problem, position_of))
   pairs.sort()
+  spec is_valid = has_unique_names and are_between(found, names_of(rows))
+  prove every pair in pairs { pair.0 <= pair.1 < rows.size }
+  prove if is_valid {
+    every pair in pairs {
+      pair.0 < pair.1 and mentions(found, rows[pair.0].name, rows[pair.1].name)
+    }
+  }
+
+  prove if is_valid {
+    every i: Size {
+      every j: Size {
+        if i < j < rows.size and mentions(found, rows[i].name, rows[j].name) { pairs.has((i, j)) }
+      }
+    }
+  }
 
   settled_pairs =
     Set.of(settled.map(order => (position_of[order.first], position_of[order.second])))
+  prove if is_valid {
+    every i: Size {
+      every j: Size {
+        if i < j < rows.size {
+          settled_pairs.has((i, j)) == declares(settled, rows[i].name, rows[j].name)
+        }
+      }
+    }
+  }
+
   var open = List<Problem>()
-  for (first, second) in pairs {
+  for at, (first, second) in pairs {
+    invariant every problem in open {
+      any pair in pairs {
+        problem is :unordered_overlap(a, b, example)
+          and a == rows[pair.0].name
+          and b == rows[pair.1].name
+          and disagree_on(rows[pair.0], rows[pair.1], example)
+          and not settled_pairs.has(pair)
+      }
+    }
+
+    invariant every pair in pairs[..at] {
+      settled_pairs.has(pair)
+        or not disagree(rows[pair.0], rows[pair.1])
+        or reports_overlap(open, rows[pair.0].name, rows[pair.1].name)
+    }
+
     if not settled_pairs.has((first, second))
         and disputed_input(rows[first], rows[second]) is some(input) {
       open.push(:unordered_overlap(rows[first].name, rows[second].name, input))
@@ -112,6 +161,22 @@ fn disputed_input<Outcome: Owned + Equal>(a: Row<Outcome>, b: Row<Outcome>) -> I
 
   if not a.is_enabled or not b.is_enabled or a.outcome == b.outcome { return none }
   a.condition.shared_input(b.condition)
+}
+
+// The problem is one of those that were found, with its rows in order and an input that they
+// dispute.
+pub spec fn is_example_of<Outcome: Owned + Equal>(
+  problem: Problem,
+  found: [Problem],
+  rows: [Row<Outcome>],
+) -> Bool {
+  problem is :unordered_overlap(first, second, example)
+    and mentions(found, first, second)
+    and any i in 0..rows.size {
+      any j in i + 1..rows.size {
+        rows[i].name == first and rows[j].name == second and disagree_on(rows[i], rows[j], example)
+      }
+    }
 }
 
 // A row after `start` is marked exactly if it's declared to come after a marked one.

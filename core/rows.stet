@@ -7,7 +7,7 @@ import ./history_terms {
   tell_of_orders, tells_of_addition, tells_of_amendment,
 }
 import ./packs { Addition, Amendment, Order }
-import ./pair_terms { tell_of_pairs }
+import ./pair_terms { show_pairs, tell_of_pairs }
 import ./rank_terms { decider_in }
 import ./ranks { Ranking }
 import ./replacing { Ruling }
@@ -73,9 +73,7 @@ pub fn build<Outcome: Owned + Copy + Equal>(
     have_true_histories(result, additions, orders, amendments, ranking.packs)
   }
 
-  claim every row in result {
-    row.history.size > 0 and tell_of_pairs(row.history, row.name, [])
-  }
+  claim show_pairs(result, [])
 
   amendments_of = amendments.group_by(amendment => amendment.rule)
   var order_events = events_by_rule<Outcome>(orders)
@@ -84,10 +82,7 @@ pub fn build<Outcome: Owned + Copy + Equal>(
     invariant built.size == at
     invariant every i, row in built { row.name == additions[i].rule.name }
     invariant respect_all(built, amendments)
-    invariant every row in built {
-      row.history.size > 0 and tell_of_pairs(row.history, row.name, [])
-    }
-
+    invariant show_pairs(built, [])
     invariant every name: Text { are_packs_orders(events_for(name, order_events)) }
     invariant are_as_amended(built, additions, amendments, ranking.packs)
     invariant if has_unique_names {

@@ -1,34 +1,134 @@
-// Lets the ranking order the rules that overlap.
+// Lists the rows as the packs order them, and then lets the ranking order those that overlap.
 
 import ./drafting
+import ./history_terms { have_true_histories }
 import ./loops
 import ./merging { Declarations }
 import ./ordering
 import ./overlaps
 import ./packs { Order }
+import ./pair_terms {
+  are_between, are_wanted, extend_all, extends, hides_no_overlap, may_lead, mentions, ranks_fairly,
+  settles_all_it_can, show_pairs, tell_of_pairs, say_ranked_before, say_ranked_after,
+}
 import ./problems { Problem }
 import ./ranks { Ranking }
-import ./rows { Event, Row }
+import ./row_terms { are_as_amended }
+import ./rows as row_builder { Event, Row, events_for }
+import ./settling_proofs { is_settled }
+import ./terms {
+  are_distinct, declares, is_loop, respect_all, keeps_orders, names_in, names_of, same_members,
+}
 
 // The rows in their final order, and the overlaps that are still open.
 pub data Listing<Outcome: Owned> { rows: List<Row<Outcome>>, overlaps: List<Problem> }
 
+pub fn listing_of<Outcome: Owned + Copy + Equal>(
+  declared: Declarations<Outcome>,
+  ranking: Ranking,
+) -> Listing<Outcome> {
+  claim never panics except ["deep values"]
+  claim succeeds
+    or (fails :order_loop(steps) and is_loop(steps, names_in(declared.additions), declared.orders))
+
+  claim if succeeds { is_placed(result.rows, declared) }
+  claim if succeeds {
+    is_settled(result.overlaps, result.rows, declared.orders, ranking.packs)
+  }
+
+  claim if succeeds {
+    every problem in result.overlaps { problem is :unordered_overlap(_, _, _) }
+  }
+
+  claim if succeeds { respect_all(result.rows, declared.amendments) }
+  claim if succeeds {
+    are_as_amended(result.rows, declared.additions, declared.amendments, ranking.packs)
+  }
+
+  claim if succeeds {
+    have_true_histories(
+      result.rows, declared.additions, declared.orders, declared.amendments, ranking.packs,
+    )
+  }
+
+  additions = drafting.in_final_order(declared.additions, declared.orders)
+  built = row_builder.build(additions, declared.amendments, declared.orders, ranking)
+  prove names_of(built) == names_in(additions)
+  prove is_placed(built, declared)
+  spec unmoved = built
+  listing = by_rank(built, declared, ranking)
+  proof settling_proofs.rows_stay(
+    unmoved, listing.rows, additions, declared.orders, declared.amendments, ranking.packs,
+  )
+  listing
+}
+
 // Takes the rows as the packs' own orders place them.
-pub fn by_rank<Outcome: Owned + Copy + Equal>(
+fn by_rank<Outcome: Owned + Copy + Equal>(
   take rows: List<Row<Outcome>>,
   declared: Declarations<Outcome>,
   ranking: Ranking,
 ) -> Listing<Outcome> {
+  spec is_valid = is_placed(old rows, declared) and show_pairs(old rows, [])
+  claim if is_valid { succeeds }
+  claim if succeeds and is_valid {
+    is_placed(result.rows, declared) and extend_all(result.rows, old rows)
+  }
+
+  claim if succeeds {
+    every problem in result.overlaps { problem is :unordered_overlap(_, _, _) }
+  }
+
+  claim if succeeds and is_valid {
+    is_settled(result.overlaps, result.rows, declared.orders, ranking.packs)
+  }
+
   found = overlaps.unordered_overlaps(rows, declared.orders)
+  proof if is_valid {
+    settling_proofs.reports_are_exact(found, rows, declared.orders)
+  }
+
   wanted = wanted_orders(rows, found, ranking)
-  if wanted.is_empty() { return Listing { rows, overlaps: found } }
+  if wanted.is_empty() {
+    proof if is_valid {
+      settling_proofs.pairs_are_settled(
+        found,
+        found,
+        rows,
+        declared.orders,
+        wanted,
+        [],
+        ranking.packs,
+      )
+    }
+
+    return Listing { rows, overlaps: found }
+  }
 
   settled = loops.passing_over(rows.map(row => row.name), declared.orders, wanted)
 
-  // This starts from the draft again, as it would if a pack had declared these orders.
-  placed = drafting.in_final_order(declared.additions, declared.orders + settled)
-  moved = rearranged(rows, placed.map(addition => addition.rule.name), settled)
+  moved = placed_again(rows, declared, settled)
+  prove if is_valid { are_between(found, names_of(moved)) } by {
+    settling_proofs.rules_stay(found, names_of(rows), names_of(moved))
+  }
+
+  prove if is_valid {
+    every order in settled {
+      names_of(moved).has(order.first) and names_of(moved).has(order.second)
+    }
+  }
+
   still_open = overlaps.remaining(moved, found, settled)
+  proof if is_valid {
+    settling_proofs.overlaps_stay(found, rows, moved, declared.orders)
+    settling_proofs.wishes_stay(wanted, found, rows, moved, ranking.packs)
+    settling_proofs.passed_over_stay(wanted, settled, names_of(rows), moved, declared.orders)
+    settling_proofs.examples_are_true(still_open, found, moved, declared.orders)
+    settling_proofs.pairs_are_settled(
+      still_open, found, moved, declared.orders, wanted, settled, ranking.packs,
+    )
+  }
+
   Listing { rows: moved, overlaps: still_open }
 }
 
@@ -39,12 +139,38 @@ fn wanted_orders<Outcome: Owned>(
   found: [Problem],
   ranking: Ranking,
 ) -> List<Order> {
+  spec is_valid = are_distinct(names_of(rows)) and are_between(found, names_of(rows))
+  claim if is_valid { are_wanted(result, found, rows, ranking.packs) }
+
   if ranking.packs.is_empty() { return [] }
 
   position_of = ordering.positions(rows.map(row => row.name))
   ranks = rows.map(row => ranking.rank(adder_of(row)))
   var pairs = List<(Size, Size)>()
-  for problem in found {
+  prove every i in 0..rows.size {
+    every j in 0..rows.size {
+      may_lead(rows[i], rows[j], ranking.packs)
+        == (ranks[i] < ranks[j] and not rows[i].condition.fields().is_empty())
+    }
+  }
+
+  for at, problem in found {
+    invariant every pair in pairs {
+      pair.0 < rows.size
+        and pair.1 < rows.size
+        and mentions(found, rows[pair.0].name, rows[pair.1].name)
+        and may_lead(rows[pair.0], rows[pair.1], ranking.packs)
+    }
+
+    invariant every done in found[..at] {
+      if done is :unordered_overlap(x, y, _)
+          and position_of.get(x) is some(i)
+          and position_of.get(y) is some(j) {
+        (not may_lead(rows[i], rows[j], ranking.packs) or pairs.has((i, j)))
+          and (not may_lead(rows[j], rows[i], ranking.packs) or pairs.has((j, i)))
+      }
+    }
+
     (a, b) = overlaps.positions_in(problem, position_of) else continue
     (higher, lower) = if ranks[a] < ranks[b] { (a, b) } else { (b, a) }
 
@@ -64,26 +190,96 @@ fn wanted_orders<Outcome: Owned>(
 
 fn adder_of<Outcome: Owned>(row: Row<Outcome>) -> Str { row.history[0].pack }
 
+// Starts from the draft again, as it would if a pack had declared the settled orders.
+fn placed_again<Outcome: Owned + Copy>(
+  rows: [Row<Outcome>],
+  declared: Declarations<Outcome>,
+  settled: [Order],
+) -> List<Row<Outcome>> {
+  spec is_valid = is_placed(rows, declared) and show_pairs(rows, [])
+  claim if is_valid and loops.has_no_loop(names_of(rows), declared.orders + settled) { succeeds }
+  claim if succeeds and is_valid {
+    is_placed(result, declared)
+      and same_members(names_of(result), names_of(rows))
+      and keeps_orders(names_of(result), declared.orders + settled)
+      and keeps_orders(names_of(result), settled)
+      and extend_all(result, rows)
+      and show_pairs(result, settled)
+  }
+
+  proof if is_valid and loops.has_no_loop(names_of(rows), declared.orders + settled) {
+    loops.same_rules_same_loops(
+      names_of(rows),
+      names_in(declared.additions),
+      declared.orders + settled,
+    )
+  }
+
+  placed = drafting.in_final_order(declared.additions, declared.orders + settled)
+  names = placed.map(addition => addition.rule.name)
+  prove same_members(names, names_in(declared.additions))
+  prove if is_valid {
+    every name in names { names_of(rows).has(name) }
+  }
+
+  rearranged(rows, names, settled)
+}
+
 // Lists the rows of these names, with each settled pair in the histories of both of its rules.
 fn rearranged<Outcome: Owned + Copy>(
   rows: [Row<Outcome>],
   names: [Text],
   settled: [Order],
 ) -> List<Row<Outcome>> {
+  claim names_of(result) == names and extend_all(result, rows)
+  claim if show_pairs(rows, []) { show_pairs(result, settled) }
+
   position_of = ordering.positions(rows.map(row => row.name))
   events_of = events_by_rule<Outcome>(settled)
   names.map(name => {
-    row = rows[position_of[name]]
-    Row { ..row, history: row.history + (events_of.get(name) else []) }
+    with_events(rows[position_of[name]], events_of.get(name) else [])
   })
 }
 
+fn with_events<Outcome: Owned + Copy>(row: Row<Outcome>, events: [Event<Outcome>]) -> Row<Outcome> {
+  claim result.name == row.name
+  claim if are_pairs(events) { extends(result, row) }
+  claim every other: Text {
+    say_ranked_before(result.history, other)
+        == (say_ranked_before(row.history, other) or say_ranked_before(events, other))
+      and say_ranked_after(result.history, other)
+        == (say_ranked_after(row.history, other) or say_ranked_after(events, other))
+  }
+
+  Row { ..row, history: row.history + events }
+}
+
 fn events_by_rule<Outcome: Owned>(settled: [Order]) -> Map<Text, List<Event<Outcome>>> {
+  claim every name: Text { tell_of_pairs(events_for(name, result), name, settled) }
+  claim every name: Text { are_pairs(events_for(name, result)) }
+
   var events = Map<Text, List<Event<Outcome>>>()
-  for Order { first, second, .. } in settled {
+  for at, Order { first, second, .. } in settled {
+    invariant every name: Text { tell_of_pairs(events_for(name, events), name, settled[..at]) }
+    invariant every name: Text { are_pairs(events_for(name, events)) }
+
     events.get_or_insert(first, []).push(Event { pack: "", change: :ranked_before(second) })
     events.get_or_insert(second, []).push(Event { pack: "", change: :ranked_after(first) })
   }
 
   events
+}
+
+spec fn are_pairs<Outcome: Owned>(events: [Event<Outcome>]) -> Bool {
+  every event in events { event.change is :ranked_before(_) | :ranked_after(_) }
+}
+
+// Each rule has one row, and the rows keep the packs' orders.
+pub spec fn is_placed<Outcome: Owned>(
+  rows: [Row<Outcome>],
+  declared: Declarations<Outcome>,
+) -> Bool {
+  same_members(names_of(rows), names_in(declared.additions))
+    and are_distinct(names_of(rows))
+    and keeps_orders(names_of(rows), declared.orders)
 }

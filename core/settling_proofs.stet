@@ -1,0 +1,409 @@
+// Why the claims about the rows and their overlaps still hold once the ranking has moved the rows.
+
+import ./conditions { Input }
+import ./history_terms { have_true_histories, is_history_of }
+import ./loops { is_chained }
+import ./overlaps { is_example_of }
+import ./packs { Addition, Amendment, Order }
+import ./pair_terms {
+  are_between, are_left_over, are_wanted, disagree, extend_all, extends, hides_no_overlap,
+  is_held_ahead, is_ranked_pair, lists_overlaps, may_lead, mentions, ranks_fairly,
+  settles_all_it_can, show_pairs, say_ranked_before, say_ranked_after,
+}
+import ./problems { Problem }
+import ./row_terms { amendments_to, are_as_amended, is_as_amended }
+import ./rows { Event, Row }
+import ./terms {
+  are_distinct, declares, disagree_on, is_no_false_alarm, keeps_orders, leads_to, misses_no_overlap,
+  names_of, reports_overlap, respect_all, same_members, same_orders_same_chains,
+}
+
+// All that `assemble` claims about overlaps.
+pub spec fn is_settled<Outcome: Owned + Equal>(
+  problems: [Problem],
+  rows: [Row<Outcome>],
+  orders: [Order],
+  ranking: [Text],
+) -> Bool {
+  opaque
+
+  hides_no_overlap(problems, rows, orders, ranking)
+    and ranks_fairly(problems, rows, orders, ranking)
+    and settles_all_it_can(problems, rows, orders, ranking)
+    and every problem in problems { is_no_false_alarm(problem, rows, orders) }
+}
+
+pub proof fn reports_are_exact<Outcome: Owned + Equal>(
+  found: [Problem],
+  rows: [Row<Outcome>],
+  orders: [Order],
+) {
+  require are_distinct(names_of(rows)), misses_no_overlap(found, rows, orders)
+  require every problem in found {
+    problem is :unordered_overlap(_, _, _) and is_no_false_alarm(problem, rows, orders)
+  }
+
+  claim are_between(found, names_of(rows))
+  claim lists_overlaps(found, rows, orders)
+  claim are_left_over(found, found, rows, [])
+
+  prove every i in 0..rows.size {
+    every j in 0..rows.size {
+      if reports_overlap(found, rows[i].name, rows[j].name) {
+        i < j and disagree(rows[i], rows[j]) and not leads_to(names_of(rows), orders, i, j)
+      }
+    }
+  }
+}
+
+pub proof fn rules_stay(found: [Problem], names: [Text], moved: [Text]) {
+  require are_between(found, names), same_members(moved, names)
+  claim are_between(found, moved)
+}
+
+pub proof fn overlaps_stay<Outcome: Owned + Equal>(
+  found: [Problem],
+  rows: [Row<Outcome>],
+  moved: [Row<Outcome>],
+  orders: [Order],
+) {
+  require lists_overlaps(found, rows, orders), extend_all(moved, rows)
+  require are_orderings(names_of(rows), names_of(moved), orders)
+  claim lists_overlaps(found, moved, orders)
+
+  prove every i in 0..moved.size {
+    every j in i + 1..moved.size {
+      mentions(found, moved[i].name, moved[j].name)
+        == (disagree(moved[i], moved[j]) and not leads_to(names_of(moved), orders, i, j))
+    }
+  } by {
+    spec a = rows.find_where(was => extends(moved[i], was)) else 0
+    spec b = rows.find_where(was => extends(moved[j], was)) else 0
+    prove extends(moved[i], rows[a]) and extends(moved[j], rows[b]) and a != b
+    disputes_stay(moved[i], moved[j], rows[a], rows[b])
+    chain_stays(names_of(moved), names_of(rows), orders, i, j, a, b)
+    chain_stays(names_of(rows), names_of(moved), orders, a, b, i, j)
+    chain_stays(names_of(rows), names_of(moved), orders, b, a, j, i)
+    cases a < b
+  }
+}
+
+proof fn disputes_stay<Outcome: Owned + Equal>(
+  a: Row<Outcome>,
+  b: Row<Outcome>,
+  old_a: Row<Outcome>,
+  old_b: Row<Outcome>,
+) {
+  require extends(a, old_a), extends(b, old_b)
+  claim disagree(a, b) == disagree(old_a, old_b)
+  claim disagree(a, b) == disagree(old_b, old_a)
+
+  equal_either_way(a.outcome, b.outcome)
+  prove every input: Input { disagree_on(a, b, input) == disagree_on(old_a, old_b, input) }
+  prove every input: Input { disagree_on(a, b, input) == disagree_on(old_b, old_a, input) }
+}
+
+proof fn equal_either_way<T: Equal>(a: T, b: T) { claim (a == b) == (b == a) }
+
+// Both lists have the same rules, once each, and keep the orders.
+spec fn are_orderings(a: [Text], b: [Text], orders: [Order]) -> Bool {
+  same_members(a, b)
+    and are_distinct(a)
+    and are_distinct(b)
+    and keeps_orders(a, orders)
+    and keeps_orders(b, orders)
+}
+
+proof fn chain_stays(
+  a: [Text],
+  b: [Text],
+  orders: [Order],
+  from: Int,
+  to: Int,
+  start: Int,
+  end: Int,
+) {
+  require are_orderings(a, b, orders)
+  require 0 <= from < a.size, 0 <= to < a.size, 0 <= start < b.size, 0 <= end < b.size
+  require a[from] == b[start], a[to] == b[end]
+  decreases to
+  claim if leads_to(a, orders, from, to) { leads_to(b, orders, start, end) }
+
+  prove every via in from..to {
+    if declares(orders, a[via], a[to]) and leads_to(a, orders, from, via) {
+      leads_to(b, orders, start, end)
+    }
+  } by {
+    spec middle = b.find(a[via]) else 0
+    prove b[middle] == a[via]
+    prove middle < end
+    chain_stays(a, b, orders, from, via, start, middle)
+  }
+}
+
+pub proof fn wishes_stay<Outcome: Owned>(
+  wanted: [Order],
+  found: [Problem],
+  rows: [Row<Outcome>],
+  moved: [Row<Outcome>],
+  ranking: [Text],
+) {
+  require are_wanted(wanted, found, rows, ranking), extend_all(moved, rows)
+  require same_members(names_of(moved), names_of(rows)), every row in rows { row.history.size > 0 }
+  claim are_wanted(wanted, found, moved, ranking)
+
+  prove every a in moved {
+    every b in moved {
+      declares(wanted, a.name, b.name)
+        == (mentions(found, a.name, b.name) and may_lead(a, b, ranking))
+    }
+  } by {
+    spec i = rows.find_where(was => extends(a, was)) else 0
+    spec j = rows.find_where(was => extends(b, was)) else 0
+    prove extends(a, rows[i]) and extends(b, rows[j])
+    prove may_lead(a, b, ranking) == may_lead(rows[i], rows[j], ranking)
+  }
+}
+
+// Each wanted order was settled, or else its second rule is held ahead of its first.
+spec fn is_each_tried<Outcome: Owned>(
+  wanted: [Order],
+  settled: [Order],
+  rows: [Row<Outcome>],
+  orders: [Order],
+) -> Bool {
+  every i in 0..rows.size {
+    every j in 0..rows.size {
+      if declares(wanted, rows[i].name, rows[j].name) {
+        declares(settled, rows[i].name, rows[j].name) or is_held_ahead(rows, orders, j, i)
+      }
+    }
+  }
+}
+
+pub proof fn passed_over_stay<Outcome: Owned>(
+  wanted: [Order],
+  settled: [Order],
+  names: [Text],
+  rows: [Row<Outcome>],
+  orders: [Order],
+) {
+  require same_members(names_of(rows), names), are_distinct(names_of(rows))
+  require keeps_orders(names_of(rows), orders + settled), show_pairs(rows, settled)
+  require every order in wanted {
+    settled.has(order) or is_chained(names, orders + settled, order.second, order.first, names.size)
+  }
+
+  claim is_each_tried(wanted, settled, rows, orders)
+
+  prove every i in 0..rows.size {
+    every j in 0..rows.size {
+      if is_chained(names, orders + settled, rows[j].name, rows[i].name, names.size) {
+        is_held_ahead(rows, orders, j, i)
+      }
+    }
+  } by {
+    chain_holds_ahead(settled, names, rows, orders, j, i, names.size)
+  }
+}
+
+proof fn chain_holds_ahead<Outcome: Owned>(
+  settled: [Order],
+  names: [Text],
+  rows: [Row<Outcome>],
+  orders: [Order],
+  from: Int,
+  to: Int,
+  steps: Int,
+) {
+  require same_members(names_of(rows), names), are_distinct(names_of(rows))
+  require keeps_orders(names_of(rows), orders + settled), show_pairs(rows, settled)
+  require 0 <= from < rows.size, 0 <= to < rows.size
+  decreases steps
+  claim if is_chained(names, orders + settled, rows[from].name, rows[to].name, steps) {
+    is_held_ahead(rows, orders, from, to)
+  }
+
+  prove every name in names {
+    if steps > 0
+        and declares(orders + settled, rows[from].name, name)
+        and is_chained(names, orders + settled, name, rows[to].name, steps - 1) {
+      is_held_ahead(rows, orders, from, to)
+    }
+  } by {
+    spec via = names_of(rows).find(name) else 0
+    prove rows[via].name == name
+    prove from < via
+    chain_holds_ahead(settled, names, rows, orders, via, to, steps - 1)
+    prove declares(orders, rows[from].name, name) or is_ranked_pair(rows[from], rows[via])
+  }
+}
+
+pub proof fn examples_are_true<Outcome: Owned + Equal>(
+  open: [Problem],
+  found: [Problem],
+  rows: [Row<Outcome>],
+  orders: [Order],
+) {
+  require lists_overlaps(found, rows, orders),
+    every problem in open { is_example_of(problem, found, rows) }
+  claim every problem in open { is_no_false_alarm(problem, rows, orders) }
+}
+
+pub proof fn pairs_are_settled<Outcome: Owned + Equal>(
+  open: [Problem],
+  found: [Problem],
+  rows: [Row<Outcome>],
+  orders: [Order],
+  wanted: [Order],
+  settled: [Order],
+  ranking: [Text],
+) {
+  require lists_overlaps(found, rows, orders), are_wanted(wanted, found, rows, ranking)
+  require every order in settled { wanted.has(order) }
+  require is_each_tried(wanted, settled, rows, orders), keeps_orders(names_of(rows), settled)
+  require show_pairs(rows, settled), are_left_over(open, found, rows, settled)
+  require every problem in open { is_no_false_alarm(problem, rows, orders) }
+  claim is_settled(open, rows, orders, ranking)
+
+  prove every i in 0..rows.size {
+    every j in 0..rows.size {
+      say_ranked_before(rows[i].history, rows[j].name)
+          == declares(settled, rows[i].name, rows[j].name)
+        and say_ranked_after(rows[j].history, rows[i].name)
+          == declares(settled, rows[i].name, rows[j].name)
+    }
+  }
+
+  prove every i in 0..rows.size {
+    every j in 0..rows.size {
+      if declares(settled, rows[i].name, rows[j].name) {
+        i < j
+          and mentions(found, rows[i].name, rows[j].name)
+          and may_lead(rows[i], rows[j], ranking)
+      }
+    }
+  }
+
+  prove hides_no_overlap(open, rows, orders, ranking)
+  prove ranks_fairly(open, rows, orders, ranking)
+  prove settles_all_it_can(open, rows, orders, ranking)
+}
+
+// Only the overlaps among the problems matter, and the orders may come in any order.
+pub proof fn same_overlaps_are_settled<Outcome: Owned + Equal>(
+  overlaps: [Problem],
+  problems: [Problem],
+  rows: [Row<Outcome>],
+  a: [Order],
+  b: [Order],
+  ranking: [Text],
+) {
+  require is_settled(overlaps, rows, a, ranking), same_members(a, b)
+  require every problem in overlaps {
+    any other in problems { identical(other, problem) }
+  }
+
+  require every problem in problems {
+    problem is not :unordered_overlap(_, _, _)
+      or any other in overlaps { identical(other, problem) }
+  }
+
+  claim is_settled(problems, rows, b, ranking)
+
+  prove every i in 0..rows.size {
+    every j in 0..rows.size {
+      reports_overlap(problems, rows[i].name, rows[j].name)
+          == reports_overlap(overlaps, rows[i].name, rows[j].name)
+        and is_held_ahead(rows, a, i, j) == is_held_ahead(rows, b, i, j)
+        and leads_to(names_of(rows), a, i, j) == leads_to(names_of(rows), b, i, j)
+    }
+  } by {
+    same_orders_hold_ahead(rows, a, b, i, j)
+    same_orders_same_chains(names_of(rows), a, b, i, j)
+  }
+
+  prove hides_no_overlap(problems, rows, b, ranking)
+  prove ranks_fairly(problems, rows, b, ranking)
+  prove settles_all_it_can(problems, rows, b, ranking)
+}
+
+proof fn same_orders_hold_ahead<Outcome: Owned>(
+  rows: [Row<Outcome>],
+  a: [Order],
+  b: [Order],
+  from: Int,
+  to: Int,
+) {
+  require same_members(a, b)
+  decreases rows.size - from
+  claim is_held_ahead(rows, a, from, to) == is_held_ahead(rows, b, from, to)
+
+  if 0 <= from <= to < rows.size {
+    prove every via in from + 1..to + 1 {
+      is_held_ahead(rows, a, via, to) == is_held_ahead(rows, b, via, to)
+    } by {
+      same_orders_hold_ahead(rows, a, b, via, to)
+    }
+  }
+}
+
+pub proof fn rows_stay<Outcome: Owned + Equal>(
+  rows: [Row<Outcome>],
+  moved: [Row<Outcome>],
+  additions: [Addition<Outcome>],
+  orders: [Order],
+  amendments: [Amendment<Outcome>],
+  ranking: [Text],
+) {
+  require extend_all(moved, rows), respect_all(rows, amendments)
+  require are_as_amended(rows, additions, amendments, ranking)
+  require have_true_histories(rows, additions, orders, amendments, ranking)
+  claim respect_all(moved, amendments)
+  claim are_as_amended(moved, additions, amendments, ranking)
+  claim have_true_histories(moved, additions, orders, amendments, ranking)
+
+  prove every row in moved {
+    every was in rows {
+      every addition in additions {
+        if extends(row, was) {
+          own = amendments_to(was.name, amendments)
+          (not is_as_amended(was, addition.rule, own, ranking)
+              or is_as_amended(row, addition.rule, own, ranking))
+            and (not is_history_of(was.history, addition, own, orders, ranking)
+              or is_history_of(row.history, addition, own, orders, ranking))
+        }
+      }
+    }
+  } by {
+    row_stays(row, was, addition, amendments_to(was.name, amendments), orders, ranking)
+  }
+}
+
+proof fn row_stays<Outcome: Owned + Equal>(
+  row: Row<Outcome>,
+  was: Row<Outcome>,
+  addition: Addition<Outcome>,
+  own: [Amendment<Outcome>],
+  orders: [Order],
+  ranking: [Text],
+) {
+  require extends(row, was)
+  claim if is_as_amended(was, addition.rule, own, ranking) {
+    is_as_amended(row, addition.rule, own, ranking)
+  }
+
+  claim if is_history_of(was.history, addition, own, orders, ranking) {
+    is_history_of(row.history, addition, own, orders, ranking)
+  }
+
+  prove every input: Input { row.matches(input) == was.matches(input) }
+
+  if was.history.size > own.size {
+    prove identical(row.history[1..1 + own.size], was.history[1..1 + own.size])
+    prove identical(
+      row.history[1 + own.size..],
+      was.history[1 + own.size..] + row.history[was.history.size..],
+    )
+  }
+}
