@@ -8,21 +8,22 @@ import ./ordering
 import ./overlaps
 import ./packs { Order }
 import ./pair_terms {
-  are_between, are_wanted, extend_all, extends, hides_no_overlap, may_lead, mentions, ranks_fairly,
-  settles_all_it_can, show_pairs, tell_of_pairs, say_ranked_before, say_ranked_after,
+  are_between, are_wanted, extend_all, extends, may_lead, mentions, say_ranked_after,
+  say_ranked_before, show_pairs, tell_of_pairs,
 }
 import ./problems { Problem }
 import ./ranks { Ranking }
 import ./row_terms { are_as_amended }
-import ./rows as row_builder { Event, Row, events_for }
+import ./rows { Event, Row, build, events_for }
 import ./settling_proofs { is_settled }
 import ./terms {
-  are_distinct, declares, is_loop, respect_all, keeps_orders, names_in, names_of, same_members,
+  are_distinct, declares, is_loop, keeps_orders, names_in, names_of, respect_all, same_members,
 }
 
 // The rows in their final order, and the overlaps that are still open.
 pub data Listing<Outcome: Owned> { rows: List<Row<Outcome>>, overlaps: List<Problem> }
 
+// Only fails if the packs' own orders loop.
 pub fn listing_of<Outcome: Owned + Copy + Equal>(
   declared: Declarations<Outcome>,
   ranking: Ranking,
@@ -52,7 +53,7 @@ pub fn listing_of<Outcome: Owned + Copy + Equal>(
   }
 
   additions = drafting.in_final_order(declared.additions, declared.orders)
-  built = row_builder.build(additions, declared.amendments, declared.orders, ranking)
+  built = build(additions, declared.amendments, declared.orders, ranking)
   prove names_of(built) == names_in(additions)
   prove is_placed(built, declared)
   spec unmoved = built
@@ -146,7 +147,7 @@ fn wanted_orders<Outcome: Owned>(
 
   position_of = ordering.positions(rows.map(row => row.name))
   ranks = rows.map(row => ranking.rank(adder_of(row)))
-  var pairs = List<(Size, Size)>()
+  var wanted = List<Order>()
   prove every i in 0..rows.size {
     every j in 0..rows.size {
       may_lead(rows[i], rows[j], ranking.packs)
@@ -155,19 +156,19 @@ fn wanted_orders<Outcome: Owned>(
   }
 
   for at, problem in found {
-    invariant every pair in pairs {
-      pair.0 < rows.size
-        and pair.1 < rows.size
-        and mentions(found, rows[pair.0].name, rows[pair.1].name)
-        and may_lead(rows[pair.0], rows[pair.1], ranking.packs)
+    invariant every order in wanted {
+      position_of.get(order.first) is some(i)
+        and position_of.get(order.second) is some(j)
+        and mentions(found, order.first, order.second)
+        and may_lead(rows[i], rows[j], ranking.packs)
     }
 
     invariant every done in found[..at] {
       if done is :unordered_overlap(x, y, _)
           and position_of.get(x) is some(i)
           and position_of.get(y) is some(j) {
-        (not may_lead(rows[i], rows[j], ranking.packs) or pairs.has((i, j)))
-          and (not may_lead(rows[j], rows[i], ranking.packs) or pairs.has((j, i)))
+        (not may_lead(rows[i], rows[j], ranking.packs) or declares(wanted, x, y))
+          and (not may_lead(rows[j], rows[i], ranking.packs) or declares(wanted, y, x))
       }
     }
 
@@ -176,16 +177,16 @@ fn wanted_orders<Outcome: Owned>(
 
     // A rule with no condition would bury the other.
     if ranks[higher] < ranks[lower] and not rows[higher].condition.fields().is_empty() {
-      pairs.push((higher, lower))
+      wanted.push(Order {
+        pack: adder_of(rows[higher]),
+        first: rows[higher].name,
+        second: rows[lower].name,
+      })
     }
   }
 
-  pairs.sort_by(((higher, lower)) => (ranks[higher], rows[higher].name[..], rows[lower].name[..]))
-  pairs.map(((higher, lower)) => Order {
-    pack: adder_of(rows[higher]),
-    first: rows[higher].name,
-    second: rows[lower].name,
-  })
+  wanted.sort_by(order => (ranking.rank(order.pack), order.first[..], order.second[..]))
+  wanted
 }
 
 fn adder_of<Outcome: Owned>(row: Row<Outcome>) -> Str { row.history[0].pack }
@@ -236,9 +237,7 @@ fn rearranged<Outcome: Owned + Copy>(
 
   position_of = ordering.positions(rows.map(row => row.name))
   events_of = events_by_rule<Outcome>(settled)
-  names.map(name => {
-    with_events(rows[position_of[name]], events_of.get(name) else [])
-  })
+  names.map(name => with_events(rows[position_of[name]], events_of.get(name) else []))
 }
 
 fn with_events<Outcome: Owned + Copy>(row: Row<Outcome>, events: [Event<Outcome>]) -> Row<Outcome> {
