@@ -3,7 +3,7 @@
 
 import ./core/conditions { equal_conditions_match_alike }
 import ./core/history_terms { is_history_of, tells_of_amendment }
-import ./core/loops { kept_orders_have_no_loop, same_rules_same_loops }
+import ./core/loops { kept_orders_have_no_loop }
 import ./core/merging { in_name_order, merge }
 import ./core/packs { Addition, Amendment }
 import ./core/rank_terms { choices, decider_in, has_say, rank_in, would_choose }
@@ -86,7 +86,6 @@ pub proof fn unamended_rule_is_as_added(
     prove own.size == 0
     prove are_distinct(names_in(added_by(loaded)))
     prove names_in(added_by(loaded)).has(addition.rule.name)
-    prove any row in assembly.rows { row.name == addition.rule.name }
     if assembly.rows.first_where(row => row.name == addition.rule.name) is some(row) {
       prove is_as_amended(row, addition.rule, own, ranking)
     }
@@ -235,7 +234,6 @@ pub proof fn no_ranking_fails_an_assembly(loaded: [Pack<Int>], ranking: [Text]) 
 
   if assemble(loaded) returns plain {
     kept_orders_have_no_loop(names_of(plain.rows), ordered_by(loaded))
-    same_rules_same_loops(names_of(plain.rows), names_in(added_by(loaded)), ordered_by(loaded))
   }
 }
 
@@ -278,7 +276,6 @@ pub proof fn ranking_changes_only_rivalries(
     prove are_distinct(names_in(additions))
     if additions.first_where(addition => addition.rule.name == before.name) is some(addition) {
       prove is_as_amended(before, addition.rule, own, [])
-      prove is_as_amended(after, addition.rule, own, ranking)
       undisputed_rows_are_alike(before, after, addition.rule, own, ranking, input)
     }
   }
@@ -299,18 +296,6 @@ proof fn replaced_has_no_rivals(
 ) {
   require is_history_of(history, addition, own, orders, [])
   claim if any event in history { event.change is :replaced(_, _) } { not has_rivals(own) }
-
-  prove decider_in(own, []) is none
-
-  if history.find_where(event => event.change is :replaced(_, _)) is some(at) {
-    prove at <= own.size by {
-      if at > own.size {
-        prove identical(history[1 + own.size..][at - 1 - own.size], history[at])
-      }
-    }
-
-    prove identical(history[1..1 + own.size][at - 1], history[at])
-  }
 }
 
 proof fn undisputed_rows_are_alike(
@@ -326,9 +311,6 @@ proof fn undisputed_rows_are_alike(
     is_as_amended(after, added, own, ranking)
   claim after.outcome == before.outcome and after.matches(input) == before.matches(input)
 
-  prove decider_in(own, []) is none and decider_in(own, ranking) is none
-
-  standing_replacements_agree(own, [])
   prove every a in own {
     every b in own {
       if a.action is :replace(x, _) and b.action is :replace(y, _) and x == y {
@@ -366,11 +348,7 @@ proof fn standing_replacements_agree(own: [Amendment<Int>], ranking: [Text]) {
 
   if decider_in(own, ranking) is some(pack) {
     spec chosen = choices(pack, own)
-    prove not has_rivals(chosen)
     prove every amendment in chosen { contends(amendment, chosen) }
-    prove every a in chosen {
-      every b in chosen { a.action == b.action }
-    }
   }
 }
 

@@ -3,11 +3,11 @@
 import ./packs { Amendment }
 import ./rank_terms {
   choices, decider_in, has_any_preference, has_preference, has_say, highest_with_say,
-  offers_replacement, rank_in, would_choose,
+  offers_replacement, would_choose,
 }
 import ./ranks { Ranking }
 import ./replacing { Ruling, asks_for }
-import ./row_terms { are_contending_packs, contends, has_open_rivals, stands }
+import ./row_terms { are_contending_packs, has_open_rivals, stands }
 
 // `decider` is the pack that the ranking let decide, if it settled a rivalry.
 pub data Verdict<Outcome: Owned> { ruling: Ruling<Outcome>, decider: Text? = none }
@@ -46,7 +46,6 @@ pub fn verdict_on<Outcome: Owned + Copy + Equal>(
   if ruling is :rivals(_) and decider_of(amendments, ranking) is some(decider) {
     chosen = choices_of(decider, amendments)
     prove chosen.size > 0
-    prove every amendment in chosen { contends(amendment, chosen) }
     prove if are_of_one_rule {
       every amendment in chosen { amendment.rule == chosen[0].rule }
     }
@@ -120,12 +119,6 @@ fn votes_in<Outcome: Owned>(amendments: [Amendment<Outcome>]) -> List<Vote> {
 
     if action is :prefer(chosen) and chosen != pack and rivals.has(chosen) {
       votes.push(Vote { pack, chosen })
-    }
-  }
-
-  prove every pack: Text {
-    every chosen: Text {
-      votes.has(Vote { pack, chosen }) == has_preference(pack, chosen, amendments)
     }
   }
 

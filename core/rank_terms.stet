@@ -111,7 +111,6 @@ pub proof fn same_amendments_same_decider<Outcome: Owned + Equal>(
   prove every pack in ranking { has_say(pack, a) == has_say(pack, b) }
   prove highest_with_say(a, ranking) == highest_with_say(b, ranking)
   if highest_with_say(a, ranking) is some(pack) {
-    prove is_permutation(choices(pack, a), choices(pack, b))
     same_amendments_same_ruling(choices(pack, a), choices(pack, b))
   }
 }

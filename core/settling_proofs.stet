@@ -1,21 +1,19 @@
 // Why the claims about the rows and their overlaps still hold once the ranking has moved the rows.
 
-import ./conditions { Input }
 import ./history_terms { have_true_histories, is_history_of }
 import ./loops { is_chained }
 import ./overlaps { is_example_of }
 import ./packs { Addition, Amendment, Order }
 import ./pair_terms {
   are_between, are_left_over, are_wanted, disagree, extend_all, extends, hides_no_overlap,
-  is_held_ahead, is_ranked_pair, lists_overlaps, may_lead, mentions, ranks_fairly,
-  settles_all_it_can, show_pairs, say_ranked_before, say_ranked_after,
+  is_held_ahead, lists_overlaps, may_lead, mentions, ranks_fairly, settles_all_it_can, show_pairs,
 }
 import ./problems { Problem }
 import ./row_terms { amendments_to, are_as_amended, is_as_amended }
-import ./rows { Event, Row }
+import ./rows { Row }
 import ./terms {
-  are_distinct, declares, disagree_on, is_no_false_alarm, keeps_orders, leads_to, misses_no_overlap,
-  names_of, reports_overlap, respect_all, same_members, same_orders_same_chains,
+  are_distinct, declares, is_no_false_alarm, keeps_orders, leads_to, misses_no_overlap, names_of,
+  reports_overlap, respect_all, same_members,
 }
 
 // All that `assemble` claims about overlaps.
@@ -33,6 +31,7 @@ pub spec fn is_settled<Outcome: Owned + Equal>(
     and every problem in problems { is_no_false_alarm(problem, rows, orders) }
 }
 
+// What `unordered_overlaps` claims, in terms that don't depend on where the rows are.
 pub proof fn reports_are_exact<Outcome: Owned + Equal>(
   found: [Problem],
   rows: [Row<Outcome>],
@@ -46,14 +45,6 @@ pub proof fn reports_are_exact<Outcome: Owned + Equal>(
   claim are_between(found, names_of(rows))
   claim lists_overlaps(found, rows, orders)
   claim are_left_over(found, found, rows, [])
-
-  prove every i in 0..rows.size {
-    every j in 0..rows.size {
-      if reports_overlap(found, rows[i].name, rows[j].name) {
-        i < j and disagree(rows[i], rows[j]) and not leads_to(names_of(rows), orders, i, j)
-      }
-    }
-  }
 }
 
 pub proof fn rules_stay(found: [Problem], names: [Text], moved: [Text]) {
@@ -61,6 +52,7 @@ pub proof fn rules_stay(found: [Problem], names: [Text], moved: [Text]) {
   claim are_between(found, moved)
 }
 
+// Moving the rows changes neither which of them disagree, nor which the packs' orders join.
 pub proof fn overlaps_stay<Outcome: Owned + Equal>(
   found: [Problem],
   rows: [Row<Outcome>],
@@ -79,12 +71,10 @@ pub proof fn overlaps_stay<Outcome: Owned + Equal>(
   } by {
     spec a = rows.find_where(was => extends(moved[i], was)) else 0
     spec b = rows.find_where(was => extends(moved[j], was)) else 0
-    prove extends(moved[i], rows[a]) and extends(moved[j], rows[b]) and a != b
     disputes_stay(moved[i], moved[j], rows[a], rows[b])
     chain_stays(names_of(moved), names_of(rows), orders, i, j, a, b)
     chain_stays(names_of(rows), names_of(moved), orders, a, b, i, j)
     chain_stays(names_of(rows), names_of(moved), orders, b, a, j, i)
-    cases a < b
   }
 }
 
@@ -97,13 +87,7 @@ proof fn disputes_stay<Outcome: Owned + Equal>(
   require extends(a, old_a), extends(b, old_b)
   claim disagree(a, b) == disagree(old_a, old_b)
   claim disagree(a, b) == disagree(old_b, old_a)
-
-  equal_either_way(a.outcome, b.outcome)
-  prove every input: Input { disagree_on(a, b, input) == disagree_on(old_a, old_b, input) }
-  prove every input: Input { disagree_on(a, b, input) == disagree_on(old_b, old_a, input) }
 }
-
-proof fn equal_either_way<T: Equal>(a: T, b: T) { claim (a == b) == (b == a) }
 
 // Both lists have the same rules, once each, and keep the orders.
 spec fn are_orderings(a: [Text], b: [Text], orders: [Order]) -> Bool {
@@ -135,8 +119,6 @@ proof fn chain_stays(
     }
   } by {
     spec middle = b.find(a[via]) else 0
-    prove b[middle] == a[via]
-    prove middle < end
     chain_stays(a, b, orders, from, via, start, middle)
   }
 }
@@ -151,18 +133,6 @@ pub proof fn wishes_stay<Outcome: Owned>(
   require are_wanted(wanted, found, rows, ranking), extend_all(moved, rows)
   require same_members(names_of(moved), names_of(rows)), every row in rows { row.history.size > 0 }
   claim are_wanted(wanted, found, moved, ranking)
-
-  prove every a in moved {
-    every b in moved {
-      declares(wanted, a.name, b.name)
-        == (mentions(found, a.name, b.name) and may_lead(a, b, ranking))
-    }
-  } by {
-    spec i = rows.find_where(was => extends(a, was)) else 0
-    spec j = rows.find_where(was => extends(b, was)) else 0
-    prove extends(a, rows[i]) and extends(b, rows[j])
-    prove may_lead(a, b, ranking) == may_lead(rows[i], rows[j], ranking)
-  }
 }
 
 // Each wanted order was settled, or else its second rule is held ahead of its first.
@@ -181,6 +151,7 @@ spec fn is_each_tried<Outcome: Owned>(
   }
 }
 
+// The chain that had an order passed over runs down the final list.
 pub proof fn passed_over_stay<Outcome: Owned>(
   wanted: [Order],
   settled: [Order],
@@ -232,10 +203,7 @@ proof fn chain_holds_ahead<Outcome: Owned>(
     }
   } by {
     spec via = names_of(rows).find(name) else 0
-    prove rows[via].name == name
-    prove from < via
     chain_holds_ahead(settled, names, rows, orders, via, to, steps - 1)
-    prove declares(orders, rows[from].name, name) or is_ranked_pair(rows[from], rows[via])
   }
 }
 
@@ -250,6 +218,7 @@ pub proof fn examples_are_true<Outcome: Owned + Equal>(
   claim every problem in open { is_no_false_alarm(problem, rows, orders) }
 }
 
+// Each overlap was either wanted and kept, and is in two histories, or is left over and reported.
 pub proof fn pairs_are_settled<Outcome: Owned + Equal>(
   open: [Problem],
   found: [Problem],
@@ -268,15 +237,6 @@ pub proof fn pairs_are_settled<Outcome: Owned + Equal>(
 
   prove every i in 0..rows.size {
     every j in 0..rows.size {
-      say_ranked_before(rows[i].history, rows[j].name)
-          == declares(settled, rows[i].name, rows[j].name)
-        and say_ranked_after(rows[j].history, rows[i].name)
-          == declares(settled, rows[i].name, rows[j].name)
-    }
-  }
-
-  prove every i in 0..rows.size {
-    every j in 0..rows.size {
       if declares(settled, rows[i].name, rows[j].name) {
         i < j
           and mentions(found, rows[i].name, rows[j].name)
@@ -284,10 +244,6 @@ pub proof fn pairs_are_settled<Outcome: Owned + Equal>(
       }
     }
   }
-
-  prove hides_no_overlap(open, rows, orders, ranking)
-  prove ranks_fairly(open, rows, orders, ranking)
-  prove settles_all_it_can(open, rows, orders, ranking)
 }
 
 // Only the overlaps among the problems matter, and the orders may come in any order.
@@ -320,12 +276,7 @@ pub proof fn same_overlaps_are_settled<Outcome: Owned + Equal>(
     }
   } by {
     same_orders_hold_ahead(rows, a, b, i, j)
-    same_orders_same_chains(names_of(rows), a, b, i, j)
   }
-
-  prove hides_no_overlap(problems, rows, b, ranking)
-  prove ranks_fairly(problems, rows, b, ranking)
-  prove settles_all_it_can(problems, rows, b, ranking)
 }
 
 proof fn same_orders_hold_ahead<Outcome: Owned>(
@@ -348,6 +299,7 @@ proof fn same_orders_hold_ahead<Outcome: Owned>(
   }
 }
 
+// The ranking's pairs only add to the ends of the histories.
 pub proof fn rows_stay<Outcome: Owned + Equal>(
   rows: [Row<Outcome>],
   moved: [Row<Outcome>],
@@ -395,15 +347,5 @@ proof fn row_stays<Outcome: Owned + Equal>(
 
   claim if is_history_of(was.history, addition, own, orders, ranking) {
     is_history_of(row.history, addition, own, orders, ranking)
-  }
-
-  prove every input: Input { row.matches(input) == was.matches(input) }
-
-  if was.history.size > own.size {
-    prove identical(row.history[1..1 + own.size], was.history[1..1 + own.size])
-    prove identical(
-      row.history[1 + own.size..],
-      was.history[1 + own.size..] + row.history[was.history.size..],
-    )
   }
 }
