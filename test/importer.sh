@@ -17,6 +17,9 @@ import local/rulepacks { Assembly, Condition, Pack, Rule, assemble }
 
 type Tree = leaf | node(List<Tree>)
 
+// The proof about rivals fails for this type, so no `proved require` may rest on it.
+type Value = number(F64) | object(Map<Text, Value>)
+
 fn rule_count<Outcome: Owned + Copy + Equal>(outcome: Outcome) -> Int {
   var pack = Pack<Outcome>("base")
   pack.add(Rule("rule", Condition.always(), outcome))
@@ -35,6 +38,7 @@ fn load(packs: [Pack<Grants>]) -> Assembly<Grants> {
 fn main() {
   Console.print("{load([]).rows.size}")
   Console.print("{rule_count(0.5)} {rule_count(Tree.leaf)} {rule_count(Map<Text, Set<Text>>())}")
+  Console.print("{rule_count(Value.number(0.5))}")
 }
 END
 
