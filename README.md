@@ -60,41 +60,78 @@ assembly = assemble([base, green, site, choices]).settled()  // abroad: always -
 ```
 A plug-in that gives you two packs can do the same, so take just one from each that you don't trust.
 
+## Ranking the packs
+To settle many clashes at once, name the packs that come first, highest first. Those that you leave out rank below them, and level with each other. No pack can declare a ranking.
+
+```stet
+assembly = assemble([base, green, site], ranking: ["site", "base"]).settled()  // abroad: always -> ship
+for event in assembly.rows[2].history {
+  if event.is_from_ranking() { Console.print("{event}") }  // the ranking let site decide
+}
+```
+A ranking only settles rivalries and overlaps that would otherwise be reported. Declared orders, narrowings and switchings off hold whatever their pack's rank, and so does a replacement that applies without the ranking.
+
+**Rivalries** come first. A preference counts if it names another pack, which replaces the rule.
+- If no preference counts, the highest ranked rival decides, and its own replacements stand.
+- Otherwise the highest ranked pack with a preference that counts decides, and the replacements that it prefers stand. So a rival's own rank doesn't help it against a preference, even one from a pack that you left out.
+- The others are set aside. If no such pack is ranked, or those that would stand still differ, the rivals are reported as usual.
+
+**Overlaps** come next, among the rows as amended. A rule has the rank of the pack that added it, whoever replaced it. If two rules of different rank overlap, and the packs didn't order them, the higher goes first, as if by `order`. The overlap is still reported in two cases:
+- The higher rule has no condition, and so would bury the other.
+- The order would make a loop with the packs' orders and the ranking's so far. The ranking takes the pairs by the higher rule's rank, then by that rule's name, and then by the other's name.
+
+An overlap between rules of the same rank is reported too, even if the ranking's other orders join them.
+
+**Histories** end with what the ranking did. `event.is_from_ranking()` is true of just these changes. Their `pack` is empty, but don't test that, since a pack may have any name.
+
+| Change | How it prints |
+|-|-|
+| `:decided_by(pack)` | `the ranking let strict decide` |
+| `:ranked_before(rule)` | `the ranking put it before promo` |
+| `:ranked_after(rule)` | `the ranking put it after blocked` |
+
+**What it costs.** You no longer hear of the clashes that the ranking settles, so a new plug-in can lose or win one with only the histories to show it. In time, it adds little unless overlaps are very many:
+- A list of 10,000 rules, with 200 ranked plug-ins of 25 and 2,000 overlaps, takes about 3 s, or 5 s if no pack orders the 10,000. Nearly all of that is comparing the pairs, which is done once, with a ranking or without.
+- Each pair that it settles becomes an order and two events. 2,000 ranked rules that all overlap make two million, which take about 14 s and 1.7 GB.
+
 ## Reading the assembly
 | | |
 |-|-|
 | `first_match(input)` | The row that decides an input, if there is one. |
 | `rules()` | The plain first-match list, without the rules that are switched off. |
-| `rows`, `row(name)` | Every rule as amended, in order. A row's `history` says which pack added, replaced, narrowed, switched off or ordered it. |
+| `rows`, `row(name)` | Every rule as amended, in order. A row's `history` says which pack added, replaced, narrowed, switched off or ordered it, and what the ranking did. |
 | `problems` | What the packs left unsettled. |
 | `settled()` | The same assembly, or a failure that holds the problems if there are any. |
 
 | Problem | What the list does meanwhile | To settle it |
 |-|-|-|
+| `:missing_pack(name)` | The rest of the ranking applies. | Load the pack, or take it out of the ranking. |
 | `:missing_anchor(pack, rule, anchor)` | It ignores that one before or after. | Load the pack that adds the anchor. |
 | `:missing_target(pack, rule)` | It ignores that amendment. | Load the pack that adds the rule. |
 | `:missing_replacement(pack, rule, preferred)` | It ignores that preference, since `preferred` isn't loaded or doesn't replace the rule. So preferring the pack that added a rule doesn't keep it as it was. | Correct or remove the preference, or load the pack that it names. |
-| `:rival_replacements(rule, packs)` | It applies none of them. | `prefer` one, from any pack but its own. That isn't enough if another is preferred too, or if that pack replaces the rule in two ways. |
-| `:unordered_overlap(first, second, example)` | `first` is ahead. Both match the example input, with different outcomes. | `order` them, or narrow one. |
+| `:rival_replacements(rule, packs)` | It applies none of them. | `prefer` one, from any pack but its own. That isn't enough if another is preferred too, or if that pack replaces the rule in two ways. Or rank the packs. |
+| `:unordered_overlap(first, second, example)` | `first` is ahead. Both match the example input, with different outcomes. | `order` them, narrow one, or rank their packs. |
 
 Two rules count as ordered if a chain of declared orders leads from one to the other. Sharing an anchor doesn't order them.
 
-`assemble` fails with `:order_loop(steps)` if the declared orders contradict each other, and each step names its pack. It also fails with `:duplicate_pack` or `:duplicate_rule` if a name is used twice. Rows, events, problems and failures all print as readable text.
+`assemble` fails with `:order_loop(steps)` if the declared orders contradict each other, and each step names its pack. It also fails with `:duplicate_pack` or `:duplicate_rule` if a name is used twice. Ahead of any of those, it fails with `:duplicate_rank` for the first name that the ranking repeats. Rows, events, problems and failures all print as readable text.
 
 It compares every pair of rules, so its time grows with the square of their number. 10,000 rules take about 0.1 s as one ordered list, and 1 to 3 s if none is ordered. Two things cost more:
 - Each overlapping pair is a problem of its own. 2,000 unordered rules that all overlap make two million, which take 650 MB.
 - At worst, time grows with the number of rules times the number of orders. 100 rules that are each added after all of 10,000 others make a million orders, and take about 7 s. To go after a list, it's enough to name its last rule.
 
 ## What's proved
+Each of these holds with any ranking, or with none.
+
 The list:
 - Loading the packs in another order gives the same rows, histories and problems, or the same failure.
 - Every before and after that a pack declared between two rules that exist holds in the list.
-- Assembly only fails for a name that's used twice or for a loop. A name that it gives really is used twice, by the packs that it says, and a loop that it shows is made of orders that the packs declared.
+- Assembly only fails for a name that's used or ranked twice, or for a loop. A name that it gives really is the ranking's first repeat, or is used twice by the packs that it says, and a loop that it shows is made of orders that the packs declared.
 - `assemble` always ends, and never panics. That doesn't cover running out of memory, or out of stack while comparing deeply nested outcomes.
 
 The rows:
 - Each rule that a pack holds has exactly one row.
-- A replacement applies unless it has a rival, or only other packs' replacements are preferred. If none applies, the rule stays as it was added.
+- A replacement applies unless it has a rival, or only other packs' replacements are preferred. Where the ranking settles the rivals, just those that the deciding pack chooses apply. If none applies, the rule stays as it was added.
 - A replacement only counts as preferred if some other pack prefers it. So no pack wins a rivalry, hides one or keeps one open by preferring itself.
 - A row has the outcome of that version, and matches exactly the inputs that the version and all its narrowings allow, or none once it's switched off.
 - A row's history starts with the rule as it was added. It then has an event for each amendment and each order that names the rule, which says who did what, and whether a replacement applied. No event is made up.
@@ -103,9 +140,18 @@ The reports:
 - No amendment is dropped in silence: it's in its row's history, or its rule is reported as missing.
 - An anchor or a target is reported as missing exactly if one of that pack's orders or amendments names it, and no pack adds it.
 - A replacement is reported as missing exactly if that pack prefers it, the rule exists, and the pack that's named isn't loaded or doesn't replace the rule. It's reported only once.
-- If nothing is reported, and one pack prefers another for a rule, the row has the outcome of that other pack's replacement.
-- A rule is reported for rival replacements exactly if it has them, with the packs that are still in the running.
-- Two unordered rows that can match one input with different outcomes are always reported. Each overlap that's reported is such a pair, and both rows match its example.
+- If nothing is reported, and one pack prefers another for a rule, the row has the outcome of that other pack's replacement, unless its history says that a pack of higher rank decided.
+- A rule is reported for rival replacements exactly if it has them and the ranking doesn't settle them, with the packs that are still in the running.
+- Two unordered rows that can match one input with different outcomes are always reported, unless the higher ranked is ahead and both histories say so. Each overlap that's reported is such a pair, and both rows match its example.
+- A pack is reported as missing exactly if it's ranked and isn't loaded.
+
+The ranking:
+- One that names no pack twice never fails packs that assemble without it. One that does always fails for that.
+- If a rule has a replacement that applies without the ranking, or has no rivalry to report, the ranking changes neither its outcome nor the inputs that it matches.
+- A history says that the ranking let a pack decide exactly if it did, by the rules above.
+- If a history says that the ranking ordered two rules, so does the other's. The two are in that order, they disagree on some input, the packs didn't order them, the first has the higher rank and a condition, and their overlap isn't reported.
+- If a reported overlap has a higher ranked rule with a condition, a chain of the packs' orders and the ranking's holds the other rule ahead of it.
+- `is_from_ranking()` is true of the ranking's three changes, and of no other.
 
 The other calls:
 - A condition matches exactly the inputs that its `when` and `and_when` allow, and `fields()` describes just those inputs.
@@ -117,6 +163,6 @@ The other calls:
 The proofs are checked with Int outcomes. Those on `assemble` and on load order are also checked with a type that holds floats, Maps, Sets and a tree. Nothing is proved for your own type unless a claim of yours relies on it. If that type holds itself inside a Map, as a JSON value does, the proof about rivals may not go through, and then nor does any claim of yours that relies on `assemble`.
 
 ## What's only tested
-- By examples and against a plain model on random packs: where a rule goes when no order is declared; the order of a history's amendments, and the order and number of its orders; and that no missing anchor or target, rivalry or overlap is reported twice.
+- By examples and against a plain model on random packs: where a rule goes when no order is declared; the order of a history's amendments, and the order and number of its orders; which pair the ranking passes over when several would make a loop together; the order and number of the ranking's events, and that they come last; and that no missing pack, anchor or target, rivalry or overlap is reported twice.
 - By examples: which rule a failure names if several are added twice, and how things print.
-- By the scripts in test/: the answers for 10,000 rules; that time and memory stay within a limit when any two parts of the packs are very large, such as their values, anchors or amendments; and that a program whose outcomes are floats, Maps or a recursive type still passes `stet prove`, with a claim of its own for the Maps.
+- By the scripts in test/: the answers for 10,000 rules, with a ranking and without; that time and memory stay within a limit when any two parts of the packs are very large, such as their values, anchors or amendments; and that a program whose outcomes are floats, Maps or a recursive type, even one like JSON, still passes `stet prove`, with a claim of its own for the Maps.
