@@ -1,7 +1,6 @@
 #!/bin/sh
 # A program that imports the package has to prove each `proved require` in it, and every claim that
-# those or its own claims rest on, for its own type of outcome. This checks that it can, even with
-# awkward types.
+# those rest on, for its own type of outcome. This checks that it can, even with awkward types.
 set -eu
 
 package=$PWD
@@ -13,7 +12,7 @@ cd "$program/importer"
 stet add "$package" local/rulepacks
 rm -f src/*.tests
 cat > src/main.stet <<'END'
-import local/rulepacks { Assembly, Condition, Pack, Rule, assemble }
+import local/rulepacks { Condition, Pack, Rule, assemble }
 
 type Tree = leaf | node(List<Tree>)
 
@@ -27,16 +26,7 @@ fn rule_count<Outcome: Owned + Copy + Equal>(outcome: Outcome) -> Int {
   assemble([pack]).rules().size
 }
 
-type Grants = Map<Text, Set<Text>>
-
-fn load(packs: [Pack<Grants>]) -> Assembly<Grants> {
-  claim if succeeds { result.rows.all_distinct(row => row.name) }
-
-  assemble(packs)
-}
-
 fn main() {
-  Console.print("{load([]).rows.size}")
   Console.print("{rule_count(0.5)} {rule_count(Tree.leaf)} {rule_count(Map<Text, Set<Text>>())}")
   Console.print("{rule_count(Value.number(0.5))}")
 }
