@@ -25,6 +25,7 @@ import ./core/terms {
 
 pub type Input = conditions.Input
 pub type Condition = conditions.Condition
+pub type Limit = conditions.Limit
 pub type Rule<Outcome: Owned> = packs.Rule<Outcome>
 pub type Pack<Outcome: Owned> = packs.Pack<Outcome>
 pub type Order = packs.Order
@@ -43,6 +44,16 @@ pub fn when(field: Str, values: [Text]) -> Condition {
   }
 
   Condition.always().and_when(field, values)
+}
+
+// The condition that a field has none of these values. An input without the field meets it.
+pub fn when_not(field: Str, values: [Text]) -> Condition {
+  claim never panics
+  claim every input: Input {
+    result.matches(input) == not (input.get(field) is some(value) and values.has(value))
+  }
+
+  Condition.always().and_when_not(field, values)
 }
 
 // `rows` has a row for every rule, even one that's switched off, in the order that they're tried.

@@ -1,11 +1,18 @@
-// Conditions, which are written as sets of allowed field values.
+// Conditions, which are written as sets of field values that are allowed or left out.
 
 // The value of each of an input's fields.
 pub type Input = Map<Text, Text>
 
-// An input matches if each field that's named here has one of its allowed values. Other fields may
-// have any value, or none.
-pub type Condition { allowed: Map<Text, Set<Text>> }
+// What a condition asks of one field.
+pub type Limit =
+  // The field is there, with one of these values.
+  | one_of(Set<Text>)
+  // The field has any other value, or isn't there.
+  | none_of(Set<Text>)
+
+// An input matches if it meets the limit of each field that's named here. Other fields may have any
+// value, or none.
+pub type Condition { limits: Map<Text, Limit> }
 
 Condition is Equal
 
@@ -14,7 +21,7 @@ pub fn Condition.always() -> Condition {
   claim never panics
   claim every input: Input { result.matches(input) }
 
-  Condition { allowed: Map() }
+  Condition { limits: Map() }
 }
 
 // Also requires the field to have one of these values.
@@ -25,7 +32,21 @@ pub fn Condition.and_when(take self, field: Str, values: [Text]) -> Condition {
       == ((old self).matches(input) and input.get(field) is some(value) and values.has(value))
   }
 
-  @restrict(field, Set.of(values))
+  @restrict(field, :one_of(Set.of(values)))
+  self
+}
+
+// Also requires the field to have none of these values. It needn't be there.
+pub fn Condition.and_when_not(take self, field: Str, values: [Text]) -> Condition {
+  claim never panics
+  claim every input: Input {
+    result.matches(input)
+      == ((old self).matches(input) and not (input.get(field) is some(value) and values.has(value)))
+  }
+
+  claim if values.is_empty() { identical(result, old self) }
+
+  if not values.is_empty() { @restrict(field, :none_of(Set.of(values))) }
   self
 }
 
@@ -36,32 +57,51 @@ pub fn Condition.intersection(take self, other: Condition) -> Condition {
     result.matches(input) == ((old self).matches(input) and other.matches(input))
   }
 
-  for field, values in other.allowed {
+  for field, limit in other.limits {
     invariant every input: Input {
       @matches(input)
-        == ((old self).matches(input) and every done, allowed in other.allowed {
-          _rest.has(done) or has_one_of(input, done, allowed)
-        })
+        == ((old self).matches(input)
+          and every done, theirs in other.limits { _rest.has(done) or meets(input, done, theirs) })
     }
 
-    @restrict(field, values)
+    @restrict(field, limit)
   }
 
   self
 }
 
-fn Condition.restrict(edit self, field: Str, values: Set<Text>) {
+fn Condition.restrict(edit self, field: Str, limit: Limit) {
   claim every input: Input {
-    @matches(input) == ((old self).matches(input) and has_one_of(input, field, values))
+    @matches(input) == ((old self).matches(input) and meets(input, field, limit))
   }
 
-  @allowed[field] = if @allowed.get(field) is some(own) { own.intersection(values) } else { values }
+  if edit @limits.get(field) is some(own) { own.restrict(limit) } else { @limits[field] = limit }
+}
+
+fn Limit.restrict(edit self, other: Limit) {
+  match edit self {
+    :one_of(own) => match other {
+      :one_of(allowed) => own = own.intersection(allowed)
+      :none_of(left_out) => own.remove_all(left_out)
+    }
+    :none_of(own) => match other {
+      :one_of(allowed) => self = :one_of(allowed.difference(own))
+      :none_of(left_out) => own.add_all(left_out)
+    }
+  }
 }
 
 pub fn Condition.matches(self, input: Input) -> Bool {
   claim never panics
 
-  @allowed.all((field, values) => has_one_of(input, field, values))
+  @limits.all((field, limit) => meets(input, field, limit))
+}
+
+fn meets(input: Input, field: Str, limit: Limit) -> Bool {
+  match limit {
+    :one_of(allowed) => has_one_of(input, field, allowed)
+    :none_of(left_out) => not has_one_of(input, field, left_out)
+  }
 }
 
 fn has_one_of(input: Input, field: Str, values: Set<Text>) -> Bool {
@@ -77,29 +117,38 @@ pub fn Condition.shared_input(self, other: Condition) -> Input? {
   }
 
   // Most pairs are apart, and this finds that out without building anything.
-  is_apart = @allowed.any(
-    (field, own) => other.allowed.get(field) is some(theirs) and not own.has_any(theirs)
-  )
+  is_apart =
+    @limits.any((field, own) => other.limits.get(field) is some(theirs) and are_apart(own, theirs))
   if is_apart { return none }
 
   // The intersection of the conditions would copy every value of a field that only one names.
   var input = try @example()
-  for field, theirs in other.allowed {
+  for field, theirs in other.limits {
     invariant @matches(input)
-    invariant every done, values in other.allowed {
-      _rest.has(done) or has_one_of(input, done, values)
-    }
+    invariant every done, limit in other.limits { _rest.has(done) or meets(input, done, limit) }
 
-    value = if @allowed.get(field) is some(own) {
-      first_of(own.intersection(theirs))
-    } else {
-      first_of(theirs)
+    value = match (@limits.get(field), theirs) {
+      (some(:one_of(own)), :one_of(allowed)) => first_of(own.intersection(allowed))
+      (some(:one_of(allowed)), :none_of(left_out)) => first_outside(allowed, left_out)
+      (some(:none_of(left_out)), :one_of(allowed)) => first_outside(allowed, left_out)
+      (none, :one_of(allowed)) => first_of(allowed)
+      (some(:none_of(_)) | none, :none_of(_)) => continue
     }
 
     input[field] = try value
   }
 
   input
+}
+
+// No input meets both limits.
+fn are_apart(a: Limit, b: Limit) -> Bool {
+  match (a, b) {
+    (:one_of(first), :one_of(second)) => not first.has_any(second)
+    (:one_of(allowed), :none_of(left_out)) => left_out.has_all(allowed)
+    (:none_of(left_out), :one_of(allowed)) => left_out.has_all(allowed)
+    (:none_of(_), :none_of(_)) => false
+  }
 }
 
 // Returns an input that matches, or none if some field has no allowed value.
@@ -111,7 +160,10 @@ pub fn Condition.example(self) -> Input? {
   }
 
   var input = Input()
-  for field, values in @allowed { input[field] = try first_of(values) }
+  for field, limit in @limits {
+    if limit is :one_of(allowed) { input[field] = try first_of(allowed) }
+  }
+
   input
 }
 
@@ -119,21 +171,42 @@ fn first_of(values: Set<Text>) -> Text? {
   if values.is_empty() { none } else { values.key_at(0) }
 }
 
-// The fields that this condition names, and the values that it allows for each.
-pub fn Condition.fields(self) -> read Map<Text, Set<Text>> {
-  claim never panics
-  claim every input: Input {
-    @matches(input)
-      == every field, values in result { input.get(field) is some(value) and values.has(value) }
+fn first_outside(values: Set<Text>, left_out: Set<Text>) -> Text? {
+  for value in values {
+    if not left_out.has(value) { return value }
   }
 
-  @allowed
+  none
+}
+
+// The fields that this condition names, and the values that it allows or leaves out for each.
+pub fn Condition.fields(self) -> read Map<Text, Limit> {
+  claim never panics
+  claim every input: Input {
+    @matches(input) == every field, limit in result {
+      match limit {
+        :one_of(values) => input.get(field) is some(value) and values.has(value)
+        :none_of(values) => not (input.get(field) is some(value) and values.has(value))
+      }
+    }
+  }
+
+  @limits
 }
 
 Condition is Shown {
   fn text(self) -> Text {
-    if @allowed.is_empty() { return "always" }
-    @allowed.map((field, values) => "{field} in [{values.keys().join(", ")}]").join(" and ")
+    if @limits.is_empty() { return "always" }
+    @limits.map((field, limit) => "{field} {limit}").join(" and ")
+  }
+}
+
+Limit is Shown {
+  fn text(self) -> Text {
+    match self {
+      :one_of(values) => "in [{values.keys().join(", ")}]"
+      :none_of(values) => "not in [{values.keys().join(", ")}]"
+    }
   }
 }
 

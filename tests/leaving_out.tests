@@ -1,0 +1,120 @@
+import rulepacks { Assembly, Condition, Input, Pack, Rule, assemble, when, when_not }
+import ./helpers { history, names, pack_with, reports }
+
+fn base() -> Pack<Text> {
+  var pack = Pack<Text>("base")
+  pack.add_list([
+    Rule("login", when("path", ["account"]), "challenge"),
+    Rule("default", Condition.always(), "allow"),
+  ])
+
+  pack
+}
+
+fn narrowing(name: Str, condition: Condition) -> Pack<Text> {
+  var pack = Pack<Text>(name)
+  pack.narrow("login", condition)
+  pack
+}
+
+fn denying(name: Str, condition: Condition) -> Pack<Text> {
+  var pack = Pack<Text>(name)
+  pack.replace(Rule("login", condition, "deny"))
+  pack
+}
+
+fn office() -> Pack<Text> { narrowing("office", when_not("ip", ["office"])) }
+
+fn answer(assembly: Assembly<Text>, take fields: List<(Text, Text)>) -> Text? {
+  assembly.first_match(Input.of_pairs(fields))?.outcome
+}
+
+fn login_from(assembly: Assembly<Text>, ip: Str) -> Text? {
+  answer(assembly, [("path", "account"), ("ip", ip)])
+}
+
+test "a narrowing spares just the values that it leaves out" {
+  assembly = assemble([base(), office()]).settled()
+  expect "{assembly.rows[0]}" == "login: path in [account] and ip not in [office] -> challenge"
+  expect history(assembly, "login").has("office narrowed it: ip not in [office]")
+  expect login_from(assembly, each("tor", "Office")) == "challenge"
+  expect answer(assembly, [("path", "account")]) == "challenge"
+  expect login_from(assembly, "office") == "allow"
+}
+
+test "the values that two packs leave out are joined" {
+  assembly =
+    assemble([base(), office(), narrowing("vpn", when_not("ip", ["vpn", "office"]))]).settled()
+  expect "{assembly.rows[0]}" == "login: path in [account] and ip not in [office, vpn] -> challenge"
+  expect login_from(assembly, each("office", "vpn")) == "allow"
+  expect login_from(assembly, "tor") == "challenge"
+}
+
+test "what one pack leaves out is taken from what another allows, whichever comes first" {
+  known = narrowing(each("known", "seen"), when("ip", ["home", "office"]))
+  assembly = assemble([base(), office(), known]).settled()
+  expect "{assembly.rows[0]}" == "login: path in [account] and ip in [home] -> challenge"
+  expect login_from(assembly, "home") == "challenge"
+  expect login_from(assembly, each("office", "tor")) == "allow"
+  expect answer(assembly, [("path", "account")]) == "allow"
+}
+
+test "a rule that's added can leave values out" {
+  abroad = Rule<Text>("abroad", when_not("country", ["de", "fr"]), "deny")
+  assembly = assemble([base(), pack_with("geo", abroad, before: ["login"])]).settled()
+  expect names(assembly) == "abroad login default"
+  expect "{assembly.rows[0]}" == "abroad: country not in [de, fr] -> deny"
+  expect answer(assembly, [("country", "us")]) == "deny" and answer(assembly, []) == "deny"
+  expect answer(assembly, [("country", "de"), ("path", "account")]) == "challenge"
+  expect answer(assembly, [("country", "fr")]) == "allow"
+}
+
+test "a replacement can leave values out, and is still narrowed" {
+  assembly = assemble([base(), office(), denying("strict", when_not("path", ["home"]))]).settled()
+  expect "{assembly.rows[0]}" == "login: path not in [home] and ip not in [office] -> deny"
+  expect answer(assembly, [("path", "shop")]) == "deny"
+  expect answer(assembly, [("path", "home")]) == "allow"
+  expect answer(assembly, [("path", "shop"), ("ip", "office")]) == "allow"
+}
+
+test "a rule matches nothing once all its values are left out" {
+  assembly = assemble([base(), narrowing("open", when_not("path", ["account"]))]).settled()
+  expect "{assembly.rows[0]}" == "login: path in [] -> challenge"
+  expect answer(assembly, [("path", each("account", "shop"))]) == "allow"
+}
+
+test "leaving out no values shows in neither the row nor its history" {
+  quiet = narrowing("quiet", when("path", ["account"]).and_when_not("ip", []))
+  assembly = assemble([base(), quiet]).settled()
+  expect "{assembly.rows[0]}" == "login: path in [account] -> challenge"
+  expect history(assembly, "login").has("quiet narrowed it: path in [account]")
+  expect login_from(assembly, "office") == "challenge"
+  expect answer(assembly, [("path", "account")]) == "challenge"
+}
+
+test "replacements that leave out the same values agree, and one that allows them is a rival" {
+  ann = denying("ann", when_not("ip", ["office", "vpn"]))
+  bob = denying("bob", when_not("ip", ["vpn"]).and_when_not("ip", ["office"]).and_when_not("x", []))
+  expect assemble([base(), ann, bob]).problems.is_empty()
+  expect reports(assemble([base(), ann, denying("cy", when("ip", ["office", "vpn"]))]))
+    == ["login has rival replacements from ann, cy"]
+}
+
+test "rules that only leave values out overlap, and have conditions that can be ranked first" {
+  packs = [
+    pack_with("ann", Rule("outside", when_not("ip", ["office"]), "challenge")),
+    pack_with("bob", Rule("harmless", when_not("ip", ["tor"]), "allow")),
+  ]
+  expect reports(assemble(packs))
+    == ["outside and harmless disagree on [], and no pack orders them"]
+  expect names(assemble(packs, ranking: ["bob"]).settled()) == "harmless outside"
+}
+
+test "a rule that leaves out no values can't be ranked first, since it would bury the other" {
+  packs = [
+    pack_with("ann", Rule("blocked", when("ip", ["tor"]), "deny")),
+    pack_with("bob", Rule("anyone", when_not("ip", []), "allow")),
+  ]
+  expect reports(assemble(packs, ranking: ["bob"]))
+    == ["blocked and anyone disagree on [ip=tor], and no pack orders them"]
+}
