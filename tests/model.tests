@@ -1,8 +1,9 @@
 // A slow, plain model of a set of packs. It calls nothing in the package: it finds chains by
 // closing the orders under transitivity, and overlaps by trying every input.
 
-// The allowed values of each field. A field may be listed twice.
-pub type Limits = List<(Text, List<Text>)>
+// The values that a field allows or leaves out. A field may be in several clauses.
+pub data Clause { field: Text, values: List<Text>, leaves_out: Bool }
+pub type Limits = List<Clause>
 pub data Version { limits: Limits, outcome: Int }
 
 pub type Deed =
@@ -129,8 +130,10 @@ pub fn World.settled_pairs(self) -> List<(Text, Text)> {
   pairs
 }
 
-// Only a rule with no condition matches an input that has no fields.
-fn World.has_condition(self, name: Str) -> Bool { @outcome(name, Map()) is none }
+// Only a rule with no condition matches every input.
+fn World.has_condition(self, name: Str) -> Bool {
+  all_inputs().any(input => @outcome(name, input) is none)
+}
 
 // The rules, in the order that NOTES.md gives. The world mustn't have a loop.
 pub fn World.list(self) -> List<Text> {
@@ -237,12 +240,12 @@ fn differ(all: [(Text, Version)]) -> Bool {
   all.any(((_, a)) => all.any(((_, b)) => a.outcome != b.outcome or allowed(a) != allowed(b)))
 }
 
-// For each field, the values that pass, or none if the field isn't named.
-fn allowed(version: Version) -> List<List<Str>?> {
+// For each field, whether its clauses pass an input without it, and one with each value.
+fn allowed(version: Version) -> List<List<Bool>> {
   ["x", "y"].map(field => {
-    lists = version.limits.filter(limit => limit.0 == field)
-    if lists.is_empty() { return none }
-    some(["a", "b", "c"].filter(value => lists.all(limit => limit.1.has(value))))
+    clauses = version.limits.filter(clause => clause.field == field)
+    values: List<Text> = ["a", "b", "c", "other"]
+    [passes(clauses, Map())] + values.map(value => passes(clauses, Map.of_pairs([(field, value)])))
   })
 }
 
@@ -266,7 +269,10 @@ pub fn World.outcome(self, name: Str, input: Map<Text, Text>) -> Int? {
 }
 
 fn passes(limits: Limits, input: Map<Text, Text>) -> Bool {
-  limits.all(((field, values)) => values.any(value => input.get(field) == value))
+  limits.all(clause => {
+    is_listed = clause.values.any(value => input.get(clause.field) == value)
+    if clause.leaves_out { not is_listed } else { is_listed }
+  })
 }
 
 pub fn World.disagree_on(self, a: Str, b: Str, input: Map<Text, Text>) -> Bool {

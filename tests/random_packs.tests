@@ -2,7 +2,7 @@
 
 import random { Rng }
 import rulepacks { Assembly, Change, Condition, Event, Order, Pack, Problem, Rule, assemble }
-import ./model { Deed, Entry, Limits, Version, World, all_inputs }
+import ./model { Clause, Deed, Entry, Limits, Version, World, all_inputs }
 
 // The names look alike, so that only an exact comparison tells them apart.
 const pack_names: List<Text> = ["p", "pq", "P", "q"]
@@ -268,7 +268,14 @@ fn rule_of(name: Str, version: Version) -> Rule<Int> {
 
 fn condition_of(limits: Limits) -> Condition {
   var condition = Condition.always()
-  for (field, values) in limits { condition = condition.and_when(field, values) }
+  for Clause { field, values, leaves_out } in limits {
+    condition = if leaves_out {
+      condition.and_when_not(field, values)
+    } else {
+      condition.and_when(field, values)
+    }
+  }
+
   condition
 }
 
@@ -311,7 +318,14 @@ fn crowded_world(edit rng: Rng) -> World {
   var deeds = List<(Text, Deed)>()
   for name in rule_names {
     var version = random_version(edit rng)
-    if rng.below(4) > 0 { version.limits = [(pick(edit rng, ["x", "y"]), ["a", "b"])] }
+    if rng.below(4) > 0 {
+      // Both kinds of clause pass the value a.
+      clause = random_clause(edit rng)
+      version.limits = [
+        Clause { ..clause, values: if clause.leaves_out { ["b"] } else { ["a", "b"] } },
+      ]
+    }
+
     deeds.push((pick(edit rng, pack_names), :add([(name, version)], [], [])))
   }
 
@@ -358,11 +372,14 @@ fn random_version(edit rng: Rng) -> Version {
 }
 
 fn random_limits(edit rng: Rng) -> Limits {
-  List.filled_by(rng.below(3), _ => {
-    var values: List<Text> = ["a", "b", "c"]
-    rng.shuffle(edit values)
-    (pick(edit rng, ["x", "y"]), values.filter(_ => rng.below(3) > 0))
-  })
+  List.filled_by(rng.below(3), _ => random_clause(edit rng))
+}
+
+fn random_clause(edit rng: Rng) -> Clause {
+  var values: List<Text> = ["a", "b", "c"]
+  rng.shuffle(edit values)
+  values.retain(_ => rng.below(3) > 0)
+  Clause { field: pick(edit rng, ["x", "y"]), values, leaves_out: rng.below(3) == 0 }
 }
 
 fn pick(edit rng: Rng, choices: [Text]) -> Text { choices[rng.below(choices.size)] }
