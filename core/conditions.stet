@@ -70,6 +70,28 @@ pub fn Condition.intersection(take self, other: Condition) -> Condition {
   self
 }
 
+// The intersection with each of the others in turn. Taking values from a field visits all that it
+// allows, so those are gathered, and taken once at the end.
+internal fn Condition.intersection_with_all(take self, others: [Condition]) -> Condition {
+  claim every input: Input {
+    result.matches(input)
+      == ((old self).matches(input) and every other in others { other.matches(input) })
+  }
+
+  var exceptions = Condition.always()
+  for other in others {
+    for field, limit in other.limits {
+      if limit is :none_of(_) and @limits.get(field) is some(:one_of(_)) {
+        exceptions.restrict(field, limit)
+      } else {
+        @restrict(field, limit)
+      }
+    }
+  }
+
+  @intersection(exceptions)
+}
+
 fn Condition.restrict(edit self, field: Str, limit: Limit) {
   claim every input: Input {
     @matches(input) == ((old self).matches(input) and meets(input, field, limit))
@@ -127,8 +149,9 @@ pub fn Condition.shared_input(self, other: Condition) -> Input? {
     invariant @matches(input)
     invariant every done, limit in other.limits { _rest.has(done) or meets(input, done, limit) }
 
-    value = match (@limits.get(field), theirs) {
-      (some(:one_of(own)), :one_of(allowed)) => first_of(own.intersection(allowed))
+    own: read Limit? = @limits.get(field)
+    value = match (own, theirs) {
+      (some(:one_of(first)), :one_of(second)) => first_of(first.intersection(second))
       (some(:one_of(allowed)), :none_of(left_out)) => first_outside(allowed, left_out)
       (some(:none_of(left_out)), :one_of(allowed)) => first_outside(allowed, left_out)
       (none, :one_of(allowed)) => first_of(allowed)

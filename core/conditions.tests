@@ -88,3 +88,22 @@ test "a shared input has no value that either condition leaves out" {
   expect near.shared_input(far) is none and far.shared_input(near) is none
   expect far.shared_input(each(not_uk, when_not("size", ["flat"]))) == Input()
 }
+
+// Few enough fields and values that they often meet.
+type Digit = Int where 0 <= it <= 3
+data Clause { field: Digit, values: List<Digit>, leaves_out: Bool }
+
+test "narrowing by all at once prints the same as by each in turn" (clauses: List<Clause>) {
+  conditions = clauses.map(clause => {
+    values = clause.values.map(value => "{value}")
+    if clause.leaves_out {
+      when_not("{clause.field}", values)
+    } else {
+      when("{clause.field}", values)
+    }
+  })
+
+  var in_turn = Condition.always()
+  for condition in conditions { in_turn = in_turn.intersection(condition) }
+  expect "{Condition.always().intersection_with_all(conditions)}" == "{in_turn}"
+}

@@ -193,12 +193,12 @@ fn narrowed<Outcome: Owned>(original: Condition, amendments: [Amendment<Outcome>
       })
   }
 
-  var condition = copy original
+  var narrowings = List<Condition>()
   for amendment in amendments {
-    if amendment.action is :narrow(limit) { condition = condition.intersection(limit) }
+    if amendment.action is :narrow(limit) { narrowings.push(limit) }
   }
 
-  condition
+  original.intersection_with_all(narrowings)
 }
 
 // Narrowings are listed after the replacements, since they apply to whichever version stands.

@@ -2,7 +2,7 @@
 // without. What's declared and what's reported both grow with the sum of the parts, so work that
 // multiplies two of them, or one by itself, runs into the limits.
 
-import rulepacks { Condition, Pack, Rule, assemble, when }
+import rulepacks { Condition, Pack, Rule, assemble, when, when_not }
 import tasks
 
 // What the packs can have many of.
@@ -15,7 +15,9 @@ table Part        | many: Size {
   replacements    | 100_000
   preferences     | 100_000
   narrowings      | 100_000
+  exceptions      | 100_000
   values          | 300_000
+  left_out_values | 300_000
   fields          | 100
 }
 
@@ -33,7 +35,8 @@ fn names(part: Part, large: [Part]) -> List<Text> {
 fn rule(name: Str, outcome: Int = 0) -> Rule<Int> { Rule(name, when("path", [name]), outcome) }
 
 fn wide_condition(large: [Part]) -> Condition {
-  var condition = when("address", names(:values, large))
+  var condition =
+    when("address", names(:values, large)).and_when_not("path", names(:left_out_values, large))
   for field in names(:fields, large) { condition = condition.and_when(field, ["on"]) }
   condition
 }
@@ -52,6 +55,11 @@ fn packs_with(large: [Part]) -> List<Pack<Int>> {
   for _ in 0..count(:replacements, large) { plugin.replace(rule(anchors[0], 1)) }
   for name in names(:preferences, large) { plugin.prefer(anchors[0], name) }
   for _ in 0..count(:narrowings, large) { plugin.narrow("wide", when("method", ["get"])) }
+
+  // By turns, these take one of wide's allowed values away, and add one to those it leaves out.
+  for n in 0..count(:exceptions, large) {
+    plugin.narrow("wide", when_not(if n % 2 == 1 { "address" } else { "path" }, ["values {n}"]))
+  }
 
   var packs: List<Pack<Int>> = [base, plugin]
   for n, name in names(:rival_packs, large) {

@@ -1,6 +1,6 @@
 // Assembles large sets of packs in the shapes that cost the most, and checks each answer.
 
-import rulepacks { Assembly, Pack, Rule, assemble, when }
+import rulepacks { Assembly, Pack, Rule, assemble, when, when_not }
 import tasks
 
 const rule_count = 10_000
@@ -111,6 +111,12 @@ fn main() {
     var pack = Pack<Int>("firewall")
     pack.add(Rule("blocked", when("address", List.filled_by(500_000, n => "a{n}")), -1))
     assemble([one_list(), pack]).problems.size == rule_count
+  })
+
+  check("a long list of exceptions that spares every other rule", () => {
+    var pack = Pack<Int>("firewall")
+    pack.add(Rule("blocked", when_not("path", List.filled_by(500_000, n => "/{2 * n}")), -1))
+    assemble([one_list(), pack]).problems.size == rule_count / 2
   })
 
   check("1,000 rules that all overlap", () => {
