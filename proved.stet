@@ -9,7 +9,7 @@ import ./core/packs { Addition, Amendment }
 import ./core/rank_terms { choices, decider_in, has_say, rank_in, would_choose }
 import ./core/row_terms { amendments_to, contends, has_rivals, is_as_amended, stands }
 import ./core/terms { added_by, amended_by, are_distinct, names_in, names_of, ordered_by }
-import ./rulepacks { Assembly, Event, Input, Order, Pack, Row, Rule, assemble }
+import ./rulepacks { Assembly, Condition, Event, Input, Order, Pack, Row, Rule, assemble, when_not }
 
 // An outcome of each kind whose `==` is hard to reason about.
 pub type Awkward = rates(List<Map<Text, F64>>) | grants(Map<Text, Set<Text>>) | tree(Tree)
@@ -84,6 +84,42 @@ pub proof fn unamended_rule_is_as_added(
   if assemble(loaded, ranking) returns assembly {
     spec own = amendments_to(addition.rule.name, amended_by(loaded))
     prove own.size == 0
+    prove are_distinct(names_in(added_by(loaded)))
+    prove names_in(added_by(loaded)).has(addition.rule.name)
+    if assembly.rows.first_where(row => row.name == addition.rule.name) is some(row) {
+      prove is_as_amended(row, addition.rule, own, ranking)
+    }
+  }
+}
+
+// An exception spares nobody but those that it names: if a rule's only amendment leaves values out,
+// it still takes an input with a value that isn't listed, or with none.
+pub proof fn exception_spares_just_its_values(
+  loaded: [Pack<Int>],
+  ranking: [Text],
+  addition: Addition<Int>,
+  field: Text,
+  values: [Text],
+  input: Input,
+) {
+  spec own = amendments_to(addition.rule.name, amended_by(loaded))
+
+  require any other in added_by(loaded) { identical(other, addition) }
+  require own.size == 1
+    and own[0].action is :narrow(limit)
+    and identical(limit, when_not(field, values))
+
+  claim if assemble(loaded, ranking) returns assembly {
+    any row in assembly.rows {
+      row.name == addition.rule.name
+        and row.outcome == addition.rule.outcome
+        and row.matches(input)
+          == (addition.rule.condition.matches(input)
+            and every value in values { input.get(field) != value })
+    }
+  }
+
+  if assemble(loaded, ranking) returns assembly {
     prove are_distinct(names_in(added_by(loaded)))
     prove names_in(added_by(loaded)).has(addition.rule.name)
     if assembly.rows.first_where(row => row.name == addition.rule.name) is some(row) {

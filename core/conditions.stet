@@ -13,6 +13,9 @@ pub type Limit =
 // An input matches if it meets the limit of each field that's named here. Other fields may have any
 // value, or none.
 pub type Condition { limits: Map<Text, Limit> }
+  claim every _, limit in @limits {
+    if limit is :none_of(left_out) { not left_out.is_empty() }
+  }
 
 Condition is Equal
 
@@ -46,7 +49,7 @@ pub fn Condition.and_when_not(take self, field: Str, values: [Text]) -> Conditio
 
   claim if values.is_empty() { identical(result, old self) }
 
-  if not values.is_empty() { @restrict(field, :none_of(Set.of(values))) }
+  @restrict(field, :none_of(Set.of(values)))
   self
 }
 
@@ -79,8 +82,22 @@ internal fn Condition.intersection_with_all(take self, others: [Condition]) -> C
   }
 
   var exceptions = Condition.always()
-  for other in others {
+  for at, other in others {
+    invariant every input: Input {
+      (@matches(input) and exceptions.matches(input))
+        == ((old self).matches(input) and every done in others[..at] { done.matches(input) })
+    }
+
     for field, limit in other.limits {
+      invariant every input: Input {
+        (@matches(input) and exceptions.matches(input))
+          == ((old self).matches(input)
+            and (every done in others[..at] { done.matches(input) })
+            and every done, theirs in other.limits {
+              _rest.has(done) or meets(input, done, theirs)
+            })
+      }
+
       if limit is :none_of(_) and @limits.get(field) is some(:one_of(_)) {
         exceptions.restrict(field, limit)
       } else {
@@ -97,6 +114,7 @@ fn Condition.restrict(edit self, field: Str, limit: Limit) {
     @matches(input) == ((old self).matches(input) and meets(input, field, limit))
   }
 
+  if limit is :none_of(left_out) and left_out.is_empty() { return }
   if edit @limits.get(field) is some(own) { own.restrict(limit) } else { @limits[field] = limit }
 }
 
@@ -147,6 +165,10 @@ pub fn Condition.shared_input(self, other: Condition) -> Input? {
   var input = try @example()
   for field, theirs in other.limits {
     invariant @matches(input)
+    invariant every named, _ in input {
+      not _rest.has(named) or @limits.get(named) is some(:one_of(_))
+    }
+
     invariant every done, limit in other.limits { _rest.has(done) or meets(input, done, limit) }
 
     own: read Limit? = @limits.get(field)
@@ -158,14 +180,20 @@ pub fn Condition.shared_input(self, other: Condition) -> Input? {
       (some(:none_of(_)) | none, :none_of(_)) => continue
     }
 
+    prove if value is none and own is some(limit) { are_apart(limit, theirs) }
     input[field] = try value
   }
 
   input
 }
 
-// No input meets both limits.
 fn are_apart(a: Limit, b: Limit) -> Bool {
+  claim if result {
+    every input: Input {
+      every field: Text { not (meets(input, field, a) and meets(input, field, b)) }
+    }
+  }
+
   match (a, b) {
     (:one_of(first), :one_of(second)) => not first.has_any(second)
     (:one_of(allowed), :none_of(left_out)) => left_out.has_all(allowed)
@@ -178,12 +206,19 @@ fn are_apart(a: Limit, b: Limit) -> Bool {
 pub fn Condition.example(self) -> Input? {
   claim never panics
   claim if result is some(found) { @matches(found) }
+  claim if result is some(found) {
+    every named, _ in found { @limits.get(named) is some(:one_of(_)) }
+  }
+
   claim if result is none {
     every any_input: Input { not @matches(any_input) }
   }
 
   var input = Input()
   for field, limit in @limits {
+    invariant every named, _ in input { @limits.get(named) is some(:one_of(_)) }
+    invariant every done, own in @limits { _rest.has(done) or meets(input, done, own) }
+
     if limit is :one_of(allowed) { input[field] = try first_of(allowed) }
   }
 
@@ -195,6 +230,12 @@ fn first_of(values: Set<Text>) -> Text? {
 }
 
 fn first_outside(values: Set<Text>, left_out: Set<Text>) -> Text? {
+  claim if result is some(value) {
+    values.has(value) and not left_out.has(value)
+  } else {
+    left_out.has_all(values)
+  }
+
   for value in values {
     if not left_out.has(value) { return value }
   }
@@ -231,6 +272,31 @@ Limit is Shown {
       :none_of(values) => "not in [{values.keys().join(", ")}]"
     }
   }
+}
+
+// So the ranking never takes a catch-all for a rule that has a condition.
+pub proof fn catch_all_names_no_field(condition: Condition) {
+  claim condition.fields().is_empty() == every input: Input { condition.matches(input) }
+
+  if not condition.limits.is_empty() {
+    spec field = condition.limits.key_at(0)
+    match condition.limits.value_at(0) {
+      :one_of(_) => { prove not condition.matches(Input()) }
+      :none_of(left_out) => {
+        prove not condition.matches(input_with(field, left_out.key_at(0)))
+      }
+    }
+  }
+}
+
+// Only that proof calls this, since a proof can't build a Map by itself.
+fn input_with(field: Str, value: Text) -> Input {
+  claim never panics
+  claim result.get(field) == value
+
+  var input = Input()
+  input[field] = value
+  input
 }
 
 // So it doesn't matter which of two replacements that agree is the one that's used.

@@ -193,10 +193,9 @@ fn narrowed<Outcome: Owned>(original: Condition, amendments: [Amendment<Outcome>
       })
   }
 
-  var narrowings = List<Condition>()
-  for amendment in amendments {
-    if amendment.action is :narrow(limit) { narrowings.push(limit) }
-  }
+  narrowings = amendments.filter_map(amendment => {
+    if amendment.action is :narrow(limit) { some(copy limit) } else { none }
+  })
 
   original.intersection_with_all(narrowings)
 }
