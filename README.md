@@ -35,7 +35,7 @@ bike
 demo/main.stet is a longer program, in which plug-ins clash and the application's owner settles it.
 
 ## Writing a pack
-A rule has a name, a condition and an outcome. Its name has to be unique among all the packs. The outcome can be any type of yours that has `==`. A condition lists the allowed values of some fields, and an input matches if it has each of those fields, with an allowed value.
+A rule has a name, a condition and an outcome. Its name has to be unique among all the packs. The outcome can be any type of yours that has `==`. A condition lists the allowed values of some fields, and an input matches if it has each of those fields, with an allowed value. It can also [leave values out](#making-an-exception).
 
 | Call | What it declares |
 |-|-|
@@ -59,6 +59,42 @@ choices.prefer("abroad", "site")
 assembly = assemble([base, green, site, choices]).settled()  // abroad: always -> ship
 ```
 A plug-in that gives you two packs can do the same, so take just one from each that you don't trust.
+
+## Making an exception
+`when_not(field, values)` is the condition that a field has none of these values, and `and_when_not` adds that to a condition. An input meets it if the field has any other value, or isn't there. It can go in a new rule, a replacement or a narrowing.
+
+```stet
+import local/rulepacks { Condition, Input, Pack, Rule, assemble, when, when_not }
+
+fn main() {
+  var base = Pack<Text>("base")
+  base.add_list([
+    Rule("login", when("path", ["account"]), "challenge"),
+    Rule("default", Condition.always(), "allow"),
+  ])
+
+  var office = Pack<Text>("office")
+  office.narrow("login", when_not("ip", ["office", "vpn"]))
+
+  assembly = assemble([base, office]).settled()
+  Console.print("{assembly.rows[0]}")
+  for ip in ["office", "tor"] {
+    login = Input.of_pairs([("path", "account"), ("ip", ip)])
+    if assembly.first_match(login) is some(row) { Console.print("{ip}: {row.outcome}") }
+  }
+}
+```
+```
+login: path in [account] and ip not in [office, vpn] -> challenge
+office: allow
+tor: challenge
+```
+If a field is named more than once, in one condition or by narrowings, all of it applies, in any order:
+- Two lists that are left out become one, with the values of both.
+- Values that are left out are taken from those that are allowed. The field then has to be there, with one of the rest, so nothing matches if none remains.
+- Leaving out no values changes nothing.
+
+A field prints once, where it was first named, with its values in the order first given. To read a condition, call `fields()`, which maps each field to a `Limit`: `:one_of(values)` for those that it allows, or `:none_of(values)` for those that it leaves out.
 
 ## Ranking the packs
 To settle many clashes at once, name the packs that come first, highest first. Those that you leave out rank below them, and level with each other. No pack can declare a ranking.
@@ -134,6 +170,7 @@ The rows:
 - A replacement applies unless it has a rival, or only other packs' replacements are preferred. Where the ranking settles the rivals, just those that the deciding pack chooses apply. If none applies, the rule stays as it was added.
 - A replacement only counts as preferred if some other pack prefers it. So no pack wins a rivalry, hides one or keeps one open by preferring itself.
 - A row has the outcome of that version, and matches exactly the inputs that the version and all its narrowings allow, or none once it's switched off.
+- If a rule's only amendment is a narrowing by `when_not`, it keeps its outcome, and loses just the inputs that have one of those values in that field.
 - A row's history starts with the rule as it was added. It then has an event for each amendment and each order that names the rule, which says who did what, and whether a replacement applied. No event is made up.
 
 The reports:
@@ -154,7 +191,8 @@ The ranking:
 - `is_from_ranking()` is true of the ranking's three changes, and of no other.
 
 The other calls:
-- A condition matches exactly the inputs that its `when` and `and_when` allow, and `fields()` describes just those inputs.
+- A condition matches exactly the inputs that its `when` and `and_when` allow, less those that have a value in a field where its `when_not` or `and_when_not` leaves that value out. Leaving out no values gives back the same condition.
+- `fields()` describes just the inputs that match, and is empty exactly if every input does.
 - A pack holds just the rules, amendments and orders that it was given.
 - `first_match` returns the first row that matches, and none only if no row does. `row` returns the row with exactly that name, and none only if there isn't one. `rules()` is the rows that are on, in order.
 - `settled()` returns the assembly unchanged if it has no problems, and otherwise fails with all of them.
@@ -163,7 +201,7 @@ The other calls:
 The proofs are checked with Int outcomes. Those on `assemble` and on load order are also checked with a type that holds floats, Maps, Sets and a tree. Nothing is proved for your own type unless a claim of yours relies on it. If that type holds itself inside a Map, as a JSON value does, the proof about rivals may not go through, and then nor does any claim of yours that relies on `assemble`.
 
 ## What's only tested
-- By examples and against a plain model on random packs: where a rule goes when no order is declared; the order of a history's amendments, and the order and number of its orders; which pair the ranking passes over when several would make a loop together; the order and number of the ranking's events, and that they come last; and that no missing pack, anchor or target, rivalry or overlap is reported twice.
-- By examples: which rule a failure names if several are added twice, and how things print.
-- By the scripts in test/: the answers for 10,000 rules, with a ranking and without; that time and memory stay within a limit when any two parts of the packs are very large, such as their values, anchors or amendments; and that a program whose outcomes are floats, Maps or a recursive type, even one like JSON, still passes `stet prove`.
+- By examples and against a plain model on random packs: where a rule goes when no order is declared; the order of a history's amendments, and the order and number of its orders; which pair the ranking passes over when several would make a loop together; the order and number of the ranking's events, and that they come last; that replacements agree if their conditions come to the same values, however they were written; and that no missing pack, anchor or target, rivalry or overlap is reported twice.
+- By examples: which rule a failure names if several are added twice, and how things print, such as the order of a condition's fields and values.
+- By the scripts in test/: the answers for 10,000 rules, with a ranking and without; that time and memory stay within a limit when any two parts of the packs are very large, such as their values, exceptions, anchors or amendments; and that a program whose outcomes are floats, Maps or a recursive type, even one like JSON, still passes `stet prove`.
 - By slow/importer_claim.sh, which is run by hand: that a program whose outcomes are Maps can prove a claim of its own about `assemble`.
