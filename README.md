@@ -203,5 +203,6 @@ The proofs are checked with Int outcomes. Those on `assemble` and on load order 
 ## What's only tested
 - By examples and against a plain model on random packs: where a rule goes when no order is declared; the order of a history's amendments, and the order and number of its orders; which pair the ranking passes over when several would make a loop together; the order and number of the ranking's events, and that they come last; that replacements agree if their conditions come to the same values, however they were written; and that no missing pack, anchor or target, rivalry or overlap is reported twice.
 - By examples: which rule a failure names if several are added twice, and how things print, such as the order of a condition's fields and values.
-- By the scripts in test/: the answers for 10,000 rules, with a ranking and without; that time and memory stay within a limit when any two parts of the packs are very large, such as their values, exceptions, anchors or amendments; and that a program whose outcomes are floats, Maps or a recursive type, even one like JSON, still passes `stet prove`.
+- By the scripts in test/: the answers for 10,000 rules, with a ranking and without, and for very many exceptions; and that a program whose outcomes are floats, Maps or a recursive type, even one like JSON, still passes `stet prove`.
+- By slow/growth.stet, which is run by hand: that time and memory stay within a limit when any two parts of the packs are very large, such as their values, exceptions, anchors or amendments.
 - By slow/importer_claim.sh, which is run by hand: that a program whose outcomes are Maps can prove a claim of its own about `assemble`.

@@ -119,6 +119,14 @@ fn main() {
     assemble([one_list(), pack]).problems.size == rule_count / 2
   })
 
+  check("100,000 exceptions to a long blocklist", () => {
+    var pack = Pack<Int>("firewall")
+    addresses = List.filled_by(300_000, n => "a{n}")
+    pack.add(Rule("blocked", when("address", addresses), -1))
+    for address in addresses[..100_000] { pack.narrow("blocked", when_not("address", [address])) }
+    assemble([pack]).settled().rows[0].condition == when("address", addresses[100_000..])
+  })
+
   check("1,000 rules that all overlap", () => {
     var pack = Pack<Int>("base")
     for n in 0..1000 { pack.add(Rule("r{n}", when("method", ["get"]), n)) }

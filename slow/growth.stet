@@ -1,6 +1,7 @@
 // Assembles packs in which two parts are very large, for each pair of parts, with a ranking and
 // without. What's declared and what's reported both grow with the sum of the parts, so work that
-// multiplies two of them, or one by itself, runs into the limits.
+// multiplies two of them, or one by itself, runs into the limits. It takes over a minute, so run it
+// by hand, with `stet run slow/growth.stet`.
 
 import rulepacks { Condition, Pack, Rule, assemble, when, when_not }
 import tasks
