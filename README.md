@@ -162,36 +162,36 @@ Each of these holds with any ranking, or with none.
 The list:
 - Loading the packs in another order gives the same rows, histories and problems, or the same failure.
 - Every before and after that a pack declared between two rules that exist holds in the list.
-- Assembly only fails for a name that's used or ranked twice, or for a loop. A name that it gives really is the ranking's first repeat, or is used twice by the packs that it says, and a loop that it shows is made of orders that the packs declared.
-- `assemble` always ends, and never panics. That doesn't cover running out of memory, or out of stack while comparing deeply nested outcomes.
+- Assembly only fails for a name that's used or ranked twice, or for a loop. What the failure says is true: the name really is repeated, by the packs that it gives, or the packs really declared each step of the loop.
+- `assemble` always ends, and never panics. That doesn't cover running out of memory, or out of stack while comparing deeply nested outcomes. Nothing is proved about how long it takes.
 
 The rows:
 - Each rule that a pack holds has exactly one row.
-- A replacement applies unless it has a rival, or only other packs' replacements are preferred. Where the ranking settles the rivals, just those that the deciding pack chooses apply. If none applies, the rule stays as it was added.
-- A replacement only counts as preferred if some other pack prefers it. So no pack wins a rivalry, hides one or keeps one open by preferring itself.
-- A row has the outcome of that version, and matches exactly the inputs that the version and all its narrowings allow, or none once it's switched off.
+- If some of a rule's replacements are preferred, only those are in the running, and otherwise all are. They apply if they agree, and are rivals if they don't. Where the ranking settles the rivals, just those that the deciding pack chooses apply.
+- A replacement only counts as preferred if some other pack prefers it. So no pack wins a rivalry, hides one or keeps one open by preferring itself. A plug-in with two packs can still prefer one from the other.
+- A row takes its outcome and condition from the replacement that applies, or else from the rule as it was added. It matches exactly the inputs that meet that condition and every narrowing, or none once it's switched off.
 - If a rule's only amendment is a narrowing by `when_not`, it keeps its outcome, and loses just the inputs that have one of those values in that field.
 - A row's history starts with the rule as it was added. It then has an event for each amendment and each order that names the rule, which says who did what, and whether a replacement applied. No event is made up.
 
 The reports:
 - No amendment is dropped in silence: it's in its row's history, or its rule is reported as missing.
-- An anchor or a target is reported as missing exactly if one of that pack's orders or amendments names it, and no pack adds it.
-- A replacement is reported as missing exactly if that pack prefers it, the rule exists, and the pack that's named isn't loaded or doesn't replace the rule. It's reported only once.
-- If nothing is reported, and one pack prefers another for a rule, the row has the outcome of that other pack's replacement, unless its history says that a pack of higher rank decided.
-- A rule is reported for rival replacements exactly if it has them and the ranking doesn't settle them, with the packs that are still in the running.
+- A rule is reported as missing exactly if a pack orders or amends it, and no pack adds it.
+- A preference is reported exactly if its rule exists, and the pack that it prefers isn't loaded or doesn't replace that rule. It's reported only once.
+- If nothing is reported, and one pack prefers another for a rule, the row has the outcome of that other pack's replacement, unless its history says that the ranking let a pack decide that outranks the first.
+- A rule is reported for rival replacements exactly if it has them and the ranking doesn't settle them. The report names just the packs that are in the running.
 - Two unordered rows that can match one input with different outcomes are always reported, unless the higher ranked is ahead and both histories say so. Each overlap that's reported is such a pair, and both rows match its example.
 - A pack is reported as missing exactly if it's ranked and isn't loaded.
 
 The ranking:
-- One that names no pack twice never fails packs that assemble without it. One that does always fails for that.
+- Packs that assemble without a ranking also assemble with one, unless it names a pack twice. That always fails.
 - If a rule has a replacement that applies without the ranking, or has no rivalry to report, the ranking changes neither its outcome nor the inputs that it matches.
-- A history says that the ranking let a pack decide exactly if it did, by the rules above.
-- If a history says that the ranking ordered two rules, so does the other's. The two are in that order, they disagree on some input, the packs didn't order them, the first has the higher rank and a condition, and their overlap isn't reported.
-- If a reported overlap has a higher ranked rule with a condition, a chain of the packs' orders and the ranking's holds the other rule ahead of it.
+- A history says that the ranking let a pack decide exactly if that pack settled the rivalry, as [Ranking the packs](#ranking-the-packs) describes.
+- If a history says that the ranking ordered two rules, so does the other's. The two are in that order, they disagree on some input, the packs didn't order them, the first has the higher rank and a condition, and their overlap isn't reported. Any condition counts, even one that only leaves a value out, so the first may still take nearly all of the other's inputs.
+- If the higher ranked of two overlapping rules has a condition, their overlap is only reported when putting it first would make a loop with the packs' orders and the ranking's.
 - `is_from_ranking()` is true of the ranking's three changes, and of no other.
 
 The other calls:
-- A condition matches exactly the inputs that its `when` and `and_when` allow, less those that have a value in a field where its `when_not` or `and_when_not` leaves that value out. Leaving out no values gives back the same condition.
+- An input matches a condition exactly if it has an allowed value for each `when` and `and_when`, and no left-out value for any `when_not` or `and_when_not`. Leaving out no values gives back the same condition.
 - `fields()` describes just the inputs that match, and is empty exactly if every input does.
 - A pack holds just the rules, amendments and orders that it was given.
 - `first_match` returns the first row that matches, and none only if no row does. `row` returns the row with exactly that name, and none only if there isn't one. `rules()` is the rows that are on, in order.
@@ -204,5 +204,5 @@ The proofs are checked with Int outcomes. Those on `assemble` and on load order 
 - By examples and against a plain model on random packs: where a rule goes when no order is declared; the order of a history's amendments, and the order and number of its orders; which pair the ranking passes over when several would make a loop together; the order and number of the ranking's events, and that they come last; that replacements agree if their conditions come to the same values, however they were written; and that no missing pack, anchor or target, rivalry or overlap is reported twice.
 - By examples: which rule a failure names if several are added twice, and how things print, such as the order of a condition's fields and values.
 - By the scripts in test/: the answers for 10,000 rules, with a ranking and without, and for very many exceptions; and that a program whose outcomes are floats, Maps or a recursive type, even one like JSON, still passes `stet prove`.
-- By slow/growth.stet, which is run by hand: that time and memory stay within a limit when any two parts of the packs are very large, such as their values, exceptions, anchors or amendments.
+- By slow/growth.stet, which is run by hand: that time and memory stay within a limit when any two parts of the packs are very large, such as one rule's values or exceptions, or the anchors or amendments. No check has many rules that each list many values.
 - By slow/importer_claim.sh, which is run by hand: that a program whose outcomes are Maps can prove a claim of its own about `assemble`.
