@@ -39,6 +39,13 @@ pub fn history(assembly: Assembly<Text>, name: Str) -> List<Text> {
   row.history.map(event => "{event}")
 }
 
+// All that the histories say of the ranking.
+pub fn rankings(assembly: Assembly<Text>) -> List<Text> {
+  assembly.rows.flat_map(row => {
+    row.history.filter(event => event.is_from_ranking()).map(event => "{row.name}: {event}")
+  })
+}
+
 pub fn reports(assembly: Assembly<Text>) -> List<Text> {
   assembly.problems.map(problem => "{problem}")
 }

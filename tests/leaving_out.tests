@@ -1,5 +1,5 @@
 import rulepacks { Assembly, Condition, Input, Pack, Rule, assemble, when, when_not }
-import ./helpers { history, names, pack_with, reports }
+import ./helpers { history, names, pack_with, rankings, reports }
 
 fn base() -> Pack<Text> {
   var pack = Pack<Text>("base")
@@ -100,14 +100,14 @@ test "replacements that leave out the same values agree, and one that allows the
     == ["login has rival replacements from ann, cy"]
 }
 
-test "rules that only leave values out overlap, and have conditions that can be ranked first" {
+test "rules that only leave values out overlap, and neither can be ranked first" {
   packs = [
     pack_with("ann", Rule("outside", when_not("ip", ["office"]), "challenge")),
     pack_with("bob", Rule("harmless", when_not("ip", ["tor"]), "allow")),
   ]
-  expect reports(assemble(packs))
+  ranking = each(List<Text>(), ["ann"], ["bob"])
+  expect reports(assemble(packs, ranking))
     == ["outside and harmless disagree on [], and no pack orders them"]
-  expect names(assemble(packs, ranking: ["bob"]).settled()) == "harmless outside"
 }
 
 test "a rule that leaves out no values can't be ranked first, since it would bury the other" {
@@ -117,4 +117,57 @@ test "a rule that leaves out no values can't be ranked first, since it would bur
   ]
   expect reports(assemble(packs, ranking: ["bob"]))
     == ["blocked and anyone disagree on [ip=tor], and no pack orders them"]
+}
+
+fn firewall() -> Pack<Text> { pack_with("fw", Rule("block", when("ip", ["tor"]), "deny")) }
+
+fn narrowing_default(name: Str, condition: Condition) -> Pack<Text> {
+  var pack = Pack<Text>(name)
+  pack.narrow("default", condition)
+  pack
+}
+
+fn spare() -> Pack<Text> { narrowing_default("spare", when_not("path", ["admin"])) }
+
+test "an exception to a catch-all doesn't let the ranking put it first" {
+  assembly = assemble([base(), firewall(), spare()], ranking: ["base", "fw"])
+  expect names(assembly) == "login default block"
+  expect rankings(assembly)
+    == ["login: the ranking put it before block", "block: the ranking put it after login"]
+  expect reports(assembly) == ["default and block disagree on [ip=tor], and no pack orders them"]
+}
+
+test "an order settles the overlap of a catch-all that has an exception" {
+  var site = Pack<Text>("site")
+  site.order("block", "default")
+  assembly = assemble([base(), firewall(), spare(), site], ranking: ["base", "fw"]).settled()
+  expect names(assembly) == "login block default"
+  expect answer(assembly, [("ip", "tor"), ("path", "shop")]) == "deny"
+}
+
+test "a row that lists allowed values can be ranked first, whatever it also leaves out" {
+  shop = narrowing_default("shop", when(each("path", "method"), ["shop"]))
+  assembly = assemble([base(), firewall(), spare(), shop], ranking: ["base", "fw"]).settled()
+  expect rankings(assembly).has("default: the ranking put it before block")
+}
+
+test "a rule that's replaced by one that only leaves values out can't be ranked first" {
+  var lax = Pack<Text>("lax")
+  lax.replace(Rule("login", when_not("path", ["admin"]), "challenge"))
+  assembly = assemble([base(), firewall(), lax], ranking: ["base", "fw"])
+  expect rankings(assembly) == [] and assembly.problems.size == 2
+}
+
+test "a rule that's added with only values left out can be ranked second, but not first" {
+  abroad = Rule<Text>("abroad", when_not("country", ["de"]), "deny")
+  packs = [base(), pack_with("geo", abroad, before: ["default"])]
+  geo_first = assemble(packs, ranking: ["geo", "base"])
+  expect names(geo_first) == "login abroad default" and rankings(geo_first) == []
+  expect reports(geo_first)
+    == ["login and abroad disagree on [path=account], and no pack orders them"]
+
+  base_first = assemble(packs, ranking: ["base", "geo"]).settled()
+  expect names(base_first) == "login abroad default"
+  expect rankings(base_first)
+    == ["login: the ranking put it before abroad", "abroad: the ranking put it after login"]
 }

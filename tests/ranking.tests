@@ -1,5 +1,5 @@
 import rulepacks { Assembly, Condition, Input, Pack, Rule, Unsettled, assemble, when }
-import ./helpers { history, names, pack_with, plain_rule, reports, zone_rule }
+import ./helpers { history, names, pack_with, plain_rule, rankings, reports, zone_rule }
 
 fn base() -> Pack<Text> {
   var pack = Pack<Text>("base")
@@ -40,13 +40,6 @@ fn strict() -> Pack<Text> { replacing("strict", ["bad", "tor"], "deny") }
 
 fn blocked(assembly: Assembly<Text>) -> Text {
   "{assembly.row("blocked") else panic("base adds this rule")}"
-}
-
-// All that the histories say of the ranking.
-fn rankings(assembly: Assembly<Text>) -> List<Text> {
-  assembly.rows.flat_map(row => {
-    row.history.filter(event => event.is_from_ranking()).map(event => "{row.name}: {event}")
-  })
 }
 
 fn failure_of(packs: [Pack<Text>], ranking: [Text]) -> Text {
