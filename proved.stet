@@ -273,6 +273,18 @@ pub proof fn no_ranking_fails_an_assembly(loaded: [Pack<Int>], ranking: [Text]) 
   }
 }
 
+// A rule that matches the input with no fields takes nearly every input, so the ranking never puts
+// one first.
+pub proof fn no_catch_all_is_ranked_first(loaded: [Pack<Int>], ranking: [Text], input: Input) {
+  require input.is_empty()
+
+  claim if assemble(loaded, ranking) returns assembly {
+    every row in assembly.rows {
+      if any event in row.history { event.change is :ranked_before(_) } { not row.matches(input) }
+    }
+  }
+}
+
 // If a replacement applies without the ranking, or no rivalry is reported, the ranking changes
 // neither the rule's outcome nor the inputs that it matches.
 pub proof fn ranking_changes_only_rivalries(

@@ -35,9 +35,9 @@ pub spec fn outranks<Outcome: Owned>(a: Row<Outcome>, b: Row<Outcome>, ranking: 
     and rank_in(ranking, a.history[0].pack) < rank_in(ranking, b.history[0].pack)
 }
 
-// The first row is the higher ranked, and has a condition.
+// The first row is the higher ranked, and lists the allowed values of some field.
 pub spec fn may_lead<Outcome: Owned>(a: Row<Outcome>, b: Row<Outcome>, ranking: [Text]) -> Bool {
-  outranks(a, b, ranking) and not a.condition.fields().is_empty()
+  outranks(a, b, ranking) and any _, limit in a.condition.fields() { limit is :one_of(_) }
 }
 
 // Both histories say that the ranking put the first row before the second.
@@ -171,8 +171,8 @@ pub spec fn are_left_over<Outcome: Owned + Equal>(
   }
 }
 
-// The orders are just those that put the higher of two overlapping rules first, if it has a
-// condition.
+// The orders are just those that put the higher of two overlapping rules first, if it lists
+// allowed values.
 pub spec fn are_wanted<Outcome: Owned>(
   orders: [Order],
   found: [Problem],

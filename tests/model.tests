@@ -108,7 +108,7 @@ pub fn World.wanted_pairs(self) -> List<(Text, Text)> {
   chains = @chains()
   var pairs = List<(Text, Text)>()
   for rank in 0..@ranking.size {
-    for higher in names.filter(name => @rank(name) == rank and @has_condition(name)) {
+    for higher in names.filter(name => @rank(name) == rank and @needs_a_field(name)) {
       for lower in names.filter(name => @rank(name) > rank) {
         if chains.has((higher, lower)) or chains.has((lower, higher)) { continue }
         if all_inputs().any(input => @disagree_on(higher, lower, input)) {
@@ -130,10 +130,8 @@ pub fn World.settled_pairs(self) -> List<(Text, Text)> {
   pairs
 }
 
-// Only a rule with no condition matches every input.
-fn World.has_condition(self, name: Str) -> Bool {
-  all_inputs().any(input => @outcome(name, input) is none)
-}
+// A rule that has no condition, or only leaves values out, matches the input with no fields.
+fn World.needs_a_field(self, name: Str) -> Bool { @outcome(name, Map()) is none }
 
 // The rules, in the order that NOTES.md gives. The world mustn't have a loop.
 pub fn World.list(self) -> List<Text> {
