@@ -17,10 +17,11 @@ None.
 11. I'm told of every preference that names no real replacement, and never wrongly.
 12. A ranking that names no pack twice never fails an assembly, breaks an order that a pack declared, or changes a replacement that applies without it.
 13. Leaving values out takes away just the inputs that have one of those values in that field.
+14. The ranking never puts first a rule that matches the input with no fields.
 
 ## Other rules
 - Names, fields and values are compared byte for byte, so "EU" isn't "eu".
-- Leaving out no values doesn't count as naming the field, so it gives the field no place in the printed order, and the rule no condition.
+- Leaving out no values doesn't count as naming the field, so it gives the field no place in the printed order.
 - A name that's used twice, for two rules or for two packs, fails the assembly.
 - A rule whose anchor is missing still goes in. The anchor is reported, and so is each overlap that this leaves unordered.
 - Where no order is declared, a rule goes beside its first `before` anchor that exists, or else its first such `after` anchor. Rules with the same anchor, or with none, go by their packs' names and then as they were added. A rule that has to wait for another moves later. Rules that are anchored to each other go last, with those that are anchored to them.
@@ -37,6 +38,5 @@ None.
 - An overlap is reported even if an earlier rule takes every input that the two share.
 - Ranked packs that aren't loaded are the first problems, in the ranking's order. A pack that declares nothing still counts as loaded.
 - The ranking settles the rivals of a rule that's switched off, too. If the pack that decides leaves replacements that differ, the next pack in the ranking isn't asked.
-- To the ranking, a rule has no condition if its row has none. So a catch-all that's narrowed can be put first, even if it only leaves values out, and a rule that's replaced by a catch-all can't.
 - The ranking's orders move rules as `order` does: the lower rule waits for the higher, and neither gets a new anchor.
 - A pair that the ranking settles shows in both histories even if its rules were already in that order, or the ranking's earlier orders already led from the higher to the lower.

@@ -113,7 +113,7 @@ A ranking only settles rivalries and overlaps that would otherwise be reported. 
 - The others are set aside. If no such pack is ranked, or those that would stand still differ, the rivals are reported as usual.
 
 **Overlaps** come next, among the rows as amended. A rule has the rank of the pack that added it, whoever replaced it. If two rules of different rank overlap, and the packs didn't order them, the higher goes first, as if by `order`. The overlap is still reported in two cases:
-- The higher rule has no condition, and so would bury the other.
+- The higher rule has no condition, or only leaves values out, and so would bury the other. This goes by its row as amended: a catch-all that's narrowed to some allowed values can be put first, and a rule that's replaced by a catch-all can't.
 - The order would make a loop with the packs' orders and the ranking's so far. The ranking takes the pairs by the higher rule's rank, then by that rule's name, and then by the other's name.
 
 An overlap between rules of the same rank is reported too, even if the ranking's other orders join them.
@@ -186,8 +186,9 @@ The ranking:
 - Packs that assemble without a ranking also assemble with one, unless it names a pack twice. That always fails.
 - If a rule has a replacement that applies without the ranking, or has no rivalry to report, the ranking changes neither its outcome nor the inputs that it matches.
 - A history says that the ranking let a pack decide exactly if that pack settled the rivalry, as [Ranking the packs](#ranking-the-packs) describes.
-- If a history says that the ranking ordered two rules, so does the other's. The two are in that order, they disagree on some input, the packs didn't order them, the first has the higher rank and a condition, and their overlap isn't reported. Any condition counts, even one that only leaves a value out, so the first may still take nearly all of the other's inputs.
-- If the higher ranked of two overlapping rules has a condition, their overlap is only reported when putting it first would make a loop with the packs' orders and the ranking's.
+- If a history says that the ranking ordered two rules, so does the other's. The two are in that order, they disagree on some input, the packs didn't order them, the first has the higher rank and lists allowed values for some field, and their overlap isn't reported. The first may still take all of the other's inputs.
+- The ranking never puts first a rule that matches the input with no fields.
+- If the higher ranked of two overlapping rules lists allowed values for some field, their overlap is only reported when putting it first would make a loop with the packs' orders and the ranking's.
 - `is_from_ranking()` is true of the ranking's three changes, and of no other.
 
 The other calls:

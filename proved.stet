@@ -6,6 +6,7 @@ import ./core/history_terms { is_history_of, tells_of_amendment }
 import ./core/loops { kept_orders_have_no_loop }
 import ./core/merging { in_name_order, merge }
 import ./core/packs { Addition, Amendment }
+import ./core/pair_terms { say_ranked_before }
 import ./core/rank_terms { choices, decider_in, has_say, rank_in, would_choose }
 import ./core/row_terms { amendments_to, contends, has_rivals, is_as_amended, stands }
 import ./core/terms { added_by, amended_by, are_distinct, names_in, names_of, ordered_by }
@@ -281,6 +282,20 @@ pub proof fn no_catch_all_is_ranked_first(loaded: [Pack<Int>], ranking: [Text], 
   claim if assemble(loaded, ranking) returns assembly {
     every row in assembly.rows {
       if any event in row.history { event.change is :ranked_before(_) } { not row.matches(input) }
+    }
+  }
+
+  if assemble(loaded, ranking) returns assembly {
+    prove every row in assembly.rows {
+      every event in row.history {
+        if event.change is :ranked_before(_) { not row.matches(input) }
+      }
+    } by {
+      if event.change is :ranked_before(other) {
+        prove say_ranked_before(row.history, other)
+        prove names_of(assembly.rows).has(other)
+        prove any _, limit in row.condition.fields() { limit is :one_of(_) }
+      }
     }
   }
 }

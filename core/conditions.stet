@@ -258,6 +258,13 @@ pub fn Condition.fields(self) -> read Map<Text, Limit> {
   @limits
 }
 
+// Whether an input has to have some field to match. If not, the condition only leaves values out.
+internal fn Condition.needs_a_field(self) -> Bool {
+  claim result == any _, limit in @fields() { limit is :one_of(_) }
+
+  @limits.any((_, limit) => limit is :one_of(_))
+}
+
 Condition is Shown {
   fn text(self) -> Text {
     if @limits.is_empty() { return "always" }
@@ -274,7 +281,7 @@ Limit is Shown {
   }
 }
 
-// So the ranking never takes a catch-all for a rule that has a condition.
+// So a reader of `fields` can tell a condition that every input matches.
 pub proof fn catch_all_names_no_field(condition: Condition) {
   claim condition.fields().is_empty() == every input: Input { condition.matches(input) }
 

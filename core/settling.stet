@@ -147,11 +147,13 @@ fn wanted_orders<Outcome: Owned>(
 
   position_of = ordering.positions(rows.map(row => row.name))
   ranks = rows.map(row => ranking.rank(adder_of(row)))
+
+  // A rule that has no condition, or only leaves values out, would bury the other.
+  can_lead = rows.map(row => row.condition.needs_a_field())
   var wanted = List<Order>()
   prove every i in 0..rows.size {
     every j in 0..rows.size {
-      may_lead(rows[i], rows[j], ranking.packs)
-        == (ranks[i] < ranks[j] and not rows[i].condition.fields().is_empty())
+      may_lead(rows[i], rows[j], ranking.packs) == (ranks[i] < ranks[j] and can_lead[i])
     }
   }
 
@@ -174,9 +176,7 @@ fn wanted_orders<Outcome: Owned>(
 
     (a, b) = overlaps.positions_in(problem, position_of) else continue
     (higher, lower) = if ranks[a] < ranks[b] { (a, b) } else { (b, a) }
-
-    // A rule with no condition would bury the other.
-    if ranks[higher] < ranks[lower] and not rows[higher].condition.fields().is_empty() {
+    if ranks[higher] < ranks[lower] and can_lead[higher] {
       wanted.push(Order {
         pack: adder_of(rows[higher]),
         first: rows[higher].name,

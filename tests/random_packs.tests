@@ -30,7 +30,7 @@ test "the random packs reach every kind of result" {
 test "the random rankings reach every kind of result" {
   set_time_limit(120s)
   var seen = Map<Text, Int>()
-  for seed in 0..400 {
+  for seed in 0..600 {
     for kind in check_ranked(u32(seed)) { seen.increment(kind) }
   }
 
@@ -324,6 +324,11 @@ fn crowded_world(edit rng: Rng) -> World {
       version.limits = [
         Clause { ..clause, values: if clause.leaves_out { ["b"] } else { ["a", "b"] } },
       ]
+
+      // Only a rule that lists allowed values can be ranked first, and so meet a loop.
+      if rng.below(2) == 0 {
+        version.limits.push(Clause { ..random_clause(edit rng), values: ["a"], leaves_out: false })
+      }
     }
 
     deeds.push((pick(edit rng, pack_names), :add([(name, version)], [], [])))
