@@ -78,7 +78,8 @@ test "a replacement can leave values out, and is still narrowed" {
 }
 
 test "a rule matches nothing once all its values are left out" {
-  assembly = assemble([base(), narrowing("open", when_not("path", ["account"]))]).settled()
+  assembly = assemble([base(), narrowing("open", when_not("path", ["account"]))])
+  expect reports(assembly) == ["login is narrowed to nothing by open"]
   expect "{assembly.rows[0]}" == "login: path in [] -> challenge"
   expect answer(assembly, [("path", each("account", "shop"))]) == "allow"
 }
