@@ -5,6 +5,7 @@ import ./core/conditions { equal_conditions_match_alike }
 import ./core/history_terms { is_history_of, tells_of_amendment }
 import ./core/loops { kept_orders_have_no_loop }
 import ./core/merging { in_name_order, merge }
+import ./core/narrowing_terms { is_satisfiable, says_emptied }
 import ./core/packs { Addition, Amendment }
 import ./core/pair_terms { say_ranked_before }
 import ./core/rank_terms { choices, decider_in, has_say, rank_in, would_choose }
@@ -246,6 +247,40 @@ pub proof fn no_preference_fails_in_silence(
   }
 }
 
+// A rule is reported exactly if it's on, would match some input without its narrowings, and matches
+// none with them.
+pub proof fn no_rule_is_narrowed_away_in_silence(
+  loaded: [Pack<Int>],
+  ranking: [Text],
+  addition: Addition<Int>,
+) {
+  spec own = amendments_to(addition.rule.name, amended_by(loaded))
+
+  require any other in added_by(loaded) { identical(other, addition) }
+
+  claim if assemble(loaded, ranking) returns assembly {
+    (any problem in assembly.problems { says_emptied(problem, addition.rule.name) })
+      == ((every amendment in own { amendment.action is not :disable })
+        and would_match(addition.rule, own, ranking)
+        and every row in assembly.rows {
+          every input: Input { row.name != addition.rule.name or not row.matches(input) }
+        })
+  }
+}
+
+// The report of such a rule names just the packs that narrow it.
+pub proof fn only_narrowing_packs_are_blamed(loaded: [Pack<Int>], ranking: [Text], pack: Text) {
+  claim if assemble(loaded, ranking) returns assembly {
+    every problem in assembly.problems {
+      if problem is :narrowed_to_nothing(rule, packs) {
+        packs.has(pack) == any amendment in amendments_to(rule, amended_by(loaded)) {
+          amendment.pack == pack and amendment.action is :narrow(_)
+        }
+      }
+    }
+  }
+}
+
 // No pack stays in a rivalry once only others have backers.
 pub proof fn no_loser_keeps_a_rivalry_open(
   loaded: [Pack<Int>],
@@ -341,6 +376,19 @@ pub proof fn ranking_changes_only_rivalries(
       prove is_as_amended(before, addition.rule, own, [])
       undisputed_rows_are_alike(before, after, addition.rule, own, ranking, input)
     }
+  }
+}
+
+// Some input matches the replacement that stands, or the rule as it was added if none does.
+spec fn would_match(added: Rule<Int>, own: [Amendment<Int>], ranking: [Text]) -> Bool {
+  if every amendment in own { not stands(amendment, own, ranking) } {
+    return is_satisfiable(added.condition)
+  }
+
+  any amendment in own {
+    stands(amendment, own, ranking)
+      and amendment.action is :replace(condition, _)
+      and is_satisfiable(condition)
   }
 }
 

@@ -7,6 +7,7 @@ import ./core/conditions
 import ./core/failures
 import ./core/history_terms { have_true_histories }
 import ./core/merging
+import ./core/narrowing_terms { repeats_no_emptied_rule, reports_emptied_rows }
 import ./core/packs
 import ./core/pair_terms { hides_no_overlap, ranks_fairly, settles_all_it_can }
 import ./core/problems
@@ -159,6 +160,11 @@ pub fn assemble<Outcome: Owned + Copy + Equal>(
     }
   }
 
+  // A rule is reported, once, exactly if it's on and its narrowings leave it matching nothing.
+  claim if succeeds {
+    reports_emptied_rows(result.problems, result.rows) and repeats_no_emptied_rule(result.problems)
+  }
+
   // A row's history says just what the packs did to its rule, and who decided its rivalry.
   claim if succeeds {
     have_true_histories(
@@ -244,6 +250,10 @@ fn assembly_of<Outcome: Owned + Copy + Equal>(
     every problem in result.problems {
       is_real_rivalry(problem, names_in(declared.additions), declared.amendments, ranking.packs)
     }
+  }
+
+  claim if succeeds {
+    reports_emptied_rows(result.problems, result.rows) and repeats_no_emptied_rule(result.problems)
   }
 
   claim if succeeds {

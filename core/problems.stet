@@ -21,6 +21,8 @@ pub type Problem =
   | missing_replacement(pack: Text, rule: Text, preferred: Text)
   // These packs replace the rule in different ways, so it stays as it was added.
   | rival_replacements(rule: Text, packs: List<Text>)
+  // The rule is on, and would match some input but for the narrowings of these packs.
+  | narrowed_to_nothing(rule: Text, packs: List<Text>)
   // Both rules match the example, with different outcomes. `first` is ahead in the list, though no
   // pack declared that.
   | unordered_overlap(first: Text, second: Text, example: Input)
@@ -35,6 +37,7 @@ Problem is Shown {
       :missing_replacement(pack, rule, preferred) =>
         "{pack} prefers {preferred} for {rule}, but {preferred} doesn't replace it"
       :rival_replacements(rule, packs) => "{rule} has rival replacements from {packs.join(", ")}"
+      :narrowed_to_nothing(rule, packs) => "{rule} is narrowed to nothing by {packs.join(", ")}"
       :unordered_overlap(first, second, example) => {
         fields = example.map((field, value) => "{field}={value}").join(", ")
         "{first} and {second} disagree on [{fields}], and no pack orders them"

@@ -242,7 +242,8 @@ pub spec fn is_really_missing<Outcome: Owned>(
           and amendment.action is :prefer(chosen)
           and chosen == preferred
       }
-    :missing_pack(_) | :rival_replacements(_, _) | :unordered_overlap(_, _, _) => true
+    :missing_pack(_) | :rival_replacements(_, _) | :narrowed_to_nothing(_, _) => true
+    :unordered_overlap(_, _, _) => true
   }
 }
 

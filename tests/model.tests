@@ -266,6 +266,18 @@ pub fn World.outcome(self, name: Str, input: Map<Text, Text>) -> Int? {
   if passes(version.limits, input) { version.outcome } else { none }
 }
 
+// The packs that narrow a rule, if it would match some input without them and matches none.
+pub fn World.emptied_by(self, name: Str) -> List<Text>? {
+  unnarrowed = World { ..self, deeds: @deeds.filter(((_, deed)) => deed is not :narrow(_, _)) }
+  if @can_match(name) or not unnarrowed.can_match(name) { return none }
+  narrowings = @deeds.filter(((_, deed)) => deed is :narrow(target, _) and target == name)
+  Set.of(narrowings.map(((pack, _)) => pack)).keys().sorted()
+}
+
+fn World.can_match(self, name: Str) -> Bool {
+  all_inputs().any(input => @outcome(name, input) is not none)
+}
+
 fn passes(limits: Limits, input: Map<Text, Text>) -> Bool {
   limits.all(clause => {
     is_listed = clause.values.any(value => input.get(clause.field) == value)

@@ -33,7 +33,7 @@ test "a replacement and a narrowing that each work alone are reported together" 
   expect assemble([base(), each(rename(), posts())]).problems.is_empty()
 
   assembly = assemble([base(), rename(), posts()])
-  expect reports(assembly) == ["login is narrowed to nothing by posts"]
+  expect assembly.problems == [:narrowed_to_nothing("login", ["posts"])]
   expect "{assembly.rows[0]}" == "login: path in [] and method in [post] -> challenge"
   expect history(assembly, "login") == [
     "base added it: path in [account] -> challenge",

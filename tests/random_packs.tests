@@ -21,7 +21,7 @@ test "the random packs reach every kind of result" {
 
   kinds = [
     "loop", "list", "anchor", "target", "replacement", "rivals", "overlap", "agreement",
-    "preference",
+    "preference", "emptied",
   ]
 
   for kind in kinds { expect (seen.get(kind) else 0) >= 20 }
@@ -120,6 +120,7 @@ fn kind_of(problem: Problem) -> Text {
     :missing_target(_, _) => "target"
     :missing_replacement(_, _, _) => "replacement"
     :rival_replacements(_, _) => "rivals"
+    :narrowed_to_nothing(_, _) => "emptied"
     :unordered_overlap(_, _, _) => "overlap"
   }
 }
@@ -207,6 +208,10 @@ fn check_problems(world: World, assembly: Assembly<Int>) {
   for name in added.keys().filter(name => world.has_rivals(name)) {
     packs = Set.of(world.replacements(name).map(((pack, _)) => pack)).keys().sorted()
     expected.push(:rival_replacements(name, packs))
+  }
+
+  for name in added.keys() {
+    if world.emptied_by(name) is some(packs) { expected.push(:narrowed_to_nothing(name, packs)) }
   }
 
   expect expected.all(problem => assembly.problems.has(problem))
@@ -308,6 +313,11 @@ fn random_world(edit rng: Rng) -> World {
 
   for name in rule_names {
     if rng.below(3) == 0 { deeds.append(random_contest(edit rng, name)) }
+
+    // It often takes several narrowings to leave a rule matching nothing.
+    while rng.below(4) == 0 {
+      deeds.push((pick(edit rng, pack_names), :narrow(name, random_limits(edit rng))))
+    }
   }
 
   World { deeds }

@@ -1,0 +1,66 @@
+// The terms for claims about rules that their narrowings leave matching nothing. They go by a row
+// and its history, and proved.stet ties them to what the packs declared. Like those in terms.stet,
+// they're never compiled.
+
+import ./conditions { Condition, Input }
+import ./problems { Problem }
+import ./rows { Event, Row }
+
+pub spec fn is_satisfiable(condition: Condition) -> Bool {
+  any input: Input { condition.matches(input) }
+}
+
+// Some input matches the replacement that applies, or else the rule as it was added.
+pub spec fn matches_unnarrowed<Outcome: Owned>(history: [Event<Outcome>]) -> Bool {
+  if any event in history { event.change is :replaced(_, _) } {
+    any event in history {
+      event.change is :replaced(condition, _) and is_satisfiable(condition)
+    }
+  } else {
+    any event in history {
+      event.change is :added(condition, _) and is_satisfiable(condition)
+    }
+  }
+}
+
+pub spec fn is_emptied<Outcome: Owned>(row: Row<Outcome>) -> Bool {
+  row.is_enabled and not is_satisfiable(row.condition) and matches_unnarrowed(row.history)
+}
+
+// These are the packs that narrowed the rule, each once, in the order of their names.
+pub spec fn are_narrowing_packs<Outcome: Owned>(packs: [Text], history: [Event<Outcome>]) -> Bool {
+  packs.strictly_sorted((a, b) => a < b) and every pack: Text {
+    packs.has(pack) == any event in history { event.pack == pack and event.change is :narrowed(_) }
+  }
+}
+
+pub spec fn says_emptied(problem: Problem, name: Str) -> Bool {
+  problem is :narrowed_to_nothing(rule, _) and rule == name
+}
+
+// Each row that's narrowed to nothing is reported, with its packs, and no other rule is.
+pub spec fn reports_emptied_rows<Outcome: Owned>(
+  problems: [Problem],
+  rows: [Row<Outcome>],
+) -> Bool {
+  (every row in rows {
+    if is_emptied(row) {
+      any problem in problems { says_emptied(problem, row.name) }
+    }
+  })
+    and every problem in problems {
+      if problem is :narrowed_to_nothing(rule, packs) {
+        any row in rows {
+          row.name == rule and is_emptied(row) and are_narrowing_packs(packs, row.history)
+        }
+      }
+    }
+}
+
+pub spec fn repeats_no_emptied_rule(problems: [Problem]) -> Bool {
+  every i, problem in problems {
+    if problem is :narrowed_to_nothing(rule, _) {
+      every j in 0..i { not says_emptied(problems[j], rule) }
+    }
+  }
+}
