@@ -18,6 +18,7 @@ None.
 12. A ranking that names no pack twice never fails an assembly, breaks an order that a pack declared, or changes a replacement that applies without it.
 13. Leaving values out takes away just the inputs that have one of those values in that field.
 14. The ranking never puts first a rule that matches the input with no fields.
+15. I'm told of every rule that's on and that narrowings leave matching nothing, where it would match something without them, and never wrongly.
 
 ## Other rules
 - Names, fields and values are compared byte for byte, so "EU" isn't "eu".
@@ -37,6 +38,7 @@ None.
 - An overlap's example has no value for a field of which the two rules only leave values out, so it may have no fields at all.
 - An overlap is reported even if an earlier rule takes every input that the two share.
 - Ranked packs that aren't loaded are the first problems, in the ranking's order. A pack that declares nothing still counts as loaded.
+- Rules that are narrowed to nothing are reported in the order of their rows, after the rivalries and before the overlaps.
 - The ranking settles the rivals of a rule that's switched off, too. If the pack that decides leaves replacements that differ, the next pack in the ranking isn't asked.
 - The ranking's orders move rules as `order` does: the lower rule waits for the higher, and neither gets a new anchor.
 - A pair that the ranking settles shows in both histories even if its rules were already in that order, or the ranking's earlier orders already led from the higher to the lower.

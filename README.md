@@ -146,6 +146,7 @@ An overlap between rules of the same rank is reported too, even if the ranking's
 | `:missing_target(pack, rule)` | It ignores that amendment. | Load the pack that adds the rule. |
 | `:missing_replacement(pack, rule, preferred)` | It ignores that preference, since `preferred` isn't loaded or doesn't replace the rule. So preferring the pack that added a rule doesn't keep it as it was. | Correct or remove the preference, or load the pack that it names. |
 | `:rival_replacements(rule, packs)` | It applies none of them. | `prefer` one, from any pack but its own. That isn't enough if another is preferred too, or if that pack replaces the rule in two ways. Or rank the packs. |
+| `:narrowed_to_nothing(rule, packs)` | The rule is on, and matches nothing. Without its narrowings, the replacement that applies would match something, or else the rule as it was added. `packs` has every pack that narrows it, in the order of their names. | Change a narrowing or the replacement. To take the rule away, `disable` it. It's reported even if one pack did it all, and no ranking settles it. |
 | `:unordered_overlap(first, second, example)` | `first` is ahead. Both match the example input, with different outcomes. | `order` them, narrow one, or rank their packs. |
 
 Two rules count as ordered if a chain of declared orders leads from one to the other. Sharing an anchor doesn't order them.
@@ -179,6 +180,7 @@ The reports:
 - A preference is reported exactly if its rule exists, and the pack that it prefers isn't loaded or doesn't replace that rule. It's reported only once.
 - If nothing is reported, and one pack prefers another for a rule, the row has the outcome of that other pack's replacement, unless its history says that the ranking let a pack decide that outranks the first.
 - A rule is reported for rival replacements exactly if it has them and the ranking doesn't settle them. The report names just the packs that are in the running.
+- A rule is reported as narrowed to nothing exactly if it's on, would match some input without its narrowings, and matches none with them. It's reported only once, with just the packs that narrow it, each once and in the order of their names.
 - Two unordered rows that can match one input with different outcomes are always reported, unless the higher ranked is ahead and both histories say so. Each overlap that's reported is such a pair, and both rows match its example.
 - A pack is reported as missing exactly if it's ranked and isn't loaded.
 

@@ -5,7 +5,7 @@ import ./core/conditions { equal_conditions_match_alike }
 import ./core/history_terms { is_history_of, tells_of_amendment }
 import ./core/loops { kept_orders_have_no_loop }
 import ./core/merging { in_name_order, merge }
-import ./core/narrowing_terms { is_satisfiable, says_emptied }
+import ./core/narrowing_terms { is_emptied, is_satisfiable, matches_unnarrowed, says_emptied }
 import ./core/packs { Addition, Amendment }
 import ./core/pair_terms { say_ranked_before }
 import ./core/rank_terms { choices, decider_in, has_say, rank_in, would_choose }
@@ -266,6 +266,21 @@ pub proof fn no_rule_is_narrowed_away_in_silence(
           every input: Input { row.name != addition.rule.name or not row.matches(input) }
         })
   }
+
+  if assemble(loaded, ranking) returns assembly {
+    prove are_distinct(names_in(added_by(loaded)))
+    prove names_in(added_by(loaded)).has(addition.rule.name)
+    prove any row in assembly.rows { row.name == addition.rule.name }
+    if assembly.rows.first_where(row => row.name == addition.rule.name) is some(row) {
+      prove is_history_of(row.history, addition, own, ordered_by(loaded), ranking)
+      history_shows_version(row.history, addition, own, ordered_by(loaded), ranking)
+      prove is_as_amended(row, addition.rule, own, ranking)
+      prove row.is_enabled == every amendment in own { amendment.action is not :disable }
+      prove every other in assembly.rows { other.name != row.name or identical(other, row) }
+      prove (any problem in assembly.problems { says_emptied(problem, row.name) })
+        == is_emptied(row)
+    }
+  }
 }
 
 // The report of such a rule names just the packs that narrow it.
@@ -389,6 +404,25 @@ spec fn would_match(added: Rule<Int>, own: [Amendment<Int>], ranking: [Text]) ->
     stands(amendment, own, ranking)
       and amendment.action is :replace(condition, _)
       and is_satisfiable(condition)
+  }
+}
+
+proof fn history_shows_version(
+  history: [Event<Int>],
+  addition: Addition<Int>,
+  own: [Amendment<Int>],
+  orders: [Order],
+  ranking: [Text],
+) {
+  require is_history_of(history, addition, own, orders, ranking)
+  claim matches_unnarrowed(history) == would_match(addition.rule, own, ranking)
+
+  prove every i, event in history {
+    if event.change is :added(_, _) { i == 0 }
+  }
+
+  prove every i, event in history {
+    if event.change is :replaced(_, _) { 1 <= i <= own.size }
   }
 }
 

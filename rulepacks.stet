@@ -270,6 +270,7 @@ fn assembly_of<Outcome: Owned + Copy + Equal>(
     + problems.missing_names(names, declared.orders, declared.amendments)
     + problems.missing_replacements(names, declared.amendments)
     + problems.rivalries(names, declared.amendments, ranking)
+    + problems.emptied_rules(listed)
     + overlaps
 
   prove reports_missing_names(found, names, declared.orders, declared.amendments)

@@ -2,12 +2,17 @@
 
 import ./conditions { Input }
 import ./deciding
+import ./narrowing_terms {
+  are_narrowing_packs, is_emptied, repeats_no_emptied_rule, reports_emptied_rows,
+}
 import ./packs { Amendment, Order }
 import ./rank_terms { reports_missing_packs }
 import ./ranks { Ranking }
 import ./row_terms { amendments_to, is_real_rivalry, reports_rivals }
+import ./rows { Event, Row }
 import ./terms {
-  are_distinct, is_really_missing, replaces, reports_missing_names, reports_missing_replacements,
+  are_distinct, is_really_missing, names_of, replaces, reports_missing_names,
+  reports_missing_replacements,
 }
 
 pub type Problem =
@@ -184,4 +189,51 @@ pub fn rivalries<Outcome: Owned + Copy + Equal>(
   }
 
   found
+}
+
+// Reports each row that's on, and that only matches nothing because of its narrowings.
+pub fn emptied_rules<Outcome: Owned>(rows: [Row<Outcome>]) -> List<Problem> {
+  claim every problem in result { problem is :narrowed_to_nothing(_, _) }
+  claim reports_emptied_rows(result, rows)
+  claim if are_distinct(names_of(rows)) { repeats_no_emptied_rule(result) }
+
+  var found = List<Problem>()
+  for at, row in rows {
+    invariant reports_emptied_rows(found, rows[..at])
+    invariant if are_distinct(names_of(rows)) { repeats_no_emptied_rule(found) }
+
+    if is_narrowed_to_nothing(row) {
+      found.push(:narrowed_to_nothing(row.name, narrowing_packs(row.history)))
+    }
+  }
+
+  found
+}
+
+fn is_narrowed_to_nothing<Outcome: Owned>(row: Row<Outcome>) -> Bool {
+  claim result == is_emptied(row)
+
+  if not row.is_enabled or row.condition.example() is not none { return false }
+  is_replaced = row.history.any(event => event.change is :replaced(_, _))
+  row.history.any(event => match event.change {
+    :added(condition, _) => not is_replaced and condition.example() is not none
+    :replaced(condition, _) => condition.example() is not none
+    else => false
+  })
+}
+
+fn narrowing_packs<Outcome: Owned>(history: [Event<Outcome>]) -> List<Text> {
+  claim are_narrowing_packs(result, history)
+
+  var packs = Set<Text>()
+  for at, event in history {
+    invariant every pack: Text {
+      packs.has(pack)
+        == any done in history[..at] { done.pack == pack and done.change is :narrowed(_) }
+    }
+
+    if event.change is :narrowed(_) { packs.add(event.pack) }
+  }
+
+  packs.into_list().sorted()
 }
