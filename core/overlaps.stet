@@ -1,5 +1,6 @@
 // Finds the pairs of rules whose order matters, and wasn't declared.
 
+import ./apart { Index }
 import ./conditions { Input }
 import ./ordering
 import ./packs { Order }
@@ -25,6 +26,7 @@ pub fn unordered_overlaps<Outcome: Owned + Equal>(
   }
 
   earlier = ordering.predecessors(rows.map(row => row.name), orders)
+  index = Index(rows)
   var found = List<Problem>()
   for first in 0..rows.size {
     // Every pair that begins at an earlier row has been dealt with.
@@ -45,6 +47,10 @@ pub fn unordered_overlaps<Outcome: Owned + Equal>(
       marks_are_chains(names_of(rows), orders, earlier, follows_first, first, row)
     }
 
+    if not follows_first[first..].has(false) { continue }
+
+    // Comparing two large rules is slow, so that's kept for those that do share an input.
+    apart = index.apart_from(rows, first)
     for second in first + 1..rows.size {
       invariant not has_unique_names or every i in 0..first {
         every j in i + 1..rows.size { is_covered(found, rows, orders, i, j) }
@@ -53,7 +59,9 @@ pub fn unordered_overlaps<Outcome: Owned + Equal>(
       invariant not has_unique_names
         or every j in first + 1..second { is_covered(found, rows, orders, first, j) }
 
-      if not follows_first[second] and disputed_input(rows[first], rows[second]) is some(input) {
+      if not follows_first[second]
+          and not apart.has(second)
+          and disputed_input(rows[first], rows[second]) is some(input) {
         found.push(:unordered_overlap(rows[first].name, rows[second].name, input))
       }
     }

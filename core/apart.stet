@@ -1,0 +1,101 @@
+// Finds all the rows whose conditions share no input with a given row's, without comparing it with
+// each. Every value that it allows is looked up once, and then deals with 64 rows at a time.
+
+import bitset { BitSet }
+import ./columns { Column, are_columns_of, columns_of }
+import ./conditions { Condition, Input }
+import ./rows { Row }
+
+// Rows are known by their positions in the list that this was made from.
+pub type Index {
+  columns: Map<Text, Column>,
+  unsatisfiable: BitSet,
+  // For each row that leaves values out, the rows that it refuses. Only their side can find that.
+  refused: List<BitSet>,
+}
+
+pub fn Index.new<Outcome: Owned>(rows: [Row<Outcome>]) -> Index {
+  claim result.describes(rows)
+
+  columns = columns_of(rows)
+  var unsatisfiable = BitSet.new(), leaving_out = BitSet.new()
+  for at, row in rows {
+    invariant every other in 0..rows.size {
+      if unsatisfiable.has(other) {
+        every input: Input { not rows[other].condition.matches(input) }
+      }
+    }
+
+    if row.condition.example() is none { unsatisfiable.add(at) }
+    if row.condition.fields().any((_, limit) => limit is :none_of(_)) { leaving_out.add(at) }
+  }
+
+  refused = refused_by(leaving_out, columns, rows)
+  Index { columns, unsatisfiable, refused }
+}
+
+// Takes the rows that the index was made from.
+pub fn Index.apart_from<Outcome: Owned>(self, rows: [Row<Outcome>], at: Size) -> BitSet {
+  claim if @describes(rows) { are_apart_from(result, rows, at) }
+
+  var apart = refusers(@columns, rows, at)
+  apart.add_all(@refused[at])
+  apart.add_all(@unsatisfiable)
+  apart
+}
+
+fn refused_by<Outcome: Owned>(
+  leaving_out: BitSet,
+  columns: Map<Text, Column>,
+  rows: [Row<Outcome>],
+) -> List<BitSet> {
+  claim result.size == rows.size
+  claim if are_columns_of(columns, rows) {
+    every at, others in result { are_apart_from(others, rows, at) }
+  }
+
+  var refused = List.filled(rows.size, BitSet.new())
+  if leaving_out.is_empty() { return refused }
+  for at in 0..rows.size {
+    var others = refusers(columns, rows, at)
+    others.retain_all(leaving_out)
+    for other in others.iter() { refused[other].add(at) }
+  }
+
+  refused
+}
+
+// The rows that refuse every value that this one allows for some field.
+fn refusers<Outcome: Owned>(columns: Map<Text, Column>, rows: [Row<Outcome>], at: Size) -> BitSet {
+  claim every other: Size {
+    if result.has(other) { other < rows.size }
+  }
+
+  claim if are_columns_of(columns, rows) { are_apart_from(result, rows, at) }
+
+  var found = BitSet.new()
+  for field, limit in rows[at].condition.fields() {
+    if limit is :one_of(allowed) and columns.get(field) is some(column) {
+      found.add_all(column.refusing_all(allowed, rows.size))
+    }
+  }
+
+  found
+}
+
+pub spec fn Index.describes<Outcome: Owned>(self, rows: [Row<Outcome>]) -> Bool {
+  are_columns_of(@columns, rows) and @refused.size == rows.size and every at in 0..rows.size {
+    are_apart_from(@refused[at], rows, at) and are_apart_from(@unsatisfiable, rows, at)
+  }
+}
+
+// No input matches the condition of the row at this position, and that of one of the others.
+pub spec fn are_apart_from<Outcome: Owned>(others: BitSet, rows: [Row<Outcome>], at: Int) -> Bool {
+  0 <= at < rows.size and every other in 0..rows.size {
+    if others.has(other) {
+      every input: Input {
+        not (rows[at].condition.matches(input) and rows[other].condition.matches(input))
+      }
+    }
+  }
+}
