@@ -1,5 +1,6 @@
 // Finds the pairs of rules whose order matters, and wasn't declared.
 
+import ./agreeing { Agreements }
 import ./apart { Index }
 import ./conditions { Input }
 import ./ordering
@@ -27,8 +28,10 @@ pub fn unordered_overlaps<Outcome: Owned + Equal>(
 
   earlier = ordering.predecessors(rows.map(row => row.name), orders)
   index = Index(rows)
-  var found = List<Problem>()
+  var found = List<Problem>(), agreements = Agreements(rows.size)
   for first in 0..rows.size {
+    invariant agreements.are_true_of(rows)
+
     // Every pair that begins at an earlier row has been dealt with.
     invariant not has_unique_names or every i in 0..first {
       every j in i + 1..rows.size { is_covered(found, rows, orders, i, j) }
@@ -47,11 +50,12 @@ pub fn unordered_overlaps<Outcome: Owned + Equal>(
       marks_are_chains(names_of(rows), orders, earlier, follows_first, first, row)
     }
 
-    if not follows_first[first..].has(false) { continue }
+    if not rows[first].is_enabled or not follows_first[first..].has(false) { continue }
 
     // Comparing two large rules is slow, so that's kept for those that do share an input.
     apart = index.apart_from(rows, first)
     for second in first + 1..rows.size {
+      invariant agreements.are_true_of(rows)
       invariant not has_unique_names or every i in 0..first {
         every j in i + 1..rows.size { is_covered(found, rows, orders, i, j) }
       }
@@ -61,7 +65,9 @@ pub fn unordered_overlaps<Outcome: Owned + Equal>(
 
       if not follows_first[second]
           and not apart.has(second)
-          and disputed_input(rows[first], rows[second]) is some(input) {
+          and rows[second].is_enabled
+          and not agreements.agree(rows, first, second)
+          and rows[first].condition.shared_input(rows[second].condition) is some(input) {
         found.push(:unordered_overlap(rows[first].name, rows[second].name, input))
       }
     }

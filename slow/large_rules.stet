@@ -1,7 +1,7 @@
 // Assembles 10,000 unordered rules with large outcomes, for each way that rules can avoid a clash
 // and each way that a condition can be large. So it runs into the limits if two rules are compared
 // in full when there's nothing to report. One more rule clashes with some of them, and each of
-// those has to be reported. It takes over a minute, so run it by hand, with
+// those has to be reported. It takes about a minute, so run it by hand, with
 // `stet run slow/large_rules.stet`.
 
 import rulepacks { Condition, Pack, Problem, Rule, assemble, when, when_not }

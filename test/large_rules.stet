@@ -5,7 +5,7 @@ import tasks
 
 const rule_count = 10_000
 
-// Each set has to take under 10 s. The costliest takes about 2 s.
+// Each set has to take under 10 s. The costliest takes under 3 s.
 const limits = tasks.Limits { cpu: :total(10s), memory: 2 << 30 }
 
 fn base_with<Outcome: Owned>(rule: fn(Int) -> Rule<Outcome>) -> Pack<Outcome> {
@@ -54,6 +54,12 @@ fn main() -> u8 {
 
   results.push(passes("tenants with nearly the same settings", () => {
     is_settled(i => Rule("t{i}", when("tenant", ["{i}"]), settings(i % 3)))
+  }))
+
+  results.push(passes("users and groups that overlap, with the same permissions", () => {
+    is_settled(
+      i => Rule("r{i}", when(if i < 5000 { "user" } else { "group" }, ["{i}"]), permissions())
+    )
   }))
 
   results.push(passes("100 addresses each", () => is_settled(i => with_own_addresses(i))))

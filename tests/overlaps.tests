@@ -80,3 +80,16 @@ test "a replacement can make an overlap" {
   bob.replace(air())
   expect assemble([pack_with("ann", van()), bob]).problems.size == 1
 }
+
+test "rules agree just if their outcomes are equal, so NaN doesn't even agree with itself" {
+  var pack = Pack<F64>("base")
+  for n, rate in [0.0, 0.0 / 0.0, -0.0, 0.0 / 0.0, 0.0] {
+    pack.add(Rule("{n}", Condition.always(), rate))
+  }
+
+  pairs = assemble([pack]).problems.filter_map(problem => {
+    if problem is :unordered_overlap(first, second, _) { some("{first}{second}") } else { none }
+  })
+
+  expect pairs == ["01", "03", "12", "13", "14", "23", "34"]
+}

@@ -1,0 +1,57 @@
+// Remembers which rows have turned out to have the same outcome. Comparing two large outcomes is
+// slow, and with this, fewer comparisons come out equal than there are rows.
+
+import ./rows { Row }
+
+// Rows are known by their positions in the list. Those in one group have the same outcome.
+pub type Agreements { group_of: List<Size> }
+
+pub fn Agreements.new(row_count: Size) -> Agreements {
+  claim result.group_of == range_list(0, row_count)
+
+  Agreements { group_of: List<Size>.filled_by(row_count, row => row) }
+}
+
+// Whether two different rows have the same outcome.
+pub fn Agreements.agree<Outcome: Owned + Equal>(
+  edit self,
+  rows: [Row<Outcome>],
+  a: Size,
+  b: Size,
+) -> Bool {
+  claim if (old self).are_true_of(rows) and a != b {
+    result == (rows[a].outcome == rows[b].outcome) and @are_true_of(rows)
+  }
+
+  kept = @group_of[a]
+  merged = @group_of[b]
+  if kept == merged { return true }
+  if rows[a].outcome != rows[b].outcome { return false }
+  prove every i in 0..rows.size {
+    every j in 0..rows.size {
+      if @are_true_of(rows) and @group_of[i] == kept and @group_of[j] == merged {
+        rows[i].outcome == rows[j].outcome and rows[j].outcome == rows[i].outcome
+      }
+    }
+  } by {
+    equality_chains(rows[i].outcome, rows[a].outcome, rows[b].outcome)
+    equality_chains(rows[i].outcome, rows[b].outcome, rows[j].outcome)
+  }
+
+  @group_of = @group_of.map(group => if group == merged { kept } else { group })
+  true
+}
+
+pub spec fn Agreements.are_true_of<Outcome: Owned + Equal>(self, rows: [Row<Outcome>]) -> Bool {
+  @group_of.size == rows.size and every i in 0..rows.size {
+    every j in 0..rows.size {
+      if i != j and @group_of[i] == @group_of[j] { rows[i].outcome == rows[j].outcome }
+    }
+  }
+}
+
+// For a type that holds a Map, the prover only finds this when it's asked by itself.
+proof fn equality_chains<T: Equal>(a: T, b: T, c: T) {
+  claim if a == b { b == a }
+  claim if a == b and b == c { a == c and c == a }
+}
