@@ -6,7 +6,7 @@ None.
 ## Rules that must always hold
 1. The order in which I load the packs never changes the list, its histories, its reports or its failure.
 2. Every before and after that a pack declared holds, or assembly fails and shows me a loop that the packs really declared.
-3. If two rules can match one input with different outcomes, and no pack ordered them, then either the higher ranked is ahead and both histories say so, or I'm told, with such an input.
+3. If two rules can match one input with different outcomes, and no pack ordered them, then either the higher ranked is ahead and both histories say so, or I'm told, with such an input. That holds however large the rules are.
 4. No rule is lost or doubled: each one that a pack added has exactly one row.
 5. A rule that's switched off never decides an input, and a narrowed rule never decides one that the narrowing left out.
 6. No amendment is dropped in silence: it's in its row's history, or it's reported.

@@ -127,8 +127,9 @@ An overlap between rules of the same rank is reported too, even if the ranking's
 | `:ranked_after(rule)` | `the ranking put it after blocked` |
 
 **What it costs.** You no longer hear of the clashes that the ranking settles, so a new plug-in can lose or win one with only the histories to show it. In time, it adds little unless overlaps are very many:
-- A list of 10,000 rules, with 200 ranked plug-ins of 25 and 2,000 overlaps, takes about 3 s, or 5 s if no pack orders the 10,000. Nearly all of that is comparing the pairs, which is done once, with a ranking or without.
-- Each pair that it settles becomes an order and two events. 2,000 ranked rules that all overlap make two million, which take about 14 s and 1.7 GB.
+- A list of 10,000 rules, with 200 ranked plug-ins of 25 and 2,000 overlaps, takes about 1 s, whether or not a pack orders the 10,000.
+- Each pair that it settles becomes an order and two events. 2,000 ranked rules that all overlap make two million, which take about 15 s and 1.7 GB.
+- That many can take longer still among three ranks. A list of 200 rules that's ranked above one of 10,000, and overlaps them all, takes about 6 s. One more rule from an unranked pack, which overlaps both, makes it 30 to 45 s.
 
 ## Reading the assembly
 | | |
@@ -153,9 +154,16 @@ Two rules count as ordered if a chain of declared orders leads from one to the o
 
 `assemble` fails with `:order_loop(steps)` if the declared orders contradict each other, and each step names its pack. It also fails with `:duplicate_pack` or `:duplicate_rule` if a name is used twice. Ahead of any of those, it fails with `:duplicate_rank` for the first name that the ranking repeats. Rows, events, problems and failures all print as readable text.
 
-It compares every pair of rules, so its time grows with the square of their number. 10,000 rules take about 0.1 s as one ordered list, and 1 to 3 s if none is ordered. Two things cost more:
-- Each overlapping pair is a problem of its own. 2,000 unordered rules that all overlap make two million, which take 650 MB.
-- At worst, time grows with the number of rules times the number of orders. 100 rules that are each added after all of 10,000 others make a million orders, and take about 7 s. To go after a list, it's enough to name its last rule.
+## How long it takes
+10,000 small rules take under half a second, ordered or not. The time grows with the square of their number, so 50,000 take about 5 s.
+
+Large rules add about a second and 400 MB for each million values that their conditions and outcomes hold, where a field counts as about two more. So 10,000 rules take 1 to 3 s if each has an outcome of 100 permissions, a list of 250 addresses, or 20 fields. It makes little difference which field keeps them apart, or if they overlap and agree.
+
+These cost more:
+- **Very many overlaps.** Each is a problem of its own, or an order of [the ranking's](#ranking-the-packs). 2,000 unordered rules that all overlap make two million problems, which take about 1 s and 650 MB.
+- **Overlaps among large rules.** Two unordered rules that overlap and disagree are compared in full. A million such pairs take 15 to 20 s if the rules allow the same 250 addresses, and about 3 s if their outcomes are sets of 100 that differ in one.
+- **Very many orders.** At worst, time grows with the number of rules times the number of orders. 100 rules that are each added after all of 10,000 others make a million orders, and take up to 20 s. To go after a list, it's enough to name its last rule.
+- **Many calls of `and_when_not` on a long allowed list.** Each call visits the whole list, so taking 3,000 values from 300,000, one at a time, takes 15 to 30 s. Pass them in one call, or as narrowings, which takes under a second.
 
 ## What's proved
 Each of these holds with any ranking, or with none.
@@ -205,7 +213,9 @@ The proofs are checked with Int outcomes. Those on `assemble` and on load order 
 
 ## What's only tested
 - By examples and against a plain model on random packs: where a rule goes when no order is declared; the order of a history's amendments, and the order and number of its orders; which pair the ranking passes over when several would make a loop together; the order and number of the ranking's events, and that they come last; that replacements agree if their conditions come to the same values, however they were written; and that no missing pack, anchor or target, rivalry or overlap is reported twice.
-- By examples: which rule a failure names if several are added twice, and how things print, such as the order of a condition's fields and values.
-- By the scripts in test/: the answers for 10,000 rules, with a ranking and without, and for very many exceptions; and that a program whose outcomes are floats, Maps or a recursive type, even one like JSON, still passes `stet prove`.
-- By slow/growth.stet, which is run by hand: that time and memory stay within a limit when any two parts of the packs are very large, such as one rule's values or exceptions, or the anchors or amendments. No check has many rules that each list many values.
+- On random conditions: that the index of values finds every pair of rules that share no input, so that they're never compared in full. It's proved to find no other pair.
+- By examples: which rule a failure names if several are added twice, the order of the kinds of problem, and how things print, such as the order of a condition's fields and values.
+- By the scripts in test/: the answers for 10,000 rules, with a ranking and without, and for very many exceptions; that 10,000 rules with large outcomes, long lists or many fields take under 10 s; and that a program whose outcomes are floats, Maps or a recursive type, even one like JSON, still passes `stet prove`.
+- By slow/growth.stet, which is run by hand: that time and memory stay within a limit when any two parts of the packs are very large, such as one rule's values or exceptions, or the anchors or amendments.
+- By slow/large_rules.stet, which is run by hand: the same for 10,000 rules with both large outcomes and large conditions, however they avoid a clash.
 - By slow/importer_claim.sh, which is run by hand: that a program whose outcomes are Maps can prove a claim of its own about `assemble`.
