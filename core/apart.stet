@@ -15,10 +15,11 @@ pub type Index {
 }
 
 pub fn Index.new<Outcome: Owned>(rows: [Row<Outcome>]) -> Index {
+  claim never panics
   claim result.describes(rows)
 
   columns = columns_of(rows)
-  var unsatisfiable = BitSet.new(), leaving_out = BitSet.new()
+  var unsatisfiable = BitSet.new()
   for at, row in rows {
     invariant every other in 0..rows.size {
       if unsatisfiable.has(other) {
@@ -27,10 +28,9 @@ pub fn Index.new<Outcome: Owned>(rows: [Row<Outcome>]) -> Index {
     }
 
     if row.condition.example() is none { unsatisfiable.add(at) }
-    if row.condition.fields().any((_, limit) => limit is :none_of(_)) { leaving_out.add(at) }
   }
 
-  refused = refused_by(leaving_out, columns, rows)
+  refused = refused_by(columns, rows)
   Index { columns, unsatisfiable, refused }
 }
 
@@ -44,22 +44,25 @@ pub fn Index.apart_from<Outcome: Owned>(self, rows: [Row<Outcome>], at: Size) ->
   apart
 }
 
-fn refused_by<Outcome: Owned>(
-  leaving_out: BitSet,
-  columns: Map<Text, Column>,
-  rows: [Row<Outcome>],
-) -> List<BitSet> {
+fn refused_by<Outcome: Owned>(columns: Map<Text, Column>, rows: [Row<Outcome>]) -> List<BitSet> {
+  claim never panics
   claim result.size == rows.size
   claim if are_columns_of(columns, rows) {
     every at, others in result { are_apart_from(others, rows, at) }
   }
 
+  var leaving_out = List<Size>()
+  for at, row in rows {
+    if row.condition.fields().any((_, limit) => limit is :none_of(_)) { leaving_out.push(at) }
+  }
+
   var refused = List.filled(rows.size, BitSet.new())
   if leaving_out.is_empty() { return refused }
   for at in 0..rows.size {
-    var others = refusers(columns, rows, at)
-    others.retain_all(leaving_out)
-    for other in others.iter() { refused[other].add(at) }
+    refusing = refusers(columns, rows, at)
+    for other in leaving_out {
+      if refusing.has(other) { refused[other].add(at) }
+    }
   }
 
   refused
@@ -67,10 +70,6 @@ fn refused_by<Outcome: Owned>(
 
 // The rows that refuse every value that this one allows for some field.
 fn refusers<Outcome: Owned>(columns: Map<Text, Column>, rows: [Row<Outcome>], at: Size) -> BitSet {
-  claim every other: Size {
-    if result.has(other) { other < rows.size }
-  }
-
   claim if are_columns_of(columns, rows) { are_apart_from(result, rows, at) }
 
   var found = BitSet.new()

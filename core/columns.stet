@@ -17,6 +17,7 @@ type Positions = few(List<Size>) | many(BitSet)
 
 // Makes a column for each field that some row names.
 pub fn columns_of<Outcome: Owned>(rows: [Row<Outcome>]) -> Map<Text, Column> {
+  claim never panics
   claim are_columns_of(result, rows)
 
   var columns = Map<Text, Column>()
@@ -50,6 +51,7 @@ fn add_row(edit columns: Map<Text, Column>, at: Size, limits: Map<Text, Limit>, 
 
 // Of this many rows, those that no input matches if the field has one of these values.
 pub fn Column.refusing_all(self, values: Set<Text>, count: Size) -> BitSet {
+  claim never panics
   claim every at: Size {
     result.has(at) == (at < count and every value in values { @refuses(at, value) })
   }

@@ -19,6 +19,8 @@ pub fn unordered_overlaps<Outcome: Owned + Equal>(
   rows: [Row<Outcome>],
   orders: [Order],
 ) -> List<Problem> {
+  claim never panics except ["deep values"]
+
   spec has_unique_names = are_distinct(names_of(rows))
   claim every problem in result { problem is :unordered_overlap(_, _, _) }
   claim if has_unique_names { misses_no_overlap(result, rows, orders) }
