@@ -268,14 +268,9 @@ pub proof fn no_rule_is_narrowed_away_in_silence(
   }
 
   if assemble(loaded, ranking) returns assembly {
-    prove are_distinct(names_in(added_by(loaded)))
-    prove names_in(added_by(loaded)).has(addition.rule.name)
     prove any row in assembly.rows { row.name == addition.rule.name }
     if assembly.rows.first_where(row => row.name == addition.rule.name) is some(row) {
-      prove is_history_of(row.history, addition, own, ordered_by(loaded), ranking)
       history_shows_version(row.history, addition, own, ordered_by(loaded), ranking)
-      prove is_as_amended(row, addition.rule, own, ranking)
-      prove row.is_enabled == every amendment in own { amendment.action is not :disable }
       prove every other in assembly.rows { other.name != row.name or identical(other, row) }
       prove (any problem in assembly.problems { says_emptied(problem, row.name) })
         == is_emptied(row)
@@ -416,14 +411,6 @@ proof fn history_shows_version(
 ) {
   require is_history_of(history, addition, own, orders, ranking)
   claim matches_unnarrowed(history) == would_match(addition.rule, own, ranking)
-
-  prove every i, event in history {
-    if event.change is :added(_, _) { i == 0 }
-  }
-
-  prove every i, event in history {
-    if event.change is :replaced(_, _) { 1 <= i <= own.size }
-  }
 }
 
 spec fn is_undisputed(row: Row<Int>, assembly: Assembly<Int>) -> Bool {

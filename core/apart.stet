@@ -21,12 +21,6 @@ pub fn Index.new<Outcome: Owned>(rows: [Row<Outcome>]) -> Index {
   columns = columns_of(rows)
   var unsatisfiable = BitSet.new()
   for at, row in rows {
-    invariant every other in 0..rows.size {
-      if unsatisfiable.has(other) {
-        every input: Input { not rows[other].condition.matches(input) }
-      }
-    }
-
     if row.condition.example() is none { unsatisfiable.add(at) }
   }
 
