@@ -91,7 +91,7 @@ tor: challenge
 ```
 If a field is named more than once, in one condition or by narrowings, all of it applies, in any order:
 - Two lists that are left out become one, with the values of both.
-- Values that are left out are taken from those that are allowed. The field then has to be there, with one of the rest, so nothing matches if none remains.
+- Values that are left out are taken from those that are allowed. The field then has to be there, with one of the rest, so nothing matches if none remains. If it's narrowings that leave none, that's reported.
 - Leaving out no values changes nothing.
 
 A field prints once, where it was first named, with its values in the order first given. To read a condition, call `fields()`, which maps each field to a `Limit`: `:one_of(values)` for those that it allows, or `:none_of(values)` for those that it leaves out.
@@ -209,7 +209,7 @@ The other calls:
 - `settled()` returns the assembly unchanged if it has no problems, and otherwise fails with all of them.
 - None of these calls panics.
 
-The proofs are checked with Int outcomes. Those on `assemble` and on load order are also checked with a type that holds floats, Maps, Sets and a tree. Nothing is proved for your own type unless a claim of yours relies on it. If that type holds itself inside a Map, as a JSON value does, the proof about rivals may not go through, and then nor does any claim of yours that relies on `assemble`.
+The proofs are checked with Int outcomes. Those on `assemble` and on load order are also checked with a type that holds floats, Maps, Sets and a tree. Nothing is proved for your own type unless a claim of yours relies on it. If that type holds itself inside a Map, as a JSON value does, the proofs about rivals and overlaps may not go through, and then nor does any claim of yours that relies on `assemble`.
 
 ## What's only tested
 - By examples and against a plain model on random packs: where a rule goes when no order is declared; the order of a history's amendments, and the order and number of its orders; which pair the ranking passes over when several would make a loop together; the order and number of the ranking's events, and that they come last; that replacements agree if their conditions come to the same values, however they were written; and that no missing pack, anchor or target, rivalry or overlap is reported twice.

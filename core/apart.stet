@@ -10,7 +10,8 @@ import ./rows { Row }
 pub type Index {
   columns: Map<Text, Column>,
   unsatisfiable: BitSet,
-  // For each row that leaves values out, the rows that it refuses. Only their side can find that.
+  // For each row that leaves values out, the rows whose allowed values it refuses. A search starts
+  // from the values that a row allows, so its own search wouldn't find them.
   refused: List<BitSet>,
 }
 
