@@ -1,5 +1,7 @@
 import rulepacks { Pack, assemble, when }
-import ./helpers { base_with, history, names, outcome_for, pack_with, plain_rule, zone_rule }
+import ./helpers {
+  base_with, disabling, history, names, narrowing, outcome_for, pack_with, plain_rule, zone_rule,
+}
 
 fn base() -> Pack<Text> {
   var pack = Pack<Text>("base")
@@ -11,21 +13,10 @@ fn base() -> Pack<Text> {
   pack
 }
 
-fn narrowing(name: Str, zones: [Text]) -> Pack<Text> {
-  var pack = Pack<Text>(name)
-  pack.narrow("near", when("zone", zones))
-  pack
-}
-
-fn disabling(name: Str, rule: Str) -> Pack<Text> {
-  var pack = Pack<Text>(name)
-  pack.disable(rule)
-  pack
-}
-
 test "every pack's narrowing applies, and none widens the rule" {
-  assembly =
-    assemble([base(), narrowing("bob", ["eu", "uk", "us"]), narrowing("ann", ["eu", "ch", "us"])])
+  bob = narrowing("bob", "near", when("zone", ["eu", "uk", "us"]))
+  ann = narrowing("ann", "near", when("zone", ["eu", "ch", "us"]))
+  assembly = assemble([base(), bob, ann])
   expect outcome_for(assembly, "eu") == "van"
   expect outcome_for(assembly, each("uk", "ch", "us")) == "air"
   expect history(assembly, "near") == [
@@ -37,7 +28,7 @@ test "every pack's narrowing applies, and none widens the rule" {
 }
 
 test "a rule that's narrowed to nothing keeps its row" {
-  assembly = assemble([base(), narrowing("ann", ["us"])])
+  assembly = assemble([base(), narrowing("ann", "near", when("zone", ["us"]))])
   expect "{assembly.rows[0]}" == "near: zone in [] -> van"
   expect outcome_for(assembly, each("eu", "us")) == "air"
 }

@@ -1,4 +1,4 @@
-import rulepacks { Assembly, Condition, Input, Pack, Rule, when }
+import rulepacks { Assembly, Condition, Input, Pack, Rule, assemble, when }
 
 // A rule for parcels that are bound for these zones.
 pub fn zone_rule(name: Str, zones: [Text], outcome: Str) -> Rule<Text> {
@@ -19,6 +19,37 @@ pub fn pack_with(
   pack
 }
 
+pub fn narrowing(name: Str, rule: Str, take condition: Condition) -> Pack<Text> {
+  var pack = Pack<Text>(name)
+  pack.narrow(rule, condition)
+  pack
+}
+
+pub fn preferring(name: Str, rule: Str, preferred: [Text]) -> Pack<Text> {
+  var pack = Pack<Text>(name)
+  for other in preferred { pack.prefer(rule, other) }
+  pack
+}
+
+// The pack first declares the packs that it prefers for this rule, if there are any.
+pub fn replacing(name: Str, take rule: Rule<Text>, prefers: [Text] = []) -> Pack<Text> {
+  var pack = preferring(name, rule.name, prefers)
+  pack.replace(rule)
+  pack
+}
+
+pub fn disabling(name: Str, rule: Str) -> Pack<Text> {
+  var pack = Pack<Text>(name)
+  pack.disable(rule)
+  pack
+}
+
+pub fn ordering(name: Str, first: Str, second: Str) -> Pack<Text> {
+  var pack = Pack<Text>(name)
+  pack.order(first, second)
+  pack
+}
+
 // The pack "base", with a list of plain rules.
 pub fn base_with(rule_names: [Text]) -> Pack<Text> {
   var pack = Pack<Text>("base")
@@ -26,7 +57,26 @@ pub fn base_with(rule_names: [Text]) -> Pack<Text> {
   pack
 }
 
+// A version of the rule "login", for these paths.
+pub fn login(paths: [Text], outcome: Str) -> Rule<Text> {
+  Rule<Text>("login", when("path", paths), outcome)
+}
+
+// The pack "base" of a site that challenges logins, and allows all else.
+pub fn login_base() -> Pack<Text> {
+  var pack = Pack<Text>("base")
+  pack.add_list([login(["account"], "challenge"), Rule("default", Condition.always(), "allow")])
+  pack
+}
+
+// Its rule has no anchor, and overlaps both of `login_base`.
+pub fn firewall() -> Pack<Text> { pack_with("fw", Rule("block", when("ip", ["tor"]), "deny")) }
+
 pub fn parcel_to(zone: Str) -> Input { Map<Text, Text>.of_pairs([("zone", zone)]) }
+
+pub fn answer(assembly: Assembly<Text>, take fields: List<(Text, Text)>) -> Text? {
+  assembly.first_match(Input.of_pairs(fields))?.outcome
+}
 
 pub fn outcome_for(assembly: Assembly<Text>, zone: Str) -> Text? {
   assembly.first_match(parcel_to(zone))?.outcome
@@ -48,4 +98,9 @@ pub fn rankings(assembly: Assembly<Text>) -> List<Text> {
 
 pub fn reports(assembly: Assembly<Text>) -> List<Text> {
   assembly.problems.map(problem => "{problem}")
+}
+
+pub fn failure_of(packs: [Pack<Text>], ranking: [Text] = []) -> Text {
+  _ = assemble(packs, ranking) catch failure { return "{failure}" }
+  "no failure"
 }

@@ -1,40 +1,17 @@
-import rulepacks { Assembly, Condition, Input, Pack, Rule, assemble, when, when_not }
-import ./helpers { history, names, pack_with, rankings, reports }
-
-fn base() -> Pack<Text> {
-  var pack = Pack<Text>("base")
-  pack.add_list([
-    Rule("login", when("path", ["account"]), "challenge"),
-    Rule("default", Condition.always(), "allow"),
-  ])
-
-  pack
+import rulepacks { Assembly, Pack, Rule, assemble, when, when_not }
+import ./helpers {
+  answer, firewall, history, login_base, names, narrowing, ordering, pack_with, rankings, replacing,
+  reports,
 }
 
-fn narrowing(name: Str, condition: Condition) -> Pack<Text> {
-  var pack = Pack<Text>(name)
-  pack.narrow("login", condition)
-  pack
-}
-
-fn denying(name: Str, condition: Condition) -> Pack<Text> {
-  var pack = Pack<Text>(name)
-  pack.replace(Rule("login", condition, "deny"))
-  pack
-}
-
-fn office() -> Pack<Text> { narrowing("office", when_not("ip", ["office"])) }
-
-fn answer(assembly: Assembly<Text>, take fields: List<(Text, Text)>) -> Text? {
-  assembly.first_match(Input.of_pairs(fields))?.outcome
-}
+fn office() -> Pack<Text> { narrowing("office", "login", when_not("ip", ["office"])) }
 
 fn login_from(assembly: Assembly<Text>, ip: Str) -> Text? {
   answer(assembly, [("path", "account"), ("ip", ip)])
 }
 
 test "a narrowing spares just the values that it leaves out" {
-  assembly = assemble([base(), office()]).settled()
+  assembly = assemble([login_base(), office()]).settled()
   expect "{assembly.rows[0]}" == "login: path in [account] and ip not in [office] -> challenge"
   expect history(assembly, "login").has("office narrowed it: ip not in [office]")
   expect login_from(assembly, each("tor", "Office")) == "challenge"
@@ -43,16 +20,16 @@ test "a narrowing spares just the values that it leaves out" {
 }
 
 test "the values that two packs leave out are joined" {
-  assembly =
-    assemble([base(), office(), narrowing("vpn", when_not("ip", ["vpn", "office"]))]).settled()
+  vpn = narrowing("vpn", "login", when_not("ip", ["vpn", "office"]))
+  assembly = assemble([login_base(), office(), vpn]).settled()
   expect "{assembly.rows[0]}" == "login: path in [account] and ip not in [office, vpn] -> challenge"
   expect login_from(assembly, each("office", "vpn")) == "allow"
   expect login_from(assembly, "tor") == "challenge"
 }
 
 test "what one pack leaves out is taken from what another allows, whichever comes first" {
-  known = narrowing(each("known", "seen"), when("ip", ["home", "office"]))
-  assembly = assemble([base(), office(), known]).settled()
+  known = narrowing(each("known", "seen"), "login", when("ip", ["home", "office"]))
+  assembly = assemble([login_base(), office(), known]).settled()
   expect "{assembly.rows[0]}" == "login: path in [account] and ip in [home] -> challenge"
   expect login_from(assembly, "home") == "challenge"
   expect login_from(assembly, each("office", "tor")) == "allow"
@@ -61,7 +38,7 @@ test "what one pack leaves out is taken from what another allows, whichever come
 
 test "a rule that's added can leave values out" {
   abroad = Rule<Text>("abroad", when_not("country", ["de", "fr"]), "deny")
-  assembly = assemble([base(), pack_with("geo", abroad, before: ["login"])]).settled()
+  assembly = assemble([login_base(), pack_with("geo", abroad, before: ["login"])]).settled()
   expect names(assembly) == "abroad login default"
   expect "{assembly.rows[0]}" == "abroad: country not in [de, fr] -> deny"
   expect answer(assembly, [("country", "us")]) == "deny" and answer(assembly, []) == "deny"
@@ -70,7 +47,8 @@ test "a rule that's added can leave values out" {
 }
 
 test "a replacement can leave values out, and is still narrowed" {
-  assembly = assemble([base(), office(), denying("strict", when_not("path", ["home"]))]).settled()
+  strict = replacing("strict", Rule("login", when_not("path", ["home"]), "deny"))
+  assembly = assemble([login_base(), office(), strict]).settled()
   expect "{assembly.rows[0]}" == "login: path not in [home] and ip not in [office] -> deny"
   expect answer(assembly, [("path", "shop")]) == "deny"
   expect answer(assembly, [("path", "home")]) == "allow"
@@ -78,15 +56,15 @@ test "a replacement can leave values out, and is still narrowed" {
 }
 
 test "a rule matches nothing once all its values are left out" {
-  assembly = assemble([base(), narrowing("open", when_not("path", ["account"]))])
+  assembly = assemble([login_base(), narrowing("open", "login", when_not("path", ["account"]))])
   expect reports(assembly) == ["login is narrowed to nothing by open"]
   expect "{assembly.rows[0]}" == "login: path in [] -> challenge"
   expect answer(assembly, [("path", each("account", "shop"))]) == "allow"
 }
 
 test "leaving out no values shows in neither the row nor its history" {
-  quiet = narrowing("quiet", when("path", ["account"]).and_when_not("ip", []))
-  assembly = assemble([base(), quiet]).settled()
+  quiet = narrowing("quiet", "login", when("path", ["account"]).and_when_not("ip", []))
+  assembly = assemble([login_base(), quiet]).settled()
   expect "{assembly.rows[0]}" == "login: path in [account] -> challenge"
   expect history(assembly, "login").has("quiet narrowed it: path in [account]")
   expect login_from(assembly, "office") == "challenge"
@@ -94,11 +72,12 @@ test "leaving out no values shows in neither the row nor its history" {
 }
 
 test "replacements that leave out the same values agree, and one that allows them is a rival" {
-  ann = denying("ann", when_not("ip", ["office", "vpn"]))
-  bob = denying("bob", when_not("ip", ["vpn"]).and_when_not("ip", ["office"]).and_when_not("x", []))
-  expect assemble([base(), ann, bob]).problems.is_empty()
-  expect reports(assemble([base(), ann, denying("cy", when("ip", ["office", "vpn"]))]))
-    == ["login has rival replacements from ann, cy"]
+  piecemeal = when_not("ip", ["vpn"]).and_when_not("ip", ["office"]).and_when_not("x", [])
+  ann = replacing("ann", Rule("login", when_not("ip", ["office", "vpn"]), "deny"))
+  bob = replacing("bob", Rule("login", piecemeal, "deny"))
+  cy = replacing("cy", Rule("login", when("ip", ["office", "vpn"]), "deny"))
+  expect assemble([login_base(), ann, bob]).problems.is_empty()
+  expect reports(assemble([login_base(), ann, cy])) == ["login has rival replacements from ann, cy"]
 }
 
 test "rules that only leave values out overlap, and neither can be ranked first" {
@@ -120,18 +99,10 @@ test "a rule that leaves out no values can't be ranked first, since it would bur
     == ["blocked and anyone disagree on [ip=tor], and no pack orders them"]
 }
 
-fn firewall() -> Pack<Text> { pack_with("fw", Rule("block", when("ip", ["tor"]), "deny")) }
-
-fn narrowing_default(name: Str, condition: Condition) -> Pack<Text> {
-  var pack = Pack<Text>(name)
-  pack.narrow("default", condition)
-  pack
-}
-
-fn spare() -> Pack<Text> { narrowing_default("spare", when_not("path", ["admin"])) }
+fn spare() -> Pack<Text> { narrowing("spare", "default", when_not("path", ["admin"])) }
 
 test "an exception to a catch-all doesn't let the ranking put it first" {
-  assembly = assemble([base(), firewall(), spare()], ranking: ["base", "fw"])
+  assembly = assemble([login_base(), firewall(), spare()], ranking: ["base", "fw"])
   expect names(assembly) == "login default block"
   expect rankings(assembly)
     == ["login: the ranking put it before block", "block: the ranking put it after login"]
@@ -139,29 +110,27 @@ test "an exception to a catch-all doesn't let the ranking put it first" {
 }
 
 test "an order settles the overlap of a catch-all that has an exception" {
-  var site = Pack<Text>("site")
-  site.order("block", "default")
-  assembly = assemble([base(), firewall(), spare(), site], ranking: ["base", "fw"]).settled()
+  site = ordering("site", "block", "default")
+  assembly = assemble([login_base(), firewall(), spare(), site], ranking: ["base", "fw"]).settled()
   expect names(assembly) == "login block default"
   expect answer(assembly, [("ip", "tor"), ("path", "shop")]) == "deny"
 }
 
 test "a row that lists allowed values can be ranked first, whatever it also leaves out" {
-  shop = narrowing_default("shop", when(each("path", "method"), ["shop"]))
-  assembly = assemble([base(), firewall(), spare(), shop], ranking: ["base", "fw"]).settled()
+  shop = narrowing("shop", "default", when(each("path", "method"), ["shop"]))
+  assembly = assemble([login_base(), firewall(), spare(), shop], ranking: ["base", "fw"]).settled()
   expect rankings(assembly).has("default: the ranking put it before block")
 }
 
 test "a rule that's replaced by one that only leaves values out can't be ranked first" {
-  var lax = Pack<Text>("lax")
-  lax.replace(Rule("login", when_not("path", ["admin"]), "challenge"))
-  assembly = assemble([base(), firewall(), lax], ranking: ["base", "fw"])
+  lax = replacing("lax", Rule("login", when_not("path", ["admin"]), "challenge"))
+  assembly = assemble([login_base(), firewall(), lax], ranking: ["base", "fw"])
   expect rankings(assembly) == [] and assembly.problems.size == 2
 }
 
 test "a rule that's added with only values left out can be ranked second, but not first" {
   abroad = Rule<Text>("abroad", when_not("country", ["de"]), "deny")
-  packs = [base(), pack_with("geo", abroad, before: ["default"])]
+  packs = [login_base(), pack_with("geo", abroad, before: ["default"])]
   geo_first = assemble(packs, ranking: ["geo", "base"])
   expect names(geo_first) == "login abroad default" and rankings(geo_first) == []
   expect reports(geo_first)

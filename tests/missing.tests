@@ -1,5 +1,5 @@
 import rulepacks { Condition, Pack, Unsettled, assemble }
-import ./helpers { base_with, names, pack_with, plain_rule, reports }
+import ./helpers { base_with, names, ordering, pack_with, plain_rule, reports }
 
 test "a missing anchor is reported, and the rule still goes in by its other anchors" {
   plugin = pack_with("ann", plain_rule("x"), before: ["gone"], after: ["a"])
@@ -10,8 +10,7 @@ test "a missing anchor is reported, and the rule still goes in by its other anch
 }
 
 test "an order between two missing rules reports both" {
-  var site = Pack<Text>("site")
-  site.order("x", "y")
+  site = ordering("site", "x", "y")
   expect assemble([site]).problems
     == [:missing_anchor("site", "y", "x"), :missing_anchor("site", "x", "y")]
 }

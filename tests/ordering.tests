@@ -1,10 +1,5 @@
 import rulepacks { Order, Pack, assemble }
-import ./helpers { base_with, history, names, pack_with, plain_rule }
-
-fn failure_of(packs: [Pack<Text>]) -> Text {
-  _ = assemble(packs) catch failure { return "{failure}" }
-  "no failure"
-}
+import ./helpers { base_with, failure_of, history, names, ordering, pack_with, plain_rule }
 
 test "a rule goes between the rules that it names" {
   plugin = pack_with("plugin", plain_rule("x"), before: ["c"], after: ["b"])
@@ -22,8 +17,7 @@ test "a list stays in order, with all of it between its anchors" {
 }
 
 test "a pack can order the rules of two others" {
-  var site = Pack<Text>("site")
-  site.order("y", "x")
+  site = ordering("site", "y", "x")
   packs = [pack_with("ann", plain_rule("x")), pack_with("bob", plain_rule("y")), site]
   expect names(assemble(packs)) == "y x"
 }
@@ -35,8 +29,7 @@ test "a loop fails, and names the pack behind each step" {
 }
 
 test "a rule that only waits for a loop isn't shown as part of it" {
-  var site = Pack<Text>("site")
-  site.order("c", "b")
+  site = ordering("site", "c", "b")
   bystander = pack_with("ann", plain_rule("x"), after: ["d"])
   expect failure_of([base_with(["a", "b", "c", "d"]), site, bystander])
     == "the order loops: base puts b before c, site puts c before b"

@@ -1,5 +1,5 @@
 import rulepacks { Condition, Pack, Rule, assemble, when }
-import ./helpers { base_with, pack_with, parcel_to, plain_rule, reports, zone_rule }
+import ./helpers { base_with, pack_with, parcel_to, reports, zone_rule }
 
 fn van() -> Rule<Text> { zone_rule("van", ["eu", "uk"], "by van") }
 fn air() -> Rule<Text> { zone_rule("air", ["uk", "us"], "by air") }

@@ -1,5 +1,5 @@
-import rulepacks { Assembly, Condition, Input, Pack, Rule, Unsettled, assemble, when }
-import ./helpers { history, reports }
+import rulepacks { Assembly, Condition, Pack, Rule, Unsettled, assemble, when }
+import ./helpers { answer, history, preferring, replacing, reports }
 
 fn base() -> Pack<Text> {
   var pack = Pack<Text>("base")
@@ -11,37 +11,24 @@ fn base() -> Pack<Text> {
   pack
 }
 
-fn preferring(name: Str, preferred: [Text]) -> Pack<Text> {
-  var pack = Pack<Text>(name)
-  for other in preferred { pack.prefer("geo", other) }
-  pack
-}
-
 fn lax(prefers: [Text] = []) -> Pack<Text> {
-  var pack = preferring("lax", prefers)
-  pack.replace(Rule("geo", when("country", ["kp"]), "allow"))
-  pack
+  replacing("lax", Rule("geo", when("country", ["kp"]), "allow"), prefers)
 }
 
 fn strict(prefers: [Text] = []) -> Pack<Text> {
-  var pack = preferring("strict", prefers)
-  pack.replace(Rule("geo", when("country", ["kp", "ir"]), "deny"))
-  pack
+  replacing("strict", Rule("geo", when("country", ["kp", "ir"]), "deny"), prefers)
 }
 
-fn site(prefers: [Text]) -> Pack<Text> { preferring("site", prefers) }
+fn site(prefers: [Text]) -> Pack<Text> { preferring("site", "geo", prefers) }
 
 fn geo(assembly: Assembly<Text>) -> Text { "{assembly.rows[0]}" }
-
-fn verdict(assembly: Assembly<Text>, country: Str) -> Text? {
-  assembly.first_match(Input.of_pairs([("country", country)]))?.outcome
-}
 
 test "a pack that prefers itself still has its rival" {
   assembly = assemble([base(), lax(prefers: ["lax"]), strict()])
   expect reports(assembly) == ["geo has rival replacements from lax, strict"]
   expect geo(assembly) == "geo: country in [kp] -> deny"
-  expect verdict(assembly, "kp") == "deny" and verdict(assembly, "ir") == "allow"
+  expect answer(assembly, [("country", "kp")]) == "deny"
+  expect answer(assembly, [("country", "ir")]) == "allow"
   expect history(assembly, "geo") == [
     "base added it: country in [kp] -> deny",
     "lax preferred lax's replacement",
@@ -111,14 +98,12 @@ test "each pack's misspelled preference is reported, even if another settles the
 }
 
 test "a preference for a pack that replaces some other rule is reported" {
-  var own = Pack<Text>("site")
-  own.prefer("default", "lax")
+  own = preferring("site", "default", ["lax"])
   expect reports(assemble([base(), lax(), own]))
     == ["site prefers lax for default, but lax doesn't replace it"]
 }
 
 test "a preference for a rule that no pack adds is only a missing target" {
-  var own = Pack<Text>("site")
-  own.prefer("gone", "strict")
+  own = preferring("site", "gone", ["strict"])
   expect assemble([base(), own]).problems == [:missing_target("site", "gone")]
 }

@@ -1,5 +1,8 @@
 import rulepacks { Assembly, Condition, Input, Pack, Rule, Unsettled, assemble, when }
-import ./helpers { history, names, pack_with, plain_rule, rankings, reports, zone_rule }
+import ./helpers {
+  disabling, failure_of, history, names, narrowing, ordering, pack_with, plain_rule, preferring,
+  rankings, replacing, reports, zone_rule,
+}
 
 fn base() -> Pack<Text> {
   var pack = Pack<Text>("base")
@@ -23,33 +26,20 @@ fn office() -> Pack<Text> {
   pack_with("office", Rule("office", when("ip", ["office"]), "fast"))
 }
 
-fn preferring(name: Str, preferred: [Text]) -> Pack<Text> {
-  var pack = Pack<Text>(name)
-  for other in preferred { pack.prefer("blocked", other) }
-  pack
+// A version of the rule "blocked", for these addresses.
+fn blocking(ips: [Text], outcome: Str) -> Rule<Text> {
+  Rule<Text>("blocked", when("ip", ips), outcome)
 }
 
-fn replacing(name: Str, ips: [Text], outcome: Str, prefers: [Text] = []) -> Pack<Text> {
-  var pack = preferring(name, prefers)
-  pack.replace(Rule<Text>("blocked", when("ip", ips), outcome))
-  pack
-}
-
-fn lax(prefers: [Text] = []) -> Pack<Text> { replacing("lax", ["bad"], "allow", prefers) }
-fn strict() -> Pack<Text> { replacing("strict", ["bad", "tor"], "deny") }
+fn lax(prefers: [Text] = []) -> Pack<Text> { replacing("lax", blocking(["bad"], "allow"), prefers) }
+fn strict() -> Pack<Text> { replacing("strict", blocking(["bad", "tor"], "deny")) }
 
 fn blocked(assembly: Assembly<Text>) -> Text {
   "{assembly.row("blocked") else panic("base adds this rule")}"
 }
 
-fn failure_of(packs: [Pack<Text>], ranking: [Text]) -> Text {
-  _ = assemble(packs, ranking) catch failure { return "{failure}" }
-  "no failure"
-}
-
 test "each ranked pack that isn't loaded is reported, ahead of other problems" {
-  var site = Pack<Text>("site")
-  site.disable("gone")
+  site = disabling("site", "gone")
   assembly = assemble([base(), site, Pack<Text>("idle")], ranking: ["ghost", "idle", "Base"])
   expect reports(assembly) == [
     "the ranking names ghost, which isn't loaded",
@@ -106,14 +96,14 @@ test "all the rivals stay if the pack that decides differs with itself" {
 }
 
 test "a preference that settles the rivals leaves the ranking nothing to do" {
-  packs = [base(), lax(), strict(), preferring("site", ["lax"])]
+  packs = [base(), lax(), strict(), preferring("site", "blocked", ["lax"])]
   assembly = assemble(packs, ranking: ["strict", "site"]).settled()
   expect blocked(assembly) == "blocked: ip in [bad] -> allow"
   expect rankings(assembly) == []
 }
 
 test "the highest ranked pack whose preference counts decides, even over a higher rival" {
-  packs = [base(), lax(prefers: ["strict"]), strict(), preferring("site", ["lax"])]
+  packs = [base(), lax(prefers: ["strict"]), strict(), preferring("site", "blocked", ["lax"])]
   assembly = assemble(packs, ranking: ["strict", "site"]).settled()
   expect blocked(assembly) == "blocked: ip in [bad] -> allow"
   expect history(assembly, "blocked").last() == "the ranking let site decide"
@@ -122,14 +112,14 @@ test "the highest ranked pack whose preference counts decides, even over a highe
 }
 
 test "a preference that names no replacement gives its pack no say" {
-  packs = [base(), lax(), strict(), preferring("site", ["base"])]
+  packs = [base(), lax(), strict(), preferring("site", "blocked", ["base"])]
   assembly = assemble(packs, ranking: ["site", "strict"])
   expect rankings(assembly) == ["blocked: the ranking let strict decide"]
   expect assembly.problems == [:missing_replacement("site", "blocked", "base")]
 }
 
 test "a replacement that the deciding pack didn't choose is set aside, even if it agrees" {
-  twin = replacing("twin", ["bad"], "allow")
+  twin = replacing("twin", blocking(["bad"], "allow"))
   assembly = assemble([base(), lax(), strict(), twin], ranking: ["twin"]).settled()
   expect history(assembly, "blocked")[1..4] == [
     "lax's replacement was set aside: ip in [bad] -> allow",
@@ -143,11 +133,14 @@ test "the deciding pack may prefer several packs, if they agree" {
     base(),
     lax(prefers: ["strict"]),
     strict(),
-    replacing("twin", ["bad"], "allow"),
+    replacing("twin", blocking(["bad"], "allow")),
   ]
-  agreed = assemble(rivals + [preferring("site", ["lax", "twin"])], ranking: ["site"]).settled()
+  agreeing = preferring("site", "blocked", ["lax", "twin"])
+  agreed = assemble(rivals + [agreeing], ranking: ["site"]).settled()
   expect agreed.rows[0].history.count(event => event.change is :replaced(_, _)) == 2
-  expect assemble(rivals + [preferring("site", ["strict", "twin"])], ranking: ["site"]).problems
+
+  torn = preferring("site", "blocked", ["strict", "twin"])
+  expect assemble(rivals + [torn], ranking: ["site"]).problems
     == [:rival_replacements("blocked", ["strict", "twin"])]
 }
 
@@ -163,8 +156,7 @@ test "an outcome that doesn't equal itself can win by rank" {
 }
 
 test "a narrowing or a switching off applies whatever its pack's rank" {
-  var low = Pack<Text>("low")
-  low.narrow("blocked", when("ip", ["tor"]))
+  var low = narrowing("low", "blocked", when("ip", ["tor"]))
   ranking: List<Text> = ["strict", "base", "low"]
   expect blocked(assemble([base(), lax(), strict(), low], ranking).settled())
     == "blocked: ip in [tor] -> deny"
@@ -175,7 +167,7 @@ test "a narrowing or a switching off applies whatever its pack's rank" {
 
 test "no pack can pass for the ranking by its name" {
   name = each("the ranking", "")
-  assembly = assemble([base(), lax(), replacing(name, ["tor"], "deny")], ranking: [name])
+  assembly = assemble([base(), lax(), replacing(name, blocking(["tor"], "deny"))], ranking: [name])
   expect assembly.rows[0].history.map(event => event.is_from_ranking())
     == [false, false, false, false, true]
 }
@@ -210,9 +202,7 @@ test "a pair that would make a loop is passed over, and reported" {
   expect reports(assembly)
     == ["health and promo disagree on [path=health], and no pack orders them"]
 
-  var site = Pack<Text>("site")
-  site.order("health", "promo")
-  packs.push(site)
+  packs.push(ordering("site", "health", "promo"))
   expect names(assemble(packs, ranking).settled()) == "health blocked promo default"
 }
 
@@ -226,12 +216,11 @@ test "a rule with no condition is never put first" {
 }
 
 test "it's the row as amended that has a condition or none" {
-  var narrowing = Pack<Text>("site"), widening = Pack<Text>("site")
-  narrowing.narrow("default", when("path", ["home"]))
-  expect rankings(assemble([base(), office(), narrowing], ranking: ["base"]).settled())
+  home_only = narrowing("site", "default", when("path", ["home"]))
+  expect rankings(assemble([base(), office(), home_only], ranking: ["base"]).settled())
     == ["default: the ranking put it before office", "office: the ranking put it after default"]
 
-  widening.replace(Rule("office", Condition.always(), "fast"))
+  widening = replacing("site", Rule("office", Condition.always(), "fast"))
   assembly = assemble([base(), office(), widening], ranking: ["office"])
   expect rankings(assembly) == [] and assembly.problems.size == 2
 }
@@ -259,7 +248,7 @@ test "the rest of a ranking applies though one of its packs isn't loaded" {
 }
 
 test "overlaps are found once the rivalries are settled, and come after them in a history" {
-  wide = replacing("wide", ["bad", "office"], "deny")
+  wide = replacing("wide", blocking(["bad", "office"], "deny"))
   assembly = assemble([base(), lax(), wide, office()], ranking: ["office", "wide"]).settled()
   expect names(assembly) == "office blocked default"
   expect history(assembly, "blocked").last_items(2)

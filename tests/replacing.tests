@@ -1,40 +1,37 @@
 import rulepacks { Condition, Pack, Rule, assemble, when }
-import ./helpers { base_with, history, names, outcome_for, pack_with, reports, zone_rule }
+import ./helpers {
+  base_with, history, names, narrowing, outcome_for, pack_with, preferring, replacing, reports,
+  zone_rule,
+}
 
 fn base() -> Pack<Text> { pack_with("base", zone_rule("near", ["eu"], "van")) }
 
-fn replacing(name: Str, outcome: Str) -> Pack<Text> {
-  var pack = Pack<Text>(name)
-  pack.replace(zone_rule("near", ["eu", "uk"], outcome))
-  pack
-}
+// A version of the rule "near" that also takes the uk.
+fn near_by(outcome: Str) -> Rule<Text> { zone_rule("near", ["eu", "uk"], outcome) }
 
-fn preferring(name: Str, other: Str) -> Pack<Text> {
-  var pack = Pack<Text>(name)
-  pack.prefer("near", other)
-  pack
-}
+fn ann_by_rail() -> Pack<Text> { replacing("ann", near_by("rail")) }
+fn bob_by_rail() -> Pack<Text> { replacing("bob", near_by("rail")) }
+fn bob_by_bike() -> Pack<Text> { replacing("bob", near_by("bike")) }
 
 test "a replacement takes the rule's place" {
-  assembly = assemble([base_with(["a", "near", "c"]), replacing("ann", "rail")])
+  assembly = assemble([base_with(["a", "near", "c"]), ann_by_rail()])
   expect names(assembly) == "a near c" and assembly.problems.is_empty()
   expect "{assembly.rows[1]}" == "near: zone in [eu, uk] -> rail"
 }
 
 test "a replacement doesn't undo a narrowing, or switch a rule back on" {
-  var ann = Pack<Text>("ann")
-  ann.narrow("near", when("zone", ["uk"]))
-  assembly = assemble([base(), ann, replacing("bob", "rail")])
+  var ann = narrowing("ann", "near", when("zone", ["uk"]))
+  assembly = assemble([base(), ann, bob_by_rail()])
   expect outcome_for(assembly, "uk") == "rail" and outcome_for(assembly, "eu") is none
   expect history(assembly, "near")[1..]
     == ["bob replaced it: zone in [eu, uk] -> rail", "ann narrowed it: zone in [uk]"]
 
   ann.disable("near")
-  expect assemble([base(), ann, replacing("bob", "rail")]).rules().is_empty()
+  expect assemble([base(), ann, bob_by_rail()]).rules().is_empty()
 }
 
 test "rival replacements are reported, and neither applies" {
-  assembly = assemble([replacing("bob", "bike"), base(), replacing("ann", "rail")])
+  assembly = assemble([bob_by_bike(), base(), ann_by_rail()])
   expect reports(assembly) == ["near has rival replacements from ann, bob"]
   expect outcome_for(assembly, "eu") == "van"
   expect history(assembly, "near")[1..] == [
@@ -44,9 +41,8 @@ test "rival replacements are reported, and neither applies" {
 }
 
 test "replacements that agree aren't rivals" {
-  var bob = Pack<Text>("bob")
-  bob.replace(zone_rule("near", ["uk", "eu"], "rail"))
-  assembly = assemble([base(), replacing("ann", "rail"), bob])
+  bob = replacing("bob", zone_rule("near", ["uk", "eu"], "rail"))
+  assembly = assemble([base(), ann_by_rail(), bob])
   expect assembly.problems.is_empty() and outcome_for(assembly, "eu") == "rail"
   expect history(assembly, "near") == [
     "base added it: zone in [eu] -> van",
@@ -56,18 +52,13 @@ test "replacements that agree aren't rivals" {
 }
 
 test "a pack can be its own rival" {
-  var ann = replacing("ann", "rail")
+  var ann = ann_by_rail()
   ann.replace(zone_rule("near", ["eu"], "rail"))
   expect assemble([base(), ann]).problems == [:rival_replacements("near", ["ann"])]
 }
 
 test "a preference settles the rivalry" {
-  assembly = assemble([
-    base(),
-    replacing("ann", "rail"),
-    replacing("bob", "bike"),
-    preferring("site", "bob"),
-  ])
+  assembly = assemble([base(), ann_by_rail(), bob_by_bike(), preferring("site", "near", ["bob"])])
   expect assembly.problems.is_empty() and outcome_for(assembly, "eu") == "bike"
   expect history(assembly, "near")[1..] == [
     "ann's replacement was set aside: zone in [eu, uk] -> rail",
@@ -77,7 +68,7 @@ test "a preference settles the rivalry" {
 }
 
 test "a preference sets aside every other pack's replacement, even one that agrees" {
-  packs = [base(), replacing("ann", "rail"), replacing("bob", "rail"), preferring("site", "bob")]
+  packs = [base(), ann_by_rail(), bob_by_rail(), preferring("site", "near", ["bob"])]
   expect history(assemble(packs), "near")[1..3] == [
     "ann's replacement was set aside: zone in [eu, uk] -> rail",
     "bob replaced it: zone in [eu, uk] -> rail",
@@ -85,10 +76,11 @@ test "a preference sets aside every other pack's replacement, even one that agre
 }
 
 test "preferences that disagree, or that name no rival, settle nothing" {
-  rivals: List<Pack<Text>> = [base(), replacing("ann", "rail"), replacing("bob", "bike")]
-  expect assemble(rivals + [preferring("x", "ann"), preferring("y", "bob")]).problems
-    == [:rival_replacements("near", ["ann", "bob"])]
-  expect reports(assemble(rivals + [preferring("x", "absent")])) == [
+  rivals: List<Pack<Text>> = [base(), ann_by_rail(), bob_by_bike()]
+  expect assemble(
+    rivals + [preferring("x", "near", ["ann"]), preferring("y", "near", ["bob"])]
+  ).problems == [:rival_replacements("near", ["ann", "bob"])]
+  expect reports(assemble(rivals + [preferring("x", "near", ["absent"])])) == [
     "x prefers absent for near, but absent doesn't replace it",
     "near has rival replacements from ann, bob",
   ]
@@ -96,13 +88,13 @@ test "preferences that disagree, or that name no rival, settle nothing" {
 
 test "a preference for a pack that doesn't replace the rule doesn't stop a replacement" {
   other = each("base", "absent")
-  assembly = assemble([base(), replacing("ann", "rail"), preferring("site", other)])
+  assembly = assemble([base(), ann_by_rail(), preferring("site", "near", [other])])
   expect outcome_for(assembly, "eu") == "rail"
   expect reports(assembly) == ["site prefers {other} for near, but {other} doesn't replace it"]
 }
 
 test "replacing a missing rule doesn't add it" {
-  assembly = assemble([replacing("ann", "rail"), replacing("bob", "bike")])
+  assembly = assemble([ann_by_rail(), bob_by_bike()])
   expect assembly.rows.is_empty()
   expect assembly.problems == [:missing_target("ann", "near"), :missing_target("bob", "near")]
 }
