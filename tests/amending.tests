@@ -27,12 +27,6 @@ test "every pack's narrowing applies, and none widens the rule" {
   ]
 }
 
-test "a rule that's narrowed to nothing keeps its row" {
-  assembly = assemble([base(), narrowing("ann", "near", when("zone", ["us"]))])
-  expect "{assembly.rows[0]}" == "near: zone in [] -> van"
-  expect outcome_for(assembly, each("eu", "us")) == "air"
-}
-
 test "a rule that's switched off keeps its row, and decides nothing" {
   assembly = assemble([base(), disabling("ann", "near"), disabling("bob", "near")])
   expect outcome_for(assembly, "eu") == "air"

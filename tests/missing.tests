@@ -1,4 +1,4 @@
-import rulepacks { Condition, Pack, Unsettled, assemble }
+import rulepacks { Condition, Pack, assemble }
 import ./helpers { base_with, names, ordering, pack_with, plain_rule, reports }
 
 test "a missing anchor is reported, and the rule still goes in by its other anchors" {
@@ -33,13 +33,4 @@ test "amendments to a missing rule are reported once for each pack" {
   bob.disable("gone")
   expect reports(assemble([bob, ann]))
     == ["ann amends gone, which no pack adds", "bob amends gone, which no pack adds"]
-}
-
-test "settled fails with every problem, and passes a list that has none" {
-  expect names(assemble([base_with(["a"])]).settled()) == "a"
-
-  assembly = assemble([pack_with("ann", plain_rule("x"), after: ["y", "z"])])
-  expect assembly.settled() fails Unsettled { problems: assembly.problems }
-  expect "{Unsettled { problems: assembly.problems }}"
-    == "ann orders x against y, which no pack adds; ann orders x against z, which no pack adds"
 }

@@ -1,6 +1,6 @@
 import rulepacks { Pack, assemble, when, when_not }
 import ./helpers {
-  disabling, firewall, history, login, login_base, narrowing, pack_with, replacing, reports,
+  answer, disabling, firewall, history, login, login_base, narrowing, pack_with, replacing, reports,
 }
 
 fn rename() -> Pack<Text> { replacing("rename", login(["signin"], "challenge")) }
@@ -66,4 +66,17 @@ test "it comes after the rivalries, and before the overlaps" {
     "login is narrowed to nothing by shop",
     "default and block disagree on [ip=tor], and no pack orders them",
   ]
+}
+
+test "a rule matches nothing once all its values are left out" {
+  assembly = assemble([login_base(), narrowing("open", "login", when_not("path", ["account"]))])
+  expect reports(assembly) == ["login is narrowed to nothing by open"]
+  expect "{assembly.rows[0]}" == "login: path in [] -> challenge"
+  expect answer(assembly, [("path", each("account", "shop"))]) == "allow"
+}
+
+test "a rule that's narrowed to nothing keeps its row" {
+  assembly = assemble([login_base(), narrowing("ann", "login", when("path", ["shop"]))])
+  expect "{assembly.rows[0]}" == "login: path in [] -> challenge"
+  expect answer(assembly, [("path", each("account", "shop"))]) == "allow"
 }

@@ -23,6 +23,42 @@ fn site(prefers: [Text]) -> Pack<Text> { preferring("site", "geo", prefers) }
 
 fn geo(assembly: Assembly<Text>) -> Text { "{assembly.rows[0]}" }
 
+test "a preference settles the rivalry" {
+  assembly = assemble([base(), lax(), strict(), site(prefers: ["strict"])])
+  expect assembly.problems.is_empty() and answer(assembly, [("country", "ir")]) == "deny"
+  expect history(assembly, "geo")[1..] == [
+    "lax's replacement was set aside: country in [kp] -> allow",
+    "site preferred strict's replacement",
+    "strict replaced it: country in [kp, ir] -> deny",
+    "base ordered it before default",
+  ]
+}
+
+test "a preference sets aside every other pack's replacement, even one that agrees" {
+  twin = replacing("mild", Rule("geo", when("country", ["kp"]), "allow"))
+  expect history(assemble([base(), lax(), twin, site(prefers: ["mild"])]), "geo")[1..3] == [
+    "lax's replacement was set aside: country in [kp] -> allow",
+    "mild replaced it: country in [kp] -> allow",
+  ]
+}
+
+test "preferences that disagree, or that name no rival, settle nothing" {
+  rivals: List<Pack<Text>> = [base(), lax(), strict()]
+  backers = [preferring("x", "geo", ["lax"]), preferring("y", "geo", ["strict"])]
+  expect assemble(rivals + backers).problems == [:rival_replacements("geo", ["lax", "strict"])]
+  expect reports(assemble(rivals + [preferring("x", "geo", ["absent"])])) == [
+    "x prefers absent for geo, but absent doesn't replace it",
+    "geo has rival replacements from lax, strict",
+  ]
+}
+
+test "a preference for a pack that doesn't replace the rule doesn't stop a replacement" {
+  other = each("base", "absent")
+  assembly = assemble([base(), lax(), site(prefers: [other])])
+  expect answer(assembly, [("country", "kp")]) == "allow"
+  expect reports(assembly) == ["site prefers {other} for geo, but {other} doesn't replace it"]
+}
+
 test "a pack that prefers itself still has its rival" {
   assembly = assemble([base(), lax(prefers: ["lax"]), strict()])
   expect reports(assembly) == ["geo has rival replacements from lax, strict"]

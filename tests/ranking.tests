@@ -1,7 +1,7 @@
-import rulepacks { Assembly, Condition, Input, Pack, Rule, Unsettled, assemble, when }
+import rulepacks { Assembly, Condition, Input, Pack, Rule, Unsettled, assemble, when, when_not }
 import ./helpers {
-  disabling, failure_of, history, names, narrowing, ordering, pack_with, plain_rule, preferring,
-  rankings, replacing, reports, zone_rule,
+  answer, disabling, failure_of, firewall, history, login_base, names, narrowing, ordering,
+  pack_with, plain_rule, preferring, rankings, replacing, reports, zone_rule,
 }
 
 fn base() -> Pack<Text> {
@@ -38,6 +38,8 @@ fn blocked(assembly: Assembly<Text>) -> Text {
   "{assembly.row("blocked") else panic("base adds this rule")}"
 }
 
+// The names in a ranking.
+
 test "each ranked pack that isn't loaded is reported, ahead of other problems" {
   site = disabling("site", "gone")
   assembly = assemble([base(), site, Pack<Text>("idle")], ranking: ["ghost", "idle", "Base"])
@@ -65,6 +67,8 @@ test "a name that's ranked twice comes ahead of any other failure" {
   expect failure_of([base(), other], ["base"]) == failure_of([base(), other], [])
   expect failure_of([base(), other], ["base", "base"]) == "the ranking names base twice"
 }
+
+// The rivalries that it settles.
 
 test "the highest ranked rival decides if no preference counts" {
   assembly = assemble([base(), lax(prefers: ["lax"]), strict()], ranking: ["strict", "lax"])
@@ -172,6 +176,8 @@ test "no pack can pass for the ranking by its name" {
     == [false, false, false, false, true]
 }
 
+// The overlaps that it settles.
+
 test "the ranking puts the higher of two overlapping rules first" {
   assembly = assemble([base(), health(), promo()], ranking: ["base", "promo", "health"]).settled()
   expect names(assembly) == "blocked promo health default"
@@ -223,6 +229,68 @@ test "it's the row as amended that has a condition or none" {
   widening = replacing("site", Rule("office", Condition.always(), "fast"))
   assembly = assemble([base(), office(), widening], ranking: ["office"])
   expect rankings(assembly) == [] and assembly.problems.size == 2
+}
+
+test "rules that only leave values out overlap, and neither can be ranked first" {
+  packs = [
+    pack_with("ann", Rule("outside", when_not("ip", ["office"]), "challenge")),
+    pack_with("bob", Rule("harmless", when_not("ip", ["tor"]), "allow")),
+  ]
+  ranking = each(List<Text>(), ["ann"], ["bob"])
+  expect reports(assemble(packs, ranking))
+    == ["outside and harmless disagree on [], and no pack orders them"]
+}
+
+test "a rule that leaves out no values can't be ranked first, since it would bury the other" {
+  packs = [
+    pack_with("ann", Rule("blocked", when("ip", ["tor"]), "deny")),
+    pack_with("bob", Rule("anyone", when_not("ip", []), "allow")),
+  ]
+  expect reports(assemble(packs, ranking: ["bob"]))
+    == ["blocked and anyone disagree on [ip=tor], and no pack orders them"]
+}
+
+fn spare() -> Pack<Text> { narrowing("spare", "default", when_not("path", ["admin"])) }
+
+test "an exception to a catch-all doesn't let the ranking put it first" {
+  assembly = assemble([login_base(), firewall(), spare()], ranking: ["base", "fw"])
+  expect names(assembly) == "login default block"
+  expect rankings(assembly)
+    == ["login: the ranking put it before block", "block: the ranking put it after login"]
+  expect reports(assembly) == ["default and block disagree on [ip=tor], and no pack orders them"]
+}
+
+test "an order settles the overlap of a catch-all that has an exception" {
+  site = ordering("site", "block", "default")
+  assembly = assemble([login_base(), firewall(), spare(), site], ranking: ["base", "fw"]).settled()
+  expect names(assembly) == "login block default"
+  expect answer(assembly, [("ip", "tor"), ("path", "shop")]) == "deny"
+}
+
+test "a row that lists allowed values can be ranked first, whatever it also leaves out" {
+  shop = narrowing("shop", "default", when(each("path", "method"), ["shop"]))
+  assembly = assemble([login_base(), firewall(), spare(), shop], ranking: ["base", "fw"]).settled()
+  expect rankings(assembly).has("default: the ranking put it before block")
+}
+
+test "a rule that's replaced by one that only leaves values out can't be ranked first" {
+  lax = replacing("lax", Rule("login", when_not("path", ["admin"]), "challenge"))
+  assembly = assemble([login_base(), firewall(), lax], ranking: ["base", "fw"])
+  expect rankings(assembly) == [] and assembly.problems.size == 2
+}
+
+test "a rule that's added with only values left out can be ranked second, but not first" {
+  abroad = Rule<Text>("abroad", when_not("country", ["de"]), "deny")
+  packs = [login_base(), pack_with("geo", abroad, before: ["default"])]
+  geo_first = assemble(packs, ranking: ["geo", "base"])
+  expect names(geo_first) == "login abroad default" and rankings(geo_first) == []
+  expect reports(geo_first)
+    == ["login and abroad disagree on [path=account], and no pack orders them"]
+
+  base_first = assemble(packs, ranking: ["base", "geo"]).settled()
+  expect names(base_first) == "login abroad default"
+  expect rankings(base_first)
+    == ["login: the ranking put it before abroad", "abroad: the ranking put it after login"]
 }
 
 test "a rule has the rank of the pack that added it, whoever replaced it" {

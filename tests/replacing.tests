@@ -1,6 +1,6 @@
-import rulepacks { Condition, Pack, Rule, assemble, when }
+import rulepacks { Condition, Pack, Rule, assemble, when, when_not }
 import ./helpers {
-  base_with, history, names, narrowing, outcome_for, pack_with, preferring, replacing, reports,
+  base_with, history, login_base, names, narrowing, outcome_for, pack_with, replacing, reports,
   zone_rule,
 }
 
@@ -51,46 +51,19 @@ test "replacements that agree aren't rivals" {
   ]
 }
 
+test "replacements that leave out the same values agree, and one that allows them is a rival" {
+  piecemeal = when_not("ip", ["vpn"]).and_when_not("ip", ["office"]).and_when_not("x", [])
+  ann = replacing("ann", Rule("login", when_not("ip", ["office", "vpn"]), "deny"))
+  bob = replacing("bob", Rule("login", piecemeal, "deny"))
+  cy = replacing("cy", Rule("login", when("ip", ["office", "vpn"]), "deny"))
+  expect assemble([login_base(), ann, bob]).problems.is_empty()
+  expect reports(assemble([login_base(), ann, cy])) == ["login has rival replacements from ann, cy"]
+}
+
 test "a pack can be its own rival" {
   var ann = ann_by_rail()
   ann.replace(zone_rule("near", ["eu"], "rail"))
   expect assemble([base(), ann]).problems == [:rival_replacements("near", ["ann"])]
-}
-
-test "a preference settles the rivalry" {
-  assembly = assemble([base(), ann_by_rail(), bob_by_bike(), preferring("site", "near", ["bob"])])
-  expect assembly.problems.is_empty() and outcome_for(assembly, "eu") == "bike"
-  expect history(assembly, "near")[1..] == [
-    "ann's replacement was set aside: zone in [eu, uk] -> rail",
-    "bob replaced it: zone in [eu, uk] -> bike",
-    "site preferred bob's replacement",
-  ]
-}
-
-test "a preference sets aside every other pack's replacement, even one that agrees" {
-  packs = [base(), ann_by_rail(), bob_by_rail(), preferring("site", "near", ["bob"])]
-  expect history(assemble(packs), "near")[1..3] == [
-    "ann's replacement was set aside: zone in [eu, uk] -> rail",
-    "bob replaced it: zone in [eu, uk] -> rail",
-  ]
-}
-
-test "preferences that disagree, or that name no rival, settle nothing" {
-  rivals: List<Pack<Text>> = [base(), ann_by_rail(), bob_by_bike()]
-  expect assemble(
-    rivals + [preferring("x", "near", ["ann"]), preferring("y", "near", ["bob"])]
-  ).problems == [:rival_replacements("near", ["ann", "bob"])]
-  expect reports(assemble(rivals + [preferring("x", "near", ["absent"])])) == [
-    "x prefers absent for near, but absent doesn't replace it",
-    "near has rival replacements from ann, bob",
-  ]
-}
-
-test "a preference for a pack that doesn't replace the rule doesn't stop a replacement" {
-  other = each("base", "absent")
-  assembly = assemble([base(), ann_by_rail(), preferring("site", "near", [other])])
-  expect outcome_for(assembly, "eu") == "rail"
-  expect reports(assembly) == ["site prefers {other} for near, but {other} doesn't replace it"]
 }
 
 test "replacing a missing rule doesn't add it" {
