@@ -33,6 +33,17 @@ test "a condition can be printed, or read field by field" {
   expect condition.fields().get("zone") == Limit.one_of(Set<Text>.of(["eu", "uk"]))
 }
 
+test "values print without quotes, and still match as they were given" {
+  city = when("city", ["a, b"])
+  expect "{city}" == "city in [a, b]"
+  expect city.matches(Map.of_pairs([("city", "a, b")]))
+  expect not city.matches(Map.of_pairs([("city", "a")]))
+
+  ip = when_not("ip", [""])
+  expect "{ip}" == "ip not in []"
+  expect ip.matches(Map()) and not ip.matches(Map.of_pairs([("ip", "")]))
+}
+
 test "two conditions share an input unless some field has no value that suits both" {
   eu = when("zone", ["uk", "eu"])
   expect eu.shared_input(when("size", ["small"]).and_when("zone", ["eu", "us"]))

@@ -1,7 +1,8 @@
 import random
 import rulepacks { Condition, Pack, Rule, assemble }
 import ./helpers {
-  base_with, history, names, outcome_for, pack_with, parcel_to, plain_rule, zone_rule,
+  base_with, failure_of, history, login_base, names, ordering, outcome_for, pack_with, parcel_to,
+  plain_rule, zone_rule,
 }
 
 test "no packs make an empty list, which decides nothing" {
@@ -61,6 +62,18 @@ test "of several names that are used twice, the same one is given however the pa
   packs.append([Pack("dan"), Pack("cat")])
   rng.shuffle(edit packs)
   expect assemble(packs) fails :duplicate_pack("cat")
+}
+
+test "a shared pack name fails ahead of a shared rule name, and that ahead of a loop" {
+  var packs: List<Pack<Text>> = [login_base(), ordering("site", "default", "login")]
+  expect failure_of(packs)
+    == "the order loops: base puts login before default, site puts default before login"
+
+  packs.push(pack_with("copy", plain_rule("login")))
+  expect failure_of(packs) == "login is added by base, and again by copy"
+
+  packs.push(Pack("site"))
+  expect failure_of(packs) == "two packs are named site"
 }
 
 type Verdict = allow | charge(Int)

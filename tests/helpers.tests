@@ -72,6 +72,14 @@ pub fn login_base() -> Pack<Text> {
 // Its rule has no anchor, and overlaps both of `login_base`.
 pub fn firewall() -> Pack<Text> { pack_with("fw", Rule("block", when("ip", ["tor"]), "deny")) }
 
+// Two packs that replace "login" in different ways.
+pub fn login_rivals() -> List<Pack<Text>> {
+  [replacing("lax", login(["account"], "allow")), replacing("strict", login(["account"], "deny"))]
+}
+
+// It leaves "login" matching nothing.
+pub fn shut() -> Pack<Text> { narrowing("shut", "login", when("path", ["shop"])) }
+
 pub fn parcel_to(zone: Str) -> Input { Map<Text, Text>.of_pairs([("zone", zone)]) }
 
 pub fn answer(assembly: Assembly<Text>, take fields: List<(Text, Text)>) -> Text? {

@@ -1,6 +1,7 @@
-import rulepacks { Pack, assemble, when, when_not }
+import rulepacks { Condition, Pack, assemble, when, when_not }
 import ./helpers {
-  answer, disabling, firewall, history, login, login_base, narrowing, pack_with, replacing, reports,
+  answer, disabling, firewall, history, login, login_base, names, narrowing, pack_with, replacing,
+  reports, shut,
 }
 
 fn rename() -> Pack<Text> { replacing("rename", login(["signin"], "challenge")) }
@@ -79,4 +80,30 @@ test "a rule that's narrowed to nothing keeps its row" {
   assembly = assemble([login_base(), narrowing("ann", "login", when("path", ["shop"]))])
   expect "{assembly.rows[0]}" == "login: path in [] -> challenge"
   expect answer(assembly, [("path", each("account", "shop"))]) == "allow"
+}
+
+test "they're reported in the order of their rows, and stay in the plain list" {
+  var site = narrowing("site", "block", when("ip", ["vpn"]))
+  unordered = assemble([login_base(), firewall(), shut(), site])
+  expect names(unordered) == "login default block"
+  expect unordered.rules().map(rule => rule.name) == ["login", "default", "block"]
+  expect reports(unordered)
+    == ["login is narrowed to nothing by shut", "block is narrowed to nothing by site"]
+
+  site.order("block", "login")
+  ordered = assemble([login_base(), firewall(), shut(), site])
+  expect names(ordered) == "block login default"
+  expect ordered.rules().map(rule => rule.name) == ["block", "login", "default"]
+  expect reports(ordered)
+    == ["block is narrowed to nothing by site", "login is narrowed to nothing by shut"]
+}
+
+test "a narrowing that takes nothing away is in the history, and its pack is named too" {
+  idle = narrowing("idle", "login", Condition.always())
+  assembly = assemble([login_base(), idle])
+  expect "{assembly.rows[0]}" == "login: path in [account] -> challenge"
+  expect history(assembly, "login").has("idle narrowed it: always")
+  expect assembly.problems.is_empty()
+  expect reports(assemble([login_base(), idle, shut()]))
+    == ["login is narrowed to nothing by idle, shut"]
 }

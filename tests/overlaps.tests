@@ -1,5 +1,7 @@
 import rulepacks { Condition, Pack, Rule, assemble, when }
-import ./helpers { base_with, pack_with, parcel_to, reports, zone_rule }
+import ./helpers {
+  base_with, firewall, login_base, names, ordering, pack_with, parcel_to, reports, shut, zone_rule,
+}
 
 fn van() -> Rule<Text> { zone_rule("van", ["eu", "uk"], "by van") }
 fn air() -> Rule<Text> { zone_rule("air", ["uk", "us"], "by air") }
@@ -47,6 +49,12 @@ test "a chain of orders settles an overlap, even through a rule that's switched 
   base.disable("b")
   packs = [base, pack_with("ann", van(), after: ["b"]), pack_with("bob", air(), before: ["a"])]
   expect assemble(packs).problems.is_empty()
+}
+
+test "a chain of orders settles an overlap, even through a rule that's narrowed to nothing" {
+  assembly = assemble([login_base(), firewall(), shut(), ordering("site", "block", "login")])
+  expect names(assembly) == "block login default"
+  expect reports(assembly) == ["login is narrowed to nothing by shut"]
 }
 
 test "a chain through a missing rule settles nothing" {

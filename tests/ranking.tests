@@ -1,7 +1,7 @@
 import rulepacks { Assembly, Condition, Input, Pack, Rule, Unsettled, assemble, when, when_not }
 import ./helpers {
-  answer, disabling, failure_of, firewall, history, login_base, names, narrowing, ordering,
-  pack_with, plain_rule, preferring, rankings, replacing, reports, zone_rule,
+  answer, disabling, failure_of, firewall, history, login_base, login_rivals, names, narrowing,
+  ordering, pack_with, plain_rule, preferring, rankings, replacing, reports, zone_rule,
 }
 
 fn base() -> Pack<Text> {
@@ -167,6 +167,26 @@ test "a narrowing or a switching off applies whatever its pack's rank" {
 
   low.disable("blocked")
   expect blocked(assemble([base(), lax(), strict(), low], ranking).settled()) == "blocked: off"
+}
+
+test "a rule that's switched off still has rivals, until the ranking settles them" {
+  packs = [login_base(), disabling("site", "login")] + login_rivals()
+  unranked = assemble(packs)
+  expect "{unranked.rows[0]}" == "login: off"
+  expect reports(unranked) == ["login has rival replacements from lax, strict"]
+
+  ranked = assemble(packs, ranking: ["strict"])
+  expect "{ranked.rows[0]}" == "login: off" and ranked.problems.is_empty()
+  expect ranked.first_match(Input.of_pairs([("path", "account")]))?.name == "default"
+  expect answer(ranked, [("path", "account")]) == "allow"
+  expect history(ranked, "login") == [
+    "base added it: path in [account] -> challenge",
+    "lax's replacement was set aside: path in [account] -> allow",
+    "strict replaced it: path in [account] -> deny",
+    "site switched it off",
+    "base ordered it before default",
+    "the ranking let strict decide",
+  ]
 }
 
 test "no pack can pass for the ranking by its name" {
