@@ -217,5 +217,5 @@ The proofs are checked with Int outcomes. Those on `assemble` and on load order 
 - By examples: which rule a failure names if several are added twice, the order of the kinds of problem, and how things print, such as the order of a condition's fields and values.
 - By the scripts in test/: the answers for 10,000 rules, with a ranking and without, and for very many exceptions; that 10,000 rules with large outcomes, long lists or many fields take under 10 s; and that a program whose outcomes are floats, Maps or a recursive type, even one like JSON, still passes `stet prove`.
 - By slow/growth.stet, which is run by hand: that time and memory stay within a limit when any two parts of the packs are very large, such as one rule's values or exceptions, or the anchors or amendments.
-- By slow/large_rules.stet, which is run by hand: the same for 10,000 rules with both large outcomes and large conditions, however they avoid a clash.
+- By slow/large_rule_mixes.stet, which is run by hand: the same for 10,000 rules with both large outcomes and large conditions, however they avoid a clash.
 - By slow/importer_claim.sh, which is run by hand: that a program whose outcomes are Maps can prove a claim of its own about `assemble`.

@@ -5,6 +5,7 @@
 
 import rulepacks { Condition, Pack, Rule, assemble, when, when_not }
 import tasks
+import ../test/timing { Runner }
 
 // What the packs can have many of.
 table Part        | many: Size {
@@ -88,26 +89,17 @@ fn is_assembled(large: [Part], is_ranked: Bool) -> Bool {
     and assembly.problems.size == overlapped + missing + 1 - settled
 }
 
-fn passes(large: [Part], is_ranked: Bool) -> Bool {
-  label = if is_ranked { "{large}, ranked" } else { "{large}" }
-  start = Clock.monotonic()
-  is_right = tasks.isolated(limits, () => is_assembled(large, is_ranked)) catch failure {
-    Console.print("{label}: FAILED: {failure}")
-    return false
-  }
-
-  time = (Clock.monotonic() - start).ms()
-  Console.print(if is_right { "{label}: {time} ms" } else { "{label}: FAILED: wrong answer" })
-  is_right
-}
-
 fn main() -> u8 {
-  var failures = 0
+  var runner = Runner(limits)
   for at, part in Part.all {
     for is_ranked in [false, true] {
-      failures += Part.all[at + 1..].count(other => not passes([part, other], is_ranked))
+      for other in Part.all[at + 1..] {
+        large = [part, other]
+        label = if is_ranked { "{large}, ranked" } else { "{large}" }
+        runner.check(label, () => is_assembled(large, is_ranked))
+      }
     }
   }
 
-  if failures == 0 { 0 } else { 1 }
+  runner.exit_code()
 }

@@ -2,6 +2,7 @@
 
 import rulepacks { Assembly, Pack, Rule, assemble, when, when_not }
 import tasks
+import ./timing { Runner }
 
 const rule_count = 10_000
 
@@ -48,78 +49,69 @@ fn plugins() -> List<Pack<Int>> {
 // The last pack is ranked highest.
 fn in_reverse(packs: [Pack<Int>]) -> List<Text> { packs.map(pack => pack.name).reversed() }
 
-fn check<E: Copy>(shape: Str, is_right: concurrent fn() -> Bool fails E) {
-  start = Clock.monotonic()
-  was_right = tasks.isolated(limits, () => is_right()) catch tasks.StopReport(report) {
-    panic("no answer for {shape}: {report}")
-  }
+fn main() -> u8 {
+  var runner = Runner(limits)
+  runner.check("one list", () => assemble([one_list()]).settled().rows.size == rule_count)
 
-  if not was_right { panic("wrong answer for {shape}") }
-  Console.print("{shape}: {(Clock.monotonic() - start).ms()} ms")
-}
-
-fn main() {
-  check("one list", () => assemble([one_list()]).settled().rows.size == rule_count)
-
-  check("no orders", () => {
+  runner.check("no orders", () => {
     assemble(packs_by((edit pack, n) => pack.add(rule(n)))).settled().rows.size == rule_count
   })
 
-  check("each anchored to the last", () => {
+  runner.check("each anchored to the last", () => {
     is_descending(assemble(packs_by((edit pack, n) => pack.add(rule(n), before: ["r{n - 1}"]))))
   })
 
-  check("ordered against the draft", () => {
+  runner.check("ordered against the draft", () => {
     is_descending(assemble(packs_by((edit pack, n) => {
       pack.add(rule(n))
       pack.order("r{n}", "r{n - 1}")
     })))
   })
 
-  check("one list before every rule of another", () => {
+  runner.check("one list before every rule of another", () => {
     var pack = Pack<Int>("plugin")
     rules = List.filled_by(rule_count, n => rule(rule_count + n))
     pack.add_list(rules, before: List.filled_by(rule_count, n => "r{n}"))
     assemble([one_list(), pack]).settled().rows[rule_count].name == "r0"
   })
 
-  check("every anchor missing", () => {
+  runner.check("every anchor missing", () => {
     var pack = Pack<Int>("base")
     pack.add(rule(0), before: List.filled_by(rule_count, n => "gone{n}"))
     assemble([pack]).problems.size == rule_count
   })
 
-  check("every rule anchored to a pack that isn't loaded", () => {
+  runner.check("every rule anchored to a pack that isn't loaded", () => {
     gone = List.filled_by(20, n => "gone{n}")
     assemble(packs_by((edit pack, n) => pack.add(rule(n), before: gone))).problems.size
       == 20 * rule_count
   })
 
-  check("one rule replaced by all", () => {
+  runner.check("one rule replaced by all", () => {
     packs = packs_by((edit pack, _) => pack.replace(rule(0))) + [one_list()]
     assemble(packs).settled().rows[0].history.size == rule_count + 2
   })
 
-  check("one loop", () => {
+  runner.check("one loop", () => {
     var pack = one_list()
     pack.order("r{rule_count - 1}", "r0")
     _ = assemble([pack]) catch :order_loop(steps) { return steps.size == rule_count }
     false
   })
 
-  check("a long blocklist that overlaps every rule", () => {
+  runner.check("a long blocklist that overlaps every rule", () => {
     var pack = Pack<Int>("firewall")
     pack.add(Rule("blocked", when("address", List.filled_by(500_000, n => "a{n}")), -1))
     assemble([one_list(), pack]).problems.size == rule_count
   })
 
-  check("a long list of exceptions that spares every other rule", () => {
+  runner.check("a long list of exceptions that spares every other rule", () => {
     var pack = Pack<Int>("firewall")
     pack.add(Rule("blocked", when_not("path", List.filled_by(500_000, n => "/{2 * n}")), -1))
     assemble([one_list(), pack]).problems.size == rule_count / 2
   })
 
-  check("100,000 exceptions to a long blocklist", () => {
+  runner.check("100,000 exceptions to a long blocklist", () => {
     var pack = Pack<Int>("firewall")
     addresses = List.filled_by(300_000, n => "a{n}")
     pack.add(Rule("blocked", when("address", addresses), -1))
@@ -127,25 +119,25 @@ fn main() {
     assemble([pack]).settled().rows[0].condition == when("address", addresses[100_000..])
   })
 
-  check("1,000 rules that all overlap", () => {
+  runner.check("1,000 rules that all overlap", () => {
     var pack = Pack<Int>("base")
     for n in 0..1000 { pack.add(Rule("r{n}", when("method", ["get"]), n)) }
     assemble([pack]).problems.size == 1000 * 999 / 2
   })
 
-  check("200 ranked plug-ins with 2,000 overlaps", () => {
+  runner.check("200 ranked plug-ins with 2,000 overlaps", () => {
     packs = [one_list()] + plugins()
     rows = assemble(packs, ranking: in_reverse(packs)).settled().rows
     rows.sum(row => row.history.count(event => event.is_from_ranking())) == 2 * 2000
   })
 
-  check("1,000 ranked rules that all overlap", () => {
+  runner.check("1,000 ranked rules that all overlap", () => {
     packs = packs_by((edit pack, n) => pack.add(Rule("r{n}", when("method", ["get"]), n)))[..1000]
     assemble(packs, ranking: in_reverse(packs)).settled().rows.map(row => row.outcome)
       == List.filled_by(1000, n => 999 - n)
   })
 
-  check("each rule's rivalry settled by a long ranking", () => {
+  runner.check("each rule's rivalry settled by a long ranking", () => {
     packs = [one_list()] + packs_by((edit pack, n) => {
       for other in [n, (n + 1) % rule_count] {
         pack.replace(Rule("r{other}", rule(other).condition, -n))
@@ -154,4 +146,6 @@ fn main() {
 
     assemble(packs, ranking: in_reverse(packs)).settled().rows[7].outcome == -7
   })
+
+  runner.exit_code()
 }

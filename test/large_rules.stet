@@ -2,6 +2,7 @@
 
 import rulepacks { Condition, Pack, Rule, assemble, when, when_not }
 import tasks
+import ./timing { Runner }
 
 const rule_count = 10_000
 
@@ -34,37 +35,25 @@ fn with_own_addresses(i: Int) -> Rule<Int> {
 
 fn office() -> List<Text> { List.filled_by(250, j => "o{j}") }
 
-fn passes<E: Copy + Shown>(shape: Str, is_right: concurrent fn() -> Bool fails E) -> Bool {
-  start = Clock.monotonic()
-  was_right = tasks.isolated(limits, () => is_right()) catch failure {
-    Console.print("{shape}: FAILED: {failure}")
-    return false
-  }
-
-  time = (Clock.monotonic() - start).ms()
-  Console.print(if was_right { "{shape}: {time} ms" } else { "{shape}: FAILED: wrong answer" })
-  was_right
-}
-
 fn main() -> u8 {
-  var results = List<Bool>()
-  results.push(passes("tenants with the same permissions", () => {
+  var runner = Runner(limits)
+  runner.check("tenants with the same permissions", () => {
     is_settled(i => Rule("t{i}", when("tenant", ["{i}"]), permissions()))
-  }))
+  })
 
-  results.push(passes("tenants with nearly the same settings", () => {
+  runner.check("tenants with nearly the same settings", () => {
     is_settled(i => Rule("t{i}", when("tenant", ["{i}"]), settings(i % 3)))
-  }))
+  })
 
-  results.push(passes("users and groups that overlap, with the same permissions", () => {
+  runner.check("users and groups that overlap, with the same permissions", () => {
     is_settled(
       i => Rule("r{i}", when(if i < 5000 { "user" } else { "group" }, ["{i}"]), permissions())
     )
-  }))
+  })
 
-  results.push(passes("100 addresses each", () => is_settled(i => with_own_addresses(i))))
+  runner.check("100 addresses each", () => is_settled(i => with_own_addresses(i)))
 
-  results.push(passes("100 addresses each, and a rule that overlaps two", () => {
+  runner.check("100 addresses each, and a rule that overlaps two", () => {
     var other = Pack<Int>("other")
     other.add(Rule("extra", when("ip", ["7.99", "9000.0"]), -1))
     assembly = assemble([base_with(i => with_own_addresses(i)), other])
@@ -73,26 +62,26 @@ fn main() -> u8 {
         "r7 and extra disagree on [ip=7.99], and no pack orders them",
         "r9000 and extra disagree on [ip=9000.0], and no pack orders them",
       ]
-  }))
+  })
 
-  results.push(passes("in the office or out of it, and then a path", () => is_settled(n => {
+  runner.check("in the office or out of it, and then a path", () => is_settled(n => {
     i = n / 2
     if n % 2 == 0 {
       Rule("in{i}", when("ip", office()).and_when("path", ["/{i}"]), 0)
     } else {
       Rule("out{i}", when_not("ip", office()).and_when("path", ["/{i}"]), 1)
     }
-  })))
+  }))
 
-  results.push(passes("20 shared fields, and then a path", () => is_settled(i => {
+  runner.check("20 shared fields, and then a path", () => is_settled(i => {
     var condition = Condition.always()
     for k in 0..20 { condition = condition.and_when("f{k}", ["v"]) }
     Rule("r{i}", condition.and_when("path", ["/{i}"]), i)
-  })))
-
-  results.push(passes("in the office, overlapping and agreeing", () => {
-    is_settled(i => Rule("r{i}", when("ip", office()).and_when("f{i % 100}", ["{i}"]), 0))
   }))
 
-  if results.has(false) { 1 } else { 0 }
+  runner.check("in the office, overlapping and agreeing", () => {
+    is_settled(i => Rule("r{i}", when("ip", office()).and_when("f{i % 100}", ["{i}"]), 0))
+  })
+
+  runner.exit_code()
 }

@@ -2,10 +2,11 @@
 // and each way that a condition can be large. So it runs into the limits if two rules are compared
 // in full when there's nothing to report. One more rule clashes with some of them, and each of
 // those has to be reported. It takes about a minute, so run it by hand, with
-// `stet run slow/large_rules.stet`.
+// `stet run slow/large_rule_mixes.stet`.
 
 import rulepacks { Condition, Pack, Problem, Rule, assemble, when, when_not }
 import tasks
+import ../test/timing { Runner }
 
 const rule_count = 10_000
 
@@ -99,20 +100,13 @@ fn is_assembled(peace: Peace, bulk: Bulk) -> Bool {
   not expected.is_empty() and assemble([base]).problems == expected
 }
 
-fn passes(peace: Peace, bulk: Bulk) -> Bool {
-  label = "{peace.name}, {bulk.name}"
-  start = Clock.monotonic()
-  is_right = tasks.isolated(limits, () => is_assembled(peace, bulk)) catch failure {
-    Console.print("{label}: FAILED: {failure}")
-    return false
+fn main() -> u8 {
+  var runner = Runner(limits)
+  for peace in Peace.all {
+    for bulk in Bulk.all {
+      runner.check("{peace.name}, {bulk.name}", () => is_assembled(peace, bulk))
+    }
   }
 
-  time = (Clock.monotonic() - start).ms()
-  Console.print(if is_right { "{label}: {time} ms" } else { "{label}: FAILED: wrong answer" })
-  is_right
-}
-
-fn main() -> u8 {
-  failures = Peace.all.sum(peace => Bulk.all.count(bulk => not passes(peace, bulk)))
-  if failures == 0 { 0 } else { 1 }
+  runner.exit_code()
 }
