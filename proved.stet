@@ -2,15 +2,15 @@
 // is only here for its proofs.
 
 import ./core/conditions { equal_conditions_match_alike }
-import ./core/history_terms { is_history_of, tells_of_amendment }
-import ./core/loops { kept_orders_have_no_loop }
-import ./core/merging { in_name_order, merge }
-import ./core/narrowing_terms { is_emptied, is_satisfiable, matches_unnarrowed, says_emptied }
 import ./core/packs { Addition, Amendment }
-import ./core/pair_terms { say_ranked_before }
-import ./core/rank_terms { choices, decider_in, has_say, rank_in, would_choose }
-import ./core/row_terms { amendments_to, contends, has_rivals, is_as_amended, stands }
-import ./core/terms { added_by, amended_by, are_distinct, names_in, names_of, ordered_by }
+import ./core/steps/loops { kept_orders_have_no_loop }
+import ./core/steps/merging { in_name_order, merge }
+import ./core/terms/history_terms { is_history_of, tells_of_amendment }
+import ./core/terms/narrowing_terms { is_emptied, is_satisfiable, matches_unnarrowed, says_emptied }
+import ./core/terms/pair_terms { say_ranked_before }
+import ./core/terms/rank_terms { choices, decider_in, has_say, rank_in, would_choose }
+import ./core/terms/row_terms { amendments_to, contends, has_rivals, is_as_amended, stands }
+import ./core/terms/terms { added_by, amended_by, are_distinct, names_in, names_of, ordered_by }
 import ./rulepacks { Assembly, Condition, Event, Input, Order, Pack, Row, Rule, assemble, when_not }
 
 // An outcome of each kind whose `==` is hard to reason about.

@@ -5,22 +5,23 @@ pub module
 
 import ./core/conditions
 import ./core/failures
-import ./core/history_terms { have_true_histories }
-import ./core/merging
-import ./core/narrowing_terms { repeats_no_emptied_rule, reports_emptied_rows }
 import ./core/packs
-import ./core/pair_terms { hides_no_overlap, ranks_fairly, settles_all_it_can }
 import ./core/problems
-import ./core/rank_terms { is_first_repeat, reports_missing_packs }
+import ./core/proofs/settling_proofs { is_settled, same_overlaps_are_settled }
 import ./core/ranks { Ranking }
-import ./core/row_terms { are_as_amended, is_real_rivalry, reports_rivals }
 import ./core/rows
-import ./core/settling { Listing }
-import ./core/settling_proofs { is_settled, same_overlaps_are_settled }
-import ./core/terms {
+import ./core/steps/merging
+import ./core/steps/reporting
+import ./core/steps/settling { Listing }
+import ./core/terms/history_terms { have_true_histories }
+import ./core/terms/narrowing_terms { repeats_no_emptied_rule, reports_emptied_rows }
+import ./core/terms/pair_terms { hides_no_overlap, ranks_fairly, settles_all_it_can }
+import ./core/terms/rank_terms { is_first_repeat, reports_missing_packs }
+import ./core/terms/row_terms { are_as_amended, is_real_rivalry, reports_rivals }
+import ./core/terms/terms {
   added_by, amended_by, are_distinct, has_unique_names, is_added_twice, is_loop, is_no_false_alarm,
-  is_shared_name, is_really_missing, reports_missing_names, keeps_orders, names_in, names_of,
-  ordered_by, pack_names, repeats_no_missing_replacement, reports_missing_replacements, respect_all,
+  is_really_missing, is_shared_name, keeps_orders, names_in, names_of, ordered_by, pack_names,
+  repeats_no_missing_replacement, reports_missing_names, reports_missing_replacements, respect_all,
   same_members,
 }
 
@@ -266,11 +267,11 @@ fn assembly_of<Outcome: Owned + Copy + Equal>(
   spec open = overlaps
   names = listed.map(row => row.name)
   prove same_members(names, names_in(declared.additions))
-  found = problems.missing_packs(ranking.packs, declared.packs)
-    + problems.missing_names(names, declared.orders, declared.amendments)
-    + problems.missing_replacements(names, declared.amendments)
-    + problems.rivalries(names, declared.amendments, ranking)
-    + problems.emptied_rules(listed)
+  found = reporting.missing_packs(ranking.packs, declared.packs)
+    + reporting.missing_names(names, declared.orders, declared.amendments)
+    + reporting.missing_replacements(names, declared.amendments)
+    + reporting.rivalries(names, declared.amendments, ranking)
+    + reporting.emptied_rules(listed)
     + overlaps
 
   prove reports_missing_names(found, names, declared.orders, declared.amendments)

@@ -1,8 +1,8 @@
 // The application's ranking of its packs.
 
 import ./failures { AssemblyError }
-import ./rank_terms { is_first_repeat, rank_in }
-import ./terms { are_distinct }
+import ./terms/rank_terms { is_first_repeat, rank_in }
+import ./terms/terms { are_distinct }
 
 pub type Ranking { pub readonly packs: List<Text>, rank_of: Map<Text, Size> }
   claim are_distinct(@packs)

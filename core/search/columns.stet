@@ -1,8 +1,8 @@
 // Looks up which rows refuse a field's values. Rows are known by their positions in the list.
 
 import bitset { BitSet }
-import ./conditions { Limit }
-import ./rows { Row }
+import ../conditions { Limit }
+import ../rows { Row }
 
 // What the rows ask of one field.
 pub type Column {

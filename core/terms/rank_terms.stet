@@ -1,8 +1,8 @@
 // The terms for claims about the ranking, and the rivalries that it settles. `own` is the
 // amendments to one rule, in any order. Like those in terms.stet, they're never compiled.
 
-import ./packs { Amendment }
-import ./problems { Problem }
+import ../packs { Amendment }
+import ../problems { Problem }
 import ./row_terms { has_rivals, same_amendments_same_ruling }
 import ./terms { are_distinct }
 

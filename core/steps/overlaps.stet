@@ -1,17 +1,17 @@
 // Finds the pairs of rules whose order matters, and wasn't declared.
 
-import ./agreeing { Agreements }
-import ./apart { Index }
-import ./conditions { Input }
-import ./ordering
-import ./packs { Order }
-import ./pair_terms { are_between, are_left_over, disagree, mentions }
-import ./problems { Problem }
-import ./rows { Row }
-import ./terms {
+import ../conditions { Input }
+import ../packs { Order }
+import ../problems { Problem }
+import ../rows { Row }
+import ../search/agreeing { Agreements }
+import ../search/apart { Index }
+import ../terms/pair_terms { are_between, are_left_over, disagree, mentions }
+import ../terms/terms {
   are_distinct, declares, disagree_on, is_covered, is_no_false_alarm, leads_to, misses_no_overlap,
   names_of, reports_overlap,
 }
+import ./ordering
 
 // The rows have to keep the orders already. A pair is reported even if an earlier row takes every
 // input that the two share, since switching that row off would expose them.

@@ -1,24 +1,25 @@
 // Lists the rows as the packs order them, and then lets the ranking order those that overlap.
 
+import ../packs { Order }
+import ../problems { Problem }
+import ../proofs/settling_proofs { is_settled }
+import ../ranks { Ranking }
+import ../rows { Event, Row }
+import ../terms/history_terms { have_true_histories }
+import ../terms/pair_terms {
+  are_between, are_wanted, extend_all, extends, may_lead, mentions, say_ranked_after,
+  say_ranked_before, show_pairs, tell_of_pairs,
+}
+import ../terms/row_terms { are_as_amended }
+import ../terms/terms {
+  are_distinct, declares, is_loop, keeps_orders, names_in, names_of, respect_all, same_members,
+}
+import ./amending { events_for }
 import ./drafting
-import ./history_terms { have_true_histories }
 import ./loops
 import ./merging { Declarations }
 import ./ordering
 import ./overlaps
-import ./packs { Order }
-import ./pair_terms {
-  are_between, are_wanted, extend_all, extends, may_lead, mentions, say_ranked_after,
-  say_ranked_before, show_pairs, tell_of_pairs,
-}
-import ./problems { Problem }
-import ./ranks { Ranking }
-import ./row_terms { are_as_amended }
-import ./rows { Event, Row, build, events_for }
-import ./settling_proofs { is_settled }
-import ./terms {
-  are_distinct, declares, is_loop, keeps_orders, names_in, names_of, respect_all, same_members,
-}
 
 // The rows in their final order, and the overlaps that are still open.
 pub data Listing<Outcome: Owned> { rows: List<Row<Outcome>>, overlaps: List<Problem> }
@@ -53,7 +54,7 @@ pub fn listing_of<Outcome: Owned + Copy + Equal>(
   }
 
   additions = drafting.in_final_order(declared.additions, declared.orders)
-  built = build(additions, declared.amendments, declared.orders, ranking)
+  built = amending.build(additions, declared.amendments, declared.orders, ranking)
   prove names_of(built) == names_in(additions)
   prove is_placed(built, declared)
   spec unmoved = built

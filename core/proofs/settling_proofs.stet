@@ -1,17 +1,17 @@
 // Why the claims about the rows and their overlaps still hold once the ranking has moved the rows.
 
-import ./history_terms { have_true_histories, is_history_of }
-import ./loops { is_chained }
-import ./overlaps { is_example_of }
-import ./packs { Addition, Amendment, Order }
-import ./pair_terms {
+import ../packs { Addition, Amendment, Order }
+import ../problems { Problem }
+import ../rows { Row }
+import ../steps/loops { is_chained }
+import ../steps/overlaps { is_example_of }
+import ../terms/history_terms { have_true_histories, is_history_of }
+import ../terms/pair_terms {
   are_between, are_left_over, are_wanted, disagree, extend_all, extends, hides_no_overlap,
   is_held_ahead, lists_overlaps, may_lead, mentions, ranks_fairly, settles_all_it_can, show_pairs,
 }
-import ./problems { Problem }
-import ./row_terms { amendments_to, are_as_amended, is_as_amended }
-import ./rows { Row }
-import ./terms {
+import ../terms/row_terms { amendments_to, are_as_amended, is_as_amended }
+import ../terms/terms {
   are_distinct, declares, is_no_false_alarm, keeps_orders, leads_to, misses_no_overlap, names_of,
   reports_overlap, respect_all, same_members,
 }

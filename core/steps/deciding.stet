@@ -1,13 +1,13 @@
 // Lets the highest ranked pack that has a say settle a rule's rival replacements.
 
-import ./packs { Amendment }
-import ./rank_terms {
+import ../packs { Amendment }
+import ../ranks { Ranking }
+import ../terms/rank_terms {
   choices, decider_in, has_any_preference, has_preference, has_say, highest_with_say,
   offers_replacement, would_choose,
 }
-import ./ranks { Ranking }
+import ../terms/row_terms { are_contending_packs, has_open_rivals, stands }
 import ./replacing { Ruling, asks_for }
-import ./row_terms { are_contending_packs, has_open_rivals, stands }
 
 // `decider` is the pack that the ranking let decide, if it settled a rivalry.
 pub data Verdict<Outcome: Owned> { ruling: Ruling<Outcome>, decider: Text? = none }

@@ -1,6 +1,6 @@
 // The terms for claims about what a pack records. Like those in terms.stet, they're never compiled.
 
-import ./packs { Action, Amendment, Order, Pack, Rule }
+import ../packs { Action, Amendment, Order, Pack, Rule }
 
 // The pack is as it was earlier, but for one more amendment.
 pub spec fn has_gained_amendment<Outcome: Owned>(

@@ -1,11 +1,11 @@
 // The terms for claims about the overlapping pairs that the ranking settles. Like those in
 // terms.stet, they're never compiled.
 
-import ./conditions { Input }
-import ./packs { Order }
-import ./problems { Problem }
+import ../conditions { Input }
+import ../packs { Order }
+import ../problems { Problem }
+import ../rows { Event, Row }
 import ./rank_terms { rank_in }
-import ./rows { Event, Row }
 import ./terms { declares, disagree_on, is_covered, leads_to, names_of, reports_overlap }
 
 pub spec fn say_ranked_before<Outcome: Owned>(events: [Event<Outcome>], other: Str) -> Bool {

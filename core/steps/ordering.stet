@@ -1,8 +1,8 @@
 // Puts rules in an order that keeps every declared before and after, or finds a loop.
 
-import ./failures { AssemblyError }
-import ./packs { Order }
-import ./terms { are_distinct, declares, is_loop, lists_each_once }
+import ../failures { AssemblyError }
+import ../packs { Order }
+import ../terms/terms { are_distinct, declares, is_loop, lists_each_once }
 
 // Returns the positions in `names`, in the order that their rules are to be tried. Each place goes
 // to the first rule that isn't waiting for another, so a list that already keeps the orders stays

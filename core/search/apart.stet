@@ -2,9 +2,9 @@
 // each. Every value that it allows is looked up once, and then deals with 64 rows at a time.
 
 import bitset { BitSet }
+import ../conditions { Condition, Input }
+import ../rows { Row }
 import ./columns { Column, are_columns_of, columns_of }
-import ./conditions { Condition, Input }
-import ./rows { Row }
 
 // Rows are known by their positions in the list that this was made from.
 pub type Index {

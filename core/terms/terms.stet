@@ -1,9 +1,9 @@
 // The terms that the claims are written in. They're never compiled, so the code can't share them.
 
-import ./conditions { Input }
-import ./packs { Action, Addition, Amendment, Order, Pack }
-import ./problems { Problem }
-import ./rows { Row }
+import ../conditions { Input }
+import ../packs { Action, Addition, Amendment, Order, Pack }
+import ../problems { Problem }
+import ../rows { Row }
 
 pub spec fn pack_names<Outcome: Owned>(packs: [Pack<Outcome>]) -> [Text] {
   packs.map(pack => pack.name)

@@ -2,9 +2,9 @@
 // and its history, and proved.stet ties them to what the packs declared. Like those in terms.stet,
 // they're never compiled.
 
-import ./conditions { Condition, Input }
-import ./problems { Problem }
-import ./rows { Event, Row }
+import ../conditions { Condition, Input }
+import ../problems { Problem }
+import ../rows { Event, Row }
 
 pub spec fn is_satisfiable(condition: Condition) -> Bool {
   any input: Input { condition.matches(input) }

@@ -1,10 +1,10 @@
 // The terms for claims about a row's history. `own` is the amendments to the row's rule, in any
 // order. Like those in terms.stet, they're never compiled.
 
-import ./packs { Addition, Amendment, Order }
+import ../packs { Addition, Amendment, Order }
+import ../rows { Event, Row }
 import ./rank_terms { decider_in }
 import ./row_terms { amendments_to, same_amendments_same_verdict, stands }
-import ./rows { Event, Row }
 
 pub spec fn tells_of_addition<Outcome: Owned>(
   event: Event<Outcome>,

@@ -1,7 +1,7 @@
 // Remembers which rows have turned out to have the same outcome. Comparing two large outcomes is
 // slow, and with this, fewer comparisons come out equal than there are rows.
 
-import ./rows { Row }
+import ../rows { Row }
 
 // Rows are known by their positions in the list. Those in one group have the same outcome.
 pub type Agreements { group_of: List<Size> }

@@ -2,9 +2,11 @@
 // "after x" only has to come somewhere after x, but its author expects it right there, and not
 // behind a catch-all at the end of the list.
 
+import ../packs { Addition, Order }
+import ../terms/terms {
+  are_distinct, is_loop, keeps_orders, lists_each_once, names_in, same_members,
+}
 import ./ordering
-import ./packs { Addition, Order }
-import ./terms { are_distinct, is_loop, keeps_orders, lists_each_once, names_in, same_members }
 
 // The rules that were added right before and right after one rule.
 type Attached { before: List<Size> = [], after: List<Size> = [] }

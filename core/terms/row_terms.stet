@@ -1,11 +1,11 @@
 // The terms for claims about what became of one rule. In each, `own` is the amendments to that
 // rule, in any order. Like those in terms.stet, they're never compiled.
 
-import ./conditions { Condition, Input }
-import ./packs { Addition, Amendment, Rule }
-import ./problems { Problem }
+import ../conditions { Condition, Input }
+import ../packs { Addition, Amendment, Rule }
+import ../problems { Problem }
+import ../rows { Row }
 import ./rank_terms { decider_in, same_amendments_same_decider, would_choose }
-import ./rows { Row }
 import ./terms { same_members }
 
 pub spec fn amendments_to<Outcome: Owned>(

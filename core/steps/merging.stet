@@ -1,9 +1,9 @@
 // Pools the packs' declarations. This is the only step that sees the order in which packs were
 // loaded, and it puts them in order of name, so nothing after it can depend on that order.
 
-import ./failures { AssemblyError }
-import ./packs { Addition, Amendment, Order, Pack }
-import ./terms {
+import ../failures { AssemblyError }
+import ../packs { Addition, Amendment, Order, Pack }
+import ../terms/terms {
   added_by, amended_by, are_distinct, has_unique_names, is_added_twice, is_first_shared_name,
   is_shared_name, names_in, ordered_by, pack_names, same_members,
 }

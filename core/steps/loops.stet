@@ -1,8 +1,8 @@
 // Adds orders to those that the packs declared, without ever making a loop.
 
+import ../packs { Order }
+import ../terms/terms { are_distinct, declares, is_loop, keeps_orders, same_members }
 import ./ordering
-import ./packs { Order }
-import ./terms { are_distinct, declares, is_loop, keeps_orders, same_members }
 
 // Takes the wanted orders in turn, and returns those that it keeps. It passes over one if the
 // declared orders, with those kept so far, already lead from its second rule to its first.

@@ -1,0 +1,196 @@
+// Makes the reports, other than those of overlaps.
+
+import ../packs { Amendment, Order }
+import ../problems { Problem }
+import ../ranks { Ranking }
+import ../rows { Event, Row }
+import ../terms/narrowing_terms {
+  are_narrowing_packs, is_emptied, repeats_no_emptied_rule, reports_emptied_rows,
+}
+import ../terms/rank_terms { reports_missing_packs }
+import ../terms/row_terms { amendments_to, is_real_rivalry, reports_rivals }
+import ../terms/terms {
+  are_distinct, is_really_missing, names_of, replaces, reports_missing_names,
+  reports_missing_replacements,
+}
+import ./deciding
+
+// Reports each ranked name that isn't a loaded pack's.
+pub fn missing_packs(ranking: [Text], loaded: [Text]) -> List<Problem> {
+  claim every problem in result { problem is :missing_pack(_) }
+  claim reports_missing_packs(result, ranking, loaded)
+
+  known = Set.of(loaded)
+  ranking.filter(name => not known.has(name)).map(name => Problem.missing_pack(name))
+}
+
+// Reports each name that a pack uses and no pack adds.
+pub fn missing_names<Outcome: Owned>(
+  names: [Text],
+  orders: [Order],
+  amendments: [Amendment<Outcome>],
+) -> List<Problem> {
+  claim every problem in result { problem is :missing_anchor(_, _, _) | :missing_target(_, _) }
+  claim reports_missing_names(result, names, orders, amendments)
+  claim every problem in result { is_really_missing(problem, names, orders, amendments) }
+  claim are_distinct(result)
+
+  known = Set.of(names)
+  var missing = Set<Missing>()
+  for Order { pack, first, second } in orders {
+    if not known.has(first) { missing.put(:anchor(pack, second, first)) }
+    if not known.has(second) { missing.put(:anchor(pack, first, second)) }
+  }
+
+  for Amendment { pack, rule, .. } in amendments {
+    if not known.has(rule) { missing.put(:target(pack, rule)) }
+  }
+
+  prove every order in orders {
+    (names.has(order.first) or missing.has(:anchor(order.pack, order.second, order.first)))
+      and (names.has(order.second) or missing.has(:anchor(order.pack, order.first, order.second)))
+  }
+
+  prove every amendment in amendments {
+    names.has(amendment.rule) or missing.has(:target(amendment.pack, amendment.rule))
+  }
+
+  prove every name in missing { is_really_missing(name.problem(), names, orders, amendments) }
+  found = missing.map(name => name.problem())
+  prove every name in missing { found.has(name.problem()) }
+  found
+}
+
+// Reports each preference for one of these rules that names a pack that doesn't replace it.
+pub fn missing_replacements<Outcome: Owned>(
+  names: [Text],
+  amendments: [Amendment<Outcome>],
+) -> List<Problem> {
+  claim every problem in result { problem is :missing_replacement(_, _, _) }
+  claim reports_missing_replacements(result, names, amendments)
+  claim every problem in result { is_really_missing(problem, names, [], amendments) }
+  claim are_distinct(result)
+
+  known = Set.of(names)
+  offered = offered_in(amendments)
+  var missing = Set<Missing>()
+  for at, Amendment { pack, rule, action } in amendments {
+    invariant every name in missing {
+      name is :replacement(_, _, _) and is_really_missing(name.problem(), names, [], amendments)
+    }
+
+    invariant every done in amendments[..at] {
+      if done.action is :prefer(other) and known.has(done.rule) {
+        offered.has((other, done.rule)) or missing.has(:replacement(done.pack, done.rule, other))
+      }
+    }
+
+    if action is :prefer(preferred) and known.has(rule) and not offered.has((preferred, rule)) {
+      missing.put(:replacement(pack, rule, preferred))
+    }
+  }
+
+  found = missing.map(name => name.problem())
+  prove every name in missing { found.has(name.problem()) }
+  found
+}
+
+// The pack and the rule of each replacement.
+fn offered_in<Outcome: Owned>(amendments: [Amendment<Outcome>]) -> Set<(Text, Text)> {
+  claim every pack: Text {
+    every rule: Text { result.has((pack, rule)) == replaces(pack, rule, amendments) }
+  }
+
+  var offered = Set<(Text, Text)>()
+  for Amendment { pack, rule, action } in amendments {
+    if action is :replace(_, _) { offered.put((pack, rule)) }
+  }
+
+  offered
+}
+
+// A Problem can hold a Map, so it can't go in a Set. This can.
+type Missing =
+  | anchor(pack: Text, rule: Text, anchor: Text)
+  | target(pack: Text, rule: Text)
+  | replacement(pack: Text, rule: Text, preferred: Text)
+
+fn Missing.problem(self) -> Problem {
+  match self {
+    :anchor(pack, rule, anchor) => :missing_anchor(pack, rule, anchor)
+    :target(pack, rule) => :missing_target(pack, rule)
+    :replacement(pack, rule, preferred) => :missing_replacement(pack, rule, preferred)
+  }
+}
+
+// Reports each of these rules whose replacements disagree, unless the ranking settles them.
+pub fn rivalries<Outcome: Owned + Copy + Equal>(
+  names: [Text],
+  amendments: [Amendment<Outcome>],
+  ranking: Ranking,
+) -> List<Problem> {
+  claim every problem in result { problem is :rival_replacements(_, _) }
+  claim reports_rivals(result, names, amendments, ranking.packs)
+  claim every problem in result { is_real_rivalry(problem, names, amendments, ranking.packs) }
+
+  amendments_of = amendments.group_by(amendment => amendment.rule)
+  var found = List<Problem>()
+  for at, name in names {
+    invariant reports_rivals(found, names[..at], amendments, ranking.packs)
+
+    own = amendments_of.get(name) else continue
+    prove identical(own[..], amendments_to(name, amendments))
+    if deciding.verdict_on(own, ranking).ruling is :rivals(packs) {
+      found.push(:rival_replacements(name, packs))
+    }
+  }
+
+  found
+}
+
+// Reports each row that's on, and that only matches nothing because of its narrowings.
+pub fn emptied_rules<Outcome: Owned>(rows: [Row<Outcome>]) -> List<Problem> {
+  claim every problem in result { problem is :narrowed_to_nothing(_, _) }
+  claim reports_emptied_rows(result, rows)
+  claim if are_distinct(names_of(rows)) { repeats_no_emptied_rule(result) }
+
+  var found = List<Problem>()
+  for at, row in rows {
+    invariant reports_emptied_rows(found, rows[..at])
+    invariant if are_distinct(names_of(rows)) { repeats_no_emptied_rule(found) }
+
+    if is_narrowed_to_nothing(row) {
+      found.push(:narrowed_to_nothing(row.name, narrowing_packs(row.history)))
+    }
+  }
+
+  found
+}
+
+fn is_narrowed_to_nothing<Outcome: Owned>(row: Row<Outcome>) -> Bool {
+  claim result == is_emptied(row)
+
+  if not row.is_enabled or row.condition.example() is not none { return false }
+  is_replaced = row.history.any(event => event.change is :replaced(_, _))
+  row.history.any(event => match event.change {
+    :added(condition, _) => not is_replaced and condition.example() is not none
+    :replaced(condition, _) => condition.example() is not none
+    else => false
+  })
+}
+
+fn narrowing_packs<Outcome: Owned>(history: [Event<Outcome>]) -> List<Text> {
+  claim are_narrowing_packs(result, history)
+
+  var packs = Set<Text>()
+  for at, event in history {
+    invariant every pack: Text {
+      packs.has(pack)
+        == any done in history[..at] { done.pack == pack and done.change is :narrowed(_) }
+    }
+
+    if event.change is :narrowed(_) { packs.add(event.pack) }
+  }
+
+  packs.into_list().sorted()
+}
