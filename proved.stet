@@ -3,7 +3,7 @@
 
 import ./core/conditions { equal_conditions_match_alike }
 import ./core/packs { Addition, Amendment }
-import ./core/steps/loops { kept_orders_have_no_loop }
+import ./core/proofs/loop_proofs { kept_orders_have_no_loop }
 import ./core/steps/merging { in_name_order, merge }
 import ./core/terms/history_terms { is_history_of, tells_of_amendment }
 import ./core/terms/narrowing_terms { is_emptied, is_satisfiable, matches_unnarrowed, says_emptied }

@@ -7,6 +7,7 @@ import ./core/conditions
 import ./core/failures
 import ./core/packs
 import ./core/problems
+import ./core/proofs/amendment_proofs { same_amendments_same_promises }
 import ./core/proofs/settling_proofs { is_settled, same_overlaps_are_settled }
 import ./core/ranks { Ranking }
 import ./core/rows
@@ -181,14 +182,27 @@ pub fn assemble<Outcome: Owned + Copy + Equal>(
   checked = Ranking(ranking)
   declared = merging.merge(loaded)
   assembly = assembly_of(declared, checked)
-  proof same_overlaps_are_settled(
-    assembly.problems,
-    assembly.problems,
-    assembly.rows,
-    declared.orders,
-    ordered_by(loaded),
-    ranking,
-  )
+  proof {
+    // The claims above speak of the declarations as they were loaded, and not as they were merged.
+    same_amendments_same_promises(
+      assembly.problems,
+      assembly.rows,
+      declared.additions,
+      declared.orders,
+      declared.amendments,
+      amended_by(loaded),
+      ranking,
+    )
+    same_overlaps_are_settled(
+      assembly.problems,
+      assembly.problems,
+      assembly.rows,
+      declared.orders,
+      ordered_by(loaded),
+      ranking,
+    )
+  }
+
   assembly
 }
 

@@ -1,20 +1,19 @@
-// Why the claims about the rows and their overlaps still hold once the ranking has moved the rows.
+// Why the claims about overlaps still hold once the ranking has moved the rows.
 
-import ../packs { Addition, Amendment, Order }
+import ../packs { Order }
 import ../problems { Problem }
 import ../rows { Row }
-import ../steps/loops { is_chained }
-import ../steps/overlaps { is_example_of }
-import ../terms/history_terms { have_true_histories, is_history_of }
+import ../steps/merging { Declarations }
 import ../terms/pair_terms {
-  are_between, are_left_over, are_wanted, disagree, extend_all, extends, hides_no_overlap,
-  is_held_ahead, lists_overlaps, may_lead, mentions, ranks_fairly, settles_all_it_can, show_pairs,
+  disagree, hides_no_overlap, is_held_ahead, may_lead, ranks_fairly, settles_all_it_can,
 }
-import ../terms/row_terms { amendments_to, are_as_amended, is_as_amended }
 import ../terms/terms {
-  are_distinct, declares, is_no_false_alarm, keeps_orders, leads_to, misses_no_overlap, names_of,
-  reports_overlap, respect_all, same_members,
+  are_distinct, declares, is_no_false_alarm, keeps_orders, leads_to, names_in, names_of,
+  reports_overlap, same_members,
 }
+import ./loop_proofs { is_chained }
+import ./overlap_proofs { are_between, are_left_over, lists_overlaps, mentions }
+import ./row_proofs { extend_all, extends, show_pairs }
 
 // All that `assemble` claims about overlaps.
 pub spec fn is_settled<Outcome: Owned + Equal>(
@@ -31,20 +30,33 @@ pub spec fn is_settled<Outcome: Owned + Equal>(
     and every problem in problems { is_no_false_alarm(problem, rows, orders) }
 }
 
-// What `unordered_overlaps` claims, in terms that don't depend on where the rows are.
-pub proof fn reports_are_exact<Outcome: Owned + Equal>(
+// Each rule has one row, and the rows keep the packs' orders.
+pub spec fn is_placed<Outcome: Owned>(
+  rows: [Row<Outcome>],
+  declared: Declarations<Outcome>,
+) -> Bool {
+  same_members(names_of(rows), names_in(declared.additions))
+    and are_distinct(names_of(rows))
+    and keeps_orders(names_of(rows), declared.orders)
+}
+
+// The orders are just those that put the higher of two overlapping rules first, if it lists
+// allowed values.
+pub spec fn are_wanted<Outcome: Owned>(
+  orders: [Order],
   found: [Problem],
   rows: [Row<Outcome>],
-  orders: [Order],
-) {
-  require are_distinct(names_of(rows)), misses_no_overlap(found, rows, orders)
-  require every problem in found {
-    problem is :unordered_overlap(_, _, _) and is_no_false_alarm(problem, rows, orders)
-  }
-
-  claim are_between(found, names_of(rows))
-  claim lists_overlaps(found, rows, orders)
-  claim are_left_over(found, found, rows, [])
+  ranking: [Text],
+) -> Bool {
+  (every order in orders {
+    names_of(rows).has(order.first) and names_of(rows).has(order.second)
+  })
+    and every a in rows {
+      every b in rows {
+        declares(orders, a.name, b.name)
+          == (mentions(found, a.name, b.name) and may_lead(a, b, ranking))
+      }
+    }
 }
 
 pub proof fn rules_stay(found: [Problem], names: [Text], moved: [Text]) {
@@ -207,17 +219,6 @@ proof fn chain_holds_ahead<Outcome: Owned>(
   }
 }
 
-pub proof fn examples_are_true<Outcome: Owned + Equal>(
-  open: [Problem],
-  found: [Problem],
-  rows: [Row<Outcome>],
-  orders: [Order],
-) {
-  require lists_overlaps(found, rows, orders),
-    every problem in open { is_example_of(problem, found, rows) }
-  claim every problem in open { is_no_false_alarm(problem, rows, orders) }
-}
-
 // Each overlap was either wanted and kept, and is in two histories, or is left over and reported.
 pub proof fn pairs_are_settled<Outcome: Owned + Equal>(
   open: [Problem],
@@ -275,7 +276,22 @@ pub proof fn same_overlaps_are_settled<Outcome: Owned + Equal>(
         and leads_to(names_of(rows), a, i, j) == leads_to(names_of(rows), b, i, j)
     }
   } by {
+    same_orders_same_chains(names_of(rows), a, b, i, j)
     same_orders_hold_ahead(rows, a, b, i, j)
+  }
+}
+
+proof fn same_orders_same_chains(names: [Text], a: [Order], b: [Order], from: Int, to: Int) {
+  require same_members(a, b)
+  decreases to
+  claim leads_to(names, a, from, to) == leads_to(names, b, from, to)
+
+  if 0 <= from <= to {
+    prove every via in from..to {
+      leads_to(names, a, from, via) == leads_to(names, b, from, via)
+    } by {
+      same_orders_same_chains(names, a, b, from, via)
+    }
   }
 }
 
@@ -296,56 +312,5 @@ proof fn same_orders_hold_ahead<Outcome: Owned>(
     } by {
       same_orders_hold_ahead(rows, a, b, via, to)
     }
-  }
-}
-
-// The ranking's pairs only add to the ends of the histories.
-pub proof fn rows_stay<Outcome: Owned + Equal>(
-  rows: [Row<Outcome>],
-  moved: [Row<Outcome>],
-  additions: [Addition<Outcome>],
-  orders: [Order],
-  amendments: [Amendment<Outcome>],
-  ranking: [Text],
-) {
-  require extend_all(moved, rows), respect_all(rows, amendments)
-  require are_as_amended(rows, additions, amendments, ranking)
-  require have_true_histories(rows, additions, orders, amendments, ranking)
-  claim respect_all(moved, amendments)
-  claim are_as_amended(moved, additions, amendments, ranking)
-  claim have_true_histories(moved, additions, orders, amendments, ranking)
-
-  prove every row in moved {
-    every was in rows {
-      every addition in additions {
-        if extends(row, was) {
-          own = amendments_to(was.name, amendments)
-          (not is_as_amended(was, addition.rule, own, ranking)
-              or is_as_amended(row, addition.rule, own, ranking))
-            and (not is_history_of(was.history, addition, own, orders, ranking)
-              or is_history_of(row.history, addition, own, orders, ranking))
-        }
-      }
-    }
-  } by {
-    row_stays(row, was, addition, amendments_to(was.name, amendments), orders, ranking)
-  }
-}
-
-proof fn row_stays<Outcome: Owned + Equal>(
-  row: Row<Outcome>,
-  was: Row<Outcome>,
-  addition: Addition<Outcome>,
-  own: [Amendment<Outcome>],
-  orders: [Order],
-  ranking: [Text],
-) {
-  require extends(row, was)
-  claim if is_as_amended(was, addition.rule, own, ranking) {
-    is_as_amended(row, addition.rule, own, ranking)
-  }
-
-  claim if is_history_of(was.history, addition, own, orders, ranking) {
-    is_history_of(row.history, addition, own, orders, ranking)
   }
 }

@@ -2,13 +2,13 @@
 
 import ../conditions { Condition, Input }
 import ../packs { Addition, Amendment, Order }
+import ../proofs/row_proofs { are_packs_orders, events_for, show_pairs, tell_of_pairs }
 import ../ranks { Ranking }
 import ../rows { Change, Event, Row }
 import ../terms/history_terms {
   have_true_histories, is_history_of, is_rankings, tell_of_amendments, tell_of_decider,
   tell_of_orders, tells_of_addition,
 }
-import ../terms/pair_terms { show_pairs, tell_of_pairs }
 import ../terms/rank_terms { decider_in }
 import ../terms/row_terms { amendments_to, are_as_amended, is_as_amended, stands }
 import ../terms/terms { are_distinct, names_in, respect_all, respects }
@@ -85,17 +85,6 @@ fn events_by_rule<Outcome: Owned>(orders: [Order]) -> Map<Text, List<Event<Outco
   }
 
   events
-}
-
-spec fn are_packs_orders<Outcome: Owned>(events: [Event<Outcome>]) -> Bool {
-  every event in events { event.change is :ordered_before(_) | :ordered_after(_) }
-}
-
-pub spec fn events_for<Outcome: Owned>(
-  name: Str,
-  events: Map<Text, List<Event<Outcome>>>,
-) -> [Event<Outcome>] {
-  events.get(name) else []
 }
 
 fn row_for<Outcome: Owned + Copy + Equal>(

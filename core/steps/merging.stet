@@ -3,9 +3,13 @@
 
 import ../failures { AssemblyError }
 import ../packs { Addition, Amendment, Order, Pack }
+import ../proofs/merging_proofs {
+  first_repeat_is_first_shared, is_first_shared_name, sorting_keeps_items, sorting_keeps_names,
+  sorting_keeps_shared_names,
+}
 import ../terms/terms {
-  added_by, amended_by, are_distinct, has_unique_names, is_added_twice, is_first_shared_name,
-  is_shared_name, names_in, ordered_by, pack_names, same_members,
+  added_by, amended_by, are_distinct, has_unique_names, is_added_twice, is_shared_name, names_in,
+  ordered_by, pack_names, same_members,
 }
 
 pub type Declarations<Outcome: Owned> {
@@ -88,46 +92,4 @@ fn check_rule_names<Outcome: Owned>(additions: [Addition<Outcome>]) {
       fail AssemblyError.duplicate_rule(addition.rule.name, first_pack, addition.pack)
     }
   }
-}
-
-proof fn first_repeat_is_first_shared<Outcome: Owned>(packs: [Pack<Outcome>], at: Int) {
-  require 1 <= at < packs.size, packs[at - 1].name == packs[at].name
-  require packs.sorted((a, b) => a.name < b.name)
-  require packs[..at].strictly_sorted((a, b) => a.name < b.name)
-  claim is_first_shared_name(packs[at].name, packs)
-
-  prove every i in 0..at - 1 { not is_shared_name(packs[i].name, packs) }
-}
-
-proof fn sorting_keeps_shared_names<Outcome: Owned>(a: [Pack<Outcome>], b: [Pack<Outcome>]) {
-  require is_permutation(a, b)
-  claim every name: Text { is_shared_name(name, a) == is_shared_name(name, b) }
-}
-
-proof fn sorting_keeps_names<Outcome: Owned>(a: [Pack<Outcome>], b: [Pack<Outcome>]) {
-  require is_permutation(a, b)
-  claim is_permutation(names_in(added_by(a)), names_in(added_by(b)))
-
-  sorting_keeps_items(a, b, pack => pack.additions)
-}
-
-proof fn sorting_keeps_items<T: Exact, Item: Exact>(a: [T], b: [T], items_of: fn(T) -> [Item]) {
-  require is_permutation(a, b)
-  claim is_permutation(a.flat_map(items_of), b.flat_map(items_of))
-  claim same_members(a.flat_map(items_of), b.flat_map(items_of))
-
-  prove every item in a.flat_map(items_of) + b.flat_map(items_of) {
-    a.flat_map(items_of).count_of(item) == b.flat_map(items_of).count_of(item)
-  } by {
-    // Each count is a sum over the packs.
-    counted_by_pack(a, items_of, item)
-    counted_by_pack(b, items_of, item)
-
-    // Reordering doesn't change a sum.
-    permutation_sum(a, b, pack => items_of(pack).count_of(item))
-  }
-}
-
-proof fn counted_by_pack<T: Exact, Item: Exact>(packs: [T], items_of: fn(T) -> [Item], item: Item) {
-  claim packs.flat_map(items_of).count_of(item) == packs.sum(pack => items_of(pack).count_of(item))
 }

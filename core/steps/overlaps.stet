@@ -3,13 +3,17 @@
 import ../conditions { Input }
 import ../packs { Order }
 import ../problems { Problem }
+import ../proofs/overlap_proofs {
+  are_between, are_left_over, is_example_of, marks_are_chains, marks_followers, mentions,
+  misses_no_overlap,
+}
 import ../rows { Row }
 import ../search/agreeing { Agreements }
 import ../search/apart { Index }
-import ../terms/pair_terms { are_between, are_left_over, disagree, mentions }
+import ../terms/pair_terms { disagree }
 import ../terms/terms {
-  are_distinct, declares, disagree_on, is_covered, is_no_false_alarm, leads_to, misses_no_overlap,
-  names_of, reports_overlap,
+  are_distinct, declares, disagree_on, is_covered, is_no_false_alarm, leads_to, names_of,
+  reports_overlap,
 }
 import ./ordering
 
@@ -177,54 +181,4 @@ fn disputed_input<Outcome: Owned + Equal>(a: Row<Outcome>, b: Row<Outcome>) -> I
 
   if not a.is_enabled or not b.is_enabled or a.outcome == b.outcome { return none }
   a.condition.shared_input(b.condition)
-}
-
-// The problem is one of those that were found, with its rows in order and an input that they
-// dispute.
-pub spec fn is_example_of<Outcome: Owned + Equal>(
-  problem: Problem,
-  found: [Problem],
-  rows: [Row<Outcome>],
-) -> Bool {
-  problem is :unordered_overlap(first, second, example)
-    and mentions(found, first, second)
-    and any i in 0..rows.size {
-      any j in i + 1..rows.size {
-        rows[i].name == first and rows[j].name == second and disagree_on(rows[i], rows[j], example)
-      }
-    }
-}
-
-// A row after `start` is marked exactly if it's declared to come after a marked one.
-spec fn marks_followers(marks: [Bool], earlier: [List<Size>], start: Int) -> Bool {
-  marks.size == earlier.size
-    and 0 <= start < marks.size
-    and marks[start]
-    and (every row in 0..start { not marks[row] })
-    and every row in start + 1..marks.size {
-      marks[row] == any via in start..row { earlier[row].has(via) and marks[via] }
-    }
-}
-
-proof fn marks_are_chains(
-  names: [Text],
-  orders: [Order],
-  earlier: [List<Size>],
-  marks: [Bool],
-  start: Int,
-  row: Int,
-) {
-  require earlier.size == names.size,
-    start <= row < names.size,
-    marks_followers(marks, earlier, start)
-  require every i in 0..names.size {
-    every j in 0..names.size { earlier[j].has(i) == declares(orders, names[i], names[j]) }
-  }
-
-  decreases row
-  claim marks[row] == leads_to(names, orders, start, row)
-
-  prove every via in start..row { marks[via] == leads_to(names, orders, start, via) } by {
-    marks_are_chains(names, orders, earlier, marks, start, via)
-  }
 }

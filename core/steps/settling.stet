@@ -2,19 +2,24 @@
 
 import ../packs { Order }
 import ../problems { Problem }
-import ../proofs/settling_proofs { is_settled }
+import ../proofs/loop_proofs { has_no_loop, same_rules_same_loops }
+import ../proofs/overlap_proofs { are_between, examples_are_true, mentions, reports_are_exact }
+import ../proofs/row_proofs {
+  are_pairs, events_for, extend_all, extends, rows_stay, show_pairs, tell_of_pairs,
+}
+import ../proofs/settling_proofs {
+  are_wanted, is_placed, is_settled, overlaps_stay, pairs_are_settled, passed_over_stay, rules_stay,
+  wishes_stay,
+}
 import ../ranks { Ranking }
 import ../rows { Event, Row }
 import ../terms/history_terms { have_true_histories }
-import ../terms/pair_terms {
-  are_between, are_wanted, extend_all, extends, may_lead, mentions, say_ranked_after,
-  say_ranked_before, show_pairs, tell_of_pairs,
-}
+import ../terms/pair_terms { may_lead, say_ranked_after, say_ranked_before }
 import ../terms/row_terms { are_as_amended }
 import ../terms/terms {
   are_distinct, declares, is_loop, keeps_orders, names_in, names_of, respect_all, same_members,
 }
-import ./amending { events_for }
+import ./amending
 import ./drafting
 import ./loops
 import ./merging { Declarations }
@@ -59,7 +64,7 @@ pub fn listing_of<Outcome: Owned + Copy + Equal>(
   prove is_placed(built, declared)
   spec unmoved = built
   listing = by_rank(built, declared, ranking)
-  proof settling_proofs.rows_stay(
+  proof rows_stay(
     unmoved, listing.rows, additions, declared.orders, declared.amendments, ranking.packs,
   )
   listing
@@ -86,22 +91,12 @@ fn by_rank<Outcome: Owned + Copy + Equal>(
   }
 
   found = overlaps.unordered_overlaps(rows, declared.orders)
-  proof if is_valid {
-    settling_proofs.reports_are_exact(found, rows, declared.orders)
-  }
+  proof if is_valid { reports_are_exact(found, rows, declared.orders) }
 
   wanted = wanted_orders(rows, found, ranking)
   if wanted.is_empty() {
     proof if is_valid {
-      settling_proofs.pairs_are_settled(
-        found,
-        found,
-        rows,
-        declared.orders,
-        wanted,
-        [],
-        ranking.packs,
-      )
+      pairs_are_settled(found, found, rows, declared.orders, wanted, [], ranking.packs)
     }
 
     return Listing { rows, overlaps: found }
@@ -111,7 +106,7 @@ fn by_rank<Outcome: Owned + Copy + Equal>(
 
   moved = placed_again(rows, declared, settled)
   prove if is_valid { are_between(found, names_of(moved)) } by {
-    settling_proofs.rules_stay(found, names_of(rows), names_of(moved))
+    rules_stay(found, names_of(rows), names_of(moved))
   }
 
   prove if is_valid {
@@ -122,13 +117,11 @@ fn by_rank<Outcome: Owned + Copy + Equal>(
 
   still_open = overlaps.remaining(moved, found, settled)
   proof if is_valid {
-    settling_proofs.overlaps_stay(found, rows, moved, declared.orders)
-    settling_proofs.wishes_stay(wanted, found, rows, moved, ranking.packs)
-    settling_proofs.passed_over_stay(wanted, settled, names_of(rows), moved, declared.orders)
-    settling_proofs.examples_are_true(still_open, found, moved, declared.orders)
-    settling_proofs.pairs_are_settled(
-      still_open, found, moved, declared.orders, wanted, settled, ranking.packs,
-    )
+    overlaps_stay(found, rows, moved, declared.orders)
+    wishes_stay(wanted, found, rows, moved, ranking.packs)
+    passed_over_stay(wanted, settled, names_of(rows), moved, declared.orders)
+    examples_are_true(still_open, found, moved, declared.orders)
+    pairs_are_settled(still_open, found, moved, declared.orders, wanted, settled, ranking.packs)
   }
 
   Listing { rows: moved, overlaps: still_open }
@@ -199,7 +192,7 @@ fn placed_again<Outcome: Owned + Copy>(
   settled: [Order],
 ) -> List<Row<Outcome>> {
   spec is_valid = is_placed(rows, declared) and show_pairs(rows, [])
-  claim if is_valid and loops.has_no_loop(names_of(rows), declared.orders + settled) { succeeds }
+  claim if is_valid and has_no_loop(names_of(rows), declared.orders + settled) { succeeds }
   claim if succeeds and is_valid {
     is_placed(result, declared)
       and same_members(names_of(result), names_of(rows))
@@ -209,12 +202,8 @@ fn placed_again<Outcome: Owned + Copy>(
       and show_pairs(result, settled)
   }
 
-  proof if is_valid and loops.has_no_loop(names_of(rows), declared.orders + settled) {
-    loops.same_rules_same_loops(
-      names_of(rows),
-      names_in(declared.additions),
-      declared.orders + settled,
-    )
+  proof if is_valid and has_no_loop(names_of(rows), declared.orders + settled) {
+    same_rules_same_loops(names_of(rows), names_in(declared.additions), declared.orders + settled)
   }
 
   placed = drafting.in_final_order(declared.additions, declared.orders + settled)
@@ -268,18 +257,4 @@ fn events_by_rule<Outcome: Owned>(settled: [Order]) -> Map<Text, List<Event<Outc
   }
 
   events
-}
-
-spec fn are_pairs<Outcome: Owned>(events: [Event<Outcome>]) -> Bool {
-  every event in events { event.change is :ranked_before(_) | :ranked_after(_) }
-}
-
-// Each rule has one row, and the rows keep the packs' orders.
-pub spec fn is_placed<Outcome: Owned>(
-  rows: [Row<Outcome>],
-  declared: Declarations<Outcome>,
-) -> Bool {
-  same_members(names_of(rows), names_in(declared.additions))
-    and are_distinct(names_of(rows))
-    and keeps_orders(names_of(rows), declared.orders)
 }

@@ -4,7 +4,7 @@
 import ../packs { Addition, Amendment, Order }
 import ../rows { Event, Row }
 import ./rank_terms { decider_in }
-import ./row_terms { amendments_to, same_amendments_same_verdict, stands }
+import ./row_terms { amendments_to, stands }
 
 pub spec fn tells_of_addition<Outcome: Owned>(
   event: Event<Outcome>,
@@ -119,48 +119,5 @@ pub spec fn have_true_histories<Outcome: Owned + Equal>(
           ranking,
         )
     }
-  }
-}
-
-proof fn same_amendments_same_events<Outcome: Owned + Equal>(
-  events: [Event<Outcome>],
-  a: [Amendment<Outcome>],
-  b: [Amendment<Outcome>],
-  ranking: [Text],
-) {
-  require is_permutation(a, b), tell_of_amendments(events, a, ranking)
-  claim tell_of_amendments(events, b, ranking)
-
-  same_amendments_same_verdict(a, b, ranking)
-}
-
-pub proof fn same_amendments_same_histories<Outcome: Owned + Equal>(
-  rows: [Row<Outcome>],
-  additions: [Addition<Outcome>],
-  orders: [Order],
-  a: [Amendment<Outcome>],
-  b: [Amendment<Outcome>],
-  ranking: [Text],
-) {
-  require is_permutation(a, b), have_true_histories(rows, additions, orders, a, ranking)
-
-  about have_true_histories(rows, additions, orders, a, ranking), is_permutation(a, b)
-  claim have_true_histories(rows, additions, orders, b, ranking)
-
-  prove every row in rows {
-    every addition in additions {
-      if is_history_of(row.history, addition, amendments_to(row.name, a), orders, ranking) {
-        is_history_of(row.history, addition, amendments_to(row.name, b), orders, ranking)
-      }
-    }
-  } by {
-    spec own = amendments_to(row.name, a)
-    same_amendments_same_events(
-      row.history[1..1 + own.size],
-      own,
-      amendments_to(row.name, b),
-      ranking,
-    )
-    same_amendments_same_verdict(own, amendments_to(row.name, b), ranking)
   }
 }

@@ -16,18 +16,6 @@ pub spec fn say_ranked_after<Outcome: Owned>(events: [Event<Outcome>], other: St
   any event in events { event.change is :ranked_after(name) and name == other }
 }
 
-// The events show just those of the settled pairs that have this rule.
-pub spec fn tell_of_pairs<Outcome: Owned>(
-  events: [Event<Outcome>],
-  name: Str,
-  settled: [Order],
-) -> Bool {
-  every other: Text {
-    say_ranked_before(events, other) == declares(settled, name, other)
-      and say_ranked_after(events, other) == declares(settled, other, name)
-  }
-}
-
 // A history starts with the pack that added its rule.
 pub spec fn outranks<Outcome: Owned>(a: Row<Outcome>, b: Row<Outcome>, ranking: [Text]) -> Bool {
   a.history.size > 0
@@ -126,91 +114,4 @@ pub spec fn is_held_ahead<Outcome: Owned>(
       (declares(orders, rows[from].name, rows[via].name) or is_ranked_pair(rows[from], rows[via]))
         and is_held_ahead(rows, orders, via, to)
     })
-}
-
-// The problems have the overlap of these two rules, either way round.
-pub spec fn mentions(problems: [Problem], a: Str, b: Str) -> Bool {
-  reports_overlap(problems, a, b) or reports_overlap(problems, b, a)
-}
-
-// The problems are overlaps, each between two of these rules.
-pub spec fn are_between(problems: [Problem], names: [Text]) -> Bool {
-  every problem in problems {
-    problem is :unordered_overlap(a, b, _) and a != b and names.has(a) and names.has(b)
-  }
-}
-
-// The problems mention just the pairs that disagree, and that no chain of these orders joins.
-pub spec fn lists_overlaps<Outcome: Owned + Equal>(
-  problems: [Problem],
-  rows: [Row<Outcome>],
-  orders: [Order],
-) -> Bool {
-  every i in 0..rows.size {
-    every j in i + 1..rows.size {
-      mentions(problems, rows[i].name, rows[j].name)
-        == (disagree(rows[i], rows[j]) and not leads_to(names_of(rows), orders, i, j))
-    }
-  }
-}
-
-// `open` reports just those of the overlaps that aren't settled, in the order of their rows.
-pub spec fn are_left_over<Outcome: Owned + Equal>(
-  open: [Problem],
-  found: [Problem],
-  rows: [Row<Outcome>],
-  settled: [Order],
-) -> Bool {
-  every i in 0..rows.size {
-    every j in i + 1..rows.size {
-      reports_overlap(open, rows[i].name, rows[j].name)
-        == (mentions(found, rows[i].name, rows[j].name)
-          and disagree(rows[i], rows[j])
-          and not declares(settled, rows[i].name, rows[j].name))
-    }
-  }
-}
-
-// The orders are just those that put the higher of two overlapping rules first, if it lists
-// allowed values.
-pub spec fn are_wanted<Outcome: Owned>(
-  orders: [Order],
-  found: [Problem],
-  rows: [Row<Outcome>],
-  ranking: [Text],
-) -> Bool {
-  (every order in orders {
-    names_of(rows).has(order.first) and names_of(rows).has(order.second)
-  })
-    and every a in rows {
-      every b in rows {
-        declares(orders, a.name, b.name)
-          == (mentions(found, a.name, b.name) and may_lead(a, b, ranking))
-      }
-    }
-}
-
-// The row is as it was, but for some of the ranking's pairs at the end of its history.
-pub spec fn extends<Outcome: Owned>(row: Row<Outcome>, was: Row<Outcome>) -> Bool {
-  row.name == was.name
-    and identical(row.condition, was.condition)
-    and identical(row.outcome, was.outcome)
-    and row.is_enabled == was.is_enabled
-    and row.history.size >= was.history.size
-    and (every i, event in was.history { identical(row.history[i], event) })
-    and every i in was.history.size..row.history.size {
-      row.history[i].change is :ranked_before(_) | :ranked_after(_)
-    }
-}
-
-pub spec fn extend_all<Outcome: Owned>(rows: [Row<Outcome>], earlier: [Row<Outcome>]) -> Bool {
-  every row in rows {
-    any was in earlier { extends(row, was) }
-  }
-}
-
-pub spec fn show_pairs<Outcome: Owned>(rows: [Row<Outcome>], settled: [Order]) -> Bool {
-  every row in rows {
-    row.history.size > 0 and tell_of_pairs(row.history, row.name, settled)
-  }
 }

@@ -3,7 +3,7 @@
 
 import ../packs { Amendment }
 import ../problems { Problem }
-import ./row_terms { has_rivals, same_amendments_same_ruling }
+import ./row_terms { has_rivals }
 import ./terms { are_distinct }
 
 // The smaller the number, the higher the rank.
@@ -84,33 +84,4 @@ pub spec fn decider_in<Outcome: Owned + Equal>(
 
   pack = try highest_with_say(own, ranking)
   if has_rivals(own) and not has_rivals(choices(pack, own)) { pack } else { none }
-}
-
-// Who decides, and what it would choose, doesn't depend on the order of the amendments.
-pub proof fn same_amendments_same_decider<Outcome: Owned + Equal>(
-  a: [Amendment<Outcome>],
-  b: [Amendment<Outcome>],
-  ranking: [Text],
-) {
-  require is_permutation(a, b)
-  claim decider_in(a, ranking) == decider_in(b, ranking)
-  claim every pack: Text {
-    every chosen: Text {
-      would_choose(pack, chosen, a) == would_choose(pack, chosen, b)
-    }
-  }
-
-  same_amendments_same_ruling(a, b)
-  prove has_any_preference(a) == has_any_preference(b)
-  prove every pack: Text {
-    every chosen: Text {
-      would_choose(pack, chosen, a) == would_choose(pack, chosen, b)
-    }
-  }
-
-  prove every pack in ranking { has_say(pack, a) == has_say(pack, b) }
-  prove highest_with_say(a, ranking) == highest_with_say(b, ranking)
-  if highest_with_say(a, ranking) is some(pack) {
-    same_amendments_same_ruling(choices(pack, a), choices(pack, b))
-  }
 }

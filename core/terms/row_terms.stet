@@ -5,8 +5,7 @@ import ../conditions { Condition, Input }
 import ../packs { Addition, Amendment, Rule }
 import ../problems { Problem }
 import ../rows { Row }
-import ./rank_terms { decider_in, same_amendments_same_decider, would_choose }
-import ./terms { same_members }
+import ./rank_terms { decider_in, would_choose }
 
 pub spec fn amendments_to<Outcome: Owned>(
   name: Str,
@@ -149,119 +148,4 @@ pub spec fn is_real_rivalry<Outcome: Owned + Equal>(
   :rival_replacements(rule, packs) = problem else return true
   own = amendments_to(rule, amendments)
   names.has(rule) and has_open_rivals(own, ranking) and are_contending_packs(packs, own)
-}
-
-// Which replacements stand doesn't depend on the order of the amendments.
-pub proof fn same_amendments_same_ruling<Outcome: Owned + Equal>(
-  a: [Amendment<Outcome>],
-  b: [Amendment<Outcome>],
-) {
-  require is_permutation(a, b)
-  claim same_members(a, b)
-  claim every amendment in a + b { contends(amendment, a) == contends(amendment, b) }
-  claim has_rivals(a) == has_rivals(b)
-
-  prove every amendment in a + b {
-    is_preferred(amendment.pack, a) == is_preferred(amendment.pack, b)
-  }
-
-  prove a.count(amendment => contends(amendment, a)) == a.count(amendment => contends(amendment, b))
-}
-
-pub proof fn same_amendments_same_verdict<Outcome: Owned + Equal>(
-  a: [Amendment<Outcome>],
-  b: [Amendment<Outcome>],
-  ranking: [Text],
-) {
-  require is_permutation(a, b)
-  claim same_members(a, b)
-  claim every amendment in a + b { contends(amendment, a) == contends(amendment, b) }
-  claim every amendment in a + b {
-    stands(amendment, a, ranking) == stands(amendment, b, ranking)
-  }
-
-  claim has_open_rivals(a, ranking) == has_open_rivals(b, ranking)
-  claim decider_in(a, ranking) == decider_in(b, ranking)
-
-  same_amendments_same_ruling(a, b)
-  same_amendments_same_decider(a, b, ranking)
-}
-
-proof fn same_amendments_same_row<Outcome: Owned + Equal>(
-  row: Row<Outcome>,
-  added: Rule<Outcome>,
-  a: [Amendment<Outcome>],
-  b: [Amendment<Outcome>],
-  ranking: [Text],
-) {
-  require is_permutation(a, b)
-  claim if is_as_amended(row, added, a, ranking) { is_as_amended(row, added, b, ranking) }
-
-  same_amendments_same_verdict(a, b, ranking)
-}
-
-pub proof fn same_amendments_same_rows<Outcome: Owned + Equal>(
-  rows: [Row<Outcome>],
-  additions: [Addition<Outcome>],
-  a: [Amendment<Outcome>],
-  b: [Amendment<Outcome>],
-  ranking: [Text],
-) {
-  require is_permutation(a, b), are_as_amended(rows, additions, a, ranking)
-
-  about are_as_amended(rows, additions, a, ranking), is_permutation(a, b)
-  claim are_as_amended(rows, additions, b, ranking)
-
-  prove every row in rows {
-    every addition in additions {
-      if is_as_amended(row, addition.rule, amendments_to(row.name, a), ranking) {
-        is_as_amended(row, addition.rule, amendments_to(row.name, b), ranking)
-      }
-    }
-  } by {
-    same_amendments_same_row(
-      row,
-      addition.rule,
-      amendments_to(row.name, a),
-      amendments_to(row.name, b),
-      ranking,
-    )
-  }
-}
-
-pub proof fn same_amendments_same_rivals<Outcome: Owned + Equal>(
-  problems: [Problem],
-  names: [Text],
-  a: [Amendment<Outcome>],
-  b: [Amendment<Outcome>],
-  ranking: [Text],
-) {
-  require is_permutation(a, b), reports_rivals(problems, names, a, ranking)
-
-  about reports_rivals(problems, names, a, ranking), is_permutation(a, b)
-  claim reports_rivals(problems, names, b, ranking)
-
-  prove every name in names {
-    has_open_rivals(amendments_to(name, a), ranking)
-      == has_open_rivals(amendments_to(name, b), ranking)
-  } by {
-    same_amendments_same_verdict(amendments_to(name, a), amendments_to(name, b), ranking)
-  }
-}
-
-pub proof fn same_amendments_same_rivalry<Outcome: Owned + Equal>(
-  problem: Problem,
-  names: [Text],
-  a: [Amendment<Outcome>],
-  b: [Amendment<Outcome>],
-  ranking: [Text],
-) {
-  require is_permutation(a, b), is_real_rivalry(problem, names, a, ranking)
-
-  about is_real_rivalry(problem, names, a, ranking), is_permutation(a, b)
-  claim is_real_rivalry(problem, names, b, ranking)
-
-  if problem is :rival_replacements(name, _) {
-    same_amendments_same_verdict(amendments_to(name, a), amendments_to(name, b), ranking)
-  }
 }

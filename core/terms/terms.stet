@@ -30,13 +30,6 @@ pub spec fn is_shared_name<Outcome: Owned>(name: Str, packs: [Pack<Outcome>]) ->
   packs.count(pack => pack.name == name) > 1
 }
 
-// Two packs have this name, and no two have one that sorts before it.
-pub spec fn is_first_shared_name<Outcome: Owned>(name: Str, packs: [Pack<Outcome>]) -> Bool {
-  is_shared_name(name, packs) and every pack in packs {
-    if pack.name < name { not is_shared_name(pack.name, packs) }
-  }
-}
-
 // Each of these packs adds the rule. If they're the same pack, it adds the rule twice.
 pub spec fn is_added_twice<Outcome: Owned>(
   rule: Str,
@@ -94,24 +87,6 @@ pub spec fn leads_to(names: [Text], orders: [Order], from: Int, to: Int) -> Bool
     })
 }
 
-pub proof fn same_orders_same_chains(names: [Text], a: [Order], b: [Order], from: Int, to: Int) {
-  require same_members(a, b)
-
-  about leads_to(names, a, from, to), same_members(a, b)
-
-  decreases to
-
-  claim leads_to(names, a, from, to) == leads_to(names, b, from, to)
-
-  if 0 <= from <= to {
-    prove every via in from..to {
-      leads_to(names, a, from, via) == leads_to(names, b, from, via)
-    } by {
-      same_orders_same_chains(names, a, b, from, via)
-    }
-  }
-}
-
 pub spec fn names_of<Outcome: Owned>(rows: [Row<Outcome>]) -> [Text] { rows.map(row => row.name) }
 
 pub spec fn disagree_on<Outcome: Owned + Equal>(
@@ -125,17 +100,6 @@ pub spec fn disagree_on<Outcome: Owned + Equal>(
 pub spec fn reports_overlap(problems: [Problem], first: Str, second: Str) -> Bool {
   any problem in problems {
     problem is :unordered_overlap(a, b, _) and a == first and b == second
-  }
-}
-
-// Two rows that disagree on any input are either ordered or reported.
-pub spec fn misses_no_overlap<Outcome: Owned + Equal>(
-  problems: [Problem],
-  rows: [Row<Outcome>],
-  orders: [Order],
-) -> Bool {
-  every i in 0..rows.size {
-    every j in i + 1..rows.size { is_covered(problems, rows, orders, i, j) }
   }
 }
 

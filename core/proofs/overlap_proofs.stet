@@ -1,0 +1,141 @@
+// What the overlap search finds, in the terms that the ranking's proofs need.
+
+import ../packs { Order }
+import ../problems { Problem }
+import ../rows { Row }
+import ../terms/pair_terms { disagree }
+import ../terms/terms {
+  are_distinct, declares, disagree_on, is_covered, is_no_false_alarm, leads_to, names_of,
+  reports_overlap,
+}
+
+// Two rows that disagree on any input are either ordered or reported.
+pub spec fn misses_no_overlap<Outcome: Owned + Equal>(
+  problems: [Problem],
+  rows: [Row<Outcome>],
+  orders: [Order],
+) -> Bool {
+  every i in 0..rows.size {
+    every j in i + 1..rows.size { is_covered(problems, rows, orders, i, j) }
+  }
+}
+
+// The problems have the overlap of these two rules, either way round.
+pub spec fn mentions(problems: [Problem], a: Str, b: Str) -> Bool {
+  reports_overlap(problems, a, b) or reports_overlap(problems, b, a)
+}
+
+// The problems are overlaps, each between two of these rules.
+pub spec fn are_between(problems: [Problem], names: [Text]) -> Bool {
+  every problem in problems {
+    problem is :unordered_overlap(a, b, _) and a != b and names.has(a) and names.has(b)
+  }
+}
+
+// The problems mention just the pairs that disagree, and that no chain of these orders joins.
+pub spec fn lists_overlaps<Outcome: Owned + Equal>(
+  problems: [Problem],
+  rows: [Row<Outcome>],
+  orders: [Order],
+) -> Bool {
+  every i in 0..rows.size {
+    every j in i + 1..rows.size {
+      mentions(problems, rows[i].name, rows[j].name)
+        == (disagree(rows[i], rows[j]) and not leads_to(names_of(rows), orders, i, j))
+    }
+  }
+}
+
+// `open` reports just those of the overlaps that aren't settled, in the order of their rows.
+pub spec fn are_left_over<Outcome: Owned + Equal>(
+  open: [Problem],
+  found: [Problem],
+  rows: [Row<Outcome>],
+  settled: [Order],
+) -> Bool {
+  every i in 0..rows.size {
+    every j in i + 1..rows.size {
+      reports_overlap(open, rows[i].name, rows[j].name)
+        == (mentions(found, rows[i].name, rows[j].name)
+          and disagree(rows[i], rows[j])
+          and not declares(settled, rows[i].name, rows[j].name))
+    }
+  }
+}
+
+// The problem is one of those that were found, with its rows in order and an input that they
+// dispute.
+pub spec fn is_example_of<Outcome: Owned + Equal>(
+  problem: Problem,
+  found: [Problem],
+  rows: [Row<Outcome>],
+) -> Bool {
+  problem is :unordered_overlap(first, second, example)
+    and mentions(found, first, second)
+    and any i in 0..rows.size {
+      any j in i + 1..rows.size {
+        rows[i].name == first and rows[j].name == second and disagree_on(rows[i], rows[j], example)
+      }
+    }
+}
+
+// A row after `start` is marked exactly if it's declared to come after a marked one.
+pub spec fn marks_followers(marks: [Bool], earlier: [List<Size>], start: Int) -> Bool {
+  marks.size == earlier.size
+    and 0 <= start < marks.size
+    and marks[start]
+    and (every row in 0..start { not marks[row] })
+    and every row in start + 1..marks.size {
+      marks[row] == any via in start..row { earlier[row].has(via) and marks[via] }
+    }
+}
+
+pub proof fn marks_are_chains(
+  names: [Text],
+  orders: [Order],
+  earlier: [List<Size>],
+  marks: [Bool],
+  start: Int,
+  row: Int,
+) {
+  require earlier.size == names.size,
+    start <= row < names.size,
+    marks_followers(marks, earlier, start)
+  require every i in 0..names.size {
+    every j in 0..names.size { earlier[j].has(i) == declares(orders, names[i], names[j]) }
+  }
+
+  decreases row
+  claim marks[row] == leads_to(names, orders, start, row)
+
+  prove every via in start..row { marks[via] == leads_to(names, orders, start, via) } by {
+    marks_are_chains(names, orders, earlier, marks, start, via)
+  }
+}
+
+// What `unordered_overlaps` claims, in terms that don't depend on where the rows are.
+pub proof fn reports_are_exact<Outcome: Owned + Equal>(
+  found: [Problem],
+  rows: [Row<Outcome>],
+  orders: [Order],
+) {
+  require are_distinct(names_of(rows)), misses_no_overlap(found, rows, orders)
+  require every problem in found {
+    problem is :unordered_overlap(_, _, _) and is_no_false_alarm(problem, rows, orders)
+  }
+
+  claim are_between(found, names_of(rows))
+  claim lists_overlaps(found, rows, orders)
+  claim are_left_over(found, found, rows, [])
+}
+
+pub proof fn examples_are_true<Outcome: Owned + Equal>(
+  open: [Problem],
+  found: [Problem],
+  rows: [Row<Outcome>],
+  orders: [Order],
+) {
+  require lists_overlaps(found, rows, orders),
+    every problem in open { is_example_of(problem, found, rows) }
+  claim every problem in open { is_no_false_alarm(problem, rows, orders) }
+}
