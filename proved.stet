@@ -6,11 +6,14 @@ import ./core/packs { Addition, Amendment }
 import ./core/proofs/loop_proofs { kept_orders_have_no_loop }
 import ./core/steps/merging { in_name_order, merge }
 import ./core/terms/history_terms { is_history_of, tells_of_amendment }
+import ./core/terms/list_terms { are_distinct }
 import ./core/terms/narrowing_terms { is_emptied, is_satisfiable, matches_unnarrowed, says_emptied }
-import ./core/terms/pair_terms { say_ranked_before }
-import ./core/terms/rank_terms { choices, decider_in, has_say, rank_in, would_choose }
-import ./core/terms/row_terms { amendments_to, contends, has_rivals, is_as_amended, stands }
-import ./core/terms/terms { added_by, amended_by, are_distinct, names_in, names_of, ordered_by }
+import ./core/terms/pack_terms { added_by, amended_by, names_in, ordered_by }
+import ./core/terms/rank_terms { rank_in, say_ranked_before }
+import ./core/terms/row_terms { is_as_amended, names_of }
+import ./core/terms/version_terms {
+  amendments_to, choices, contends, decider_in, has_rivals, has_say, stands, would_choose,
+}
 import ./rulepacks { Assembly, Condition, Event, Input, Order, Pack, Row, Rule, assemble, when_not }
 
 // An outcome of each kind whose `==` is hard to reason about.

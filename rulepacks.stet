@@ -14,17 +14,22 @@ import ./core/rows
 import ./core/steps/merging
 import ./core/steps/reporting
 import ./core/steps/settling { Listing }
-import ./core/terms/history_terms { have_true_histories }
-import ./core/terms/narrowing_terms { repeats_no_emptied_rule, reports_emptied_rows }
-import ./core/terms/pair_terms { hides_no_overlap, ranks_fairly, settles_all_it_can }
-import ./core/terms/rank_terms { is_first_repeat, reports_missing_packs }
-import ./core/terms/row_terms { are_as_amended, is_real_rivalry, reports_rivals }
-import ./core/terms/terms {
-  added_by, amended_by, are_distinct, has_unique_names, is_added_twice, is_loop, is_no_false_alarm,
-  is_really_missing, is_shared_name, keeps_orders, names_in, names_of, ordered_by, pack_names,
-  repeats_no_missing_replacement, reports_missing_names, reports_missing_replacements, respect_all,
-  same_members,
+import ./core/terms/duplicate_terms {
+  has_unique_names, is_added_twice, is_first_repeat, is_shared_name,
 }
+import ./core/terms/history_terms { have_true_histories }
+import ./core/terms/list_terms { are_distinct, same_members }
+import ./core/terms/missing_terms {
+  is_really_missing, repeats_no_missing_replacement, reports_missing_names, reports_missing_packs,
+  reports_missing_replacements,
+}
+import ./core/terms/narrowing_terms { repeats_no_emptied_rule, reports_emptied_rows }
+import ./core/terms/order_terms { is_loop, keeps_orders }
+import ./core/terms/overlap_terms { hides_no_overlap, is_no_false_alarm }
+import ./core/terms/pack_terms { added_by, amended_by, names_in, ordered_by, pack_names }
+import ./core/terms/rank_terms { ranks_fairly, settles_all_it_can }
+import ./core/terms/row_terms { are_as_amended, names_of, respect_all }
+import ./core/terms/version_terms { is_real_rivalry, reports_rivals }
 
 pub type Input = conditions.Input
 pub type Condition = conditions.Condition

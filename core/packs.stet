@@ -2,8 +2,8 @@
 // name the rules of packs that it has never seen.
 
 import ./conditions { Condition }
+import ./terms/order_terms { declares }
 import ./terms/pack_terms { has_gained_amendment, has_gained_rules }
-import ./terms/terms { declares }
 
 pub data Rule<Outcome: Owned> { name: Text, condition: Condition, outcome: Outcome }
 

@@ -1,8 +1,9 @@
 // The application's ranking of its packs.
 
 import ./failures { AssemblyError }
-import ./terms/rank_terms { is_first_repeat, rank_in }
-import ./terms/terms { are_distinct }
+import ./terms/duplicate_terms { is_first_repeat }
+import ./terms/list_terms { are_distinct }
+import ./terms/rank_terms { rank_in }
 
 pub type Ranking { pub readonly packs: List<Text>, rank_of: Map<Text, Size> }
   claim are_distinct(@packs)

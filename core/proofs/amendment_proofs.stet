@@ -5,14 +5,13 @@ import ../packs { Addition, Amendment, Order, Rule }
 import ../problems { Problem }
 import ../rows { Event, Row }
 import ../terms/history_terms { have_true_histories, is_history_of, tell_of_amendments }
-import ../terms/rank_terms {
-  choices, decider_in, has_any_preference, has_say, highest_with_say, would_choose,
+import ../terms/list_terms { same_members }
+import ../terms/pack_terms { names_in }
+import ../terms/row_terms { are_as_amended, is_as_amended }
+import ../terms/version_terms {
+  amendments_to, choices, contends, decider_in, has_any_preference, has_open_rivals, has_rivals,
+  has_say, highest_with_say, is_preferred, is_real_rivalry, reports_rivals, stands, would_choose,
 }
-import ../terms/row_terms {
-  amendments_to, are_as_amended, contends, has_open_rivals, has_rivals, is_as_amended, is_preferred,
-  is_real_rivalry, reports_rivals, stands,
-}
-import ../terms/terms { names_in, same_members }
 
 pub proof fn same_amendments_same_promises<Outcome: Owned + Equal>(
   problems: [Problem],

@@ -2,7 +2,8 @@
 // rules that are ordered before it.
 
 import ../packs { Order }
-import ../terms/terms { declares, is_loop, keeps_orders, same_members }
+import ../terms/list_terms { same_members }
+import ../terms/order_terms { declares, is_loop, keeps_orders }
 
 pub spec fn has_no_loop(names: [Text], orders: [Order]) -> Bool {
   every steps: List<Order> { not is_loop(steps, names, orders) }

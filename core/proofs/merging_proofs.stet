@@ -1,7 +1,9 @@
 // Why sorting the packs by name loses nothing, and finds the first name that two share.
 
 import ../packs { Pack }
-import ../terms/terms { added_by, is_shared_name, names_in, same_members }
+import ../terms/duplicate_terms { is_shared_name }
+import ../terms/list_terms { same_members }
+import ../terms/pack_terms { added_by, names_in }
 
 // Two packs have this name, and no two have one that sorts before it.
 pub spec fn is_first_shared_name<Outcome: Owned>(name: Str, packs: [Pack<Outcome>]) -> Bool {

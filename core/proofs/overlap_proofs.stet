@@ -3,11 +3,12 @@
 import ../packs { Order }
 import ../problems { Problem }
 import ../rows { Row }
-import ../terms/pair_terms { disagree }
-import ../terms/terms {
-  are_distinct, declares, disagree_on, is_covered, is_no_false_alarm, leads_to, names_of,
-  reports_overlap,
+import ../terms/list_terms { are_distinct }
+import ../terms/order_terms { declares, leads_to }
+import ../terms/overlap_terms {
+  disagree, disagree_on, is_covered, is_no_false_alarm, reports_overlap,
 }
+import ../terms/row_terms { names_of }
 
 // Two rows that disagree on any input are either ordered or reported.
 pub spec fn misses_no_overlap<Outcome: Owned + Equal>(

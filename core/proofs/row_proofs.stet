@@ -3,9 +3,10 @@
 import ../packs { Addition, Amendment, Order }
 import ../rows { Event, Row }
 import ../terms/history_terms { have_true_histories, is_history_of }
-import ../terms/pair_terms { say_ranked_after, say_ranked_before }
-import ../terms/row_terms { amendments_to, are_as_amended, is_as_amended }
-import ../terms/terms { declares, respect_all }
+import ../terms/order_terms { declares }
+import ../terms/rank_terms { say_ranked_after, say_ranked_before }
+import ../terms/row_terms { are_as_amended, is_as_amended, respect_all }
+import ../terms/version_terms { amendments_to }
 
 pub spec fn events_for<Outcome: Owned>(
   name: Str,

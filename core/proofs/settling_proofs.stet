@@ -4,13 +4,12 @@ import ../packs { Order }
 import ../problems { Problem }
 import ../rows { Row }
 import ../steps/merging { Declarations }
-import ../terms/pair_terms {
-  disagree, hides_no_overlap, is_held_ahead, may_lead, ranks_fairly, settles_all_it_can,
-}
-import ../terms/terms {
-  are_distinct, declares, is_no_false_alarm, keeps_orders, leads_to, names_in, names_of,
-  reports_overlap, same_members,
-}
+import ../terms/list_terms { are_distinct, same_members }
+import ../terms/order_terms { declares, keeps_orders, leads_to }
+import ../terms/overlap_terms { disagree, hides_no_overlap, is_no_false_alarm, reports_overlap }
+import ../terms/pack_terms { names_in }
+import ../terms/rank_terms { is_held_ahead, may_lead, ranks_fairly, settles_all_it_can }
+import ../terms/row_terms { names_of }
 import ./loop_proofs { is_chained }
 import ./overlap_proofs { are_between, are_left_over, lists_overlaps, mentions }
 import ./row_proofs { extend_all, extends, show_pairs }

@@ -9,9 +9,10 @@ import ../terms/history_terms {
   have_true_histories, is_history_of, is_rankings, tell_of_amendments, tell_of_decider,
   tell_of_orders, tells_of_addition,
 }
-import ../terms/rank_terms { decider_in }
-import ../terms/row_terms { amendments_to, are_as_amended, is_as_amended, stands }
-import ../terms/terms { are_distinct, names_in, respect_all, respects }
+import ../terms/list_terms { are_distinct }
+import ../terms/pack_terms { names_in }
+import ../terms/row_terms { are_as_amended, is_as_amended, respect_all, respects }
+import ../terms/version_terms { amendments_to, decider_in, stands }
 import ./deciding { Verdict }
 import ./replacing { Ruling }
 

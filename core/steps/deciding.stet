@@ -2,11 +2,10 @@
 
 import ../packs { Amendment }
 import ../ranks { Ranking }
-import ../terms/rank_terms {
-  choices, decider_in, has_any_preference, has_preference, has_say, highest_with_say,
-  offers_replacement, would_choose,
+import ../terms/version_terms {
+  are_contending_packs, choices, decider_in, has_any_preference, has_open_rivals, has_preference,
+  has_say, highest_with_say, offers_replacement, stands, would_choose,
 }
-import ../terms/row_terms { are_contending_packs, has_open_rivals, stands }
 import ./replacing { Ruling, asks_for }
 
 // `decider` is the pack that the ranking let decide, if it settled a rivalry.

@@ -3,9 +3,9 @@
 // behind a catch-all at the end of the list.
 
 import ../packs { Addition, Order }
-import ../terms/terms {
-  are_distinct, is_loop, keeps_orders, lists_each_once, names_in, same_members,
-}
+import ../terms/list_terms { are_distinct, lists_each_once, same_members }
+import ../terms/order_terms { is_loop, keeps_orders }
+import ../terms/pack_terms { names_in }
 import ./ordering
 
 // The rules that were added right before and right after one rule.

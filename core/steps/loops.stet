@@ -5,7 +5,8 @@ import ../proofs/loop_proofs {
   are_levels, chains_have_names, chains_stay, has_no_loop, is_chained, levels_rule_out_loops,
   marks_leaders, mirrors, raised, reaches, stay_inside,
 }
-import ../terms/terms { are_distinct, keeps_orders }
+import ../terms/list_terms { are_distinct }
+import ../terms/order_terms { keeps_orders }
 import ./ordering
 
 // Takes the wanted orders in turn, and returns those that it keeps. It passes over one if the

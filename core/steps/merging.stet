@@ -7,10 +7,9 @@ import ../proofs/merging_proofs {
   first_repeat_is_first_shared, is_first_shared_name, sorting_keeps_items, sorting_keeps_names,
   sorting_keeps_shared_names,
 }
-import ../terms/terms {
-  added_by, amended_by, are_distinct, has_unique_names, is_added_twice, is_shared_name, names_in,
-  ordered_by, pack_names, same_members,
-}
+import ../terms/duplicate_terms { has_unique_names, is_added_twice, is_shared_name }
+import ../terms/list_terms { are_distinct, same_members }
+import ../terms/pack_terms { added_by, amended_by, names_in, ordered_by, pack_names }
 
 pub type Declarations<Outcome: Owned> {
   pub readonly packs: List<Text>,

@@ -2,7 +2,8 @@
 
 import ../failures { AssemblyError }
 import ../packs { Order }
-import ../terms/terms { are_distinct, declares, is_loop, lists_each_once }
+import ../terms/list_terms { are_distinct, lists_each_once }
+import ../terms/order_terms { declares, is_loop }
 
 // Returns the positions in `names`, in the order that their rules are to be tried. Each place goes
 // to the first rule that isn't waiting for another, so a list that already keeps the orders stays

@@ -10,11 +10,12 @@ import ../proofs/overlap_proofs {
 import ../rows { Row }
 import ../search/agreeing { Agreements }
 import ../search/apart { Index }
-import ../terms/pair_terms { disagree }
-import ../terms/terms {
-  are_distinct, declares, disagree_on, is_covered, is_no_false_alarm, leads_to, names_of,
-  reports_overlap,
+import ../terms/list_terms { are_distinct }
+import ../terms/order_terms { declares, leads_to }
+import ../terms/overlap_terms {
+  disagree, disagree_on, is_covered, is_no_false_alarm, reports_overlap,
 }
+import ../terms/row_terms { names_of }
 import ./ordering
 
 // The rows have to keep the orders already. A pair is reported even if an earlier row takes every

@@ -1,7 +1,7 @@
 // Decides which of a rule's replacements applies.
 
 import ../packs { Amendment, Rule }
-import ../terms/row_terms { are_contending_packs, contends, has_rivals, is_preferred }
+import ../terms/version_terms { are_contending_packs, contends, has_rivals, is_preferred }
 
 data Replacement<Outcome: Owned> { pack: Text, rule: Rule<Outcome> }
 

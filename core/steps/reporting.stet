@@ -4,15 +4,16 @@ import ../packs { Amendment, Order }
 import ../problems { Problem }
 import ../ranks { Ranking }
 import ../rows { Event, Row }
+import ../terms/list_terms { are_distinct }
+import ../terms/missing_terms {
+  is_really_missing, replaces, reports_missing_names, reports_missing_packs,
+  reports_missing_replacements,
+}
 import ../terms/narrowing_terms {
   are_narrowing_packs, is_emptied, repeats_no_emptied_rule, reports_emptied_rows,
 }
-import ../terms/rank_terms { reports_missing_packs }
-import ../terms/row_terms { amendments_to, is_real_rivalry, reports_rivals }
-import ../terms/terms {
-  are_distinct, is_really_missing, names_of, replaces, reports_missing_names,
-  reports_missing_replacements,
-}
+import ../terms/row_terms { names_of }
+import ../terms/version_terms { amendments_to, is_real_rivalry, reports_rivals }
 import ./deciding
 
 // Reports each ranked name that isn't a loaded pack's.

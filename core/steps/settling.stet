@@ -14,11 +14,11 @@ import ../proofs/settling_proofs {
 import ../ranks { Ranking }
 import ../rows { Event, Row }
 import ../terms/history_terms { have_true_histories }
-import ../terms/pair_terms { may_lead, say_ranked_after, say_ranked_before }
-import ../terms/row_terms { are_as_amended }
-import ../terms/terms {
-  are_distinct, declares, is_loop, keeps_orders, names_in, names_of, respect_all, same_members,
-}
+import ../terms/list_terms { are_distinct, same_members }
+import ../terms/order_terms { declares, is_loop, keeps_orders }
+import ../terms/pack_terms { names_in }
+import ../terms/rank_terms { may_lead, say_ranked_after, say_ranked_before }
+import ../terms/row_terms { are_as_amended, names_of, respect_all }
 import ./amending
 import ./drafting
 import ./loops

@@ -1,10 +1,9 @@
 // The terms for claims about a row's history. `own` is the amendments to the row's rule, in any
-// order. Like those in terms.stet, they're never compiled.
+// order.
 
 import ../packs { Addition, Amendment, Order }
 import ../rows { Event, Row }
-import ./rank_terms { decider_in }
-import ./row_terms { amendments_to, stands }
+import ./version_terms { amendments_to, decider_in, stands }
 
 pub spec fn tells_of_addition<Outcome: Owned>(
   event: Event<Outcome>,
@@ -86,7 +85,7 @@ pub spec fn tell_of_decider<Outcome: Owned>(events: [Event<Outcome>], decider: T
 }
 
 // A history tells of the rule's addition, then its amendments, and then its orders and what the
-// ranking did. The ranking's pairs have their own terms, in pair_terms.stet.
+// ranking did. The ranking's pairs have their own terms, in rank_terms.stet.
 pub spec fn is_history_of<Outcome: Owned + Equal>(
   history: [Event<Outcome>],
   addition: Addition<Outcome>,

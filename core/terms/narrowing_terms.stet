@@ -1,6 +1,5 @@
 // The terms for claims about rules that their narrowings leave matching nothing. They go by a row
-// and its history, and proved.stet ties them to what the packs declared. Like those in terms.stet,
-// they're never compiled.
+// and its history, and proved.stet ties them to what the packs declared.
 
 import ../conditions { Condition, Input }
 import ../problems { Problem }

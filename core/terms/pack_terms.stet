@@ -1,6 +1,26 @@
-// The terms for claims about what a pack records. Like those in terms.stet, they're never compiled.
+// The terms for claims about what packs declare.
 
-import ../packs { Action, Amendment, Order, Pack, Rule }
+import ../packs { Action, Addition, Amendment, Order, Pack, Rule }
+
+pub spec fn pack_names<Outcome: Owned>(packs: [Pack<Outcome>]) -> [Text] {
+  packs.map(pack => pack.name)
+}
+
+pub spec fn added_by<Outcome: Owned>(packs: [Pack<Outcome>]) -> [Addition<Outcome>] {
+  packs.flat_map(pack => pack.additions)
+}
+
+pub spec fn ordered_by<Outcome: Owned>(packs: [Pack<Outcome>]) -> [Order] {
+  packs.flat_map(pack => pack.orders)
+}
+
+pub spec fn amended_by<Outcome: Owned>(packs: [Pack<Outcome>]) -> [Amendment<Outcome>] {
+  packs.flat_map(pack => pack.amendments)
+}
+
+pub spec fn names_in<Outcome: Owned>(additions: [Addition<Outcome>]) -> [Text] {
+  additions.map(addition => addition.rule.name)
+}
 
 // The pack is as it was earlier, but for one more amendment.
 pub spec fn has_gained_amendment<Outcome: Owned>(
