@@ -7,7 +7,9 @@ import ./core/proofs/loop_proofs { kept_orders_have_no_loop }
 import ./core/steps/merging { in_name_order, merge }
 import ./core/terms/history_terms { is_history_of, tells_of_amendment }
 import ./core/terms/list_terms { are_distinct }
-import ./core/terms/narrowing_terms { is_emptied, is_satisfiable, matches_unnarrowed, says_emptied }
+import ./core/terms/narrowing_terms {
+  is_narrowed_to_nothing, is_satisfiable, matches_unnarrowed, says_narrowed_to_nothing,
+}
 import ./core/terms/pack_terms { added_by, amended_by, names_in, ordered_by }
 import ./core/terms/rank_terms { rank_in, say_ranked_before }
 import ./core/terms/row_terms { is_as_amended, names_of }
@@ -262,7 +264,7 @@ pub proof fn no_rule_is_narrowed_away_in_silence(
   require any other in added_by(loaded) { identical(other, addition) }
 
   claim if assemble(loaded, ranking) returns assembly {
-    (any problem in assembly.problems { says_emptied(problem, addition.rule.name) })
+    (any problem in assembly.problems { says_narrowed_to_nothing(problem, addition.rule.name) })
       == ((every amendment in own { amendment.action is not :disable })
         and would_match(addition.rule, own, ranking)
         and every row in assembly.rows {
@@ -275,8 +277,8 @@ pub proof fn no_rule_is_narrowed_away_in_silence(
     if assembly.rows.first_where(row => row.name == addition.rule.name) is some(row) {
       history_shows_version(row.history, addition, own, ordered_by(loaded), ranking)
       prove every other in assembly.rows { other.name != row.name or identical(other, row) }
-      prove (any problem in assembly.problems { says_emptied(problem, row.name) })
-        == is_emptied(row)
+      prove (any problem in assembly.problems { says_narrowed_to_nothing(problem, row.name) })
+        == is_narrowed_to_nothing(row)
     }
   }
 }

@@ -8,7 +8,7 @@ import ./core/failures
 import ./core/packs
 import ./core/problems
 import ./core/proofs/amendment_proofs { same_amendments_same_promises }
-import ./core/proofs/settling_proofs { is_settled, same_overlaps_are_settled }
+import ./core/proofs/settling_proofs { accounts_for_overlaps, same_overlaps_same_account }
 import ./core/ranks { Ranking }
 import ./core/rows
 import ./core/steps/merging
@@ -23,7 +23,7 @@ import ./core/terms/missing_terms {
   is_really_missing, repeats_no_missing_replacement, reports_missing_names, reports_missing_packs,
   reports_missing_replacements,
 }
-import ./core/terms/narrowing_terms { repeats_no_emptied_rule, reports_emptied_rows }
+import ./core/terms/narrowing_terms { repeats_no_narrowed_to_nothing, reports_narrowed_to_nothing }
 import ./core/terms/order_terms { is_loop, keeps_orders }
 import ./core/terms/overlap_terms { hides_no_overlap, is_no_false_alarm }
 import ./core/terms/pack_terms { added_by, amended_by, names_in, ordered_by, pack_names }
@@ -169,7 +169,8 @@ pub fn assemble<Outcome: Owned + Copy + Equal>(
 
   // A rule is reported, once, exactly if it's on and its narrowings leave it matching nothing.
   claim if succeeds {
-    reports_emptied_rows(result.problems, result.rows) and repeats_no_emptied_rule(result.problems)
+    reports_narrowed_to_nothing(result.problems, result.rows)
+      and repeats_no_narrowed_to_nothing(result.problems)
   }
 
   // A row's history says just what the packs did to its rule, and who decided its rivalry.
@@ -198,7 +199,7 @@ pub fn assemble<Outcome: Owned + Copy + Equal>(
       amended_by(loaded),
       ranking,
     )
-    same_overlaps_are_settled(
+    same_overlaps_same_account(
       assembly.problems,
       assembly.problems,
       assembly.rows,
@@ -225,7 +226,7 @@ fn assembly_of<Outcome: Owned + Copy + Equal>(
     or (fails :order_loop(steps) and is_loop(steps, names_in(declared.additions), declared.orders))
 
   claim if succeeds {
-    is_settled(result.problems, result.rows, declared.orders, ranking.packs)
+    accounts_for_overlaps(result.problems, result.rows, declared.orders, ranking.packs)
   }
 
   claim if succeeds { respect_all(result.rows, declared.amendments) }
@@ -273,7 +274,8 @@ fn assembly_of<Outcome: Owned + Copy + Equal>(
   }
 
   claim if succeeds {
-    reports_emptied_rows(result.problems, result.rows) and repeats_no_emptied_rule(result.problems)
+    reports_narrowed_to_nothing(result.problems, result.rows)
+      and repeats_no_narrowed_to_nothing(result.problems)
   }
 
   claim if succeeds {
@@ -290,12 +292,12 @@ fn assembly_of<Outcome: Owned + Copy + Equal>(
     + reporting.missing_names(names, declared.orders, declared.amendments)
     + reporting.missing_replacements(names, declared.amendments)
     + reporting.rivalries(names, declared.amendments, ranking)
-    + reporting.emptied_rules(listed)
+    + reporting.narrowed_to_nothing(listed)
     + overlaps
 
   prove reports_missing_names(found, names, declared.orders, declared.amendments)
   proof {
-    same_overlaps_are_settled(open, found, listed, declared.orders, declared.orders, ranking.packs)
+    same_overlaps_same_account(open, found, listed, declared.orders, declared.orders, ranking.packs)
   }
 
   Assembly { rows: listed, problems: found }

@@ -1,7 +1,7 @@
 // A row is what a rule has become, together with its history.
 
 import ./conditions { Condition, Input }
-import ./terms/history_terms { is_rankings }
+import ./terms/history_terms
 
 pub data Row<Outcome: Owned> {
   name: Text,
@@ -32,7 +32,7 @@ pub type Change<Outcome: Owned> =
 
 pub fn Event.is_from_ranking(self) -> Bool {
   claim never panics
-  claim result == is_rankings(self)
+  claim result == history_terms.is_from_ranking(self)
 
   @change is :decided_by(_) | :ranked_before(_) | :ranked_after(_)
 }

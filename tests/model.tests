@@ -121,7 +121,7 @@ pub fn World.wanted_pairs(self) -> List<(Text, Text)> {
   pairs
 }
 
-pub fn World.settled_pairs(self) -> List<(Text, Text)> {
+pub fn World.ranked_pairs(self) -> List<(Text, Text)> {
   var pairs = List<(Text, Text)>()
   for (higher, lower) in @wanted_pairs() {
     if not @with_orders(pairs).chains().has((lower, higher)) { pairs.push((higher, lower)) }
@@ -141,7 +141,7 @@ pub fn World.list(self) -> List<Text> {
     wished.append(with_neighbors(name, spots, edit seen))
   }
 
-  chains = @with_orders(@settled_pairs()).chains()
+  chains = @with_orders(@ranked_pairs()).chains()
   var list = List<Text>()
   while wished.find_where(name => not wished.any(other => chains.has((other, name)))) is some(at) {
     list.push(wished.remove(at))
@@ -267,7 +267,7 @@ pub fn World.outcome(self, name: Str, input: Map<Text, Text>) -> Int? {
 }
 
 // The packs that narrow a rule, if it would match some input without them and matches none.
-pub fn World.emptied_by(self, name: Str) -> List<Text>? {
+pub fn World.narrowed_to_nothing_by(self, name: Str) -> List<Text>? {
   unnarrowed = World { ..self, deeds: @deeds.filter(((_, deed)) => deed is not :narrow(_, _)) }
   if @can_match(name) or not unnarrowed.can_match(name) { return none }
   narrowings = @deeds.filter(((_, deed)) => deed is :narrow(target, _) and target == name)
@@ -298,8 +298,8 @@ pub fn World.amendments(self) -> List<(Text, Text)> {
 }
 
 // All that was done to a rule, and by which pack. Each of the packs' four parts goes by their
-// names. `settled` is the world's settled pairs, which are slow to find.
-pub fn World.history(self, name: Str, settled: [(Text, Text)]) -> List<(Text, Entry)> {
+// names. `ranked` is the world's ranked pairs, which are slow to find.
+pub fn World.history(self, name: Str, ranked: [(Text, Text)]) -> List<(Text, Entry)> {
   by_pack = World { deeds: @deeds.sorted_by(((pack, _)) => pack) }
   var adding = List<(Text, Entry)>(), replacing = List<(Text, Entry)>()
   var limiting = List<(Text, Entry)>(), ordering = List<(Text, Entry)>()
@@ -325,7 +325,7 @@ pub fn World.history(self, name: Str, settled: [(Text, Text)]) -> List<(Text, En
 
   var ranking = List<(Text, Entry)>()
   if @decider(name) is some(pack) { ranking.push(("", :decided_by(pack))) }
-  for (higher, lower) in settled {
+  for (higher, lower) in ranked {
     if higher == name { ranking.push(("", :ranked_before(lower))) }
     if lower == name { ranking.push(("", :ranked_after(higher))) }
   }

@@ -20,8 +20,16 @@ test "the random packs reach every kind of result" {
   }
 
   kinds = [
-    "loop", "list", "anchor", "target", "replacement", "rivals", "overlap", "agreement",
-    "preference", "emptied",
+    "loop",
+    "list",
+    "anchor",
+    "target",
+    "replacement",
+    "rivals",
+    "overlap",
+    "agreement",
+    "preference",
+    "narrowed to nothing",
   ]
 
   for kind in kinds { expect (seen.get(kind) else 0) >= 20 }
@@ -34,7 +42,7 @@ test "the random rankings reach every kind of result" {
     for kind in check_ranked(u32(seed)) { seen.increment(kind) }
   }
 
-  for kind in ["loop", "pack", "rivals", "overlap", "decision", "settled", "passed over"] {
+  for kind in ["loop", "pack", "rivals", "overlap", "decision", "ranked", "passed over"] {
     expect (seen.get(kind) else 0) >= 20
   }
 }
@@ -107,9 +115,9 @@ fn kinds_in(world: World, assembly: Assembly<Int>) -> Set<Text> {
     if row.history.any(event => event.change is :decided_by(_)) { kinds.add("decision") }
   }
 
-  settled = world.settled_pairs()
-  if not settled.is_empty() { kinds.add("settled") }
-  if settled != world.wanted_pairs() { kinds.add("passed over") }
+  ranked = world.ranked_pairs()
+  if not ranked.is_empty() { kinds.add("ranked") }
+  if ranked != world.wanted_pairs() { kinds.add("passed over") }
   kinds
 }
 
@@ -120,7 +128,7 @@ fn kind_of(problem: Problem) -> Text {
     :missing_target(_, _) => "target"
     :missing_replacement(_, _, _) => "replacement"
     :rival_replacements(_, _) => "rivals"
-    :narrowed_to_nothing(_, _) => "emptied"
+    :narrowed_to_nothing(_, _) => "narrowed to nothing"
     :unordered_overlap(_, _, _) => "overlap"
   }
 }
@@ -160,9 +168,9 @@ fn check_rows(world: World, assembly: Assembly<Int>) {
 }
 
 fn check_histories(world: World, assembly: Assembly<Int>) {
-  settled = world.settled_pairs()
+  ranked = world.ranked_pairs()
   for row in assembly.rows {
-    expect row.history == world.history(row.name, settled)
+    expect row.history == world.history(row.name, ranked)
       .map(((pack, entry)) => Event { pack, change: change_of(entry) })
   }
 }
@@ -211,7 +219,9 @@ fn check_problems(world: World, assembly: Assembly<Int>) {
   }
 
   for name in added.keys() {
-    if world.emptied_by(name) is some(packs) { expected.push(:narrowed_to_nothing(name, packs)) }
+    if world.narrowed_to_nothing_by(name) is some(packs) {
+      expected.push(:narrowed_to_nothing(name, packs))
+    }
   }
 
   expect expected.all(problem => assembly.problems.has(problem))
@@ -229,7 +239,7 @@ fn check_problems(world: World, assembly: Assembly<Int>) {
 }
 
 fn overlaps_in(world: World, names: [Text]) -> List<(Text, Text)> {
-  ordered = world.chains().union(Set.of(world.settled_pairs()))
+  ordered = world.chains().union(Set.of(world.ranked_pairs()))
   inputs = all_inputs()
   var pairs = List<(Text, Text)>()
   for i, a in names {

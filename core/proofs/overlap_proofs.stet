@@ -47,19 +47,19 @@ pub spec fn lists_overlaps<Outcome: Owned + Equal>(
   }
 }
 
-// `open` reports just those of the overlaps that aren't settled, in the order of their rows.
+// `open` reports just those of the overlaps that the ranking didn't order, as their rows go.
 pub spec fn are_left_over<Outcome: Owned + Equal>(
   open: [Problem],
   found: [Problem],
   rows: [Row<Outcome>],
-  settled: [Order],
+  ranked: [Order],
 ) -> Bool {
   every i in 0..rows.size {
     every j in i + 1..rows.size {
       reports_overlap(open, rows[i].name, rows[j].name)
         == (mentions(found, rows[i].name, rows[j].name)
           and disagree(rows[i], rows[j])
-          and not declares(settled, rows[i].name, rows[j].name))
+          and not declares(ranked, rows[i].name, rows[j].name))
     }
   }
 }

@@ -23,21 +23,21 @@ pub spec fn are_pairs<Outcome: Owned>(events: [Event<Outcome>]) -> Bool {
   every event in events { event.change is :ranked_before(_) | :ranked_after(_) }
 }
 
-// The events show just those of the settled pairs that have this rule.
+// The events show just those of the ranked pairs that have this rule.
 pub spec fn tell_of_pairs<Outcome: Owned>(
   events: [Event<Outcome>],
   name: Str,
-  settled: [Order],
+  ranked: [Order],
 ) -> Bool {
   every other: Text {
-    say_ranked_before(events, other) == declares(settled, name, other)
-      and say_ranked_after(events, other) == declares(settled, other, name)
+    say_ranked_before(events, other) == declares(ranked, name, other)
+      and say_ranked_after(events, other) == declares(ranked, other, name)
   }
 }
 
-pub spec fn show_pairs<Outcome: Owned>(rows: [Row<Outcome>], settled: [Order]) -> Bool {
+pub spec fn show_pairs<Outcome: Owned>(rows: [Row<Outcome>], ranked: [Order]) -> Bool {
   every row in rows {
-    row.history.size > 0 and tell_of_pairs(row.history, row.name, settled)
+    row.history.size > 0 and tell_of_pairs(row.history, row.name, ranked)
   }
 }
 

@@ -15,7 +15,7 @@ import ./overlap_proofs { are_between, are_left_over, lists_overlaps, mentions }
 import ./row_proofs { extend_all, extends, show_pairs }
 
 // All that `assemble` claims about overlaps.
-pub spec fn is_settled<Outcome: Owned + Equal>(
+pub spec fn accounts_for_overlaps<Outcome: Owned + Equal>(
   problems: [Problem],
   rows: [Row<Outcome>],
   orders: [Order],
@@ -146,17 +146,17 @@ pub proof fn wishes_stay<Outcome: Owned>(
   claim are_wanted(wanted, found, moved, ranking)
 }
 
-// Each wanted order was settled, or else its second rule is held ahead of its first.
+// Each wanted order was kept, or else its second rule is held ahead of its first.
 spec fn is_each_tried<Outcome: Owned>(
   wanted: [Order],
-  settled: [Order],
+  ranked: [Order],
   rows: [Row<Outcome>],
   orders: [Order],
 ) -> Bool {
   every i in 0..rows.size {
     every j in 0..rows.size {
       if declares(wanted, rows[i].name, rows[j].name) {
-        declares(settled, rows[i].name, rows[j].name) or is_held_ahead(rows, orders, j, i)
+        declares(ranked, rows[i].name, rows[j].name) or is_held_ahead(rows, orders, j, i)
       }
     }
   }
@@ -165,32 +165,32 @@ spec fn is_each_tried<Outcome: Owned>(
 // The chain that had an order passed over runs down the final list.
 pub proof fn passed_over_stay<Outcome: Owned>(
   wanted: [Order],
-  settled: [Order],
+  ranked: [Order],
   names: [Text],
   rows: [Row<Outcome>],
   orders: [Order],
 ) {
   require same_members(names_of(rows), names), are_distinct(names_of(rows))
-  require keeps_orders(names_of(rows), orders + settled), show_pairs(rows, settled)
+  require keeps_orders(names_of(rows), orders + ranked), show_pairs(rows, ranked)
   require every order in wanted {
-    settled.has(order) or is_chained(names, orders + settled, order.second, order.first, names.size)
+    ranked.has(order) or is_chained(names, orders + ranked, order.second, order.first, names.size)
   }
 
-  claim is_each_tried(wanted, settled, rows, orders)
+  claim is_each_tried(wanted, ranked, rows, orders)
 
   prove every i in 0..rows.size {
     every j in 0..rows.size {
-      if is_chained(names, orders + settled, rows[j].name, rows[i].name, names.size) {
+      if is_chained(names, orders + ranked, rows[j].name, rows[i].name, names.size) {
         is_held_ahead(rows, orders, j, i)
       }
     }
   } by {
-    chain_holds_ahead(settled, names, rows, orders, j, i, names.size)
+    chain_holds_ahead(ranked, names, rows, orders, j, i, names.size)
   }
 }
 
 proof fn chain_holds_ahead<Outcome: Owned>(
-  settled: [Order],
+  ranked: [Order],
   names: [Text],
   rows: [Row<Outcome>],
   orders: [Order],
@@ -199,45 +199,45 @@ proof fn chain_holds_ahead<Outcome: Owned>(
   steps: Int,
 ) {
   require same_members(names_of(rows), names), are_distinct(names_of(rows))
-  require keeps_orders(names_of(rows), orders + settled), show_pairs(rows, settled)
+  require keeps_orders(names_of(rows), orders + ranked), show_pairs(rows, ranked)
   require 0 <= from < rows.size, 0 <= to < rows.size
   decreases steps
-  claim if is_chained(names, orders + settled, rows[from].name, rows[to].name, steps) {
+  claim if is_chained(names, orders + ranked, rows[from].name, rows[to].name, steps) {
     is_held_ahead(rows, orders, from, to)
   }
 
   prove every name in names {
     if steps > 0
-        and declares(orders + settled, rows[from].name, name)
-        and is_chained(names, orders + settled, name, rows[to].name, steps - 1) {
+        and declares(orders + ranked, rows[from].name, name)
+        and is_chained(names, orders + ranked, name, rows[to].name, steps - 1) {
       is_held_ahead(rows, orders, from, to)
     }
   } by {
     spec via = names_of(rows).find(name) else 0
-    chain_holds_ahead(settled, names, rows, orders, via, to, steps - 1)
+    chain_holds_ahead(ranked, names, rows, orders, via, to, steps - 1)
   }
 }
 
 // Each overlap was either wanted and kept, and is in two histories, or is left over and reported.
-pub proof fn pairs_are_settled<Outcome: Owned + Equal>(
+pub proof fn overlaps_are_accounted_for<Outcome: Owned + Equal>(
   open: [Problem],
   found: [Problem],
   rows: [Row<Outcome>],
   orders: [Order],
   wanted: [Order],
-  settled: [Order],
+  ranked: [Order],
   ranking: [Text],
 ) {
   require lists_overlaps(found, rows, orders), are_wanted(wanted, found, rows, ranking)
-  require every order in settled { wanted.has(order) }
-  require is_each_tried(wanted, settled, rows, orders), keeps_orders(names_of(rows), settled)
-  require show_pairs(rows, settled), are_left_over(open, found, rows, settled)
+  require every order in ranked { wanted.has(order) }
+  require is_each_tried(wanted, ranked, rows, orders), keeps_orders(names_of(rows), ranked)
+  require show_pairs(rows, ranked), are_left_over(open, found, rows, ranked)
   require every problem in open { is_no_false_alarm(problem, rows, orders) }
-  claim is_settled(open, rows, orders, ranking)
+  claim accounts_for_overlaps(open, rows, orders, ranking)
 
   prove every i in 0..rows.size {
     every j in 0..rows.size {
-      if declares(settled, rows[i].name, rows[j].name) {
+      if declares(ranked, rows[i].name, rows[j].name) {
         i < j
           and mentions(found, rows[i].name, rows[j].name)
           and may_lead(rows[i], rows[j], ranking)
@@ -247,7 +247,7 @@ pub proof fn pairs_are_settled<Outcome: Owned + Equal>(
 }
 
 // Only the overlaps among the problems matter, and the orders may come in any order.
-pub proof fn same_overlaps_are_settled<Outcome: Owned + Equal>(
+pub proof fn same_overlaps_same_account<Outcome: Owned + Equal>(
   overlaps: [Problem],
   problems: [Problem],
   rows: [Row<Outcome>],
@@ -255,7 +255,7 @@ pub proof fn same_overlaps_are_settled<Outcome: Owned + Equal>(
   b: [Order],
   ranking: [Text],
 ) {
-  require is_settled(overlaps, rows, a, ranking), same_members(a, b)
+  require accounts_for_overlaps(overlaps, rows, a, ranking), same_members(a, b)
   require every problem in overlaps {
     any other in problems { identical(other, problem) }
   }
@@ -265,7 +265,7 @@ pub proof fn same_overlaps_are_settled<Outcome: Owned + Equal>(
       or any other in overlaps { identical(other, problem) }
   }
 
-  claim is_settled(problems, rows, b, ranking)
+  claim accounts_for_overlaps(problems, rows, b, ranking)
 
   prove every i in 0..rows.size {
     every j in 0..rows.size {

@@ -6,7 +6,7 @@ import ../proofs/row_proofs { are_packs_orders, events_for, show_pairs, tell_of_
 import ../ranks { Ranking }
 import ../rows { Change, Event, Row }
 import ../terms/history_terms {
-  have_true_histories, is_history_of, is_rankings, tell_of_amendments, tell_of_decider,
+  have_true_histories, is_from_ranking, is_history_of, tell_of_amendments, tell_of_decider,
   tell_of_orders, tells_of_addition,
 }
 import ../terms/list_terms { are_distinct }
@@ -155,7 +155,7 @@ fn history_of<Outcome: Owned + Copy + Equal>(
   ruling: Ruling<Outcome>,
 ) -> List<Event<Outcome>> {
   claim result.size == 1 + amendments.size and tells_of_addition(result[0], addition)
-  claim every event in result { not is_rankings(event) }
+  claim every event in result { not is_from_ranking(event) }
   claim every ranking: List<Text> {
     if is_their_ruling(ruling, amendments, ranking) {
       tell_of_amendments(result[1..], amendments, ranking)

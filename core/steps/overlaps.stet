@@ -83,17 +83,17 @@ pub fn unordered_overlaps<Outcome: Owned + Equal>(
   found
 }
 
-// Reports again each overlap that isn't settled, once the rows have moved. That's much quicker than
-// comparing every pair a second time.
+// Reports again each overlap that the ranking didn't order, once the rows have moved. That's much
+// quicker than comparing every pair a second time.
 pub fn remaining<Outcome: Owned + Equal>(
   rows: [Row<Outcome>],
   found: [Problem],
-  settled: [Order],
+  ranked: [Order],
 ) -> List<Problem> {
   spec has_unique_names = are_distinct(names_of(rows))
   claim every problem in result { problem is :unordered_overlap(_, _, _) }
   claim if has_unique_names and are_between(found, names_of(rows)) {
-    are_left_over(result, found, rows, settled)
+    are_left_over(result, found, rows, ranked)
       and every problem in result { is_example_of(problem, found, rows) }
   }
 
@@ -116,13 +116,12 @@ pub fn remaining<Outcome: Owned + Equal>(
     }
   }
 
-  settled_pairs =
-    Set.of(settled.map(order => (position_of[order.first], position_of[order.second])))
+  ranked_pairs = Set.of(ranked.map(order => (position_of[order.first], position_of[order.second])))
   prove if is_valid {
     every i: Size {
       every j: Size {
         if i < j < rows.size {
-          settled_pairs.has((i, j)) == declares(settled, rows[i].name, rows[j].name)
+          ranked_pairs.has((i, j)) == declares(ranked, rows[i].name, rows[j].name)
         }
       }
     }
@@ -136,17 +135,17 @@ pub fn remaining<Outcome: Owned + Equal>(
           and a == rows[pair.0].name
           and b == rows[pair.1].name
           and disagree_on(rows[pair.0], rows[pair.1], example)
-          and not settled_pairs.has(pair)
+          and not ranked_pairs.has(pair)
       }
     }
 
     invariant every pair in pairs[..at] {
-      settled_pairs.has(pair)
+      ranked_pairs.has(pair)
         or not disagree(rows[pair.0], rows[pair.1])
         or reports_overlap(open, rows[pair.0].name, rows[pair.1].name)
     }
 
-    if not settled_pairs.has((first, second))
+    if not ranked_pairs.has((first, second))
         and disputed_input(rows[first], rows[second]) is some(input) {
       open.push(:unordered_overlap(rows[first].name, rows[second].name, input))
     }

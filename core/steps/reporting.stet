@@ -10,7 +10,7 @@ import ../terms/missing_terms {
   reports_missing_replacements,
 }
 import ../terms/narrowing_terms {
-  are_narrowing_packs, is_emptied, repeats_no_emptied_rule, reports_emptied_rows,
+  are_narrowing_packs, repeats_no_narrowed_to_nothing, reports_narrowed_to_nothing,
 }
 import ../terms/row_terms { names_of }
 import ../terms/version_terms { amendments_to, is_real_rivalry, reports_rivals }
@@ -150,15 +150,15 @@ pub fn rivalries<Outcome: Owned + Copy + Equal>(
 }
 
 // Reports each row that's on, and that only matches nothing because of its narrowings.
-pub fn emptied_rules<Outcome: Owned>(rows: [Row<Outcome>]) -> List<Problem> {
+pub fn narrowed_to_nothing<Outcome: Owned>(rows: [Row<Outcome>]) -> List<Problem> {
   claim every problem in result { problem is :narrowed_to_nothing(_, _) }
-  claim reports_emptied_rows(result, rows)
-  claim if are_distinct(names_of(rows)) { repeats_no_emptied_rule(result) }
+  claim reports_narrowed_to_nothing(result, rows)
+  claim if are_distinct(names_of(rows)) { repeats_no_narrowed_to_nothing(result) }
 
   var found = List<Problem>()
   for at, row in rows {
-    invariant reports_emptied_rows(found, rows[..at])
-    invariant if are_distinct(names_of(rows)) { repeats_no_emptied_rule(found) }
+    invariant reports_narrowed_to_nothing(found, rows[..at])
+    invariant if are_distinct(names_of(rows)) { repeats_no_narrowed_to_nothing(found) }
 
     if is_narrowed_to_nothing(row) {
       found.push(:narrowed_to_nothing(row.name, narrowing_packs(row.history)))
@@ -169,7 +169,7 @@ pub fn emptied_rules<Outcome: Owned>(rows: [Row<Outcome>]) -> List<Problem> {
 }
 
 fn is_narrowed_to_nothing<Outcome: Owned>(row: Row<Outcome>) -> Bool {
-  claim result == is_emptied(row)
+  claim result == narrowing_terms.is_narrowed_to_nothing(row)
 
   if not row.is_enabled or row.condition.example() is not none { return false }
   is_replaced = row.history.any(event => event.change is :replaced(_, _))

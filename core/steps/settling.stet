@@ -8,8 +8,8 @@ import ../proofs/row_proofs {
   are_pairs, events_for, extend_all, extends, rows_stay, show_pairs, tell_of_pairs,
 }
 import ../proofs/settling_proofs {
-  are_wanted, is_placed, is_settled, overlaps_stay, pairs_are_settled, passed_over_stay, rules_stay,
-  wishes_stay,
+  accounts_for_overlaps, are_wanted, is_placed, overlaps_are_accounted_for, overlaps_stay,
+  passed_over_stay, rules_stay, wishes_stay,
 }
 import ../ranks { Ranking }
 import ../rows { Event, Row }
@@ -40,7 +40,7 @@ pub fn listing_of<Outcome: Owned + Copy + Equal>(
 
   claim if succeeds { is_placed(result.rows, declared) }
   claim if succeeds {
-    is_settled(result.overlaps, result.rows, declared.orders, ranking.packs)
+    accounts_for_overlaps(result.overlaps, result.rows, declared.orders, ranking.packs)
   }
 
   claim if succeeds {
@@ -87,7 +87,7 @@ fn by_rank<Outcome: Owned + Copy + Equal>(
   }
 
   claim if succeeds and is_valid {
-    is_settled(result.overlaps, result.rows, declared.orders, ranking.packs)
+    accounts_for_overlaps(result.overlaps, result.rows, declared.orders, ranking.packs)
   }
 
   found = overlaps.unordered_overlaps(rows, declared.orders)
@@ -96,32 +96,34 @@ fn by_rank<Outcome: Owned + Copy + Equal>(
   wanted = wanted_orders(rows, found, ranking)
   if wanted.is_empty() {
     proof if is_valid {
-      pairs_are_settled(found, found, rows, declared.orders, wanted, [], ranking.packs)
+      overlaps_are_accounted_for(found, found, rows, declared.orders, wanted, [], ranking.packs)
     }
 
     return Listing { rows, overlaps: found }
   }
 
-  settled = loops.passing_over(rows.map(row => row.name), declared.orders, wanted)
+  ranked = loops.passing_over(rows.map(row => row.name), declared.orders, wanted)
 
-  moved = placed_again(rows, declared, settled)
+  moved = placed_again(rows, declared, ranked)
   prove if is_valid { are_between(found, names_of(moved)) } by {
     rules_stay(found, names_of(rows), names_of(moved))
   }
 
   prove if is_valid {
-    every order in settled {
+    every order in ranked {
       names_of(moved).has(order.first) and names_of(moved).has(order.second)
     }
   }
 
-  still_open = overlaps.remaining(moved, found, settled)
+  still_open = overlaps.remaining(moved, found, ranked)
   proof if is_valid {
     overlaps_stay(found, rows, moved, declared.orders)
     wishes_stay(wanted, found, rows, moved, ranking.packs)
-    passed_over_stay(wanted, settled, names_of(rows), moved, declared.orders)
+    passed_over_stay(wanted, ranked, names_of(rows), moved, declared.orders)
     examples_are_true(still_open, found, moved, declared.orders)
-    pairs_are_settled(still_open, found, moved, declared.orders, wanted, settled, ranking.packs)
+    overlaps_are_accounted_for(
+      still_open, found, moved, declared.orders, wanted, ranked, ranking.packs,
+    )
   }
 
   Listing { rows: moved, overlaps: still_open }
@@ -185,48 +187,48 @@ fn wanted_orders<Outcome: Owned>(
 
 fn adder_of<Outcome: Owned>(row: Row<Outcome>) -> Str { row.history[0].pack }
 
-// Starts from the draft again, as it would if a pack had declared the settled orders.
+// Starts from the draft again, as it would if a pack had declared the ranking's orders.
 fn placed_again<Outcome: Owned + Copy>(
   rows: [Row<Outcome>],
   declared: Declarations<Outcome>,
-  settled: [Order],
+  ranked: [Order],
 ) -> List<Row<Outcome>> {
   spec is_valid = is_placed(rows, declared) and show_pairs(rows, [])
-  claim if is_valid and has_no_loop(names_of(rows), declared.orders + settled) { succeeds }
+  claim if is_valid and has_no_loop(names_of(rows), declared.orders + ranked) { succeeds }
   claim if succeeds and is_valid {
     is_placed(result, declared)
       and same_members(names_of(result), names_of(rows))
-      and keeps_orders(names_of(result), declared.orders + settled)
-      and keeps_orders(names_of(result), settled)
+      and keeps_orders(names_of(result), declared.orders + ranked)
+      and keeps_orders(names_of(result), ranked)
       and extend_all(result, rows)
-      and show_pairs(result, settled)
+      and show_pairs(result, ranked)
   }
 
-  proof if is_valid and has_no_loop(names_of(rows), declared.orders + settled) {
-    same_rules_same_loops(names_of(rows), names_in(declared.additions), declared.orders + settled)
+  proof if is_valid and has_no_loop(names_of(rows), declared.orders + ranked) {
+    same_rules_same_loops(names_of(rows), names_in(declared.additions), declared.orders + ranked)
   }
 
-  placed = drafting.in_final_order(declared.additions, declared.orders + settled)
+  placed = drafting.in_final_order(declared.additions, declared.orders + ranked)
   names = placed.map(addition => addition.rule.name)
   prove same_members(names, names_in(declared.additions))
   prove if is_valid {
     every name in names { names_of(rows).has(name) }
   }
 
-  rearranged(rows, names, settled)
+  rearranged(rows, names, ranked)
 }
 
-// Lists the rows of these names, with each settled pair in the histories of both of its rules.
+// Lists the rows of these names, with each ranked pair in the histories of both of its rules.
 fn rearranged<Outcome: Owned + Copy>(
   rows: [Row<Outcome>],
   names: [Text],
-  settled: [Order],
+  ranked: [Order],
 ) -> List<Row<Outcome>> {
   claim names_of(result) == names and extend_all(result, rows)
-  claim if show_pairs(rows, []) { show_pairs(result, settled) }
+  claim if show_pairs(rows, []) { show_pairs(result, ranked) }
 
   position_of = ordering.positions(rows.map(row => row.name))
-  events_of = events_by_rule<Outcome>(settled)
+  events_of = events_by_rule<Outcome>(ranked)
   names.map(name => with_events(rows[position_of[name]], events_of.get(name) else []))
 }
 
@@ -243,13 +245,13 @@ fn with_events<Outcome: Owned + Copy>(row: Row<Outcome>, events: [Event<Outcome>
   Row { ..row, history: row.history + events }
 }
 
-fn events_by_rule<Outcome: Owned>(settled: [Order]) -> Map<Text, List<Event<Outcome>>> {
-  claim every name: Text { tell_of_pairs(events_for(name, result), name, settled) }
+fn events_by_rule<Outcome: Owned>(ranked: [Order]) -> Map<Text, List<Event<Outcome>>> {
+  claim every name: Text { tell_of_pairs(events_for(name, result), name, ranked) }
   claim every name: Text { are_pairs(events_for(name, result)) }
 
   var events = Map<Text, List<Event<Outcome>>>()
-  for at, Order { first, second, .. } in settled {
-    invariant every name: Text { tell_of_pairs(events_for(name, events), name, settled[..at]) }
+  for at, Order { first, second, .. } in ranked {
+    invariant every name: Text { tell_of_pairs(events_for(name, events), name, ranked[..at]) }
     invariant every name: Text { are_pairs(events_for(name, events)) }
 
     events.get_or_insert(first, []).push(Event { pack: "", change: :ranked_before(second) })

@@ -57,7 +57,7 @@ pub spec fn tell_of_orders<Outcome: Owned>(
       and (order.second != name or any event in events { says_after(event, order) })
   })
     and every event in events {
-      is_rankings(event) or any order in orders {
+      is_from_ranking(event) or any order in orders {
         (order.first == name and says_before(event, order))
           or (order.second == name and says_after(event, order))
       }
@@ -72,7 +72,7 @@ pub spec fn says_after<Outcome: Owned>(event: Event<Outcome>, order: Order) -> B
   event.pack == order.pack and event.change is :ordered_after(other) and other == order.first
 }
 
-pub spec fn is_rankings<Outcome: Owned>(event: Event<Outcome>) -> Bool {
+pub spec fn is_from_ranking<Outcome: Owned>(event: Event<Outcome>) -> Bool {
   event.change is :decided_by(_) | :ranked_before(_) | :ranked_after(_)
 }
 

@@ -22,7 +22,7 @@ pub spec fn matches_unnarrowed<Outcome: Owned>(history: [Event<Outcome>]) -> Boo
   }
 }
 
-pub spec fn is_emptied<Outcome: Owned>(row: Row<Outcome>) -> Bool {
+pub spec fn is_narrowed_to_nothing<Outcome: Owned>(row: Row<Outcome>) -> Bool {
   row.is_enabled and not is_satisfiable(row.condition) and matches_unnarrowed(row.history)
 }
 
@@ -33,33 +33,35 @@ pub spec fn are_narrowing_packs<Outcome: Owned>(packs: [Text], history: [Event<O
   }
 }
 
-pub spec fn says_emptied(problem: Problem, name: Str) -> Bool {
+pub spec fn says_narrowed_to_nothing(problem: Problem, name: Str) -> Bool {
   problem is :narrowed_to_nothing(rule, _) and rule == name
 }
 
 // Each row that's narrowed to nothing is reported, with its packs, and no other rule is.
-pub spec fn reports_emptied_rows<Outcome: Owned>(
+pub spec fn reports_narrowed_to_nothing<Outcome: Owned>(
   problems: [Problem],
   rows: [Row<Outcome>],
 ) -> Bool {
   (every row in rows {
-    if is_emptied(row) {
-      any problem in problems { says_emptied(problem, row.name) }
+    if is_narrowed_to_nothing(row) {
+      any problem in problems { says_narrowed_to_nothing(problem, row.name) }
     }
   })
     and every problem in problems {
       if problem is :narrowed_to_nothing(rule, packs) {
         any row in rows {
-          row.name == rule and is_emptied(row) and are_narrowing_packs(packs, row.history)
+          row.name == rule
+            and is_narrowed_to_nothing(row)
+            and are_narrowing_packs(packs, row.history)
         }
       }
     }
 }
 
-pub spec fn repeats_no_emptied_rule(problems: [Problem]) -> Bool {
+pub spec fn repeats_no_narrowed_to_nothing(problems: [Problem]) -> Bool {
   every i, problem in problems {
     if problem is :narrowed_to_nothing(rule, _) {
-      every j in 0..i { not says_emptied(problems[j], rule) }
+      every j in 0..i { not says_narrowed_to_nothing(problems[j], rule) }
     }
   }
 }
