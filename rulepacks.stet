@@ -8,6 +8,7 @@ import ./core/failures
 import ./core/packs
 import ./core/problems
 import ./core/proofs/amendment_proofs { same_amendments_same_promises }
+import ./core/proofs/row_proofs { amended_rows_respect_all }
 import ./core/proofs/settling_proofs { accounts_for_overlaps, same_overlaps_same_account }
 import ./core/ranks { Ranking }
 import ./core/rows
@@ -207,6 +208,7 @@ pub fn assemble<Outcome: Owned + Copy + Equal>(
       ordered_by(loaded),
       ranking,
     )
+    amended_rows_respect_all(assembly.rows, declared.additions, amended_by(loaded), ranking)
   }
 
   assembly
@@ -229,7 +231,6 @@ fn assembly_of<Outcome: Owned + Copy + Equal>(
     accounts_for_overlaps(result.problems, result.rows, declared.orders, ranking.packs)
   }
 
-  claim if succeeds { respect_all(result.rows, declared.amendments) }
   claim if succeeds {
     reports_missing_packs(result.problems, ranking.packs, declared.packs)
   }

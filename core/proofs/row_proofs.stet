@@ -69,10 +69,8 @@ pub proof fn rows_stay<Outcome: Owned + Equal>(
   amendments: [Amendment<Outcome>],
   ranking: [Text],
 ) {
-  require extend_all(moved, rows), respect_all(rows, amendments)
-  require are_as_amended(rows, additions, amendments, ranking)
+  require extend_all(moved, rows), are_as_amended(rows, additions, amendments, ranking)
   require have_true_histories(rows, additions, orders, amendments, ranking)
-  claim respect_all(moved, amendments)
   claim are_as_amended(moved, additions, amendments, ranking)
   claim have_true_histories(moved, additions, orders, amendments, ranking)
 
@@ -109,4 +107,15 @@ proof fn row_stays<Outcome: Owned + Equal>(
   claim if is_history_of(was.history, addition, own, orders, ranking) {
     is_history_of(row.history, addition, own, orders, ranking)
   }
+}
+
+// A row that matches just what its amendments leave matches nothing that they took away.
+pub proof fn amended_rows_respect_all<Outcome: Owned + Equal>(
+  rows: [Row<Outcome>],
+  additions: [Addition<Outcome>],
+  amendments: [Amendment<Outcome>],
+  ranking: [Text],
+) {
+  require are_as_amended(rows, additions, amendments, ranking)
+  claim respect_all(rows, amendments)
 }

@@ -1,6 +1,7 @@
 // Remembers which rows have turned out to have the same outcome. Comparing two large outcomes is
 // slow, and with this, fewer comparisons come out equal than there are rows.
 
+import ../proofs/equality_proofs { equality_chains }
 import ../rows { Row }
 
 // Rows are known by their positions in the list. Those in one group have the same outcome.
@@ -48,10 +49,4 @@ pub spec fn Agreements.are_true_of<Outcome: Owned + Equal>(self, rows: [Row<Outc
       if i != j and @group_of[i] == @group_of[j] { rows[i].outcome == rows[j].outcome }
     }
   }
-}
-
-// For a type that holds a Map, the prover only finds this when it's asked by itself.
-proof fn equality_chains<T: Equal>(a: T, b: T, c: T) {
-  claim if a == b { b == a }
-  claim if a == b and b == c { a == c and c == a }
 }

@@ -11,7 +11,7 @@ import ../terms/history_terms {
 }
 import ../terms/list_terms { are_distinct }
 import ../terms/pack_terms { names_in }
-import ../terms/row_terms { are_as_amended, is_as_amended, respect_all, respects }
+import ../terms/row_terms { are_as_amended, is_as_amended }
 import ../terms/version_terms { amendments_to, decider_in, stands }
 import ./deciding { Verdict }
 import ./replacing { Ruling }
@@ -26,7 +26,6 @@ pub fn build<Outcome: Owned + Copy + Equal>(
   spec has_unique_names = are_distinct(names_in(additions))
   claim result.size == additions.size
   claim every i, row in result { row.name == additions[i].rule.name }
-  claim respect_all(result, amendments)
   claim are_as_amended(result, additions, amendments, ranking.packs)
   claim if has_unique_names {
     have_true_histories(result, additions, orders, amendments, ranking.packs)
@@ -40,7 +39,6 @@ pub fn build<Outcome: Owned + Copy + Equal>(
   for at, addition in additions {
     invariant built.size == at
     invariant every i, row in built { row.name == additions[i].rule.name }
-    invariant respect_all(built, amendments)
     invariant show_pairs(built, [])
     invariant every name: Text { are_packs_orders(events_for(name, order_events)) }
     invariant are_as_amended(built, additions, amendments, ranking.packs)
@@ -115,8 +113,6 @@ fn row_for<Outcome: Owned + Copy + Equal>(
       tell_of_orders(result.history[1 + amendments.size..], result.name, orders)
     }
   }
-
-  claim every amendment in amendments { respects(result, amendment.action) }
 
   Verdict { ruling, decider } = deciding.verdict_on(amendments, ranking)
   var history = history_of(addition, amendments, ruling)

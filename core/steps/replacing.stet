@@ -1,6 +1,7 @@
 // Decides which of a rule's replacements applies.
 
 import ../packs { Amendment, Rule }
+import ../proofs/equality_proofs { equality_chains }
 import ../terms/version_terms { are_contending_packs, contends, has_rivals, is_preferred }
 
 data Replacement<Outcome: Owned> { pack: Text, rule: Rule<Outcome> }
@@ -49,8 +50,8 @@ pub fn ruling_on<Outcome: Owned + Copy + Equal>(
         if standing.size > 1 { a.rule == b.rule }
       }
     } by {
-      equal_to_the_same(a.rule.condition, b.rule.condition, first.rule.condition)
-      equal_to_the_same(a.rule.outcome, b.rule.outcome, first.rule.outcome)
+      equality_chains(a.rule.condition, first.rule.condition, b.rule.condition)
+      equality_chains(a.rule.outcome, first.rule.outcome, b.rule.outcome)
     }
 
     :replaced(first.rule, packs)
@@ -123,10 +124,4 @@ pub spec fn asks_for<Outcome: Owned>(amendment: Amendment<Outcome>, rule: Rule<O
     and amendment.rule == rule.name
     and identical(condition, rule.condition)
     and identical(outcome, rule.outcome)
-}
-
-// For a type that holds a Map, the prover only finds this when it's asked by itself.
-proof fn equal_to_the_same<T: Equal>(a: T, b: T, same: T) {
-  require a == same, b == same
-  claim a == b
 }

@@ -18,7 +18,7 @@ import ../terms/list_terms { are_distinct, same_members }
 import ../terms/order_terms { declares, is_loop, keeps_orders }
 import ../terms/pack_terms { names_in }
 import ../terms/rank_terms { may_lead, say_ranked_after, say_ranked_before }
-import ../terms/row_terms { are_as_amended, names_of, respect_all }
+import ../terms/row_terms { are_as_amended, names_of }
 import ./amending
 import ./drafting
 import ./loops
@@ -47,7 +47,6 @@ pub fn listing_of<Outcome: Owned + Copy + Equal>(
     every problem in result.overlaps { problem is :unordered_overlap(_, _, _) }
   }
 
-  claim if succeeds { respect_all(result.rows, declared.amendments) }
   claim if succeeds {
     are_as_amended(result.rows, declared.additions, declared.amendments, ranking.packs)
   }

@@ -59,7 +59,7 @@ pub spec fn are_as_amended<Outcome: Owned + Equal>(
 }
 
 // The row matches nothing that the action took away from it.
-pub spec fn respects<Outcome: Owned>(row: Row<Outcome>, action: Action<Outcome>) -> Bool {
+spec fn respects<Outcome: Owned>(row: Row<Outcome>, action: Action<Outcome>) -> Bool {
   match action {
     :disable => every input: Input { not row.matches(input) }
     :narrow(limit) => every input: Input {
