@@ -13,8 +13,7 @@ import ../terms/list_terms { are_distinct }
 import ../terms/pack_terms { names_in }
 import ../terms/row_terms { are_as_amended, is_as_amended }
 import ../terms/version_terms { amendments_to, decider_in, stands }
-import ./deciding { Verdict }
-import ./replacing { Ruling }
+import ./versions { Ruling, Verdict }
 
 // Makes a row for each addition, in the same order.
 pub fn build<Outcome: Owned + Copy + Equal>(
@@ -114,7 +113,7 @@ fn row_for<Outcome: Owned + Copy + Equal>(
     }
   }
 
-  Verdict { ruling, decider } = deciding.verdict_on(amendments, ranking)
+  Verdict { ruling, decider } = versions.verdict_on(amendments, ranking)
   var history = history_of(addition, amendments, ruling)
   history.append(order_events)
   if decider is some(pack) { history.push(Event { pack: "", change: :decided_by(pack) }) }

@@ -14,7 +14,7 @@ import ../terms/narrowing_terms {
 }
 import ../terms/row_terms { names_of }
 import ../terms/version_terms { amendments_to, is_real_rivalry, reports_rivals }
-import ./deciding
+import ./versions
 
 // Reports each ranked name that isn't a loaded pack's.
 pub fn missing_packs(ranking: [Text], loaded: [Text]) -> List<Problem> {
@@ -141,7 +141,7 @@ pub fn rivalries<Outcome: Owned + Copy + Equal>(
 
     own = amendments_of.get(name) else continue
     prove identical(own[..], amendments_to(name, amendments))
-    if deciding.verdict_on(own, ranking).ruling is :rivals(packs) {
+    if versions.verdict_on(own, ranking).ruling is :rivals(packs) {
       found.push(:rival_replacements(name, packs))
     }
   }
