@@ -1,5 +1,7 @@
 // Conditions, which are written as sets of field values that are allowed or left out.
 
+import ./terms/narrowing_terms { is_satisfiable }
+
 // The value of each of an input's fields.
 pub type Input = Map<Text, Text>
 
@@ -156,7 +158,8 @@ pub fn Condition.shared_input(self, other: Condition) -> Input? {
     every any_input: Input { not (@matches(any_input) and other.matches(any_input)) }
   }
 
-  // Most pairs are apart, and this finds that out without building anything.
+  // Assembly only asks about conditions that share an input, but a user may ask about any two. This
+  // answers for those that are apart without building anything.
   is_apart =
     @limits.any((field, own) => other.limits.get(field) is some(theirs) and are_apart(own, theirs))
   if is_apart { return none }
@@ -214,6 +217,10 @@ pub fn Condition.example(self) -> Input? {
     every any_input: Input { not @matches(any_input) }
   }
 
+  claim if result is none {
+    any _, limit in @limits { limit is :one_of(allowed) and allowed.is_empty() }
+  }
+
   var input = Input()
   for field, limit in @limits {
     invariant every named, _ in input { @limits.get(named) is some(:one_of(_)) }
@@ -223,6 +230,14 @@ pub fn Condition.example(self) -> Input? {
   }
 
   input
+}
+
+// Whether some field has no allowed value, so that no input matches.
+internal fn Condition.matches_nothing(self) -> Bool {
+  claim result == not is_satisfiable(self)
+
+  proof if @example() is some(found) { prove @matches(found) and is_satisfiable(self) }
+  @limits.any((_, limit) => limit is :one_of(allowed) and allowed.is_empty())
 }
 
 fn first_of(values: Set<Text>) -> Text? {

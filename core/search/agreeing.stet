@@ -1,5 +1,6 @@
-// Remembers which rows have turned out to have the same outcome. Comparing two large outcomes is
-// slow, and with this, fewer comparisons come out equal than there are rows.
+// Saves comparing the same large outcomes over and over. When two rows turn out to have the same
+// outcome, their groups are joined, and two rows of one group are never compared. So 10,000 rows
+// with one outcome take 9,999 comparisons, and not one for each pair.
 
 import ../proofs/equality_proofs { equality_chains }
 import ../rows { Row }

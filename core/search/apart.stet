@@ -22,7 +22,7 @@ pub fn Index.new<Outcome: Owned>(rows: [Row<Outcome>]) -> Index {
   columns = columns_of(rows)
   var unsatisfiable = BitSet.new()
   for at, row in rows {
-    if row.condition.example() is none { unsatisfiable.add(at) }
+    if row.condition.matches_nothing() { unsatisfiable.add(at) }
   }
 
   refused = refused_by(columns, rows)

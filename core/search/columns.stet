@@ -98,12 +98,17 @@ fn Column.add(edit self, at: Size, limit: Limit, count: Size) {
 fn Positions.add(edit self, at: Size, count: Size) {
   claim every row: Size { @has(row) == ((old self).has(row) or row == at) }
 
-  if self is :few(list) and list.size > count / 256 { self = :many(BitSet.of(list)) }
+  if self is :few(list) and is_too_long(list, count) { self = :many(BitSet.of(list)) }
   match edit self {
     :few(list) => list.push(at)
     :many(bits) => bits.add(at)
   }
 }
+
+// A BitSet has a word for every 64 rows, and each lookup turns a list into one. So a list is only
+// kept until it has an entry for every four of those words. Till then it's quick to turn, and from
+// then on the BitSet takes at most four times its memory.
+fn is_too_long(list: [Size], count: Size) -> Bool { list.size > count / (4 * 64) }
 
 fn Positions.bits(self) -> BitSet {
   claim every row: Size { result.has(row) == @has(row) }

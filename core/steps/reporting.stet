@@ -171,11 +171,11 @@ pub fn narrowed_to_nothing<Outcome: Owned>(rows: [Row<Outcome>]) -> List<Problem
 fn is_narrowed_to_nothing<Outcome: Owned>(row: Row<Outcome>) -> Bool {
   claim result == narrowing_terms.is_narrowed_to_nothing(row)
 
-  if not row.is_enabled or row.condition.example() is not none { return false }
+  if not row.is_enabled or not row.condition.matches_nothing() { return false }
   is_replaced = row.history.any(event => event.change is :replaced(_, _))
   row.history.any(event => match event.change {
-    :added(condition, _) => not is_replaced and condition.example() is not none
-    :replaced(condition, _) => condition.example() is not none
+    :added(condition, _) => not is_replaced and not condition.matches_nothing()
+    :replaced(condition, _) => not condition.matches_nothing()
     else => false
   })
 }
