@@ -21,8 +21,9 @@ pub fn Agreements.agree<Outcome: Owned + Equal>(
   a: Size,
   b: Size,
 ) -> Bool {
+  claim if (old self).are_true_of(rows) { @are_true_of(rows) }
   claim if (old self).are_true_of(rows) and a != b {
-    result == (rows[a].outcome == rows[b].outcome) and @are_true_of(rows)
+    result == (rows[a].outcome == rows[b].outcome)
   }
 
   kept = @group_of[a]

@@ -1,4 +1,6 @@
-// Finds the pairs of rules whose order matters, and wasn't declared.
+// Finds the pairs of rules whose order matters, and wasn't declared. `disputed_input` decides
+// whether a pair's order matters. Comparing two large rules is slow, so it's only asked about the
+// pairs that no chain of orders joins, and that the index can't show to be apart.
 
 import ../conditions { Input }
 import ../packs { Order }
@@ -57,9 +59,9 @@ pub fn unordered_overlaps<Outcome: Owned + Equal>(
       marks_are_chains(names_of(rows), orders, earlier, follows_first, first, row)
     }
 
+    // The index isn't worth asking about a row that's off, or that's ordered before all the rest.
     if not rows[first].is_enabled or not follows_first[first..].has(false) { continue }
 
-    // Comparing two large rules is slow, so that's kept for those that do share an input.
     apart = index.apart_from(rows, first)
     for second in first + 1..rows.size {
       invariant agreements.are_true_of(rows)
@@ -70,11 +72,8 @@ pub fn unordered_overlaps<Outcome: Owned + Equal>(
       invariant not has_unique_names
         or every j in first + 1..second { is_covered(found, rows, orders, first, j) }
 
-      if not follows_first[second]
-          and not apart.has(second)
-          and rows[second].is_enabled
-          and not agreements.agree(rows, first, second)
-          and rows[first].condition.shared_input(rows[second].condition) is some(input) {
+      if follows_first[second] or apart.has(second) { continue }
+      if disputed_input(rows, first, second, edit agreements) is some(input) {
         found.push(:unordered_overlap(rows[first].name, rows[second].name, input))
       }
     }
@@ -127,9 +126,10 @@ pub fn remaining<Outcome: Owned + Equal>(
     }
   }
 
-  var open = List<Problem>()
+  var open = List<Problem>(), agreements = Agreements(rows.size)
   for at, (first, second) in pairs {
-    invariant every problem in open {
+    invariant agreements.are_true_of(rows)
+    invariant not is_valid or every problem in open {
       any pair in pairs {
         problem is :unordered_overlap(a, b, example)
           and a == rows[pair.0].name
@@ -139,14 +139,14 @@ pub fn remaining<Outcome: Owned + Equal>(
       }
     }
 
-    invariant every pair in pairs[..at] {
+    invariant not is_valid or every pair in pairs[..at] {
       ranked_pairs.has(pair)
         or not disagree(rows[pair.0], rows[pair.1])
         or reports_overlap(open, rows[pair.0].name, rows[pair.1].name)
     }
 
-    if not ranked_pairs.has((first, second))
-        and disputed_input(rows[first], rows[second]) is some(input) {
+    if ranked_pairs.has((first, second)) { continue }
+    if disputed_input(rows, first, second, edit agreements) is some(input) {
       open.push(:unordered_overlap(rows[first].name, rows[second].name, input))
     }
   }
@@ -172,13 +172,23 @@ fn followers(earlier: [List<Size>], start: Size) -> List<Bool> {
   follows
 }
 
-// Returns an input that both rows match, if they'd give it different outcomes.
-fn disputed_input<Outcome: Owned + Equal>(a: Row<Outcome>, b: Row<Outcome>) -> Input? {
-  claim if result is some(input) { disagree_on(a, b, input) }
-  claim if result is none {
-    every input: Input { not disagree_on(a, b, input) }
+// Returns an input that a row and a later one both match, if they'd give it different outcomes.
+fn disputed_input<Outcome: Owned + Equal>(
+  rows: [Row<Outcome>],
+  a: Size,
+  b: Size,
+  edit agreements: Agreements,
+) -> Input? {
+  claim if (old agreements).are_true_of(rows) { agreements.are_true_of(rows) }
+  claim if (old agreements).are_true_of(rows) and a < b < rows.size {
+    if result is some(input) {
+      disagree_on(rows[a], rows[b], input)
+    } else {
+      not disagree(rows[a], rows[b])
+    }
   }
 
-  if not a.is_enabled or not b.is_enabled or a.outcome == b.outcome { return none }
-  a.condition.shared_input(b.condition)
+  if not rows[a].is_enabled or not rows[b].is_enabled { return none }
+  if agreements.agree(rows, a, b) { return none }
+  rows[a].condition.shared_input(rows[b].condition)
 }
