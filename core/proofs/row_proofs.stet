@@ -2,7 +2,8 @@
 
 import ../packs { Addition, Amendment, Order }
 import ../rows { Event, Row }
-import ../terms/history_terms { have_true_histories, is_history_of }
+import ../steps/histories { Orderer }
+import ../terms/history_terms { have_true_histories, is_history_of, tell_of_orders }
 import ../terms/order_terms { declares }
 import ../terms/rank_terms { say_ranked_after, say_ranked_before }
 import ../terms/row_terms { are_as_amended, is_as_amended, respect_all }
@@ -32,6 +33,19 @@ pub spec fn tell_of_pairs<Outcome: Owned>(
   every other: Text {
     say_ranked_before(events, other) == declares(ranked, name, other)
       and say_ranked_after(events, other) == declares(ranked, other, name)
+  }
+}
+
+// The events are those of the orders that name this rule, and no others.
+pub spec fn show_orders<Outcome: Owned>(
+  events: [Event<Outcome>],
+  name: Str,
+  orders: [Order],
+  orderer: Orderer,
+) -> Bool {
+  match orderer {
+    :pack => are_packs_orders(events) and tell_of_orders(events, name, orders)
+    :ranking => are_pairs(events) and tell_of_pairs(events, name, orders)
   }
 }
 

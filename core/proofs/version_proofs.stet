@@ -2,10 +2,10 @@
 // amendments to one rule.
 
 import ../packs { Amendment, Rule }
-import ../steps/versions { Vote }
+import ../steps/versions { Ruling, Vote }
 import ../terms/version_terms {
   choices, contends, has_any_preference, has_rivals, has_say, highest_with_say, is_preferred,
-  would_choose,
+  stands, would_choose,
 }
 import ./equality_proofs { equality_chains }
 
@@ -55,6 +55,19 @@ pub spec fn asks_for<Outcome: Owned>(amendment: Amendment<Outcome>, rule: Rule<O
     and amendment.rule == rule.name
     and identical(condition, rule.condition)
     and identical(outcome, rule.outcome)
+}
+
+pub spec fn is_their_ruling<Outcome: Owned + Equal>(
+  ruling: Ruling<Outcome>,
+  amendments: [Amendment<Outcome>],
+  ranking: [Text],
+) -> Bool {
+  every amendment in amendments {
+    if amendment.action is :replace(_, _) {
+      stands(amendment, amendments, ranking)
+        == (ruling is :replaced(_, packs) and packs.has(amendment.pack))
+    }
+  }
 }
 
 // A replacement is in the running exactly if its pack gets a vote.

@@ -4,16 +4,17 @@ import ../conditions { Condition, Input }
 import ../packs { Addition, Amendment, Order }
 import ../proofs/row_proofs { are_packs_orders, events_for, show_pairs, tell_of_pairs }
 import ../ranks { Ranking }
-import ../rows { Change, Event, Row }
+import ../rows { Event, Row }
 import ../terms/history_terms {
-  have_true_histories, is_from_ranking, is_history_of, tell_of_amendments, tell_of_decider,
-  tell_of_orders, tells_of_addition,
+  have_true_histories, is_history_of, tell_of_amendments, tell_of_decider, tell_of_orders,
+  tells_of_addition,
 }
 import ../terms/list_terms { are_distinct }
 import ../terms/pack_terms { names_in }
 import ../terms/row_terms { are_as_amended, is_as_amended }
-import ../terms/version_terms { amendments_to, decider_in, stands }
-import ./versions { Ruling, Verdict }
+import ../terms/version_terms { amendments_to, decider_in }
+import ./histories
+import ./versions { Verdict }
 
 // Makes a row for each addition, in the same order.
 pub fn build<Outcome: Owned + Copy + Equal>(
@@ -33,7 +34,7 @@ pub fn build<Outcome: Owned + Copy + Equal>(
   claim show_pairs(result, [])
 
   amendments_of = amendments.group_by(amendment => amendment.rule)
-  var order_events = events_by_rule<Outcome>(orders)
+  var order_events = histories.events_by_rule<Outcome>(orders, :pack)
   var built = List<Row<Outcome>>()
   for at, addition in additions {
     invariant built.size == at
@@ -68,23 +69,6 @@ pub fn build<Outcome: Owned + Copy + Equal>(
   built
 }
 
-// An order is in the history of both of its rules.
-fn events_by_rule<Outcome: Owned>(orders: [Order]) -> Map<Text, List<Event<Outcome>>> {
-  claim every name: Text { tell_of_orders(events_for(name, result), name, orders) }
-  claim every name: Text { are_packs_orders(events_for(name, result)) }
-
-  var events = Map<Text, List<Event<Outcome>>>()
-  for at, Order { pack, first, second } in orders {
-    invariant every name: Text { tell_of_orders(events_for(name, events), name, orders[..at]) }
-    invariant every name: Text { are_packs_orders(events_for(name, events)) }
-
-    events.get_or_insert(first, []).push(Event { pack, change: :ordered_before(second) })
-    events.get_or_insert(second, []).push(Event { pack, change: :ordered_after(first) })
-  }
-
-  events
-}
-
 fn row_for<Outcome: Owned + Copy + Equal>(
   addition: Addition<Outcome>,
   amendments: [Amendment<Outcome>],
@@ -114,9 +98,9 @@ fn row_for<Outcome: Owned + Copy + Equal>(
   }
 
   Verdict { ruling, decider } = versions.verdict_on(amendments, ranking)
-  var history = history_of(addition, amendments, ruling)
+  var history = histories.history_of(addition, amendments, ruling)
   history.append(order_events)
-  if decider is some(pack) { history.push(Event { pack: "", change: :decided_by(pack) }) }
+  if decider is some(pack) { history.push(histories.ranking_event(:decided_by(pack))) }
 
   rule = if ruling is :replaced(replacement, _) { replacement } else { addition.rule }
   Row {
@@ -141,59 +125,4 @@ fn narrowed<Outcome: Owned>(original: Condition, amendments: [Amendment<Outcome>
   })
 
   original.intersection_with_all(narrowings)
-}
-
-// Narrowings are listed after the replacements, since they apply to whichever version stands.
-fn history_of<Outcome: Owned + Copy + Equal>(
-  addition: Addition<Outcome>,
-  amendments: [Amendment<Outcome>],
-  ruling: Ruling<Outcome>,
-) -> List<Event<Outcome>> {
-  claim result.size == 1 + amendments.size and tells_of_addition(result[0], addition)
-  claim every event in result { not is_from_ranking(event) }
-  claim every ranking: List<Text> {
-    if is_their_ruling(ruling, amendments, ranking) {
-      tell_of_amendments(result[1..], amendments, ranking)
-    }
-  }
-
-  added = Event {
-    pack: addition.pack,
-    change: :added(addition.rule.condition, addition.rule.outcome),
-  }
-
-  in_order = amendments.sorted_by(amendment => amendment.action is :narrow(_) | :disable)
-  [added] + in_order.map(amendment => Event {
-    pack: amendment.pack,
-    change: change_for(amendment, ruling),
-  })
-}
-
-spec fn is_their_ruling<Outcome: Owned + Equal>(
-  ruling: Ruling<Outcome>,
-  amendments: [Amendment<Outcome>],
-  ranking: [Text],
-) -> Bool {
-  every amendment in amendments {
-    if amendment.action is :replace(_, _) {
-      stands(amendment, amendments, ranking)
-        == (ruling is :replaced(_, packs) and packs.has(amendment.pack))
-    }
-  }
-}
-
-fn change_for<Outcome: Owned + Copy>(
-  amendment: Amendment<Outcome>,
-  ruling: Ruling<Outcome>,
-) -> Change<Outcome> {
-  match amendment.action {
-    :replace(condition, outcome) => if ruling is :replaced(_, packs) and packs.has(amendment.pack) {
-      :replaced(condition, outcome)
-    } else {
-      :replacement_set_aside(condition, outcome)
-    }
-    :prefer(pack) => :preferred(pack)
-    :narrow(condition) => :narrowed(condition)
-    :disable => :disabled
-  }
 }

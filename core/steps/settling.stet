@@ -4,9 +4,7 @@ import ../packs { Order }
 import ../problems { Problem }
 import ../proofs/loop_proofs { has_no_loop, same_rules_same_loops }
 import ../proofs/overlap_proofs { are_between, examples_are_true, mentions, reports_are_exact }
-import ../proofs/row_proofs {
-  are_pairs, events_for, extend_all, extends, rows_stay, show_pairs, tell_of_pairs,
-}
+import ../proofs/row_proofs { are_pairs, extend_all, extends, rows_stay, show_pairs }
 import ../proofs/settling_proofs {
   accounts_for_overlaps, are_wanted, is_placed, overlaps_are_accounted_for, overlaps_stay,
   passed_over_stay, rules_stay, wishes_stay,
@@ -21,6 +19,7 @@ import ../terms/rank_terms { may_lead, say_ranked_after, say_ranked_before }
 import ../terms/row_terms { are_as_amended, names_of }
 import ./amending
 import ./drafting
+import ./histories
 import ./loops
 import ./merging { Declarations }
 import ./ordering
@@ -227,7 +226,7 @@ fn rearranged<Outcome: Owned + Copy>(
   claim if show_pairs(rows, []) { show_pairs(result, ranked) }
 
   position_of = ordering.positions(rows.map(row => row.name))
-  events_of = events_by_rule<Outcome>(ranked)
+  events_of = histories.events_by_rule<Outcome>(ranked, :ranking)
   names.map(name => with_events(rows[position_of[name]], events_of.get(name) else []))
 }
 
@@ -242,20 +241,4 @@ fn with_events<Outcome: Owned + Copy>(row: Row<Outcome>, events: [Event<Outcome>
   }
 
   Row { ..row, history: row.history + events }
-}
-
-fn events_by_rule<Outcome: Owned>(ranked: [Order]) -> Map<Text, List<Event<Outcome>>> {
-  claim every name: Text { tell_of_pairs(events_for(name, result), name, ranked) }
-  claim every name: Text { are_pairs(events_for(name, result)) }
-
-  var events = Map<Text, List<Event<Outcome>>>()
-  for at, Order { first, second, .. } in ranked {
-    invariant every name: Text { tell_of_pairs(events_for(name, events), name, ranked[..at]) }
-    invariant every name: Text { are_pairs(events_for(name, events)) }
-
-    events.get_or_insert(first, []).push(Event { pack: "", change: :ranked_before(second) })
-    events.get_or_insert(second, []).push(Event { pack: "", change: :ranked_after(first) })
-  }
-
-  events
 }
