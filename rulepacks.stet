@@ -8,11 +8,17 @@ import ./core/failures
 import ./core/packs
 import ./core/problems
 import ./core/proofs/amendment_proofs { same_amendments_same_promises }
-import ./core/proofs/row_proofs { amended_rows_respect_all }
-import ./core/proofs/settling_proofs { accounts_for_overlaps, same_overlaps_same_account }
+import ./core/proofs/report_proofs { reports_all_missing, reports_just_the_rivals }
+import ./core/proofs/row_proofs { amended_rows_respect_all, rows_stay }
+import ./core/proofs/settling_proofs {
+  accounts_for_overlaps, are_unranked, same_overlaps_same_account,
+}
 import ./core/ranks { Ranking }
 import ./core/rows
-import ./core/steps/merging
+import ./core/steps/amending
+import ./core/steps/drafting
+import ./core/steps/merging { Declarations }
+import ./core/steps/overlaps
 import ./core/steps/reporting
 import ./core/steps/settling { Listing }
 import ./core/terms/duplicate_terms {
@@ -214,10 +220,12 @@ pub fn assemble<Outcome: Owned + Copy + Equal>(
   assembly
 }
 
+// Runs the steps that follow the merge. It only fails if the packs' own orders loop.
 fn assembly_of<Outcome: Owned + Copy + Equal>(
-  declared: merging.Declarations<Outcome>,
+  declared: Declarations<Outcome>,
   ranking: Ranking,
 ) -> Assembly<Outcome> {
+  claim never panics except ["deep values"]
   claim if succeeds {
     same_members(names_of(result.rows), names_in(declared.additions))
       and are_distinct(names_of(result.rows))
@@ -232,27 +240,7 @@ fn assembly_of<Outcome: Owned + Copy + Equal>(
   }
 
   claim if succeeds {
-    reports_missing_packs(result.problems, ranking.packs, declared.packs)
-  }
-
-  claim if succeeds {
-    reports_missing_names(
-      result.problems,
-      names_in(declared.additions),
-      declared.orders,
-      declared.amendments,
-    )
-  }
-
-  claim if succeeds {
-    reports_missing_replacements(result.problems, names_in(declared.additions), declared.amendments)
-      and repeats_no_missing_replacement(result.problems)
-  }
-
-  claim if succeeds {
-    every problem in result.problems {
-      is_really_missing(problem, names_in(declared.additions), declared.orders, declared.amendments)
-    }
+    reports_all_missing(result.problems, declared, ranking.packs)
   }
 
   claim if succeeds {
@@ -260,18 +248,7 @@ fn assembly_of<Outcome: Owned + Copy + Equal>(
   }
 
   claim if succeeds {
-    reports_rivals(
-      result.problems,
-      names_in(declared.additions),
-      declared.amendments,
-      ranking.packs,
-    )
-  }
-
-  claim if succeeds {
-    every problem in result.problems {
-      is_real_rivalry(problem, names_in(declared.additions), declared.amendments, ranking.packs)
-    }
+    reports_just_the_rivals(result.problems, declared, ranking.packs)
   }
 
   claim if succeeds {
@@ -285,23 +262,18 @@ fn assembly_of<Outcome: Owned + Copy + Equal>(
     )
   }
 
-  Listing { rows: listed, overlaps } = settling.listing_of(declared, ranking)
-  spec open = overlaps
-  names = listed.map(row => row.name)
-  prove same_members(names, names_in(declared.additions))
-  found = reporting.missing_packs(ranking.packs, declared.packs)
-    + reporting.missing_names(names, declared.orders, declared.amendments)
-    + reporting.missing_replacements(names, declared.amendments)
-    + reporting.rivalries(names, declared.amendments, ranking)
-    + reporting.narrowed_to_nothing(listed)
-    + overlaps
+  additions = drafting.in_final_order(declared.additions, declared.orders)
+  built = amending.build(additions, declared.amendments, declared.orders, ranking)
+  found = overlaps.unordered_overlaps(built, declared.orders)
+  prove names_of(built) == names_in(additions)
+  prove are_unranked(built, declared)
+  spec unmoved = built
 
-  prove reports_missing_names(found, names, declared.orders, declared.amendments)
-  proof {
-    same_overlaps_same_account(open, found, listed, declared.orders, declared.orders, ranking.packs)
-  }
+  Listing { rows: listed, overlaps: open } = settling.by_rank(built, found, declared, ranking)
+  proof rows_stay(unmoved, listed, additions, declared.orders, declared.amendments, ranking.packs)
 
-  Assembly { rows: listed, problems: found }
+  reports = reporting.all_problems(listed, open, declared, ranking)
+  Assembly { rows: listed, problems: reports }
 }
 
 // Returns the assembly if it has no problems, and otherwise fails with all of them.

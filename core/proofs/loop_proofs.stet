@@ -9,6 +9,18 @@ pub spec fn has_no_loop(names: [Text], orders: [Order]) -> Bool {
   every steps: List<Order> { not is_loop(steps, names, orders) }
 }
 
+// Each wanted order was kept, or else would have closed a loop.
+pub spec fn are_kept_or_loop(
+  wanted: [Order],
+  kept: [Order],
+  names: [Text],
+  declared: [Order],
+) -> Bool {
+  every order in wanted {
+    kept.has(order) or is_chained(names, declared + kept, order.second, order.first, names.size)
+  }
+}
+
 // A chain of at most this many orders leads from one rule to the other, by way of these rules.
 pub spec fn is_chained(names: [Text], orders: [Order], from: Str, to: Str, steps: Int) -> Bool {
   decreases steps

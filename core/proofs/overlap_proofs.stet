@@ -11,7 +11,7 @@ import ../terms/overlap_terms {
 import ../terms/row_terms { names_of }
 
 // Two rows that disagree on any input are either ordered or reported.
-pub spec fn misses_no_overlap<Outcome: Owned + Equal>(
+spec fn misses_no_overlap<Outcome: Owned + Equal>(
   problems: [Problem],
   rows: [Row<Outcome>],
   orders: [Order],
@@ -64,6 +64,18 @@ pub spec fn are_left_over<Outcome: Owned + Equal>(
   }
 }
 
+// These are just the overlaps that the packs left unordered, each with a true example.
+pub spec fn are_the_overlaps<Outcome: Owned + Equal>(
+  found: [Problem],
+  rows: [Row<Outcome>],
+  orders: [Order],
+) -> Bool {
+  are_between(found, names_of(rows))
+    and lists_overlaps(found, rows, orders)
+    and are_left_over(found, found, rows, [])
+    and every problem in found { is_no_false_alarm(problem, rows, orders) }
+}
+
 // The problem is one of those that were found, with its rows in order and an input that they
 // dispute.
 pub spec fn is_example_of<Outcome: Owned + Equal>(
@@ -114,7 +126,7 @@ pub proof fn marks_are_chains(
   }
 }
 
-// What `unordered_overlaps` claims, in terms that don't depend on where the rows are.
+// Restates what the search's loops show, in terms that don't depend on where the rows are.
 pub proof fn reports_are_exact<Outcome: Owned + Equal>(
   found: [Problem],
   rows: [Row<Outcome>],
@@ -125,9 +137,7 @@ pub proof fn reports_are_exact<Outcome: Owned + Equal>(
     problem is :unordered_overlap(_, _, _) and is_no_false_alarm(problem, rows, orders)
   }
 
-  claim are_between(found, names_of(rows))
-  claim lists_overlaps(found, rows, orders)
-  claim are_left_over(found, found, rows, [])
+  claim are_the_overlaps(found, rows, orders)
 }
 
 pub proof fn examples_are_true<Outcome: Owned + Equal>(

@@ -10,8 +10,11 @@ import ../terms/overlap_terms { disagree, hides_no_overlap, is_no_false_alarm, r
 import ../terms/pack_terms { names_in }
 import ../terms/rank_terms { is_held_ahead, may_lead, ranks_fairly, settles_all_it_can }
 import ../terms/row_terms { names_of }
-import ./loop_proofs { is_chained }
-import ./overlap_proofs { are_between, are_left_over, lists_overlaps, mentions }
+import ./loop_proofs { are_kept_or_loop, is_chained }
+import ./overlap_proofs {
+  are_between, are_left_over, are_the_overlaps, examples_are_true, is_example_of, lists_overlaps,
+  mentions,
+}
 import ./row_proofs { extend_all, extends, show_pairs }
 
 // All that `assemble` claims about overlaps.
@@ -39,6 +42,29 @@ pub spec fn is_placed<Outcome: Owned>(
     and keeps_orders(names_of(rows), declared.orders)
 }
 
+// The rows are placed, and the ranking hasn't yet ordered any of them.
+pub spec fn are_unranked<Outcome: Owned>(
+  rows: [Row<Outcome>],
+  declared: Declarations<Outcome>,
+) -> Bool {
+  is_placed(rows, declared) and show_pairs(rows, [])
+}
+
+// They're the same rows, but now keep the ranking's orders too, and show them in their histories.
+pub spec fn are_moved<Outcome: Owned>(
+  moved: [Row<Outcome>],
+  rows: [Row<Outcome>],
+  declared: Declarations<Outcome>,
+  ranked: [Order],
+) -> Bool {
+  is_placed(moved, declared)
+    and same_members(names_of(moved), names_of(rows))
+    and keeps_orders(names_of(moved), declared.orders + ranked)
+    and keeps_orders(names_of(moved), ranked)
+    and extend_all(moved, rows)
+    and show_pairs(moved, ranked)
+}
+
 // The orders are just those that put the higher of two overlapping rules first, if it lists
 // allowed values.
 pub spec fn are_wanted<Outcome: Owned>(
@@ -58,13 +84,54 @@ pub spec fn are_wanted<Outcome: Owned>(
     }
 }
 
-pub proof fn rules_stay(found: [Problem], names: [Text], moved: [Text]) {
-  require are_between(found, names), same_members(moved, names)
-  claim are_between(found, moved)
+// If the ranking wants no order, the overlaps that were found are all that there is to report.
+pub proof fn unmoved_rows_account<Outcome: Owned + Equal>(
+  found: [Problem],
+  rows: [Row<Outcome>],
+  declared: Declarations<Outcome>,
+  ranking: [Text],
+) {
+  require are_unranked(rows, declared), are_the_overlaps(found, rows, declared.orders)
+  require are_wanted([], found, rows, ranking)
+  claim accounts_for_overlaps(found, rows, declared.orders, ranking)
+
+  overlaps_are_accounted_for(found, found, rows, declared.orders, [], [], ranking)
+}
+
+// After the first, each requirement is what one step of `by_rank` claims.
+pub proof fn moved_rows_account<Outcome: Owned + Equal>(
+  open: [Problem],
+  found: [Problem],
+  rows: [Row<Outcome>],
+  moved: [Row<Outcome>],
+  declared: Declarations<Outcome>,
+  wanted: [Order],
+  ranked: [Order],
+  ranking: [Text],
+) {
+  require are_unranked(rows, declared), are_the_overlaps(found, rows, declared.orders)
+  require are_wanted(wanted, found, rows, ranking)
+  require (every order in ranked { wanted.has(order) }),
+    are_kept_or_loop(wanted, ranked, names_of(rows), declared.orders)
+  require are_moved(moved, rows, declared, ranked)
+  require if are_between(found, names_of(moved)) {
+    are_left_over(open, found, moved, ranked)
+      and every problem in open { is_example_of(problem, found, moved) }
+  }
+
+  claim accounts_for_overlaps(open, moved, declared.orders, ranking)
+
+  prove are_between(found, names_of(moved))
+
+  overlaps_stay(found, rows, moved, declared.orders)
+  wishes_stay(wanted, found, rows, moved, ranking)
+  passed_over_stay(wanted, ranked, names_of(rows), moved, declared.orders)
+  examples_are_true(open, found, moved, declared.orders)
+  overlaps_are_accounted_for(open, found, moved, declared.orders, wanted, ranked, ranking)
 }
 
 // Moving the rows changes neither which of them disagree, nor which the packs' orders join.
-pub proof fn overlaps_stay<Outcome: Owned + Equal>(
+proof fn overlaps_stay<Outcome: Owned + Equal>(
   found: [Problem],
   rows: [Row<Outcome>],
   moved: [Row<Outcome>],
@@ -134,7 +201,7 @@ proof fn chain_stays(
   }
 }
 
-pub proof fn wishes_stay<Outcome: Owned>(
+proof fn wishes_stay<Outcome: Owned>(
   wanted: [Order],
   found: [Problem],
   rows: [Row<Outcome>],
@@ -163,7 +230,7 @@ spec fn is_each_tried<Outcome: Owned>(
 }
 
 // The chain that had an order passed over runs down the final list.
-pub proof fn passed_over_stay<Outcome: Owned>(
+proof fn passed_over_stay<Outcome: Owned>(
   wanted: [Order],
   ranked: [Order],
   names: [Text],
@@ -172,10 +239,7 @@ pub proof fn passed_over_stay<Outcome: Owned>(
 ) {
   require same_members(names_of(rows), names), are_distinct(names_of(rows))
   require keeps_orders(names_of(rows), orders + ranked), show_pairs(rows, ranked)
-  require every order in wanted {
-    ranked.has(order) or is_chained(names, orders + ranked, order.second, order.first, names.size)
-  }
-
+  require are_kept_or_loop(wanted, ranked, names, orders)
   claim is_each_tried(wanted, ranked, rows, orders)
 
   prove every i in 0..rows.size {
@@ -219,7 +283,7 @@ proof fn chain_holds_ahead<Outcome: Owned>(
 }
 
 // Each overlap was either wanted and kept, and is in two histories, or is left over and reported.
-pub proof fn overlaps_are_accounted_for<Outcome: Owned + Equal>(
+proof fn overlaps_are_accounted_for<Outcome: Owned + Equal>(
   open: [Problem],
   found: [Problem],
   rows: [Row<Outcome>],

@@ -2,25 +2,20 @@
 
 import ../packs { Order }
 import ../proofs/loop_proofs {
-  are_levels, chains_have_names, chains_stay, has_no_loop, is_chained, levels_rule_out_loops,
-  marks_leaders, mirrors, raised, reaches, stay_inside,
+  are_kept_or_loop, are_levels, chains_have_names, chains_stay, has_no_loop, is_chained,
+  levels_rule_out_loops, marks_leaders, mirrors, raised, reaches, stay_inside,
 }
 import ../terms/list_terms { are_distinct }
 import ../terms/order_terms { keeps_orders }
 import ./ordering
 
-// Takes the wanted orders in turn, and returns those that it keeps. It passes over one if the
-// declared orders, with those kept so far, already lead from its second rule to its first.
-pub fn passing_over(names: [Text], declared: [Order], wanted: [Order]) -> List<Order> {
-  spec is_valid = are_distinct(names) and keeps_orders(names, declared)
+// Takes the wanted orders in turn, and returns those that fit. One doesn't if the declared orders,
+// with those kept so far, already lead from its second rule to its first.
+pub fn orders_that_fit(names: [Text], declared: [Order], wanted: [Order]) -> List<Order> {
+  spec are_in_order = are_distinct(names) and keeps_orders(names, declared)
   claim every order in result { wanted.has(order) }
-  claim if is_valid { has_no_loop(names, declared + result) }
-  claim if is_valid {
-    every order in wanted {
-      result.has(order)
-        or is_chained(names, declared + result, order.second, order.first, names.size)
-    }
-  }
+  claim if are_in_order { has_no_loop(names, declared + result) }
+  claim if are_in_order { are_kept_or_loop(wanted, result, names, declared) }
 
   position_of = ordering.positions(names)
   var earlier = ordering.predecessors(names, declared)
@@ -31,8 +26,8 @@ pub fn passing_over(names: [Text], declared: [Order], wanted: [Order]) -> List<O
   for at, order in wanted {
     invariant earlier.size == names.size and stay_inside(earlier)
     invariant every done in kept { wanted.has(done) }
-    invariant if is_valid { mirrors(earlier, names, declared + kept) }
-    invariant if is_valid { are_levels(levels, earlier) }
+    invariant if are_in_order { mirrors(earlier, names, declared + kept) }
+    invariant if are_in_order { are_levels(levels, earlier) }
     invariant if searched is some(end) { marks_leaders(leads_to_first, earlier, end) }
     invariant every done in wanted[..at] {
       kept.has(done)
@@ -66,13 +61,13 @@ pub fn passing_over(names: [Text], declared: [Order], wanted: [Order]) -> List<O
     }
   }
 
-  prove if is_valid { has_no_loop(names, declared + kept) } by {
+  prove if are_in_order { has_no_loop(names, declared + kept) } by {
     levels_rule_out_loops(levels, earlier, names, declared + kept)
   }
 
   prove every from in 0..names.size {
     every to in 0..names.size {
-      if is_valid and reaches(earlier, from, to, names.size) {
+      if are_in_order and reaches(earlier, from, to, names.size) {
         is_chained(names, declared + kept, names[from], names[to], names.size)
       }
     }

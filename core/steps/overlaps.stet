@@ -6,8 +6,8 @@ import ../conditions { Input }
 import ../packs { Order }
 import ../problems { Problem }
 import ../proofs/overlap_proofs {
-  are_between, are_left_over, is_example_of, marks_are_chains, marks_followers, mentions,
-  misses_no_overlap,
+  are_between, are_left_over, are_the_overlaps, is_example_of, marks_are_chains, marks_followers,
+  mentions, reports_are_exact,
 }
 import ../rows { Row }
 import ../search/agreeing { Agreements }
@@ -30,10 +30,7 @@ pub fn unordered_overlaps<Outcome: Owned + Equal>(
 
   spec has_unique_names = are_distinct(names_of(rows))
   claim every problem in result { problem is :unordered_overlap(_, _, _) }
-  claim if has_unique_names { misses_no_overlap(result, rows, orders) }
-  claim if has_unique_names {
-    every problem in result { is_no_false_alarm(problem, rows, orders) }
-  }
+  claim if has_unique_names { are_the_overlaps(result, rows, orders) }
 
   earlier = ordering.predecessors(rows.map(row => row.name), orders)
   index = Index(rows)
@@ -79,6 +76,7 @@ pub fn unordered_overlaps<Outcome: Owned + Equal>(
     }
   }
 
+  proof if has_unique_names { reports_are_exact(found, rows, orders) }
   found
 }
 
@@ -89,9 +87,9 @@ pub fn remaining<Outcome: Owned + Equal>(
   found: [Problem],
   ranked: [Order],
 ) -> List<Problem> {
-  spec has_unique_names = are_distinct(names_of(rows))
+  spec are_of_these_rows = are_distinct(names_of(rows)) and are_between(found, names_of(rows))
   claim every problem in result { problem is :unordered_overlap(_, _, _) }
-  claim if has_unique_names and are_between(found, names_of(rows)) {
+  claim if are_of_these_rows {
     are_left_over(result, found, rows, ranked)
       and every problem in result { is_example_of(problem, found, rows) }
   }
@@ -99,15 +97,14 @@ pub fn remaining<Outcome: Owned + Equal>(
   position_of = ordering.positions(rows.map(row => row.name))
   var pairs = found.filter_map(problem => positions_in(problem, position_of))
   pairs.sort()
-  spec is_valid = has_unique_names and are_between(found, names_of(rows))
   prove every pair in pairs { pair.0 <= pair.1 < rows.size }
-  prove if is_valid {
+  prove if are_of_these_rows {
     every pair in pairs {
       pair.0 < pair.1 and mentions(found, rows[pair.0].name, rows[pair.1].name)
     }
   }
 
-  prove if is_valid {
+  prove if are_of_these_rows {
     every i: Size {
       every j: Size {
         if i < j < rows.size and mentions(found, rows[i].name, rows[j].name) { pairs.has((i, j)) }
@@ -116,7 +113,7 @@ pub fn remaining<Outcome: Owned + Equal>(
   }
 
   ranked_pairs = Set.of(ranked.map(order => (position_of[order.first], position_of[order.second])))
-  prove if is_valid {
+  prove if are_of_these_rows {
     every i: Size {
       every j: Size {
         if i < j < rows.size {
@@ -129,7 +126,7 @@ pub fn remaining<Outcome: Owned + Equal>(
   var open = List<Problem>(), agreements = Agreements(rows.size)
   for at, (first, second) in pairs {
     invariant agreements.are_true_of(rows)
-    invariant not is_valid or every problem in open {
+    invariant not are_of_these_rows or every problem in open {
       any pair in pairs {
         problem is :unordered_overlap(a, b, example)
           and a == rows[pair.0].name
@@ -139,7 +136,7 @@ pub fn remaining<Outcome: Owned + Equal>(
       }
     }
 
-    invariant not is_valid or every pair in pairs[..at] {
+    invariant not are_of_these_rows or every pair in pairs[..at] {
       ranked_pairs.has(pair)
         or not disagree(rows[pair.0], rows[pair.1])
         or reports_overlap(open, rows[pair.0].name, rows[pair.1].name)

@@ -1,10 +1,12 @@
-// Makes the reports, other than those of overlaps.
+// Makes the list of problems, once the rows are in their final order.
 
 import ../packs { Amendment, Order }
 import ../problems { Problem }
+import ../proofs/report_proofs { reports_all_missing, reports_just_the_rivals }
+import ../proofs/settling_proofs { accounts_for_overlaps, is_placed, same_overlaps_same_account }
 import ../ranks { Ranking }
 import ../rows { Event, Row }
-import ../terms/list_terms { are_distinct }
+import ../terms/list_terms { are_distinct, same_members }
 import ../terms/missing_terms {
   is_really_missing, replaces, reports_missing_names, reports_missing_packs,
   reports_missing_replacements,
@@ -12,12 +14,53 @@ import ../terms/missing_terms {
 import ../terms/narrowing_terms {
   are_narrowing_packs, repeats_no_narrowed_to_nothing, reports_narrowed_to_nothing,
 }
+import ../terms/pack_terms { names_in }
 import ../terms/row_terms { names_of }
 import ../terms/version_terms { amendments_to, is_real_rivalry, reports_rivals }
+import ./merging { Declarations }
 import ./versions
 
+// `overlaps` is those that are still open.
+pub fn all_problems<Outcome: Owned + Copy + Equal>(
+  rows: [Row<Outcome>],
+  take overlaps: List<Problem>,
+  declared: Declarations<Outcome>,
+  ranking: Ranking,
+) -> List<Problem> {
+  spec are_final = is_placed(rows, declared)
+    and accounts_for_overlaps(old overlaps, rows, declared.orders, ranking.packs)
+    and every problem in old overlaps { problem is :unordered_overlap(_, _, _) }
+
+  claim if are_final { reports_all_missing(result, declared, ranking.packs) }
+  claim if are_final { reports_just_the_rivals(result, declared, ranking.packs) }
+  claim if are_final {
+    reports_narrowed_to_nothing(result, rows) and repeats_no_narrowed_to_nothing(result)
+  }
+
+  claim if are_final {
+    accounts_for_overlaps(result, rows, declared.orders, ranking.packs)
+  }
+
+  spec open = overlaps
+  names = rows.map(row => row.name)
+  found = missing_packs(ranking.packs, declared.packs)
+    + missing_names(names, declared.orders, declared.amendments)
+    + missing_replacements(names, declared.amendments)
+    + rivalries(names, declared.amendments, ranking)
+    + narrowed_to_nothing(rows)
+    + overlaps
+
+  proof if are_final {
+    prove same_members(names, names_in(declared.additions))
+    prove reports_missing_names(found, names, declared.orders, declared.amendments)
+    same_overlaps_same_account(open, found, rows, declared.orders, declared.orders, ranking.packs)
+  }
+
+  found
+}
+
 // Reports each ranked name that isn't a loaded pack's.
-pub fn missing_packs(ranking: [Text], loaded: [Text]) -> List<Problem> {
+fn missing_packs(ranking: [Text], loaded: [Text]) -> List<Problem> {
   claim every problem in result { problem is :missing_pack(_) }
   claim reports_missing_packs(result, ranking, loaded)
 
@@ -26,7 +69,7 @@ pub fn missing_packs(ranking: [Text], loaded: [Text]) -> List<Problem> {
 }
 
 // Reports each name that a pack uses and no pack adds.
-pub fn missing_names<Outcome: Owned>(
+fn missing_names<Outcome: Owned>(
   names: [Text],
   orders: [Order],
   amendments: [Amendment<Outcome>],
@@ -63,7 +106,7 @@ pub fn missing_names<Outcome: Owned>(
 }
 
 // Reports each preference for one of these rules that names a pack that doesn't replace it.
-pub fn missing_replacements<Outcome: Owned>(
+fn missing_replacements<Outcome: Owned>(
   names: [Text],
   amendments: [Amendment<Outcome>],
 ) -> List<Problem> {
@@ -125,7 +168,7 @@ fn Missing.problem(self) -> Problem {
 }
 
 // Reports each of these rules whose replacements disagree, unless the ranking settles them.
-pub fn rivalries<Outcome: Owned + Copy + Equal>(
+fn rivalries<Outcome: Owned + Copy + Equal>(
   names: [Text],
   amendments: [Amendment<Outcome>],
   ranking: Ranking,
@@ -150,7 +193,7 @@ pub fn rivalries<Outcome: Owned + Copy + Equal>(
 }
 
 // Reports each row that's on, and that only matches nothing because of its narrowings.
-pub fn narrowed_to_nothing<Outcome: Owned>(rows: [Row<Outcome>]) -> List<Problem> {
+fn narrowed_to_nothing<Outcome: Owned>(rows: [Row<Outcome>]) -> List<Problem> {
   claim every problem in result { problem is :narrowed_to_nothing(_, _) }
   claim reports_narrowed_to_nothing(result, rows)
   claim if are_distinct(names_of(rows)) { repeats_no_narrowed_to_nothing(result) }

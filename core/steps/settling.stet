@@ -1,23 +1,26 @@
-// Lists the rows as the packs order them, and then lets the ranking order those that overlap.
+// Lets the ranking order the rules that overlap.
+//
+// These functions rely on what the earlier steps made, such as rows with distinct names. They say
+// so as the condition of their claims, and not in a `proved require`. That would make every
+// importer prove the earlier steps again for its own type of outcome, which fails for some types
+// (see test/importer.sh). `assemble` is proved to meet each condition.
 
 import ../packs { Order }
 import ../problems { Problem }
 import ../proofs/loop_proofs { has_no_loop, same_rules_same_loops }
-import ../proofs/overlap_proofs { are_between, examples_are_true, mentions, reports_are_exact }
-import ../proofs/row_proofs { are_pairs, extend_all, extends, rows_stay, show_pairs }
+import ../proofs/overlap_proofs { are_between, are_the_overlaps, mentions }
+import ../proofs/row_proofs { are_pairs, extend_all, extends, show_pairs }
 import ../proofs/settling_proofs {
-  accounts_for_overlaps, are_wanted, is_placed, overlaps_are_accounted_for, overlaps_stay,
-  passed_over_stay, rules_stay, wishes_stay,
+  accounts_for_overlaps, are_moved, are_unranked, are_wanted, is_placed, moved_rows_account,
+  unmoved_rows_account,
 }
 import ../ranks { Ranking }
 import ../rows { Event, Row }
-import ../terms/history_terms { have_true_histories }
 import ../terms/list_terms { are_distinct, same_members }
-import ../terms/order_terms { declares, is_loop, keeps_orders }
+import ../terms/order_terms { declares }
 import ../terms/pack_terms { names_in }
 import ../terms/rank_terms { may_lead, say_ranked_after, say_ranked_before }
-import ../terms/row_terms { are_as_amended, names_of }
-import ./amending
+import ../terms/row_terms { names_of }
 import ./drafting
 import ./histories
 import ./loops
@@ -28,103 +31,39 @@ import ./overlaps
 // The rows in their final order, and the overlaps that are still open.
 pub data Listing<Outcome: Owned> { rows: List<Row<Outcome>>, overlaps: List<Problem> }
 
-// Only fails if the packs' own orders loop.
-pub fn listing_of<Outcome: Owned + Copy + Equal>(
-  declared: Declarations<Outcome>,
-  ranking: Ranking,
-) -> Listing<Outcome> {
-  claim never panics except ["deep values"]
-  claim succeeds
-    or (fails :order_loop(steps) and is_loop(steps, names_in(declared.additions), declared.orders))
-
-  claim if succeeds { is_placed(result.rows, declared) }
-  claim if succeeds {
-    accounts_for_overlaps(result.overlaps, result.rows, declared.orders, ranking.packs)
-  }
-
-  claim if succeeds {
-    every problem in result.overlaps { problem is :unordered_overlap(_, _, _) }
-  }
-
-  claim if succeeds {
-    are_as_amended(result.rows, declared.additions, declared.amendments, ranking.packs)
-  }
-
-  claim if succeeds {
-    have_true_histories(
-      result.rows, declared.additions, declared.orders, declared.amendments, ranking.packs,
-    )
-  }
-
-  additions = drafting.in_final_order(declared.additions, declared.orders)
-  built = amending.build(additions, declared.amendments, declared.orders, ranking)
-  prove names_of(built) == names_in(additions)
-  prove is_placed(built, declared)
-  spec unmoved = built
-  listing = by_rank(built, declared, ranking)
-  proof rows_stay(
-    unmoved, listing.rows, additions, declared.orders, declared.amendments, ranking.packs,
-  )
-  listing
-}
-
-// Takes the rows as the packs' own orders place them.
-fn by_rank<Outcome: Owned + Copy + Equal>(
+// Takes the rows as the packs' own orders place them, and the overlaps that those leave open.
+pub fn by_rank<Outcome: Owned + Copy + Equal>(
   take rows: List<Row<Outcome>>,
+  take found: List<Problem>,
   declared: Declarations<Outcome>,
   ranking: Ranking,
 ) -> Listing<Outcome> {
-  spec is_valid = is_placed(old rows, declared) and show_pairs(old rows, [])
-  claim if is_valid { succeeds }
-  claim if succeeds and is_valid {
-    is_placed(result.rows, declared) and extend_all(result.rows, old rows)
-  }
+  spec are_as_packs_left_them =
+    are_unranked(old rows, declared) and are_the_overlaps(old found, old rows, declared.orders)
 
-  claim if succeeds {
-    every problem in result.overlaps { problem is :unordered_overlap(_, _, _) }
+  claim if are_as_packs_left_them {
+    succeeds
+      and is_placed(result.rows, declared)
+      and extend_all(result.rows, old rows)
+      and accounts_for_overlaps(result.overlaps, result.rows, declared.orders, ranking.packs)
+      and every problem in result.overlaps { problem is :unordered_overlap(_, _, _) }
   }
-
-  claim if succeeds and is_valid {
-    accounts_for_overlaps(result.overlaps, result.rows, declared.orders, ranking.packs)
-  }
-
-  found = overlaps.unordered_overlaps(rows, declared.orders)
-  proof if is_valid { reports_are_exact(found, rows, declared.orders) }
 
   wanted = wanted_orders(rows, found, ranking)
   if wanted.is_empty() {
-    proof if is_valid {
-      overlaps_are_accounted_for(found, found, rows, declared.orders, wanted, [], ranking.packs)
-    }
-
+    proof if are_as_packs_left_them { unmoved_rows_account(found, rows, declared, ranking.packs) }
     return Listing { rows, overlaps: found }
   }
 
-  ranked = loops.passing_over(rows.map(row => row.name), declared.orders, wanted)
-
+  ranked = loops.orders_that_fit(rows.map(row => row.name), declared.orders, wanted)
   moved = placed_again(rows, declared, ranked)
-  prove if is_valid { are_between(found, names_of(moved)) } by {
-    rules_stay(found, names_of(rows), names_of(moved))
+  open = overlaps.remaining(moved, found, ranked)
+
+  proof if are_as_packs_left_them {
+    moved_rows_account(open, found, rows, moved, declared, wanted, ranked, ranking.packs)
   }
 
-  prove if is_valid {
-    every order in ranked {
-      names_of(moved).has(order.first) and names_of(moved).has(order.second)
-    }
-  }
-
-  still_open = overlaps.remaining(moved, found, ranked)
-  proof if is_valid {
-    overlaps_stay(found, rows, moved, declared.orders)
-    wishes_stay(wanted, found, rows, moved, ranking.packs)
-    passed_over_stay(wanted, ranked, names_of(rows), moved, declared.orders)
-    examples_are_true(still_open, found, moved, declared.orders)
-    overlaps_are_accounted_for(
-      still_open, found, moved, declared.orders, wanted, ranked, ranking.packs,
-    )
-  }
-
-  Listing { rows: moved, overlaps: still_open }
+  Listing { rows: moved, overlaps: open }
 }
 
 // The orders that the ranking asks for, in the order that it takes them. Each is given to the pack
@@ -134,8 +73,9 @@ fn wanted_orders<Outcome: Owned>(
   found: [Problem],
   ranking: Ranking,
 ) -> List<Order> {
-  spec is_valid = are_distinct(names_of(rows)) and are_between(found, names_of(rows))
-  claim if is_valid { are_wanted(result, found, rows, ranking.packs) }
+  claim if are_distinct(names_of(rows)) and are_between(found, names_of(rows)) {
+    are_wanted(result, found, rows, ranking.packs)
+  }
 
   if ranking.packs.is_empty() { return [] }
 
@@ -191,25 +131,20 @@ fn placed_again<Outcome: Owned + Copy>(
   declared: Declarations<Outcome>,
   ranked: [Order],
 ) -> List<Row<Outcome>> {
-  spec is_valid = is_placed(rows, declared) and show_pairs(rows, [])
-  claim if is_valid and has_no_loop(names_of(rows), declared.orders + ranked) { succeeds }
-  claim if succeeds and is_valid {
-    is_placed(result, declared)
-      and same_members(names_of(result), names_of(rows))
-      and keeps_orders(names_of(result), declared.orders + ranked)
-      and keeps_orders(names_of(result), ranked)
-      and extend_all(result, rows)
-      and show_pairs(result, ranked)
-  }
+  spec can_be_placed =
+    are_unranked(rows, declared) and has_no_loop(names_of(rows), declared.orders + ranked)
 
-  proof if is_valid and has_no_loop(names_of(rows), declared.orders + ranked) {
+  claim if can_be_placed { succeeds }
+  claim if succeeds and are_unranked(rows, declared) { are_moved(result, rows, declared, ranked) }
+
+  proof if can_be_placed {
     same_rules_same_loops(names_of(rows), names_in(declared.additions), declared.orders + ranked)
   }
 
   placed = drafting.in_final_order(declared.additions, declared.orders + ranked)
   names = placed.map(addition => addition.rule.name)
   prove same_members(names, names_in(declared.additions))
-  prove if is_valid {
+  prove if are_unranked(rows, declared) {
     every name in names { names_of(rows).has(name) }
   }
 
