@@ -4,11 +4,12 @@
 import ./core/conditions { equal_conditions_match_alike }
 import ./core/packs { Addition, Amendment }
 import ./core/proofs/loop_proofs { kept_orders_have_no_loop }
+import ./core/proofs/report_proofs { history_shows_version }
 import ./core/steps/merging { in_name_order, merge }
 import ./core/terms/history_terms { is_history_of, tells_of_amendment }
 import ./core/terms/list_terms { are_distinct }
 import ./core/terms/narrowing_terms {
-  is_narrowed_to_nothing, is_satisfiable, matches_unnarrowed, says_narrowed_to_nothing,
+  is_narrowed_to_nothing, says_narrowed_to_nothing, would_match,
 }
 import ./core/terms/pack_terms { added_by, amended_by, names_in, ordered_by }
 import ./core/terms/rank_terms { rank_in, say_ranked_before }
@@ -392,30 +393,6 @@ pub proof fn ranking_changes_only_rivalries(
       undisputed_rows_are_alike(before, after, addition.rule, own, ranking, input)
     }
   }
-}
-
-// Some input matches the replacement that stands, or the rule as it was added if none does.
-spec fn would_match(added: Rule<Int>, own: [Amendment<Int>], ranking: [Text]) -> Bool {
-  if every amendment in own { not stands(amendment, own, ranking) } {
-    return is_satisfiable(added.condition)
-  }
-
-  any amendment in own {
-    stands(amendment, own, ranking)
-      and amendment.action is :replace(condition, _)
-      and is_satisfiable(condition)
-  }
-}
-
-proof fn history_shows_version(
-  history: [Event<Int>],
-  addition: Addition<Int>,
-  own: [Amendment<Int>],
-  orders: [Order],
-  ranking: [Text],
-) {
-  require is_history_of(history, addition, own, orders, ranking)
-  claim matches_unnarrowed(history) == would_match(addition.rule, own, ranking)
 }
 
 spec fn is_undisputed(row: Row<Int>, assembly: Assembly<Int>) -> Bool {

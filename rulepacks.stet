@@ -8,14 +8,14 @@ import ./core/failures
 import ./core/packs
 import ./core/problems
 import ./core/proofs/amendment_proofs { same_amendments_same_promises }
-import ./core/proofs/report_proofs { reports_all_missing, reports_just_the_rivals }
+import ./core/proofs/report_proofs { findings_stay, reports_all_missing, reports_just_the_rivals }
 import ./core/proofs/row_proofs { amended_rows_respect_all, rows_stay }
 import ./core/proofs/settling_proofs {
   accounts_for_overlaps, are_unranked, same_overlaps_same_account,
 }
 import ./core/ranks { Ranking }
 import ./core/rows
-import ./core/steps/amending
+import ./core/steps/amending { Amended }
 import ./core/steps/drafting
 import ./core/steps/merging { Declarations }
 import ./core/steps/overlaps
@@ -263,16 +263,20 @@ fn assembly_of<Outcome: Owned + Copy + Equal>(
   }
 
   additions = drafting.in_final_order(declared.additions, declared.orders)
-  built = amending.build(additions, declared.amendments, declared.orders, ranking)
+  Amended { rows: built, findings } =
+    amending.build(additions, declared.amendments, declared.orders, ranking)
   found = overlaps.unordered_overlaps(built, declared.orders)
   prove names_of(built) == names_in(additions)
   prove are_unranked(built, declared)
   spec unmoved = built
 
   Listing { rows: listed, overlaps: open } = settling.by_rank(built, found, declared, ranking)
-  proof rows_stay(unmoved, listed, additions, declared.orders, declared.amendments, ranking.packs)
+  proof {
+    rows_stay(unmoved, listed, additions, declared.orders, declared.amendments, ranking.packs)
+    findings_stay(findings, unmoved, listed, declared.amendments, ranking.packs)
+  }
 
-  reports = reporting.all_problems(listed, open, declared, ranking)
+  reports = reporting.all_problems(listed, findings, open, declared, ranking)
   Assembly { rows: listed, problems: reports }
 }
 

@@ -3,6 +3,7 @@
 
 import ../packs { Amendment, Rule }
 import ../steps/versions { Ruling, Vote }
+import ../terms/narrowing_terms { is_satisfiable }
 import ../terms/version_terms {
   choices, contends, has_any_preference, has_rivals, has_say, highest_with_say, is_preferred,
   stands, would_choose,
@@ -55,6 +56,15 @@ pub spec fn asks_for<Outcome: Owned>(amendment: Amendment<Outcome>, rule: Rule<O
     and amendment.rule == rule.name
     and identical(condition, rule.condition)
     and identical(outcome, rule.outcome)
+}
+
+// If the amendment is a replacement, it matches some input exactly if the rule does.
+pub spec fn matches_like<Outcome: Owned>(
+  amendment: Amendment<Outcome>,
+  rule: Rule<Outcome>,
+) -> Bool {
+  :replace(condition, _) = amendment.action else return true
+  is_satisfiable(condition) == is_satisfiable(rule.condition)
 }
 
 pub spec fn is_their_ruling<Outcome: Owned + Equal>(

@@ -2,32 +2,35 @@
 
 import ../packs { Amendment, Order }
 import ../problems { Problem }
-import ../proofs/report_proofs { reports_all_missing, reports_just_the_rivals }
+import ../proofs/report_proofs {
+  are_findings_of, are_narrowers_of, reports_all_missing, reports_just_the_rivals,
+}
 import ../proofs/settling_proofs { accounts_for_overlaps, is_placed, same_overlaps_same_account }
 import ../ranks { Ranking }
-import ../rows { Event, Row }
+import ../rows { Row }
 import ../terms/list_terms { are_distinct, same_members }
 import ../terms/missing_terms {
   is_really_missing, replaces, reports_missing_names, reports_missing_packs,
   reports_missing_replacements,
 }
 import ../terms/narrowing_terms {
-  are_narrowing_packs, repeats_no_narrowed_to_nothing, reports_narrowed_to_nothing,
+  repeats_no_narrowed_to_nothing, reports_narrowed_to_nothing, says_narrowed_to_nothing,
 }
 import ../terms/pack_terms { names_in }
 import ../terms/row_terms { names_of }
-import ../terms/version_terms { amendments_to, is_real_rivalry, reports_rivals }
+import ./amending { Findings }
 import ./merging { Declarations }
-import ./versions
 
 // `overlaps` is those that are still open.
-pub fn all_problems<Outcome: Owned + Copy + Equal>(
+pub fn all_problems<Outcome: Owned + Equal>(
   rows: [Row<Outcome>],
+  findings: Findings,
   take overlaps: List<Problem>,
   declared: Declarations<Outcome>,
   ranking: Ranking,
 ) -> List<Problem> {
   spec are_final = is_placed(rows, declared)
+    and are_findings_of(findings, rows, declared.amendments, ranking.packs)
     and accounts_for_overlaps(old overlaps, rows, declared.orders, ranking.packs)
     and every problem in old overlaps { problem is :unordered_overlap(_, _, _) }
 
@@ -46,8 +49,8 @@ pub fn all_problems<Outcome: Owned + Copy + Equal>(
   found = missing_packs(ranking.packs, declared.packs)
     + missing_names(names, declared.orders, declared.amendments)
     + missing_replacements(names, declared.amendments)
-    + rivalries(names, declared.amendments, ranking)
-    + narrowed_to_nothing(rows)
+    + rivalries(names, findings.rivals)
+    + narrowed_to_nothing(rows, findings.narrowers)
     + overlaps
 
   proof if are_final {
@@ -167,74 +170,47 @@ fn Missing.problem(self) -> Problem {
   }
 }
 
-// Reports each of these rules whose replacements disagree, unless the ranking settles them.
-fn rivalries<Outcome: Owned + Copy + Equal>(
-  names: [Text],
-  amendments: [Amendment<Outcome>],
-  ranking: Ranking,
-) -> List<Problem> {
-  claim every problem in result { problem is :rival_replacements(_, _) }
-  claim reports_rivals(result, names, amendments, ranking.packs)
-  claim every problem in result { is_real_rivalry(problem, names, amendments, ranking.packs) }
+// Reports the open rivalries, in the order of these rules.
+fn rivalries(names: [Text], rivals: Map<Text, List<Text>>) -> List<Problem> {
+  claim every problem in result {
+    problem is :rival_replacements(name, packs) and names.has(name) and rivals.get(name) == packs
+  }
 
-  amendments_of = amendments.group_by(amendment => amendment.rule)
-  var found = List<Problem>()
-  for at, name in names {
-    invariant reports_rivals(found, names[..at], amendments, ranking.packs)
-
-    own = amendments_of.get(name) else continue
-    prove identical(own[..], amendments_to(name, amendments))
-    if versions.verdict_on(own, ranking).ruling is :rivals(packs) {
-      found.push(:rival_replacements(name, packs))
+  claim every name in names {
+    if rivals.has(name) {
+      any problem in result { problem is :rival_replacements(rule, _) and rule == name }
     }
+  }
+
+  var found = List<Problem>()
+  for name in names {
+    if rivals.get(name) is some(packs) { found.push(:rival_replacements(name, packs)) }
   }
 
   found
 }
 
-// Reports each row that's on, and that only matches nothing because of its narrowings.
-fn narrowed_to_nothing<Outcome: Owned>(rows: [Row<Outcome>]) -> List<Problem> {
+// Reports the rules that are narrowed to nothing, in the order of these rows.
+fn narrowed_to_nothing<Outcome: Owned>(
+  rows: [Row<Outcome>],
+  narrowers: Map<Text, List<Text>>,
+) -> List<Problem> {
+  spec are_theirs = every row in rows { are_narrowers_of(narrowers.get(row.name), row) }
   claim every problem in result { problem is :narrowed_to_nothing(_, _) }
-  claim reports_narrowed_to_nothing(result, rows)
+  claim if are_theirs { reports_narrowed_to_nothing(result, rows) }
   claim if are_distinct(names_of(rows)) { repeats_no_narrowed_to_nothing(result) }
 
   var found = List<Problem>()
   for at, row in rows {
-    invariant reports_narrowed_to_nothing(found, rows[..at])
+    invariant if are_theirs { reports_narrowed_to_nothing(found, rows[..at]) }
+    invariant every problem in found {
+      any done in rows[..at] { says_narrowed_to_nothing(problem, done.name) }
+    }
+
     invariant if are_distinct(names_of(rows)) { repeats_no_narrowed_to_nothing(found) }
 
-    if is_narrowed_to_nothing(row) {
-      found.push(:narrowed_to_nothing(row.name, narrowing_packs(row.history)))
-    }
+    if narrowers.get(row.name) is some(packs) { found.push(:narrowed_to_nothing(row.name, packs)) }
   }
 
   found
-}
-
-fn is_narrowed_to_nothing<Outcome: Owned>(row: Row<Outcome>) -> Bool {
-  claim result == narrowing_terms.is_narrowed_to_nothing(row)
-
-  if not row.is_enabled or not row.condition.matches_nothing() { return false }
-  is_replaced = row.history.any(event => event.change is :replaced(_, _))
-  row.history.any(event => match event.change {
-    :added(condition, _) => not is_replaced and not condition.matches_nothing()
-    :replaced(condition, _) => not condition.matches_nothing()
-    else => false
-  })
-}
-
-fn narrowing_packs<Outcome: Owned>(history: [Event<Outcome>]) -> List<Text> {
-  claim are_narrowing_packs(result, history)
-
-  var packs = Set<Text>()
-  for at, event in history {
-    invariant every pack: Text {
-      packs.has(pack)
-        == any done in history[..at] { done.pack == pack and done.change is :narrowed(_) }
-    }
-
-    if event.change is :narrowed(_) { packs.add(event.pack) }
-  }
-
-  packs.into_list().sorted()
 }

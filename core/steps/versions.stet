@@ -1,13 +1,15 @@
 // Decides which version of a rule applies: the one that was added, or one of its replacements.
 // Throughout, `amendments` is those to that one rule.
 
+import ../conditions { equal_conditions_match_alike }
 import ../packs { Amendment, Rule }
 import ../proofs/version_proofs {
   all_votes_choose_contenders, are_packs_of, are_replacements, are_votes_in, asks_for, differ,
-  first_to_vote, highest_voter_has_say, like_the_first_is_alike, own_votes_choose_choices,
-  voted_for,
+  first_to_vote, highest_voter_has_say, like_the_first_is_alike, matches_like,
+  own_votes_choose_choices, voted_for,
 }
 import ../ranks { Ranking }
+import ../terms/narrowing_terms { is_satisfiable }
 import ../terms/version_terms {
   are_contending_packs, decider_in, has_any_preference, has_open_rivals, has_preference,
   offers_replacement, stands,
@@ -44,6 +46,12 @@ pub fn verdict_on<Outcome: Owned + Copy + Equal>(
   claim if result.ruling is :replaced(rule, _) {
     any amendment in amendments {
       stands(amendment, amendments, ranking.packs) and asks_for(amendment, rule)
+    }
+  }
+
+  claim if result.ruling is :replaced(rule, _) {
+    every amendment in amendments {
+      if stands(amendment, amendments, ranking.packs) { matches_like(amendment, rule) }
     }
   }
 
@@ -122,6 +130,10 @@ fn ruling_on<Outcome: Owned + Copy + Equal>(replacements: [Amendment<Outcome>]) 
     any first in replacements { packs.has(first.pack) and asks_for(first, version) }
   }
 
+  claim if result is :replaced(version, _) {
+    every replacement in replacements { matches_like(replacement, version) }
+  }
+
   claim if result is :replaced(_, packs) | :rivals(packs) { are_packs_of(packs, replacements) }
 
   some(Amendment { rule, action: :replace(condition, outcome), .. }) =
@@ -138,6 +150,14 @@ fn ruling_on<Outcome: Owned + Copy + Equal>(replacements: [Amendment<Outcome>]) 
   }
 
   proof if are_replacements(replacements) { like_the_first_is_alike(replacements) }
+  prove every other in replacements {
+    if other.action is :replace(theirs, _) { is_satisfiable(theirs) == is_satisfiable(condition) }
+  } by {
+    if other.action is :replace(theirs, _) and theirs == condition {
+      equal_conditions_match_alike(theirs, condition)
+    }
+  }
+
   :replaced(Rule(rule, condition, outcome), packs)
 }
 

@@ -2,14 +2,33 @@
 // and its history, and proved.stet ties them to what the packs declared.
 
 import ../conditions { Condition, Input }
+import ../packs { Amendment, Rule }
 import ../problems { Problem }
 import ../rows { Event, Row }
+import ./version_terms { stands }
 
 pub spec fn is_satisfiable(condition: Condition) -> Bool {
   any input: Input { condition.matches(input) }
 }
 
-// Some input matches the replacement that applies, or else the rule as it was added.
+// Some input matches the replacement that stands, or the rule as it was added if none does.
+pub spec fn would_match<Outcome: Owned + Equal>(
+  added: Rule<Outcome>,
+  own: [Amendment<Outcome>],
+  ranking: [Text],
+) -> Bool {
+  if every amendment in own { not stands(amendment, own, ranking) } {
+    return is_satisfiable(added.condition)
+  }
+
+  any amendment in own {
+    stands(amendment, own, ranking)
+      and amendment.action is :replace(condition, _)
+      and is_satisfiable(condition)
+  }
+}
+
+// The same, going by a history.
 pub spec fn matches_unnarrowed<Outcome: Owned>(history: [Event<Outcome>]) -> Bool {
   if any event in history { event.change is :replaced(_, _) } {
     any event in history {
