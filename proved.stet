@@ -6,7 +6,7 @@ import ./core/packs { Addition, Amendment }
 import ./core/proofs/loop_proofs { kept_orders_have_no_loop }
 import ./core/proofs/report_proofs { history_shows_version }
 import ./core/steps/merging { in_name_order, merge }
-import ./core/terms/history_terms { is_history_of, tells_of_amendment }
+import ./core/terms/history_terms { is_history_of, tell_of_amendments, tells_of_amendment }
 import ./core/terms/list_terms { are_distinct }
 import ./core/terms/narrowing_terms {
   is_narrowed_to_nothing, says_narrowed_to_nothing, would_match,
@@ -157,6 +157,13 @@ pub proof fn no_amendment_is_dropped_in_silence(
       or names_in(added_by(loaded)).has(amendment.rule)
     prove assembly.problems.has(:missing_target(amendment.pack, amendment.rule))
       or any row in assembly.rows { row.name == amendment.rule }
+    if assembly.rows.first_where(row => row.name == amendment.rule) is some(row) {
+      spec own = amendments_to(row.name, amended_by(loaded))
+      prove any other in own { identical(other, amendment) }
+      prove row.history.size > own.size
+        and tell_of_amendments(row.history[1..1 + own.size], own, ranking)
+      prove any event in row.history { tells_of_amendment(event, amendment, own, ranking) }
+    }
   }
 }
 

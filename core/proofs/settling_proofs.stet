@@ -114,20 +114,23 @@ pub proof fn moved_rows_account<Outcome: Owned + Equal>(
   require (every order in ranked { wanted.has(order) }),
     are_kept_or_loop(wanted, ranked, names_of(rows), declared.orders)
   require are_moved(moved, rows, declared, ranked)
-  require if are_between(found, names_of(moved)) {
-    are_left_over(open, found, moved, ranked)
-      and every problem in open { is_example_of(problem, found, moved) }
-  }
-
+  require are_left_over(open, found, moved, ranked)
+  require every problem in open { is_example_of(problem, found, moved) }
   claim accounts_for_overlaps(open, moved, declared.orders, ranking)
-
-  prove are_between(found, names_of(moved))
 
   overlaps_stay(found, rows, moved, declared.orders)
   wishes_stay(wanted, found, rows, moved, ranking)
   passed_over_stay(wanted, ranked, names_of(rows), moved, declared.orders)
   examples_are_true(open, found, moved, declared.orders)
   overlaps_are_accounted_for(open, found, moved, declared.orders, wanted, ranked, ranking)
+}
+
+// So each rule that an overlap or an order names can be looked up among the moved rows.
+pub proof fn names_stay(found: [Problem], ranked: [Order], names: [Text], moved: [Text]) {
+  require same_members(moved, names), are_between(found, names)
+  require every order in ranked { names.has(order.first) and names.has(order.second) }
+  claim are_between(found, moved)
+  claim every order in ranked { moved.has(order.first) and moved.has(order.second) }
 }
 
 // Moving the rows changes neither which of them disagree, nor which the packs' orders join.

@@ -12,7 +12,7 @@ import ../proofs/overlap_proofs { are_between, are_the_overlaps, mentions }
 import ../proofs/row_proofs { are_pairs, extend_all, extends, show_pairs }
 import ../proofs/settling_proofs {
   accounts_for_overlaps, are_moved, are_unranked, are_wanted, is_placed, moved_rows_account,
-  unmoved_rows_account,
+  names_stay, unmoved_rows_account,
 }
 import ../ranks { Ranking }
 import ../rows { Event, Row }
@@ -57,8 +57,9 @@ pub fn by_rank<Outcome: Owned + Copy + Equal>(
 
   ranked = loops.orders_that_fit(rows.map(row => row.name), declared.orders, wanted)
   moved = placed_again(rows, declared, ranked)
-  open = overlaps.remaining(moved, found, ranked)
+  proof if are_as_packs_left_them { names_stay(found, ranked, names_of(rows), names_of(moved)) }
 
+  open = overlaps.remaining(moved, found, ranked)
   proof if are_as_packs_left_them {
     moved_rows_account(open, found, rows, moved, declared, wanted, ranked, ranking.packs)
   }
