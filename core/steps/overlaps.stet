@@ -170,7 +170,8 @@ fn followers(earlier: [List<Size>], start: Size) -> List<Bool> {
 }
 
 // Returns an input that a row and a later one both match, if they'd give it different outcomes.
-fn disputed_input<Outcome: Owned + Equal>(
+// It's inline since the search may call it for every pair, and a call costs as much as its work.
+inline fn disputed_input<Outcome: Owned + Equal>(
   rows: [Row<Outcome>],
   a: Size,
   b: Size,
