@@ -11,6 +11,7 @@ import ../terms/pack_terms { names_in }
 import ../terms/rank_terms { is_held_ahead, may_lead, ranks_fairly, settles_all_it_can }
 import ../terms/row_terms { names_of }
 import ./loop_proofs { are_kept_or_loop, is_chained }
+import ./order_proofs { same_orders_same_chains }
 import ./overlap_proofs {
   are_between, are_left_over, are_the_overlaps, examples_are_true, is_example_of, lists_overlaps,
   mentions,
@@ -344,20 +345,6 @@ pub proof fn same_overlaps_same_account<Outcome: Owned + Equal>(
   } by {
     same_orders_same_chains(names_of(rows), a, b, i, j)
     same_orders_hold_ahead(rows, a, b, i, j)
-  }
-}
-
-proof fn same_orders_same_chains(names: [Text], a: [Order], b: [Order], from: Int, to: Int) {
-  require same_members(a, b)
-  decreases to
-  claim leads_to(names, a, from, to) == leads_to(names, b, from, to)
-
-  if 0 <= from <= to {
-    prove every via in from..to {
-      leads_to(names, a, from, via) == leads_to(names, b, from, via)
-    } by {
-      same_orders_same_chains(names, a, b, from, via)
-    }
   }
 }
 

@@ -84,7 +84,7 @@ pub spec fn Index.describes<Outcome: Owned>(self, rows: [Row<Outcome>]) -> Bool 
 }
 
 // No input matches the condition of the row at this position, and that of one of the others.
-pub spec fn are_apart_from<Outcome: Owned>(others: BitSet, rows: [Row<Outcome>], at: Int) -> Bool {
+spec fn are_apart_from<Outcome: Owned>(others: BitSet, rows: [Row<Outcome>], at: Int) -> Bool {
   0 <= at < rows.size and every other in 0..rows.size {
     if others.has(other) {
       every input: Input {

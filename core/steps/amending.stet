@@ -104,25 +104,19 @@ pub fn build<Outcome: Owned + Copy + Equal>(
   Amended { rows: built, findings }
 }
 
+// Takes the amendments and the order events of this rule alone.
 fn amend<Outcome: Owned + Copy + Equal>(
   addition: Addition<Outcome>,
   amendments: [Amendment<Outcome>],
   take order_events: List<Event<Outcome>>,
   ranking: Ranking,
 ) -> AmendedRule<Outcome> {
-  spec are_its_own = every amendment in amendments { amendment.rule == addition.rule.name }
   claim result.row.name == addition.rule.name
-  claim if are_its_own {
-    is_as_amended(result.row, addition.rule, amendments, ranking.packs)
-  }
-
+  claim is_as_amended(result.row, addition.rule, amendments, ranking.packs)
   claim result.row.history.size > amendments.size
     and tells_of_addition(result.row.history[0], addition)
-  claim if are_its_own {
-    tell_of_amendments(result.row.history[1..1 + amendments.size], amendments, ranking.packs)
-  }
-
-  claim if are_its_own and are_packs_orders(old order_events) {
+  claim tell_of_amendments(result.row.history[1..1 + amendments.size], amendments, ranking.packs)
+  claim if are_packs_orders(old order_events) {
     tell_of_decider(
       result.row.history[1 + amendments.size..],
       decider_in(amendments, ranking.packs),

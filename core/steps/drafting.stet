@@ -3,7 +3,8 @@
 // behind a catch-all at the end of the list.
 
 import ../packs { Addition, Order }
-import ../terms/list_terms { are_distinct, lists_each_once, same_members }
+import ../proofs/order_proofs { lists_each_once }
+import ../terms/list_terms { are_distinct, same_members }
 import ../terms/order_terms { is_loop, keeps_orders }
 import ../terms/pack_terms { names_in }
 import ./ordering

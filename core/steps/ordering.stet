@@ -2,7 +2,8 @@
 
 import ../failures { AssemblyError }
 import ../packs { Order }
-import ../terms/list_terms { are_distinct, lists_each_once }
+import ../proofs/order_proofs { lists_each_once }
+import ../terms/list_terms { are_distinct }
 import ../terms/order_terms { declares, is_loop }
 
 // Returns the positions in `names`, in the order that their rules are to be tried. Each place goes

@@ -21,7 +21,7 @@ import ../terms/row_terms { names_of }
 import ./amending { Findings }
 import ./merging { Declarations }
 
-// `overlaps` is those that are still open.
+// The kinds come in the order that NOTES.md gives. `overlaps` is those that are still open.
 pub fn all_problems<Outcome: Owned + Equal>(
   rows: [Row<Outcome>],
   findings: Findings,

@@ -28,7 +28,8 @@ pub data Verdict<Outcome: Owned> { ruling: Ruling<Outcome>, decider: Text? = non
 // `pack` wants the replacements of `chosen` to stand.
 pub data Vote { pack: Text, chosen: Text }
 
-// Goes by all the votes. If those leave rivals, it goes by the highest ranked voter's alone.
+// The replacements that get a vote apply, if they agree. If they don't, only the votes of the
+// highest ranked voter are counted, in case that settles it.
 pub fn verdict_on<Outcome: Owned + Copy + Equal>(
   amendments: [Amendment<Outcome>],
   ranking: Ranking,

@@ -64,11 +64,11 @@ pub spec fn tell_of_orders<Outcome: Owned>(
     }
 }
 
-pub spec fn says_before<Outcome: Owned>(event: Event<Outcome>, order: Order) -> Bool {
+spec fn says_before<Outcome: Owned>(event: Event<Outcome>, order: Order) -> Bool {
   event.pack == order.pack and event.change is :ordered_before(other) and other == order.second
 }
 
-pub spec fn says_after<Outcome: Owned>(event: Event<Outcome>, order: Order) -> Bool {
+spec fn says_after<Outcome: Owned>(event: Event<Outcome>, order: Order) -> Bool {
   event.pack == order.pack and event.change is :ordered_after(other) and other == order.first
 }
 

@@ -14,10 +14,3 @@ pub spec fn are_distinct<T: Exact>(items: [T]) -> Bool {
     every j in 0..i { not identical(items[i], items[j]) }
   }
 }
-
-// Each number below `count` is there exactly once, and nothing else is.
-pub spec fn lists_each_once(positions: [Size], count: Int) -> Bool {
-  (every at in positions { at < count })
-    and (every at in 0..count { positions.has(at) })
-    and are_distinct(positions)
-}

@@ -10,7 +10,7 @@ pub spec fn names_of<Outcome: Owned>(rows: [Row<Outcome>]) -> [Text] { rows.map(
 
 // The row has this outcome, and matches just what this condition and every narrowing allow, unless
 // it's switched off.
-pub spec fn has_version<Outcome: Owned>(
+spec fn has_version<Outcome: Owned>(
   row: Row<Outcome>,
   condition: Condition,
   outcome: Outcome,
