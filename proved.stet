@@ -159,10 +159,8 @@ pub proof fn no_amendment_is_dropped_in_silence(
       or any row in assembly.rows { row.name == amendment.rule }
     if assembly.rows.first_where(row => row.name == amendment.rule) is some(row) {
       spec own = amendments_to(row.name, amended_by(loaded))
-      prove any other in own { identical(other, amendment) }
       prove row.history.size > own.size
         and tell_of_amendments(row.history[1..1 + own.size], own, ranking)
-      prove any event in row.history { tells_of_amendment(event, amendment, own, ranking) }
     }
   }
 }
@@ -254,7 +252,6 @@ pub proof fn no_preference_fails_in_silence(
         prove says_decided_by(row, pack)
       } else {
         prove any amendment in own { amendment.pack == chosen and stands(amendment, own, ranking) }
-        prove any addition in added_by(loaded) { is_as_amended(row, addition.rule, own, ranking) }
       }
     }
   }

@@ -214,6 +214,8 @@ pub fn assemble<Outcome: Owned + Copy + Equal>(
       ordered_by(loaded),
       ranking,
     )
+
+    // That no row matches what was taken away follows from the claim on just what it matches.
     amended_rows_respect_all(assembly.rows, declared.additions, amended_by(loaded), ranking)
   }
 

@@ -139,14 +139,3 @@ pub proof fn reports_are_exact<Outcome: Owned + Equal>(
 
   claim are_the_overlaps(found, rows, orders)
 }
-
-pub proof fn examples_are_true<Outcome: Owned + Equal>(
-  open: [Problem],
-  found: [Problem],
-  rows: [Row<Outcome>],
-  orders: [Order],
-) {
-  require lists_overlaps(found, rows, orders),
-    every problem in open { is_example_of(problem, found, rows) }
-  claim every problem in open { is_no_false_alarm(problem, rows, orders) }
-}

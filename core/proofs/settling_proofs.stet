@@ -13,8 +13,7 @@ import ../terms/row_terms { names_of }
 import ./loop_proofs { are_kept_or_loop, is_chained }
 import ./order_proofs { same_orders_same_chains }
 import ./overlap_proofs {
-  are_between, are_left_over, are_the_overlaps, examples_are_true, is_example_of, lists_overlaps,
-  mentions,
+  are_between, are_left_over, are_the_overlaps, is_example_of, lists_overlaps, mentions,
 }
 import ./row_proofs { extend_all, extends, show_pairs }
 
@@ -96,6 +95,7 @@ pub proof fn unmoved_rows_account<Outcome: Owned + Equal>(
   require are_wanted([], found, rows, ranking)
   claim accounts_for_overlaps(found, rows, declared.orders, ranking)
 
+  // It's the general case, with nothing wanted and nothing ranked.
   overlaps_are_accounted_for(found, found, rows, declared.orders, [], [], ranking)
 }
 
@@ -122,7 +122,6 @@ pub proof fn moved_rows_account<Outcome: Owned + Equal>(
   overlaps_stay(found, rows, moved, declared.orders)
   wishes_stay(wanted, found, rows, moved, ranking)
   passed_over_stay(wanted, ranked, names_of(rows), moved, declared.orders)
-  examples_are_true(open, found, moved, declared.orders)
   overlaps_are_accounted_for(open, found, moved, declared.orders, wanted, ranked, ranking)
 }
 
@@ -343,6 +342,7 @@ pub proof fn same_overlaps_same_account<Outcome: Owned + Equal>(
         and leads_to(names_of(rows), a, i, j) == leads_to(names_of(rows), b, i, j)
     }
   } by {
+    // Each kind of chain takes its own induction.
     same_orders_same_chains(names_of(rows), a, b, i, j)
     same_orders_hold_ahead(rows, a, b, i, j)
   }

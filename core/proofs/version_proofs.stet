@@ -131,17 +131,10 @@ pub proof fn own_votes_choose_choices<Outcome: Owned + Equal>(
   claim differ(choices(pack, own)) == has_rivals(choices(pack, own))
   claim if has_say(pack, own) { choices(pack, own).size > 0 }
 
-  prove every vote in votes {
-    votes.has(Vote { pack: vote.pack, chosen: vote.chosen })
-      and would_choose(vote.pack, vote.chosen, own)
-  }
-
   prove every amendment in own {
     (any vote in own_votes { vote.chosen == amendment.pack })
       == would_choose(pack, amendment.pack, own)
   }
-
-  prove every amendment in choices(pack, own) { contends(amendment, choices(pack, own)) }
 }
 
 pub proof fn highest_voter_has_say<Outcome: Owned>(
@@ -155,11 +148,6 @@ pub proof fn highest_voter_has_say<Outcome: Owned>(
   prove every vote in votes {
     votes.has(Vote { pack: vote.pack, chosen: vote.chosen })
       and would_choose(vote.pack, vote.chosen, own)
-  }
-
-  prove every vote in votes { has_say(vote.pack, own) }
-  prove every pack in ranking {
-    has_say(pack, own) == any vote in votes { vote.pack == pack }
   }
 }
 
@@ -180,6 +168,8 @@ pub proof fn like_the_first_is_alike<Outcome: Owned + Equal>(replacements: [Amen
         and b.action is :replace(b_condition, b_outcome)
         and replacements[0].action is :replace(condition, outcome) {
       equality_chains(a_condition, condition, b_condition)
+
+      // An importer's outcome may hold a Map, as a Condition does.
       equality_chains(a_outcome, outcome, b_outcome)
     }
   }

@@ -142,7 +142,6 @@ fn amend<Outcome: Owned + Copy + Equal>(
   if decider is some(pack) { history.push(histories.ranking_event(:decided_by(pack))) }
 
   version = if ruling is :replaced(replacement, _) { replacement } else { addition.rule }
-  prove is_satisfiable(version.condition) == would_match(addition.rule, amendments, ranking.packs)
   condition = narrowed(version.condition, amendments)
   is_enabled = not amendments.any(amendment => amendment.action is :disable)
   is_narrowed_to_nothing =

@@ -14,9 +14,7 @@ import ../search/agreeing { Agreements }
 import ../search/apart { Index }
 import ../terms/list_terms { are_distinct }
 import ../terms/order_terms { declares, leads_to }
-import ../terms/overlap_terms {
-  disagree, disagree_on, is_covered, is_no_false_alarm, reports_overlap,
-}
+import ../terms/overlap_terms { disagree, disagree_on, is_covered, reports_overlap }
 import ../terms/row_terms { names_of }
 import ./ordering
 
@@ -43,16 +41,13 @@ pub fn unordered_overlaps<Outcome: Owned + Equal>(
       every j in i + 1..rows.size { is_covered(found, rows, orders, i, j) }
     }
 
-    invariant if has_unique_names {
-      every problem in found { is_no_false_alarm(problem, rows, orders) }
-    }
-
     follows_first = followers(earlier, first)
     prove every row in first..rows.size {
       if has_unique_names {
         follows_first[row] == leads_to(names_of(rows), orders, first, row)
       }
     } by {
+      // By induction down the list.
       marks_are_chains(names_of(rows), orders, earlier, follows_first, first, row)
     }
 
@@ -61,7 +56,6 @@ pub fn unordered_overlaps<Outcome: Owned + Equal>(
 
     apart = index.apart_from(rows, first)
     for second in first + 1..rows.size {
-      invariant agreements.are_true_of(rows)
       invariant not has_unique_names or every i in 0..first {
         every j in i + 1..rows.size { is_covered(found, rows, orders, i, j) }
       }

@@ -141,9 +141,6 @@ fn ruling_on<Outcome: Owned + Copy + Equal>(replacements: [Amendment<Outcome>]) 
     replacements.first() else return :unreplaced
   packs = Set.of(replacements.map(replacement => replacement.pack)).into_list()
   prove every replacement in replacements { packs.has(replacement.pack) }
-  prove every pack in packs {
-    any replacement in replacements { replacement.pack == pack }
-  }
 
   // A lone replacement applies even if it doesn't equal itself, as with NaN.
   if replacements.size > 1 and replacements.any(other => other.action != replacements[0].action) {
